@@ -1,0 +1,7 @@
+// The inputs that several routes share, with their limits.
+
+// Postgres can't store a NUL, and the other control characters could forge lines in a terminal.
+pub type Name = Text
+  where 1 <= it.char_count() <= 100 and is_printable(it), "must be 1 to 100 printable characters"
+
+fn is_printable(text: Str) -> Bool { not text.char_list().any(c => c.is_unsafe_to_print()) }

@@ -1,8 +1,9 @@
 // Who is calling, and which rows they may reach. A statement can only take a table from one of
 // these functions, so a handler can't forget the rule.
 
+import json { Json }
 import keys
-import sql
+import sql { Row }
 import server/auth
 import server/http { Staff }
 import server/row_ids
@@ -12,21 +13,33 @@ import server/tables
 
 // In order of rank, since the library knows a role by its number.
 pub type Role = generator | engineer | operator
+pub Role is Json
+pub Role is Row
 
 pub type Operator = Staff<Text>
 
+// A migration adds this account, which is an operator's.
 const admin_id: Str = "1"
 
-// The first operator's token is a setting.
+data TokenOwner is Row { id: Int, role: Role }
+
+// The admin's token is a setting. Every other is stored, as its hash.
 pub fn sign_in(request: http.SignInRequest, admin_token: keys.Key) -> auth.SignIn<Text> {
   proof = auth.verify_key("ADMIN_TOKEN", request.bearer(), admin_token) catch e {
     return auth.key_unavailable(e)
   }
 
-  auth.by_proof_lookup(proof, _ => :found(copy admin_id, Int(Role.operator)))
+  if proof is not none {
+    return auth.by_proof_lookup(proof, _ => :found(copy admin_id, Int(Role.operator)))
+  }
+
+  auth.by_hash(request.bearer(), hash => {
+    owner = Accounts.whole().find_by_token<TokenOwner>("token_hash", hash) else return :unknown
+    :found("{owner.id}", Int(owner.role))
+  })
 }
 
-// ## Teams
+// ## Teams and accounts
 
 pub type Teams {}
 Teams is tables.Shared { name = "team" }
@@ -37,3 +50,18 @@ pub Teams is row_ids.Table {
 }
 
 pub fn teams(_: Operator) -> sql.Writable<Teams, sql.Everyone> { Teams.rows() }
+
+// A request relies on its caller's role and team staying as they were when it was let in.
+pub type Accounts {}
+
+Accounts is tables.Shared {
+  name = "account"
+  fixed = ["role", "team_id"]
+}
+
+pub Accounts is row_ids.Table {
+  Key = Int
+  fn column() -> row_ids.Column { Accounts.whole().ids_in("id") }
+}
+
+pub fn accounts(_: Operator) -> sql.Writable<Accounts, sql.Everyone> { Accounts.rows() }

@@ -14,5 +14,18 @@ pub Migrations is db.Schema {
       "create_team",
       "create table team (id bigserial primary key, name text not null unique)",
     ),
+    db.step(
+      "create_account",
+      """
+        create table account (
+          id bigserial primary key,
+          name text not null,
+          role text not null check (role in ('generator', 'engineer', 'operator')),
+          team_id bigint references team,
+          token_hash bytea unique,
+          constraint only_operators_have_no_team check ((role = 'operator') = (team_id is null)));
+        insert into account (name, role) values ('admin', 'operator')
+        """,
+    ),
   ]
 }

@@ -1,4 +1,8 @@
 // The inputs that several routes share, with their limits.
+import server/owned
+
+// Reads a list's `after` and `limit` from the query string.
+pub type Paging = owned.Wanted<100>
 
 // Postgres can't store a NUL, and the other control characters could forge lines in a terminal.
 pub type Name = Text

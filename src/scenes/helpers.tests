@@ -32,3 +32,21 @@ pub fn conflict(reply: Reply) -> Text {
 pub fn add_team(name: Str) -> Int {
   admin().post("/teams", json.object().put("name", name).finish()).int_at("id")
 }
+
+pub fn add_account(name: Str, role: Str, team_id: Int?) -> TestClient {
+  var body = json.object().put("name", name).put("role", role)
+  if team_id is some(id) { body = body.put("team_id", id) }
+  id = admin().post("/accounts", body.finish()).int_at("id")
+  with_token(name, admin().post("/accounts/{id}/token", "").text_at("token"))
+}
+
+pub data Team { id: Int, engineer: TestClient, generator: TestClient }
+
+pub fn staffed_team(name: Str) -> Team {
+  id = add_team(name)
+  Team {
+    id,
+    engineer: add_account("{name}-engineer", "engineer", id),
+    generator: add_account("{name}-generator", "generator", id),
+  }
+}

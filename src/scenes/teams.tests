@@ -11,6 +11,7 @@ test "a team's name is unique and printable" {
     expect conflict(admin().post("/teams", `{"name":"search"}`)) == "name_taken"
     expect admin().post("/teams", `{"name":""}`).status() == 400
     expect admin().post("/teams", `{"name":"a\u0000b"}`).status() == 400
+    expect admin().get("/teams").json_at("items") == `[{"id":1,"name":"search"}]`
   })
 }
 

@@ -65,3 +65,18 @@ pub Accounts is row_ids.Table {
 }
 
 pub fn accounts(_: Operator) -> sql.Writable<Accounts, sql.Everyone> { Accounts.rows() }
+
+// ## Targets
+
+pub type Targets {}
+Targets is tables.Shared { name = "target" }
+
+pub Targets is row_ids.Table {
+  Key = Int
+  fn column() -> row_ids.Column { Targets.whole().ids_in("id") }
+}
+
+// Everyone who is signed in may see every target.
+pub fn targets() -> sql.Rows<Targets> { Targets.rows().read_only() }
+
+pub fn targets_to_change(_: Operator) -> sql.Writable<Targets, sql.Everyone> { Targets.rows() }

@@ -27,5 +27,14 @@ pub Migrations is db.Schema {
         insert into account (name, role) values ('admin', 'operator')
         """,
     ),
+    db.step(
+      "create_target",
+      """
+        create table target (
+          id bigserial primary key,
+          name text not null unique,
+          ceiling bigint not null check (ceiling between 1 and 1000000000))
+        """,
+    ),
   ]
 }

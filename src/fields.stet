@@ -4,6 +4,9 @@ import server/owned
 // Reads a list's `after` and `limit` from the query string.
 pub type Paging = owned.Wanted<100>
 
+// Requests per second.
+pub type Rate = Int where 1 <= it <= 1_000_000_000
+
 // Postgres can't store a NUL, and the other control characters could forge lines in a terminal.
 pub type Name = Text
   where 1 <= it.char_count() <= 100 and is_printable(it), "must be 1 to 100 printable characters"

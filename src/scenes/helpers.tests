@@ -50,3 +50,8 @@ pub fn staffed_team(name: Str) -> Team {
     generator: add_account("{name}-generator", "generator", id),
   }
 }
+
+pub fn add_target(name: Str, ceiling: Int) -> Int {
+  body = json.object().put("name", name).put("ceiling", ceiling).finish()
+  admin().post("/targets", body).int_at("id")
+}

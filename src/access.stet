@@ -1,13 +1,19 @@
 // Who is calling, and which rows they may reach. A statement can only take a table from one of
 // these functions, so a handler can't forget the rule.
 
+import error
 import json { Json }
 import keys
 import sql { Row }
 import server/auth
-import server/http { Staff }
+import server/db { Tx }
+import server/http { SignedIn, Staff }
+import server/row
 import server/row_ids
 import server/tables
+import server/verbs
+import ./capacity { Load }
+import ./fields { Rate }
 
 // ## Callers
 
@@ -37,6 +43,34 @@ pub fn sign_in(request: http.SignInRequest, admin_token: keys.Key) -> auth.SignI
     owner = Accounts.whole().find_by_token<TokenOwner>("token_hash", hash) else return :unknown
     :found("{owner.id}", Int(owner.role))
   })
+}
+
+data Identity is Row { id: Int, role: Role, team_id: Int? }
+
+fn identify(edit tx: Tx, caller: SignedIn<Text>) -> Identity {
+  id = caller.id.to_int() else panic("sign_in gives an account's id")
+  row.required(tx.find<Identity>(Accounts.rows(), id))
+}
+
+// Anyone who is signed in. Only an operator has no team.
+pub check Viewer { team_id: Int? }
+
+pub Viewer is verbs.Caller<Text> {
+  checks = []
+  fn admit(take by: SignedIn<Text>, _: (), edit tx: Tx) -> Viewer {
+    Viewer { team_id: identify(edit tx, by).team_id }
+  }
+}
+
+pub check Engineer { pub readonly team_id: Int }
+
+pub Engineer is verbs.Caller<Text> {
+  checks = ["not generator", "not operator"]
+  fn admit(take by: SignedIn<Text>, _: (), edit tx: Tx) -> Engineer {
+    who = identify(edit tx, by)
+    if who.role is :engineer and who.team_id is some(team_id) { return Engineer { team_id } }
+    fail error.forbidden("Only an engineer may do that.")
+  }
 }
 
 // ## Teams and accounts
@@ -80,3 +114,49 @@ pub Targets is row_ids.Table {
 pub fn targets() -> sql.Rows<Targets> { Targets.rows().read_only() }
 
 pub fn targets_to_change(_: Operator) -> sql.Writable<Targets, sql.Everyone> { Targets.rows() }
+
+// A target that no other transaction can write to until this one ends. It takes one of these to
+// change what's on a target, so whatever is read after the lock is still true at the commit.
+pub check LockedTarget {
+  pub readonly id: Int,
+  pub readonly ceiling: Rate,
+  pub readonly now: Moment,
+}
+
+data Ceiling is Row { id: Int, ceiling: Rate }
+
+pub fn lock_target(edit tx: Tx, id: Int) -> LockedTarget {
+  target = error.found(tx.find_for_update<Ceiling>(Targets.rows(), id))
+
+  // The time is read after the wait for the lock, which may have been long.
+  LockedTarget { id, ceiling: target.ceiling, now: now(edit tx) }
+}
+
+// Returns the database's time, so that all copies of the server go by one clock.
+pub fn now(edit tx: Tx) -> Moment { row.required(tx.one<Moment>("select clock_timestamp()")) }
+
+// ## Reservations
+
+pub type Reservations {}
+Reservations is tables.Shared { name = "reservation" }
+
+// Operators see every reservation, and others see their team's.
+pub fn visible_reservations(viewer: Viewer) -> sql.Rows<Reservations> {
+  team_id = viewer.team_id else return Reservations.rows().read_only()
+  Reservations.rows().where("team_id = {team_id}").read_only()
+}
+
+pub fn own_reservations(
+  engineer: Engineer,
+  target: LockedTarget,
+) -> sql.Writable<Reservations, sql.Everyone> {
+  Reservations.rows().restrict_to("team_id = {engineer.team_id} and target_id = {target.id}")
+}
+
+// Returns every team's reservations that overlap a span, without saying whose they are.
+pub fn loads(edit tx: Tx, target_id: Int, from: Moment, until: Moment) -> List<Load> {
+  tx.all<Load>("""
+    select rate, starts_at, ends_at from {Reservations.rows()}
+    where target_id = {target_id} and ends_at > {from} and starts_at < {until}
+    """)
+}

@@ -36,5 +36,19 @@ pub Migrations is db.Schema {
           ceiling bigint not null check (ceiling between 1 and 1000000000))
         """,
     ),
+    db.step(
+      "create_reservation",
+      """
+        create table reservation (
+          id bigserial primary key,
+          target_id bigint not null references target,
+          team_id bigint not null references team,
+          rate bigint not null check (rate between 1 and 1000000000),
+          starts_at timestamptz not null,
+          ends_at timestamptz not null check (ends_at >= starts_at));
+        create index reservation_by_target on reservation (target_id, ends_at);
+        create index reservation_by_team on reservation (team_id, id)
+        """,
+    ),
   ]
 }

@@ -2,6 +2,8 @@
 // network and clock, which starts on 2027-03-01 just after 09:00 UTC.
 import json
 import keys { FakeKeys }
+import sql
+import time
 import server/db { Schema }
 import server/scenarios { Reply, TestClient, as_user }
 import server/test_db
@@ -54,4 +56,22 @@ pub fn staffed_team(name: Str) -> Team {
 pub fn add_target(name: Str, ceiling: Int) -> Int {
   body = json.object().put("name", name).put("ceiling", ceiling).finish()
   admin().post("/targets", body).int_at("id")
+}
+
+// Returns that hour of the day on which a scene starts.
+pub fn hour(n: Int) -> Moment {
+  midnight = time.parse("2027-03-01T00:00:00Z") else panic("it's a valid time")
+  midnight + 1h * n
+}
+
+pub fn book(team: Team, target_id: Int, rate: Int, from: Moment, until: Moment) -> Reply {
+  body = json.object().put("target_id", target_id).put("rate", rate)
+  team.engineer.post("/reservations", body.put("starts_at", from).put("ends_at", until).finish())
+}
+
+// Writes to the scene's database, as another program might.
+pub fn execute(statement: Sql) {
+  with db.Pool = db.new_pool(), db.Db = test_db.of_scene() {
+    _ = db.execute(db.unchecked(copy statement))
+  }
 }

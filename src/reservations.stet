@@ -1,0 +1,78 @@
+// Engineers reserve a rate on a target for a span of time.
+import error
+import json { Json }
+import sql { Row }
+import server/db { Page, Tx }
+import server/http { Created }
+import server/row
+import server/verbs { Verbs }
+import ./access { Engineer, LockedTarget, Viewer }
+import ./capacity { Load }
+import ./fields { Paging, Rate, Time }
+
+pub fn add_routes(edit router: http.Router<Text>) {
+  router.change("POST /reservations", book)
+  router.read("GET /reservations", list_reservations)
+  router.read("GET /reservations/:id", show_reservation)
+}
+
+// For each team on each target. A booking reads all that it overlaps while the target is locked,
+// so without a limit, one team could slow everyone's renewals.
+const max_unfinished = 1000
+
+pub data Reservation is Json, Row {
+  id: Int,
+  target_id: Int,
+  team_id: Int,
+  rate: Rate,
+  starts_at: Moment,
+  ends_at: Moment,
+}
+
+data NewReservation is Json { target_id: Int, rate: Rate, starts_at: Time? = none, ends_at: Time }
+
+fn book(engineer: Engineer, edit tx: Tx, new: NewReservation) -> Created<Reservation> {
+  target = access.lock_target(edit tx, new.target_id)
+
+  // A caller's "now" is already past when it arrives, so that isn't an error.
+  starts_at = max(new.starts_at else target.now, target.now)
+  if new.ends_at <= starts_at {
+    fail error.bad_request("ends_at has to be after starts_at, and in the future.")
+  }
+
+  check_quota(edit tx, engineer, target)
+  others = access.loads(edit tx, target.id, starts_at, new.ends_at)
+  wanted = Load { rate: new.rate, starts_at, ends_at: new.ends_at }
+  if not capacity.fits(target.ceiling, others, wanted) {
+    fail error.conflict("The target's reservations would reach its ceiling.", code: "over_ceiling")
+  }
+
+  Created(row.required(tx.execute_one<Reservation>("""
+    insert into {access.own_reservations(engineer, target)}
+      (target_id, team_id, rate, starts_at, ends_at)
+    values ({target.id}, {engineer.team_id}, {wanted.rate}, {wanted.starts_at}, {wanted.ends_at})
+    returning *
+    """)))
+}
+
+fn check_quota(edit tx: Tx, engineer: Engineer, target: LockedTarget) {
+  unfinished = row.required(tx.one<Int>("""
+    select count(*) from {access.own_reservations(engineer, target)} where ends_at > {target.now}
+    """))
+  if unfinished >= max_unfinished {
+    fail error.conflict("Your team has too many reservations on this target.", code: "over_quota")
+  }
+}
+
+data Filter is http.Query { target_id: Int? = none, ends_after: Time? = none }
+
+fn list_reservations(viewer: Viewer, filter: Filter, paging: Paging) -> Page<Reservation> {
+  var rows = access.visible_reservations(viewer)
+  if filter.target_id is some(id) { rows = rows.where("target_id = {id}") }
+  if filter.ends_after is some(moment) { rows = rows.where("ends_at > {moment}") }
+  db.page<Reservation>(rows, "id", paging.page())
+}
+
+fn show_reservation(viewer: Viewer, id: Int) -> Reservation {
+  error.found(db.find<Reservation>(access.visible_reservations(viewer), id))
+}

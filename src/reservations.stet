@@ -33,14 +33,9 @@ data NewReservation is Json { target_id: Int, rate: Rate, starts_at: Time? = non
 
 fn book(engineer: Engineer, edit tx: Tx, new: NewReservation) -> Created<Reservation> {
   target = access.lock_target(edit tx, new.target_id)
-
-  // A caller's "now" is already past when it arrives, so that isn't an error.
-  starts_at = max(new.starts_at else target.now, target.now)
-  if new.ends_at <= starts_at {
-    fail error.bad_request("ends_at has to be after starts_at, and in the future.")
-  }
-
+  starts_at = fields.start_of_span(new.starts_at, new.ends_at, target.now)
   check_quota(edit tx, engineer, target)
+
   others = access.loads(edit tx, target.id, starts_at, new.ends_at)
   wanted = Load { rate: new.rate, starts_at, ends_at: new.ends_at }
   if not capacity.fits(target.ceiling, others, wanted) {

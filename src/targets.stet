@@ -1,18 +1,23 @@
-// Targets are the shared environments that teams test. Operators add them.
+// Targets are the shared environments that teams test. Operators add them, and set their
+// ceilings.
 import error
 import json { Json }
 import sql { Row }
 import server/db { Page, Tx }
 import server/http { Created, SignedIn }
+import server/row
 import server/row_ids { Id }
 import server/verbs { Verbs }
 import ./access { Operator, Targets }
-import ./fields { Name, Paging, Rate }
+import ./capacity
+import ./fields { Name, Paging, Rate, Time, end_of_time }
 
 pub fn add_routes(edit router: http.Router<Text>) {
   router.change("POST /targets", add_target)
   router.read("GET /targets", list_targets)
   router.read("GET /targets/:id", show_target)
+  router.change("PUT /targets/:id/ceiling", set_ceiling)
+  router.query("GET /targets/:id/capacity", show_capacity)
 }
 
 data Target is Json, Row { id: Id<Targets>, name: Text, ceiling: Rate }
@@ -32,4 +37,37 @@ fn list_targets(_: SignedIn<Text>, paging: Paging) -> Page<Target> {
 
 fn show_target(_: SignedIn<Text>, id: Int) -> Target {
   error.found(db.find<Target>(access.targets(), id))
+}
+
+data NewCeiling is Json { ceiling: Rate }
+
+fn set_ceiling(operator: Operator, edit tx: Tx, id: Int, new: NewCeiling) -> Target {
+  target = access.lock_target(edit tx, id)
+  loads = access.loads(edit tx, id, target.now, end_of_time)
+  if capacity.peak(loads, target.now, end_of_time).rate >= new.ceiling {
+    fail error.conflict("The target's reservations would reach that ceiling.", code: "over_ceiling")
+  }
+
+  row.required(tx.execute_one<Target>("""
+    update {access.targets_to_change(operator)} set ceiling = {new.ceiling} where id = {id}
+    returning *
+    """))
+}
+
+data Span is http.Query { starts_at: Time? = none, ends_at: Time }
+
+data Capacity is Json { ceiling: Rate, peak_rate: Int, peak_at: Moment, reservable_rate: Int }
+
+// Says how much a booking for this span could have.
+fn show_capacity(_: SignedIn<Text>, edit tx: Tx, id: Int, span: Span) -> Capacity {
+  target = error.found(tx.find<Target>(access.targets(), id))
+  starts_at = fields.start_of_span(span.starts_at, span.ends_at, access.now(edit tx))
+  loads = access.loads(edit tx, id, starts_at, span.ends_at)
+  peak = capacity.peak(loads, starts_at, span.ends_at)
+  Capacity {
+    ceiling: target.ceiling,
+    peak_rate: peak.rate,
+    peak_at: peak.at,
+    reservable_rate: capacity.headroom(target.ceiling, loads, starts_at, span.ends_at),
+  }
 }

@@ -75,3 +75,7 @@ pub fn execute(statement: Sql) {
     _ = db.execute(db.unchecked(copy statement))
   }
 }
+
+pub fn set_ceiling(target_id: Int, ceiling: Int) -> Reply {
+  admin().put("/targets/{target_id}/ceiling", json.object().put("ceiling", ceiling).finish())
+}

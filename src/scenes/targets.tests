@@ -1,6 +1,7 @@
 import keys
-import server/scenarios
-import ./helpers { add_target, admin, conflict, staffed_team, with_server }
+import tasks
+import server/scenarios { move_clock }
+import ./helpers { add_target, admin, book, conflict, hour, set_ceiling, staffed_team, with_server }
 
 with scenarios
 with Keys, keys.KeyChecks = helpers.server_keys()
@@ -16,5 +17,51 @@ test "operators add targets, and everyone sees them" {
     expect conflict(admin().post("/targets", `{"name":"staging","ceiling":5}`)) == "name_taken"
     expect admin().post("/targets", `{"name":"a","ceiling":0}`).status() == 400
     expect admin().post("/targets", `{"name":"a","ceiling":1000000001}`).status() == 400
+  })
+}
+
+test "a ceiling has to stay above what's reserved from now on" {
+  with_server(() => {
+    (team, id) = (staffed_team("search"), add_target("staging", 1000))
+    _ = book(team, id, 900, hour(10), hour(11))
+    _ = book(team, id, 300, hour(100_000), hour(100_001))
+    expect conflict(set_ceiling(id, 900)) == "over_ceiling"
+    expect set_ceiling(id, 901).int_at("ceiling") == 901
+    expect team.engineer.put("/targets/{id}/ceiling", `{"ceiling":5000}`).status() == 403
+
+    move_clock(2h)
+    expect conflict(set_ceiling(id, 300)) == "over_ceiling"
+    expect set_ceiling(id, 301).status() == 200
+    expect conflict(book(team, id, 301, hour(12), hour(13))) == "over_ceiling"
+  })
+}
+
+test "a booking and a lower ceiling that arrive together aren't both taken" {
+  with_server(() => {
+    (team, id) = (staffed_team("search"), add_target("staging", 1000))
+    statuses = simulate(
+      only: [],
+      () => tasks.all(
+        () => book(team, id, 600, hour(10), hour(11)).status(),
+        () => set_ceiling(id, 500).status(),
+      ),
+    )
+    expect statuses == (201, 409) or statuses == (409, 200)
+  })
+}
+
+test "a span's capacity is what a booking could have" {
+  with_server(() => {
+    (team, id) = (staffed_team("search"), add_target("staging", 1000))
+    _ = book(team, id, 500, hour(10), hour(12))
+    _ = book(team, id, 200, hour(11), hour(13))
+
+    day = team.engineer.get("/targets/{id}/capacity?ends_at={hour(24)}")
+    expect day.int_at("peak_rate") == 700 and day.text_at("peak_at") == "{hour(11)}"
+    expect day.int_at("reservable_rate") == 299
+
+    path = "/targets/{id}/capacity?starts_at={hour(12)}"
+    expect team.engineer.get("{path}&ends_at={hour(24)}").int_at("reservable_rate") == 799
+    expect team.engineer.get("{path}&ends_at={hour(12)}").status() == 400
   })
 }

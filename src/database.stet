@@ -1,5 +1,7 @@
-// The tables, and the rules that the database enforces on them.
+// The tables, and the rules that the database enforces on them. The handlers refuse a request that
+// would break a rule, so these only stop a bug, or a write by another program.
 import server/db
+import server/db_rules
 import server/idempotency_sql
 
 pub type Migrations {}
@@ -48,6 +50,43 @@ pub Migrations is db.Schema {
           ends_at timestamptz not null check (ends_at >= starts_at));
         create index reservation_by_target on reservation (target_id, ends_at);
         create index reservation_by_team on reservation (team_id, id)
+        """,
+    ),
+    // A running sum takes in all the changes at one instant together, so spans that only touch
+    // don't count as overlapping.
+    db_rules.on_insert(
+      "booking_is_under_ceiling",
+      "reservation",
+      """
+        not exists (
+          select 1 from (
+            select sum(change.amount) over (order by change.at) as total
+            from reservation other, lateral (
+              values (other.starts_at, other.rate), (other.ends_at, -other.rate)) change (at, amount)
+            where other.target_id = new.target_id
+              and other.ends_at > new.starts_at and other.starts_at < new.ends_at) totals
+          where totals.total >= (select ceiling from target where id = new.target_id))
+        """,
+    ),
+    db_rules.on_update(
+      "reservation_only_shrinks",
+      "reservation",
+      """
+        new.ends_at <= old.ends_at and (new.target_id, new.team_id, new.rate, new.starts_at)
+          = (old.target_id, old.team_id, old.rate, old.starts_at)
+        """,
+    ),
+    db_rules.on_update(
+      "ceiling_is_over_bookings",
+      "target",
+      """
+        new.ceiling >= old.ceiling or not exists (
+          select 1 from (
+            select sum(change.amount) over (order by change.at) as total
+            from reservation other, lateral (
+              values (other.starts_at, other.rate), (other.ends_at, -other.rate)) change (at, amount)
+            where other.target_id = new.id and other.ends_at > statement_timestamp()) totals
+          where totals.total >= new.ceiling)
         """,
     ),
   ]

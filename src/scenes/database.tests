@@ -1,0 +1,37 @@
+// The database has to refuse these writes by itself, since no route would send them.
+import keys
+import sql
+import server/scenarios
+import ./helpers { add_target, book, execute, hour, staffed_team, with_server }
+
+with scenarios
+with Keys, keys.KeyChecks = helpers.server_keys()
+
+fn expect_refused(rule: Str, statement: Sql) {
+  execute(statement) catch e {
+    expect "{e.detail()}".contains(rule)
+    return
+  }
+
+  panic("the database took it")
+}
+
+fn insert_reservation(rate: Int, from: Moment, until: Moment) -> Sql {
+  """
+    insert into reservation (target_id, team_id, rate, starts_at, ends_at)
+    values (1, 1, {rate}, {from}, {until})
+    """
+}
+
+test "the database keeps reservations under the ceiling" {
+  with_server(() => {
+    _ = book(staffed_team("search"), add_target("staging", 1000), 600, hour(10), hour(12))
+    expect_refused("booking_is_under_ceiling", insert_reservation(400, hour(11), hour(13)))
+    execute(insert_reservation(600, hour(12), hour(13)))
+    execute(insert_reservation(399, hour(10), hour(13)))
+
+    expect_refused("reservation_only_shrinks", "update reservation set rate = rate + 1")
+    expect_refused("reservation_only_shrinks", "update reservation set ends_at = {hour(14)}")
+    expect_refused("ceiling_is_over_bookings", "update target set ceiling = 999")
+  })
+}

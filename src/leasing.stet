@@ -1,0 +1,90 @@
+// When a lease may be given or renewed, and until when. Nothing here reads the clock or the
+// database.
+import json { Json }
+import sql { Row }
+import ./fields { Rate }
+
+// A generator hears of a stop when it next renews, so this is also the longest that a stop takes
+// to end its traffic.
+const lease_length = 30s
+
+pub type Status = live | expired | released | revoked
+pub Status is Json
+pub Status is Row
+
+// A stored status may still say `live` after `expires_at`, so ask `status_at`.
+pub data Lease is Row {
+  id: Int,
+  reservation_id: Int,
+  target_id: Int,
+  team_id: Int,
+  holder_id: Int,
+  rate: Rate,
+  status: Status,
+  expires_at: Moment,
+}
+
+pub fn Lease.status_at(self, now: Moment) -> Status {
+  if @status is :live and now >= @expires_at { :expired } else { @status }
+}
+
+// What a reservation allows.
+pub data Terms { rate: Rate, starts_at: Moment, ends_at: Moment }
+
+// The rates of the live leases, and the ceiling of the target that they're on.
+pub data Usage { on_reservation: Size, on_target: Size, ceiling: Rate }
+
+pub table Refusal         | message: Literal {
+  reservation_not_started | "The reservation hasn't begun."
+  reservation_ended       | "The reservation has ended."
+  reservation_full        | "The reservation's live leases would add up to more than its rate."
+  over_ceiling            | "The target's live leases would reach its ceiling."
+  lease_expired           | "The lease has expired."
+  lease_released          | "The lease was released."
+  lease_revoked           | "The lease was revoked. Stop sending."
+}
+
+// Returns when a new lease of this rate expires.
+pub fn grant(terms: Terms, usage: Usage, rate: Rate, now: Moment) -> Moment {
+  claim succeeds
+    == (terms.starts_at <= now < terms.ends_at
+      and usage.on_reservation + rate <= terms.rate
+      and usage.on_target + rate < usage.ceiling)
+
+  // It's of some use, it's short, and it doesn't run on into someone else's time.
+  claim if succeeds { now < result <= now + 30s and result <= terms.ends_at }
+
+  expires_at = next_expiry(terms, now)
+  if usage.on_reservation + rate > terms.rate { fail Refusal.reservation_full }
+
+  // The reservations already see to this, unless the clock has been set back into one that ended.
+  if usage.on_target + rate >= usage.ceiling { fail Refusal.over_ceiling }
+
+  expires_at
+}
+
+// Returns when the lease expires once it's renewed.
+pub fn renew(lease: Lease, terms: Terms, now: Moment) -> Moment {
+  claim succeeds
+    == (lease.status is :live and now < lease.expires_at and terms.starts_at <= now < terms.ends_at)
+  claim if lease.status is :revoked { fails Refusal.lease_revoked }
+
+  // The generator may never get this reply, so the time that it was promised before still counts.
+  claim if succeeds { result >= lease.expires_at }
+  claim if succeeds and result > lease.expires_at {
+    result <= now + 30s and result <= terms.ends_at
+  }
+
+  match lease.status_at(now) {
+    :live => max(lease.expires_at, next_expiry(terms, now))
+    :expired => fail Refusal.lease_expired
+    :released => fail Refusal.lease_released
+    :revoked => fail Refusal.lease_revoked
+  }
+}
+
+fn next_expiry(terms: Terms, now: Moment) -> Moment {
+  if now < terms.starts_at { fail Refusal.reservation_not_started }
+  if now >= terms.ends_at { fail Refusal.reservation_ended }
+  min(now + lease_length, terms.ends_at)
+}

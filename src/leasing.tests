@@ -1,0 +1,39 @@
+fn at(seconds: Int) -> Moment { Moment.epoch() + 1s * seconds }
+
+fn terms() -> Terms { Terms { rate: 100, starts_at: at(10), ends_at: at(100) } }
+
+fn leased(rate: Size) -> Usage {
+  Usage { on_reservation: rate, on_target: rate, ceiling: 1000 }
+}
+
+fn lease(status: Status, expires_at: Moment) -> Lease {
+  Lease {
+    id: 1,
+    reservation_id: 1,
+    target_id: 1,
+    team_id: 1,
+    holder_id: 1,
+    rate: 1,
+    status,
+    expires_at,
+  }
+}
+
+test "a lease lasts 30 seconds, within its reservation" {
+  expect grant(terms(), leased(0), 1, at(10) - 1us) fails Refusal.reservation_not_started
+  expect grant(terms(), leased(0), 1, at(10)) == at(40)
+  expect grant(terms(), leased(0), 1, at(99)) == at(100)
+  expect grant(terms(), leased(0), 1, at(100)) fails Refusal.reservation_ended
+}
+
+test "leases may use all of a reservation, and no more" {
+  expect grant(terms(), leased(60), 40, at(10)) == at(40)
+  expect grant(terms(), leased(60), 41, at(10)) fails Refusal.reservation_full
+}
+
+test "a lease renews until the instant that it expires" {
+  expect renew(lease(:live, at(40)), terms(), at(39)) == at(69)
+  expect renew(lease(:live, at(40)), terms(), at(40)) fails Refusal.lease_expired
+  expect renew(lease(:live, at(100)), terms(), at(90)) == at(100)
+  expect renew(lease(:released, at(40)), terms(), at(20)) fails Refusal.lease_released
+}

@@ -73,6 +73,20 @@ pub Engineer is verbs.Caller<Text> {
   }
 }
 
+// An engineer or a generator.
+pub check Member { pub readonly id: Int, pub readonly team_id: Int }
+
+pub Member is verbs.Caller<Text> {
+  checks = ["not operator"]
+  fn admit(take by: SignedIn<Text>, _: (), edit tx: Tx) -> Member {
+    who = identify(edit tx, by)
+    team_id = who.team_id else fail error.forbidden("Only a team's members may do that.")
+    Member { id: who.id, team_id }
+  }
+}
+
+pub fn Member.viewer(self) -> Viewer { Viewer { team_id: @team_id } }
+
 // ## Teams and accounts
 
 pub type Teams {}
@@ -129,7 +143,15 @@ pub fn lock_target(edit tx: Tx, id: Int) -> LockedTarget {
   target = error.found(tx.find_for_update<Ceiling>(Targets.rows(), id))
 
   // The time is read after the wait for the lock, which may have been long.
-  LockedTarget { id, ceiling: target.ceiling, now: now(edit tx) }
+  locked = LockedTarget { id, ceiling: target.ceiling, now: now(edit tx) }
+
+  // For the rest of the transaction, the status `live` can be taken at its word. And a lease whose
+  // rate is given to another can't come back if the clock is set back.
+  tx.execute("""
+    update {leases_on(locked)} set status = 'expired'
+    where status = 'live' and expires_at <= {locked.now}
+    """)
+  locked
 }
 
 // Returns the database's time, so that all copies of the server go by one clock.
@@ -159,4 +181,20 @@ pub fn loads(edit tx: Tx, target_id: Int, from: Moment, until: Moment) -> List<L
     select rate, starts_at, ends_at from {Reservations.rows()}
     where target_id = {target_id} and ends_at > {from} and starts_at < {until}
     """)
+}
+
+// ## Leases
+
+pub type Leases {}
+Leases is tables.Shared { name = "lease" }
+
+// Operators see every lease, and others see their team's.
+pub fn visible_leases(viewer: Viewer) -> sql.Rows<Leases> {
+  team_id = viewer.team_id else return Leases.rows().read_only()
+  Leases.rows().where("team_id = {team_id}").read_only()
+}
+
+// Every team's, since a target's rules are about them all.
+pub fn leases_on(target: LockedTarget) -> sql.Writable<Leases, sql.Everyone> {
+  Leases.rows().restrict_to("target_id = {target.id}")
 }

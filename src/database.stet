@@ -89,5 +89,27 @@ pub Migrations is db.Schema {
           where totals.total >= new.ceiling)
         """,
     ),
+    // A lease keeps its reservation's target and team, so that neither needs a join.
+    db.step(
+      "create_lease",
+      """
+        alter table reservation add unique (id, target_id, team_id);
+        create table lease (
+          id bigserial primary key,
+          reservation_id bigint not null,
+          target_id bigint not null,
+          team_id bigint not null,
+          holder_id bigint not null references account,
+          rate bigint not null check (rate between 1 and 1000000000),
+          status text not null default 'live'
+            check (status in ('live', 'expired', 'released', 'revoked')),
+          expires_at timestamptz not null,
+          foreign key (reservation_id, target_id, team_id)
+            references reservation (id, target_id, team_id));
+        create index lease_by_reservation on lease (reservation_id, id);
+        create index lease_by_team on lease (team_id, id);
+        create index live_lease_by_target on lease (target_id, expires_at) where status = 'live'
+        """,
+    ),
   ]
 }

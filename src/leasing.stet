@@ -32,7 +32,7 @@ pub fn Lease.status_at(self, now: Moment) -> Status {
 pub data Terms { rate: Rate, starts_at: Moment, ends_at: Moment }
 
 // The rates of the live leases, and the ceiling of the target that they're on.
-pub data Usage { on_reservation: Size, on_target: Size, ceiling: Rate }
+pub data Usage is Row { on_reservation: Size, on_target: Size, ceiling: Rate }
 
 pub table Refusal         | message: Literal {
   reservation_not_started | "The reservation hasn't begun."

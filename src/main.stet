@@ -11,6 +11,7 @@ import server/http
 import ./access { Role }
 import ./accounts
 import ./database
+import ./leases
 import ./reservations
 import ./targets
 import ./teams
@@ -20,6 +21,7 @@ fn add_routes(edit router: http.Router<Text>) {
   accounts.add_routes(edit router)
   targets.add_routes(edit router)
   reservations.add_routes(edit router)
+  leases.add_routes(edit router)
   router.health("/healthz", () => true)
 }
 

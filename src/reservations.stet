@@ -9,6 +9,7 @@ import server/verbs { Verbs }
 import ./access { Engineer, LockedTarget, Viewer }
 import ./capacity { Load }
 import ./fields { Paging, Rate, Time }
+import ./leasing { Terms }
 
 pub fn add_routes(edit router: http.Router<Text>) {
   router.change("POST /reservations", book)
@@ -27,6 +28,19 @@ pub data Reservation is Json, Row {
   rate: Rate,
   starts_at: Moment,
   ends_at: Moment,
+}
+
+pub fn Reservation.terms(self) -> Terms {
+  Terms { rate: @rate, starts_at: @starts_at, ends_at: @ends_at }
+}
+
+// Locks a reservation's target, and returns the reservation as it is after that wait. One that the
+// caller can't see gets 404, and nothing is locked.
+pub fn lock(edit tx: Tx, viewer: Viewer, id: Int) -> (LockedTarget, Reservation) {
+  rows = access.visible_reservations(viewer)
+  target_id = error.found(tx.find<Reservation>(rows, id)).target_id
+  target = access.lock_target(edit tx, target_id)
+  (target, row.required(tx.find<Reservation>(rows, id)))
 }
 
 data NewReservation is Json { target_id: Int, rate: Rate, starts_at: Time? = none, ends_at: Time }

@@ -79,3 +79,15 @@ pub fn execute(statement: Sql) {
 pub fn set_ceiling(target_id: Int, ceiling: Int) -> Reply {
   admin().put("/targets/{target_id}/ceiling", json.object().put("ceiling", ceiling).finish())
 }
+
+// Returns the id of a reservation that runs from now until noon.
+pub fn reserve_now(team: Team, target_id: Int, rate: Int) -> Int {
+  book(team, target_id, rate, hour(9), hour(12)).int_at("id")
+}
+
+pub fn take_lease(client: TestClient, reservation_id: Int, rate: Int) -> Reply {
+  body = json.object().put("reservation_id", reservation_id).put("rate", rate)
+  client.post("/leases", body.finish())
+}
+
+pub fn lease_status(id: Int) -> Text { admin().get("/leases/{id}").text_at("status") }

@@ -1,0 +1,97 @@
+// Traffic generators take out leases on their team's reservations.
+import error
+import json { Json }
+import server/db { Page, Tx }
+import server/http { Created }
+import server/row
+import server/verbs { Verbs }
+import ./access { LockedTarget, Member, Viewer }
+import ./fields { Paging, Rate }
+import ./leasing { Lease, Refusal, Status, Usage }
+import ./reservations
+
+pub fn add_routes(edit router: http.Router<Text>) {
+  // A repeated reply could tell a generator that a lease is live after it has ended.
+  router.change("POST /leases", take_lease, key: :ignored)
+
+  router.query("GET /leases", list_leases)
+  router.query("GET /leases/:id", show_lease)
+}
+
+data LeaseView is Json {
+  id: Int,
+  reservation_id: Int,
+  target_id: Int,
+  team_id: Int,
+  holder_id: Int,
+  rate: Rate,
+  status: Status,
+  expires_at: Moment,
+  ms_left: Int,  // for a generator whose clock doesn't agree with the database's
+}
+
+fn view_of(lease: Lease, now: Moment) -> LeaseView {
+  status = lease.status_at(now)
+  LeaseView {
+    id: lease.id,
+    reservation_id: lease.reservation_id,
+    target_id: lease.target_id,
+    team_id: lease.team_id,
+    holder_id: lease.holder_id,
+    rate: lease.rate,
+    status,
+    expires_at: lease.expires_at,
+    ms_left: if status is :live { (lease.expires_at - now).ms() } else { 0 },
+  }
+}
+
+fn conflict(refusal: Refusal) -> error.Error {
+  error.conflict("{refusal.message}", code: "{refusal}")
+}
+
+data NewLease is Json { reservation_id: Int, rate: Rate }
+
+fn take_lease(member: Member, edit tx: Tx, new: NewLease) -> Created<LeaseView> {
+  (target, reservation) = reservations.lock(edit tx, member.viewer(), new.reservation_id)
+  usage = usage_of(edit tx, target, reservation.id)
+  expires_at = leasing.grant(reservation.terms(), usage, new.rate, target.now) catch refusal {
+    fail conflict(refusal)
+  }
+
+  lease = row.required(tx.execute_one<Lease>("""
+    insert into {access.leases_on(target)}
+      (reservation_id, target_id, team_id, holder_id, rate, expires_at)
+    values ({reservation.id}, {target.id}, {member.team_id}, {member.id}, {new.rate}, {expires_at})
+    returning *
+    """))
+  Created(view_of(lease, target.now))
+}
+
+fn usage_of(edit tx: Tx, target: LockedTarget, reservation_id: Int) -> Usage {
+  row.required(tx.one<Usage>("""
+    select coalesce(sum(rate) filter (where reservation_id = {reservation_id}), 0) as on_reservation,
+      coalesce(sum(rate), 0) as on_target, {target.ceiling}::bigint as ceiling
+    from {access.leases_on(target)} where status = 'live'
+    """))
+}
+
+data Filter is http.Query {
+  target_id: Int? = none,
+  reservation_id: Int? = none,
+  only_live: Bool = false,
+}
+
+fn list_leases(viewer: Viewer, edit tx: Tx, filter: Filter, paging: Paging) -> Page<LeaseView> {
+  now = access.now(edit tx)
+  var rows = access.visible_leases(viewer)
+  if filter.target_id is some(id) { rows = rows.where("target_id = {id}") }
+  if filter.reservation_id is some(id) { rows = rows.where("reservation_id = {id}") }
+  if filter.only_live { rows = rows.where("status = 'live' and expires_at > {now}") }
+
+  page = tx.page<Lease>(rows, "id", paging.page())
+  Page { items: page.items.map(lease => view_of(lease, now)), next: page.next }
+}
+
+fn show_lease(viewer: Viewer, edit tx: Tx, id: Int) -> LeaseView {
+  view_of(error.found(tx.find<Lease>(access.visible_leases(viewer), id)), access.now(edit tx))
+}

@@ -1,0 +1,86 @@
+import keys
+import tasks
+import server/scenarios { move_clock, wait }
+import ./helpers {
+  add_target, admin, book, conflict, hour, lease_status, reserve_now, staffed_team, take_lease,
+  with_server,
+}
+
+with scenarios
+with Keys, keys.KeyChecks = helpers.server_keys()
+
+test "live leases add up to no more than their reservation" {
+  with_server(() => {
+    (team, target) = (staffed_team("search"), add_target("staging", 1000))
+    (reservation, second) = (reserve_now(team, target, 100), reserve_now(team, target, 100))
+    first = take_lease(team.generator, reservation, 60)
+    expect first.text_at("status") == "live" and first.int_at("ms_left") == 30_000
+    expect conflict(take_lease(team.generator, reservation, 41)) == "reservation_full"
+    expect take_lease(team.generator, second, 100).status() == 201
+
+    wait(20s)
+    expect take_lease(team.engineer, reservation, 40).status() == 201
+    expect team.engineer.get("/leases?only_live=true").int_at("items.size") == 3
+
+    wait(10s)
+    expect lease_status(first.int_at("id")) == "expired"
+    expect team.engineer.get("/leases?only_live=true").int_at("items.size") == 1
+    expect team.engineer.get("/leases?reservation_id={second}").int_at("items.size") == 1
+    expect conflict(take_lease(team.generator, reservation, 61)) == "reservation_full"
+    expect take_lease(team.generator, reservation, 60).status() == 201
+  })
+}
+
+test "of leases that are asked for together, only as many as fit are given" {
+  with_server(() => {
+    team = staffed_team("search")
+    reservation = reserve_now(team, add_target("staging", 1000), 100)
+    statuses = simulate(only: [], () => {
+      tasks.map_index(4, _ => take_lease(team.generator, reservation, 50).status())
+    })
+
+    expect statuses.sorted() == [201, 201, 409, 409]
+  })
+}
+
+test "a lease is only live during its reservation" {
+  with_server(() => {
+    team = staffed_team("search")
+    id = book(team, add_target("staging", 1000), 100, hour(10), hour(10) + 10s).int_at("id")
+    expect conflict(take_lease(team.generator, id, 1)) == "reservation_not_started"
+    move_clock(1h)
+    expect take_lease(team.generator, id, 1).text_at("expires_at") == "{hour(10) + 10s}"
+    wait(10s)
+    expect conflict(take_lease(team.generator, id, 1)) == "reservation_ended"
+  })
+}
+
+test "setting the clock back revives no lease, and doesn't overload the target" {
+  with_server(() => {
+    (team, target) = (staffed_team("search"), add_target("staging", 1000))
+    early = book(team, target, 900, hour(9), hour(10)).int_at("id")
+    late = book(team, target, 900, hour(10), hour(11)).int_at("id")
+    lapsed = take_lease(team.generator, early, 900).int_at("id")
+    move_clock(1h)
+    expect take_lease(team.generator, late, 900).status() == 201
+
+    move_clock(-1h)
+    expect lease_status(lapsed) == "expired"
+    expect conflict(take_lease(team.generator, early, 100)) == "over_ceiling"
+  })
+}
+
+test "only a reservation's team can lease it" {
+  with_server(() => {
+    (search, ads) = (staffed_team("search"), staffed_team("ads"))
+    reservation = reserve_now(search, add_target("staging", 1000), 100)
+    expect take_lease(ads.generator, reservation, 1).status() == 404
+    expect take_lease(admin(), reservation, 1).status() == 403
+
+    id = take_lease(search.generator, reservation, 1).int_at("id")
+    expect ads.engineer.get("/leases/{id}").status() == 404
+    expect ads.engineer.get("/leases").int_at("items.size") == 0
+    expect admin().get("/leases?target_id=1").int_at("items.size") == 1
+    expect admin().get("/leases?target_id=2").int_at("items.size") == 0
+  })
+}

@@ -1,4 +1,4 @@
-// Traffic generators take out leases on their team's reservations.
+// Traffic generators take out leases on their team's reservations, and renew and release them.
 import error
 import json { Json }
 import server/db { Page, Tx }
@@ -7,12 +7,14 @@ import server/row
 import server/verbs { Verbs }
 import ./access { LockedTarget, Member, Viewer }
 import ./fields { Paging, Rate }
-import ./leasing { Lease, Refusal, Status, Usage }
+import ./leasing { Lease, Refusal, Status, Terms, Usage }
 import ./reservations
 
 pub fn add_routes(edit router: http.Router<Text>) {
   // A repeated reply could tell a generator that a lease is live after it has ended.
   router.change("POST /leases", take_lease, key: :ignored)
+  router.change("POST /leases/:id/renew", renew_lease, key: :ignored)
+  router.change("POST /leases/:id/release", release_lease, key: :ignored)
 
   router.query("GET /leases", list_leases)
   router.query("GET /leases/:id", show_lease)
@@ -73,6 +75,34 @@ fn usage_of(edit tx: Tx, target: LockedTarget, reservation_id: Int) -> Usage {
       coalesce(sum(rate), 0) as on_target, {target.ceiling}::bigint as ceiling
     from {access.leases_on(target)} where status = 'live'
     """))
+}
+
+fn renew_lease(member: Member, edit tx: Tx, id: Int) -> LeaseView {
+  (target, terms, lease) = lock_own_lease(edit tx, member, id)
+  expires_at = leasing.renew(lease, terms, target.now) catch refusal { fail conflict(refusal) }
+  renewed = Lease { ..lease, expires_at }
+  tx.save(access.leases_on(target), lease, renewed)
+  view_of(renewed, target.now)
+}
+
+// The holder says that it has stopped sending. A lease that has already ended stays as it is.
+fn release_lease(member: Member, edit tx: Tx, id: Int) -> LeaseView {
+  (target, _, lease) = lock_own_lease(edit tx, member, id)
+  if lease.status is not :live { return view_of(lease, target.now) }
+
+  released = Lease { ..lease, status: :released }
+  tx.save(access.leases_on(target), lease, released)
+  view_of(released, target.now)
+}
+
+// Locks a lease's target, and returns the lease as it is after that wait. Only its holder knows
+// whether it's still sending, so nobody else may renew or release it.
+fn lock_own_lease(edit tx: Tx, member: Member, id: Int) -> (LockedTarget, Terms, Lease) {
+  seen = error.found(tx.find<Lease>(access.visible_leases(member.viewer()), id))
+  if seen.holder_id != member.id { fail error.forbidden("Only the lease's holder may do that.") }
+
+  (target, reservation) = reservations.lock(edit tx, member.viewer(), seen.reservation_id)
+  (target, reservation.terms(), row.required(tx.find<Lease>(access.leases_on(target), id)))
 }
 
 data Filter is http.Query {

@@ -91,3 +91,11 @@ pub fn take_lease(client: TestClient, reservation_id: Int, rate: Int) -> Reply {
 }
 
 pub fn lease_status(id: Int) -> Text { admin().get("/leases/{id}").text_at("status") }
+
+pub fn renew(client: TestClient, lease_id: Int) -> Reply {
+  client.post("/leases/{lease_id}/renew", "")
+}
+
+pub fn release(client: TestClient, lease_id: Int) -> Reply {
+  client.post("/leases/{lease_id}/release", "")
+}

@@ -2,8 +2,8 @@ import keys
 import tasks
 import server/scenarios { move_clock, wait }
 import ./helpers {
-  add_target, admin, book, conflict, hour, lease_status, reserve_now, staffed_team, take_lease,
-  with_server,
+  add_target, admin, book, conflict, hour, lease_status, release, renew, reserve_now, staffed_team,
+  take_lease, with_server,
 }
 
 with scenarios
@@ -82,5 +82,61 @@ test "only a reservation's team can lease it" {
     expect ads.engineer.get("/leases").int_at("items.size") == 0
     expect admin().get("/leases?target_id=1").int_at("items.size") == 1
     expect admin().get("/leases?target_id=2").int_at("items.size") == 0
+  })
+}
+
+test "a renewal gives 30 more seconds, but only to a live lease" {
+  with_server(() => {
+    team = staffed_team("search")
+    reservation = reserve_now(team, add_target("staging", 1000), 100)
+    id = take_lease(team.generator, reservation, 100).int_at("id")
+    for _ in 0..3 {
+      wait(29s)
+      expect renew(team.generator, id).int_at("ms_left") == 30_000
+    }
+
+    expect conflict(take_lease(team.generator, reservation, 1)) == "reservation_full"
+    wait(30s)
+    expect conflict(renew(team.generator, id)) == "lease_expired"
+  })
+}
+
+test "a released lease frees its rate at once, and doesn't renew" {
+  with_server(() => {
+    team = staffed_team("search")
+    reservation = reserve_now(team, add_target("staging", 1000), 100)
+    id = take_lease(team.generator, reservation, 100).int_at("id")
+    expect release(team.generator, id).text_at("status") == "released"
+    expect release(team.generator, id).int_at("ms_left") == 0
+    expect take_lease(team.generator, reservation, 100).status() == 201
+    expect conflict(renew(team.generator, id)) == "lease_released"
+  })
+}
+
+test "only its holder renews or releases a lease" {
+  with_server(() => {
+    (search, ads) = (staffed_team("search"), staffed_team("ads"))
+    reservation = reserve_now(search, add_target("staging", 1000), 100)
+    id = take_lease(search.generator, reservation, 100).int_at("id")
+    for (client, status) in [(search.engineer, 403), (admin(), 403), (ads.generator, 404)] {
+      expect renew(client, id).status() == status and release(client, id).status() == status
+    }
+  })
+}
+
+test "as a lease runs out, its rate goes to a renewal or to a new lease, and never both" {
+  with_server(() => {
+    team = staffed_team("search")
+    reservation = reserve_now(team, add_target("staging", 1000), 100)
+    lease = take_lease(team.generator, reservation, 100)
+    wait(30s - each(10ms, 20ms, 30ms, 40ms))
+    statuses = simulate(
+      only: [],
+      () => tasks.all(
+        () => renew(team.generator, lease.int_at("id")).status(),
+        () => take_lease(team.engineer, reservation, 100).status(),
+      ),
+    )
+    expect [(200, 409), (409, 201), (409, 409)].has(statuses)
   })
 }

@@ -111,5 +111,32 @@ pub Migrations is db.Schema {
         create index live_lease_by_target on lease (target_id, expires_at) where status = 'live'
         """,
     ),
+    // Only an insert can raise a reservation's total, given the rule after this one.
+    db_rules.on_insert(
+      "leases_fit_reservation",
+      "lease",
+      """
+        (select rate from reservation where id = new.reservation_id) >= (
+          select coalesce(sum(other.rate), 0) from lease other
+          where other.target_id = new.target_id and other.reservation_id = new.reservation_id
+            and other.status = 'live')
+        """,
+    ),
+    db_rules.on_update(
+      "ended_lease_is_final",
+      "lease",
+      """
+        old.status = 'live' and (new.reservation_id, new.holder_id, new.rate)
+          = (old.reservation_id, old.holder_id, old.rate)
+        """,
+    ),
+    db_rules.always(
+      "lease_ends_with_reservation",
+      "lease",
+      """
+        status <> 'live'
+          or expires_at <= (select ends_at from reservation where id = lease.reservation_id)
+        """,
+    ),
   ]
 }

@@ -2,7 +2,7 @@
 import keys
 import sql
 import server/scenarios
-import ./helpers { add_target, book, execute, hour, staffed_team, with_server }
+import ./helpers { add_target, book, execute, hour, reserve_now, staffed_team, with_server }
 
 with scenarios
 with Keys, keys.KeyChecks = helpers.server_keys()
@@ -33,5 +33,28 @@ test "the database keeps reservations under the ceiling" {
     expect_refused("reservation_only_shrinks", "update reservation set rate = rate + 1")
     expect_refused("reservation_only_shrinks", "update reservation set ends_at = {hour(14)}")
     expect_refused("ceiling_is_over_bookings", "update target set ceiling = 999")
+  })
+}
+
+fn insert_lease(rate: Int) -> Sql {
+  """
+    insert into lease (reservation_id, target_id, team_id, holder_id, rate, expires_at)
+    values (1, 1, 1, 3, {rate}, {hour(10)})
+    """
+}
+
+test "the database keeps leases within their reservation, and an ended one ended" {
+  with_server(() => {
+    _ = reserve_now(staffed_team("search"), add_target("staging", 1000), 100)
+    execute(insert_lease(60))
+    expect_refused("leases_fit_reservation", insert_lease(41))
+    execute(insert_lease(40))
+
+    expect_refused("ended_lease_is_final", "update lease set rate = rate + 1")
+    expect_refused("lease_ends_with_reservation", "update lease set expires_at = {hour(13)}")
+    expect_refused("lease_ends_with_reservation", "update reservation set ends_at = starts_at")
+
+    execute("update lease set status = 'revoked'")
+    expect_refused("ended_lease_is_final", "update lease set status = 'live'")
   })
 }

@@ -47,9 +47,12 @@ pub fn sign_in(request: http.SignInRequest, admin_token: keys.Key) -> auth.SignI
 
 data Identity is Row { id: Int, role: Role, team_id: Int? }
 
+fn parse_id(id: Str) -> Int { id.to_int() else panic("sign_in gives an account's id") }
+
+pub fn account_id(operator: Operator) -> Int { parse_id(operator.id) }
+
 fn identify(edit tx: Tx, caller: SignedIn<Text>) -> Identity {
-  id = caller.id.to_int() else panic("sign_in gives an account's id")
-  row.required(tx.find<Identity>(Accounts.rows(), id))
+  row.required(tx.find<Identity>(Accounts.rows(), parse_id(caller.id)))
 }
 
 // Anyone who is signed in. Only an operator has no team.
@@ -134,6 +137,7 @@ pub fn targets_to_change(_: Operator) -> sql.Writable<Targets, sql.Everyone> { T
 pub check LockedTarget {
   pub readonly id: Int,
   pub readonly ceiling: Rate,
+  pub readonly is_stopped: Bool,
   pub readonly now: Moment,
 }
 
@@ -142,8 +146,10 @@ data Ceiling is Row { id: Int, ceiling: Rate }
 pub fn lock_target(edit tx: Tx, id: Int) -> LockedTarget {
   target = error.found(tx.find_for_update<Ceiling>(Targets.rows(), id))
 
-  // The time is read after the wait for the lock, which may have been long.
-  locked = LockedTarget { id, ceiling: target.ceiling, now: now(edit tx) }
+  // These need statements of their own, since the one that waited for the lock sees the other
+  // tables, and the time, as they were before the wait.
+  is_stopped = not stops_in_force(edit tx, id).is_empty()
+  locked = LockedTarget { id, ceiling: target.ceiling, is_stopped, now: now(edit tx) }
 
   // For the rest of the transaction, the status `live` can be taken at its word. And a lease whose
   // rate is given to another can't come back if the clock is set back.
@@ -197,4 +203,22 @@ pub fn visible_leases(viewer: Viewer) -> sql.Rows<Leases> {
 // Every team's, since a target's rules are about them all.
 pub fn leases_on(target: LockedTarget) -> sql.Writable<Leases, sql.Everyone> {
   Leases.rows().restrict_to("target_id = {target.id}")
+}
+
+// ## Emergency stops
+
+pub type Stops {}
+Stops is tables.Shared { name = "emergency_stop" }
+
+// Everyone who is signed in may see every stop.
+pub fn stops() -> sql.Rows<Stops> { Stops.rows().read_only() }
+
+pub fn stops_in_force(edit tx: Tx, target_id: Int) -> List<Int> {
+  tx.all<Int>("""
+    select id from {stops()} where target_id = {target_id} and lifted_at is null order by id
+    """)
+}
+
+pub fn stops_on(_: Operator, target: LockedTarget) -> sql.Writable<Stops, sql.Everyone> {
+  Stops.rows().restrict_to("target_id = {target.id}")
 }

@@ -138,5 +138,29 @@ pub Migrations is db.Schema {
           or expires_at <= (select ends_at from reservation where id = lease.reservation_id)
         """,
     ),
+    db.step(
+      "create_emergency_stop",
+      """
+        create table emergency_stop (
+          id bigserial primary key,
+          target_id bigint not null references target,
+          ordered_by bigint not null references account,
+          ordered_at timestamptz not null,
+          revoked_leases bigint not null,
+          liftable_at timestamptz not null,
+          lifted_by bigint references account,
+          lifted_at timestamptz check (lifted_at >= liftable_at),
+          check ((lifted_by is null) = (lifted_at is null)));
+        create index stop_by_target on emergency_stop (target_id, id)
+        """,
+    ),
+    db_rules.always(
+      "stopped_target_has_no_lease",
+      "target",
+      """
+        not exists (select 1 from emergency_stop where target_id = target.id and lifted_at is null)
+          or not exists (select 1 from lease where target_id = target.id and status = 'live')
+        """,
+    ),
   ]
 }

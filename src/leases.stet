@@ -56,7 +56,7 @@ data NewLease is Json { reservation_id: Int, rate: Rate }
 fn take_lease(member: Member, edit tx: Tx, new: NewLease) -> Created<LeaseView> {
   (target, reservation) = reservations.lock(edit tx, member.viewer(), new.reservation_id)
   usage = usage_of(edit tx, target, reservation.id)
-  expires_at = leasing.grant(reservation.terms(), usage, new.rate, target.now) catch refusal {
+  expires_at = leasing.grant(reservation.terms(target), usage, new.rate, target.now) catch refusal {
     fail conflict(refusal)
   }
 
@@ -102,7 +102,7 @@ fn lock_own_lease(edit tx: Tx, member: Member, id: Int) -> (LockedTarget, Terms,
   if seen.holder_id != member.id { fail error.forbidden("Only the lease's holder may do that.") }
 
   (target, reservation) = reservations.lock(edit tx, member.viewer(), seen.reservation_id)
-  (target, reservation.terms(), row.required(tx.find<Lease>(access.leases_on(target), id)))
+  (target, reservation.terms(target), row.required(tx.find<Lease>(access.leases_on(target), id)))
 }
 
 data Filter is http.Query {

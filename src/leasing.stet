@@ -28,13 +28,14 @@ pub fn Lease.status_at(self, now: Moment) -> Status {
   if @status is :live and now >= @expires_at { :expired } else { @status }
 }
 
-// What a reservation allows.
-pub data Terms { rate: Rate, starts_at: Moment, ends_at: Moment }
+// What a reservation allows, and whether its target is stopped.
+pub data Terms { rate: Rate, starts_at: Moment, ends_at: Moment, is_stopped: Bool }
 
 // The rates of the live leases, and the ceiling of the target that they're on.
 pub data Usage is Row { on_reservation: Size, on_target: Size, ceiling: Rate }
 
 pub table Refusal         | message: Literal {
+  target_stopped          | "The target is under an emergency stop."
   reservation_not_started | "The reservation hasn't begun."
   reservation_ended       | "The reservation has ended."
   reservation_full        | "The reservation's live leases would add up to more than its rate."
@@ -44,10 +45,14 @@ pub table Refusal         | message: Literal {
   lease_revoked           | "The lease was revoked. Stop sending."
 }
 
+spec fn is_open(terms: Terms, now: Moment) -> Bool {
+  not terms.is_stopped and terms.starts_at <= now < terms.ends_at
+}
+
 // Returns when a new lease of this rate expires.
 pub fn grant(terms: Terms, usage: Usage, rate: Rate, now: Moment) -> Moment {
   claim succeeds
-    == (terms.starts_at <= now < terms.ends_at
+    == (is_open(terms, now)
       and usage.on_reservation + rate <= terms.rate
       and usage.on_target + rate < usage.ceiling)
 
@@ -65,8 +70,7 @@ pub fn grant(terms: Terms, usage: Usage, rate: Rate, now: Moment) -> Moment {
 
 // Returns when the lease expires once it's renewed.
 pub fn renew(lease: Lease, terms: Terms, now: Moment) -> Moment {
-  claim succeeds
-    == (lease.status is :live and now < lease.expires_at and terms.starts_at <= now < terms.ends_at)
+  claim succeeds == (lease.status is :live and now < lease.expires_at and is_open(terms, now))
   claim if lease.status is :revoked { fails Refusal.lease_revoked }
 
   // The generator may never get this reply, so the time that it was promised before still counts.
@@ -84,6 +88,7 @@ pub fn renew(lease: Lease, terms: Terms, now: Moment) -> Moment {
 }
 
 fn next_expiry(terms: Terms, now: Moment) -> Moment {
+  if terms.is_stopped { fail Refusal.target_stopped }
   if now < terms.starts_at { fail Refusal.reservation_not_started }
   if now >= terms.ends_at { fail Refusal.reservation_ended }
   min(now + lease_length, terms.ends_at)

@@ -1,6 +1,8 @@
 fn at(seconds: Int) -> Moment { Moment.epoch() + 1s * seconds }
 
-fn terms() -> Terms { Terms { rate: 100, starts_at: at(10), ends_at: at(100) } }
+fn terms() -> Terms {
+  Terms { rate: 100, starts_at: at(10), ends_at: at(100), is_stopped: false }
+}
 
 fn leased(rate: Size) -> Usage {
   Usage { on_reservation: rate, on_target: rate, ceiling: 1000 }

@@ -13,6 +13,7 @@ import ./accounts
 import ./database
 import ./leases
 import ./reservations
+import ./stops
 import ./targets
 import ./teams
 
@@ -22,6 +23,7 @@ fn add_routes(edit router: http.Router<Text>) {
   targets.add_routes(edit router)
   reservations.add_routes(edit router)
   leases.add_routes(edit router)
+  stops.add_routes(edit router)
   router.health("/healthz", () => true)
 }
 

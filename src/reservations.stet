@@ -30,8 +30,8 @@ pub data Reservation is Json, Row {
   ends_at: Moment,
 }
 
-pub fn Reservation.terms(self) -> Terms {
-  Terms { rate: @rate, starts_at: @starts_at, ends_at: @ends_at }
+pub fn Reservation.terms(self, target: LockedTarget) -> Terms {
+  Terms { rate: @rate, starts_at: @starts_at, ends_at: @ends_at, is_stopped: target.is_stopped }
 }
 
 // Locks a reservation's target, and returns the reservation as it is after that wait. One that the

@@ -58,3 +58,19 @@ test "the database keeps leases within their reservation, and an ended one ended
     expect_refused("ended_lease_is_final", "update lease set status = 'live'")
   })
 }
+
+test "the database allows no live lease on a stopped target" {
+  with_server(() => {
+    _ = reserve_now(staffed_team("search"), add_target("staging", 1000), 100)
+    stop: Sql = """
+      insert into emergency_stop (target_id, ordered_by, ordered_at, revoked_leases, liftable_at)
+      values (1, 1, now(), 0, now())
+      """
+    execute(insert_lease(1))
+    expect_refused("stopped_target_has_no_lease", stop)
+
+    execute("update lease set status = 'revoked'")
+    execute(stop)
+    expect_refused("stopped_target_has_no_lease", insert_lease(1))
+  })
+}

@@ -99,3 +99,7 @@ pub fn renew(client: TestClient, lease_id: Int) -> Reply {
 pub fn release(client: TestClient, lease_id: Int) -> Reply {
   client.post("/leases/{lease_id}/release", "")
 }
+
+pub fn order_stop(target_id: Int) -> Reply { admin().post("/targets/{target_id}/stops", "") }
+
+pub fn lift(stop_id: Int) -> Reply { admin().post("/stops/{stop_id}/lift", "") }

@@ -1,0 +1,71 @@
+// Operators order emergency stops, and lift them. Each order is a stop of its own, and a target is
+// stopped until all have been lifted, so that lifting one emergency doesn't end another.
+import error
+import json { Json }
+import sql { Row }
+import server/db { Page, Tx }
+import server/http { Created, SignedIn }
+import server/row
+import server/verbs { Verbs }
+import ./access { Operator }
+import ./fields { Paging }
+import ./revoking
+
+pub fn add_routes(edit router: http.Router<Text>) {
+  // An order has to stop the target, even if its key was used for a stop that has been lifted.
+  router.change("POST /targets/:id/stops", order_stop, key: :ignored)
+
+  router.query("GET /targets/:id/stops", list_stops)
+  router.change("POST /stops/:id/lift", lift_stop)
+}
+
+data Stop {
+  id: Int,
+  target_id: Int,
+  ordered_by: Int,
+  ordered_at: Moment,
+  revoked_leases: Int,
+  liftable_at: Moment,
+  lifted_by: Int?,
+  lifted_at: Moment?,
+}
+
+Stop is Json { writes_null = true }
+Stop is Row
+
+// The leases are revoked and the stop is saved together, under the lock that a new lease waits for.
+fn order_stop(operator: Operator, edit tx: Tx, id: Int) -> Created<Stop> {
+  target = access.lock_target(edit tx, id)
+  revoked = revoking.revoke(edit tx, target, access.leases_on(target))
+  Created(row.required(tx.execute_one<Stop>("""
+    insert into {access.stops_on(operator, target)}
+      (target_id, ordered_by, ordered_at, revoked_leases, liftable_at)
+    values ({id}, {access.account_id(operator)}, {target.now}, {revoked.count}, {revoked.quiet_at})
+    returning *
+    """)))
+}
+
+fn list_stops(_: SignedIn<Text>, edit tx: Tx, id: Int, paging: Paging) -> Page<Stop> {
+  _ = error.found(tx.one<Int>("select id from {access.targets()} where id = {id}"))
+  tx.page<Stop>(access.stops().where("target_id = {id}"), "id desc", paging.page())
+}
+
+// A stop that has already been lifted stays as it is.
+fn lift_stop(operator: Operator, edit tx: Tx, id: Int) -> Stop {
+  target_id = error.found(tx.find<Stop>(access.stops(), id)).target_id
+  target = access.lock_target(edit tx, target_id)
+  stops = access.stops_on(operator, target)
+  stop = row.required(tx.find<Stop>(stops, id))
+  if stop.lifted_at is not none { return stop }
+
+  if target.now < stop.liftable_at {
+    fail error.conflict(
+      "Generators may still be sending on revoked leases until {stop.liftable_at}.",
+      code: "still_draining",
+    )
+  }
+
+  lifted = Stop { ..stop, lifted_by: access.account_id(operator), lifted_at: target.now }
+  tx.save(stops, stop, lifted)
+  lifted
+}

@@ -76,6 +76,18 @@ pub Engineer is verbs.Caller<Text> {
   }
 }
 
+// An engineer or an operator.
+pub check Planner { pub readonly viewer: Viewer }
+
+pub Planner is verbs.Caller<Text> {
+  checks = ["not generator"]
+  fn admit(take by: SignedIn<Text>, _: (), edit tx: Tx) -> Planner {
+    who = identify(edit tx, by)
+    if who.role is :generator { fail error.forbidden("A generator may not do that.") }
+    Planner { viewer: Viewer { team_id: who.team_id } }
+  }
+}
+
 // An engineer or a generator.
 pub check Member { pub readonly id: Int, pub readonly team_id: Int }
 
@@ -181,11 +193,22 @@ pub fn own_reservations(
   Reservations.rows().restrict_to("team_id = {engineer.team_id} and target_id = {target.id}")
 }
 
+// Operators may cancel any reservation, and engineers their team's.
+pub fn cancelable_reservations(
+  planner: Planner,
+  target: LockedTarget,
+) -> sql.Writable<Reservations, sql.Everyone> {
+  on_target = Reservations.rows().restrict_to("target_id = {target.id}")
+  team_id = planner.viewer.team_id else return on_target
+  on_target.where("team_id = {team_id}")
+}
+
 // Returns every team's reservations that overlap a span, without saying whose they are.
 pub fn loads(edit tx: Tx, target_id: Int, from: Moment, until: Moment) -> List<Load> {
   tx.all<Load>("""
     select rate, starts_at, ends_at from {Reservations.rows()}
     where target_id = {target_id} and ends_at > {from} and starts_at < {until}
+      and starts_at < ends_at
     """)
 }
 

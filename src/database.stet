@@ -162,5 +162,14 @@ pub Migrations is db.Schema {
           or not exists (select 1 from lease where target_id = target.id and status = 'live')
         """,
     ),
+    db.step("add_reservation_canceled_at", "alter table reservation add canceled_at timestamptz"),
+    db_rules.always(
+      "canceled_booking_has_no_lease",
+      "lease",
+      """
+        status <> 'live'
+          or (select canceled_at from reservation where id = lease.reservation_id) is null
+        """,
+    ),
   ]
 }

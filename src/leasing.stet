@@ -29,13 +29,20 @@ pub fn Lease.status_at(self, now: Moment) -> Status {
 }
 
 // What a reservation allows, and whether its target is stopped.
-pub data Terms { rate: Rate, starts_at: Moment, ends_at: Moment, is_stopped: Bool }
+pub data Terms {
+  rate: Rate,
+  starts_at: Moment,
+  ends_at: Moment,
+  is_canceled: Bool,
+  is_stopped: Bool,
+}
 
 // The rates of the live leases, and the ceiling of the target that they're on.
 pub data Usage is Row { on_reservation: Size, on_target: Size, ceiling: Rate }
 
 pub table Refusal         | message: Literal {
   target_stopped          | "The target is under an emergency stop."
+  reservation_canceled    | "The reservation was canceled."
   reservation_not_started | "The reservation hasn't begun."
   reservation_ended       | "The reservation has ended."
   reservation_full        | "The reservation's live leases would add up to more than its rate."
@@ -46,7 +53,7 @@ pub table Refusal         | message: Literal {
 }
 
 spec fn is_open(terms: Terms, now: Moment) -> Bool {
-  not terms.is_stopped and terms.starts_at <= now < terms.ends_at
+  not terms.is_stopped and not terms.is_canceled and terms.starts_at <= now < terms.ends_at
 }
 
 // Returns when a new lease of this rate expires.
@@ -89,6 +96,7 @@ pub fn renew(lease: Lease, terms: Terms, now: Moment) -> Moment {
 
 fn next_expiry(terms: Terms, now: Moment) -> Moment {
   if terms.is_stopped { fail Refusal.target_stopped }
+  if terms.is_canceled { fail Refusal.reservation_canceled }
   if now < terms.starts_at { fail Refusal.reservation_not_started }
   if now >= terms.ends_at { fail Refusal.reservation_ended }
   min(now + lease_length, terms.ends_at)

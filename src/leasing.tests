@@ -1,7 +1,7 @@
 fn at(seconds: Int) -> Moment { Moment.epoch() + 1s * seconds }
 
 fn terms() -> Terms {
-  Terms { rate: 100, starts_at: at(10), ends_at: at(100), is_stopped: false }
+  Terms { rate: 100, starts_at: at(10), ends_at: at(100), is_canceled: false, is_stopped: false }
 }
 
 fn leased(rate: Size) -> Usage {

@@ -1,4 +1,4 @@
-// Engineers reserve a rate on a target for a span of time.
+// Engineers reserve a rate on a target for a span of time, which can be canceled.
 import error
 import json { Json }
 import sql { Row }
@@ -6,32 +6,44 @@ import server/db { Page, Tx }
 import server/http { Created }
 import server/row
 import server/verbs { Verbs }
-import ./access { Engineer, LockedTarget, Viewer }
+import ./access { Engineer, LockedTarget, Planner, Viewer }
 import ./capacity { Load }
 import ./fields { Paging, Rate, Time }
 import ./leasing { Terms }
+import ./revoking
 
 pub fn add_routes(edit router: http.Router<Text>) {
   router.change("POST /reservations", book)
   router.read("GET /reservations", list_reservations)
   router.read("GET /reservations/:id", show_reservation)
+  router.change("POST /reservations/:id/cancel", cancel)
 }
 
 // For each team on each target. A booking reads all that it overlaps while the target is locked,
 // so without a limit, one team could slow everyone's renewals.
 const max_unfinished = 1000
 
-pub data Reservation is Json, Row {
+pub data Reservation {
   id: Int,
   target_id: Int,
   team_id: Int,
   rate: Rate,
   starts_at: Moment,
   ends_at: Moment,
+  canceled_at: Moment?,
 }
 
+pub Reservation is Json { writes_null = true }
+pub Reservation is Row
+
 pub fn Reservation.terms(self, target: LockedTarget) -> Terms {
-  Terms { rate: @rate, starts_at: @starts_at, ends_at: @ends_at, is_stopped: target.is_stopped }
+  Terms {
+    rate: @rate,
+    starts_at: @starts_at,
+    ends_at: @ends_at,
+    is_canceled: @canceled_at is not none,
+    is_stopped: target.is_stopped,
+  }
 }
 
 // Locks a reservation's target, and returns the reservation as it is after that wait. One that the
@@ -66,11 +78,29 @@ fn book(engineer: Engineer, edit tx: Tx, new: NewReservation) -> Created<Reserva
 
 fn check_quota(edit tx: Tx, engineer: Engineer, target: LockedTarget) {
   unfinished = row.required(tx.one<Int>("""
-    select count(*) from {access.own_reservations(engineer, target)} where ends_at > {target.now}
+    select count(*) from {access.own_reservations(engineer, target)}
+    where ends_at > {target.now} and canceled_at is null
     """))
   if unfinished >= max_unfinished {
     fail error.conflict("Your team has too many reservations on this target.", code: "over_quota")
   }
+}
+
+// Revokes the reservation's leases, and brings its end forward to when the last of them would have
+// run out. One that hasn't begun is left with no time at all.
+fn cancel(planner: Planner, edit tx: Tx, id: Int) -> Reservation {
+  (target, reservation) = lock(edit tx, planner.viewer, id)
+  if reservation.canceled_at is not none { return reservation }
+  if reservation.ends_at <= target.now {
+    fail error.conflict("The reservation has ended.", code: "reservation_ended")
+  }
+
+  leases = access.leases_on(target).where("reservation_id = {id}")
+  revoked = revoking.revoke(edit tx, target, leases)
+  ends_at = max(reservation.starts_at, revoked.quiet_at)
+  canceled = Reservation { ..reservation, ends_at, canceled_at: target.now }
+  tx.save(access.cancelable_reservations(planner, target), reservation, canceled)
+  canceled
 }
 
 data Filter is http.Query { target_id: Int? = none, ends_after: Time? = none }

@@ -53,6 +53,7 @@ test "the database keeps leases within their reservation, and an ended one ended
     expect_refused("ended_lease_is_final", "update lease set rate = rate + 1")
     expect_refused("lease_ends_with_reservation", "update lease set expires_at = {hour(13)}")
     expect_refused("lease_ends_with_reservation", "update reservation set ends_at = starts_at")
+    expect_refused("canceled_booking_has_no_lease", "update reservation set canceled_at = now()")
 
     execute("update lease set status = 'revoked'")
     expect_refused("ended_lease_is_final", "update lease set status = 'live'")

@@ -103,3 +103,7 @@ pub fn release(client: TestClient, lease_id: Int) -> Reply {
 pub fn order_stop(target_id: Int) -> Reply { admin().post("/targets/{target_id}/stops", "") }
 
 pub fn lift(stop_id: Int) -> Reply { admin().post("/stops/{stop_id}/lift", "") }
+
+pub fn cancel(client: TestClient, reservation_id: Int) -> Reply {
+  client.post("/reservations/{reservation_id}/cancel", "")
+}

@@ -223,6 +223,8 @@ pub fn visible_leases(viewer: Viewer) -> sql.Rows<Leases> {
   Leases.rows().where("team_id = {team_id}").read_only()
 }
 
+pub fn all_leases(_: Operator) -> sql.Rows<Leases> { Leases.rows().read_only() }
+
 // Every team's, since a target's rules are about them all.
 pub fn leases_on(target: LockedTarget) -> sql.Writable<Leases, sql.Everyone> {
   Leases.rows().restrict_to("target_id = {target.id}")

@@ -13,6 +13,7 @@ import ./accounts
 import ./database
 import ./leases
 import ./reservations
+import ./status
 import ./stops
 import ./targets
 import ./teams
@@ -24,6 +25,7 @@ fn add_routes(edit router: http.Router<Text>) {
   reservations.add_routes(edit router)
   leases.add_routes(edit router)
   stops.add_routes(edit router)
+  status.add_routes(edit router)
   router.health("/healthz", () => true)
 }
 

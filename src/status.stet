@@ -1,0 +1,53 @@
+// Tells an operator who is loading a target now, and how much room it has left.
+import error
+import json { Json }
+import sql { Row }
+import server/db { Tx }
+import server/http
+import server/verbs { Verbs }
+import ./access { Operator }
+import ./capacity
+import ./fields { Rate }
+
+pub fn add_routes(edit router: http.Router<Text>) {
+  router.query("GET /targets/:id/status", show_status)
+}
+
+data Holder is Json, Row { team_id: Int, name: Text, leases: Int, rate: Size }
+
+data TargetStatus is Json {
+  at: Moment,
+  ceiling: Rate,
+  stops: List<Int>,  // those in force
+  reserved_rate: Int,
+  reservable_rate: Int,
+  leased_rate: Int,
+  unleased_rate: Int,
+  teams: List<Holder>,
+}
+
+fn show_status(operator: Operator, edit tx: Tx, id: Int) -> TargetStatus {
+  ceiling = error.found(tx.one<Rate>("select ceiling from {access.targets()} where id = {id}"))
+  now = access.now(edit tx)
+  next_instant = now + 1us
+  loads = access.loads(edit tx, id, now, next_instant)
+
+  teams = tx.all<Holder>("""
+    select team.id as team_id, team.name, count(*) as leases, sum(lease.rate) as rate
+    from {access.all_leases(operator)} join {access.teams(operator)} on team.id = lease.team_id
+    where lease.target_id = {id} and lease.status = 'live' and lease.expires_at > {now}
+    group by team.id, team.name order by team.id
+    """)
+  leased_rate = teams.sum(team => team.rate)
+
+  TargetStatus {
+    at: now,
+    ceiling,
+    stops: access.stops_in_force(edit tx, id),
+    reserved_rate: capacity.peak(loads, now, next_instant).rate,
+    reservable_rate: capacity.headroom(ceiling, loads, now, next_instant),
+    leased_rate,
+    unleased_rate: ceiling - 1 - leased_rate,
+    teams,
+  }
+}

@@ -1,0 +1,57 @@
+// These find each route by themselves, including any that's added later.
+import keys
+import server/access_test { Customer }
+import server/request_search
+import server/scenarios
+import server/test_db
+import ./helpers {
+  add_target, admin, book, cancel, hour, lift, order_stop, release, renew, reserve_now, set_ceiling,
+  staffed_team, take_lease, with_server,
+}
+
+with scenarios
+with Keys, keys.KeyChecks = helpers.server_keys()
+
+fn set_up_team(name: Str) -> Customer {
+  (team, target) = (staffed_team(name), add_target(name, 9))
+  _ = lift(order_stop(target).int_at("id"))
+  _ = set_ceiling(target, 10)
+  _ = team.engineer.get("/targets/{target}/capacity?ends_at={hour(24)}")
+  _ = cancel(team.engineer, book(team, target, 2, hour(13), hour(14)).int_at("id"))
+
+  reservation = reserve_now(team, target, 6)
+  for client in [team.engineer, team.generator] {
+    _ = release(client, take_lease(client, reservation, 1).int_at("id"))
+    _ = renew(client, take_lease(client, reservation, 1).int_at("id"))
+  }
+
+  members = [team.engineer, team.generator]
+  Customer {
+    people: members,
+    staff: [admin()],
+    staff_only: ["/teams", "/accounts/*", "POST PUT /targets/*", "/targets/:id/status", "/stops/*"],
+    refused: [(team.generator, "POST /reservations/*")],
+    never_changes: [
+      (members, "select * from target"),
+      (members, "select * from emergency_stop"),
+      (members, "select id, role, team_id, token_hash::text from account"),
+    ],
+  }
+}
+
+test "each route keeps teams apart" {
+  set_time_limit(5m)
+  access_test.run(with_server, set_up_team, read_rows: test_db.rows, except: [
+    :shared("GET /targets"),
+    :shared("GET /targets/:id"),
+    :shared("GET /targets/:id/capacity"),
+    :shared("GET /targets/:id/stops"),
+    :shared_input("POST /reservations", "target_id"),
+  ])
+}
+
+// A request that got past a handler's checks would break one of the database's rules.
+test "no request breaks a rule or gets a 500" (seed: request_search.Seed) {
+  set_time_limit(5m)
+  request_search.run(with_server, seed, set_up_team, requests: 300)
+}

@@ -1,0 +1,187 @@
+// Runs generated actions on the server and on a plain model of one target, which adds up its
+// reservations second by second.
+import keys
+import server/scenarios { kill, move_clock, start }
+import ./helpers {
+  Team, add_target, admin, book, cancel, hour, lift, order_stop, release, renew, set_ceiling,
+  staffed_team, take_lease, with_server,
+}
+
+with scenarios
+with Keys, keys.KeyChecks = helpers.server_keys()
+
+type Few = Int where 0 <= it <= 2
+type Amount = Int where 1 <= it <= 4
+
+// Actions pick a reservation, a lease or a stop by counting back from the newest.
+type Action =
+  | book(ticks_ahead: Few, ticks: Amount, rate: Amount)
+  | cancel(Few)
+  | take_lease(Few, rate: Amount)
+  | renew(Few)
+  | release(Few)
+  | set_ceiling(Amount)
+  | stop
+  | lift(Few)
+  | tick
+  | crash
+
+type Actions = List<Action> where it.size <= 30
+
+// Times are in seconds. Reservations begin and end on a tick, and actions come 5 seconds after one,
+// so that the moments which the requests themselves take decide nothing.
+const tick = 20
+const horizon = 40 * tick
+
+data Booking { rate: Int, from: Int, until: Int, is_canceled: Bool = false }
+data Lease { booking: Int, rate: Int, until: Int }
+data Stop { liftable_at: Int, is_lifted: Bool = false }
+
+data Model {
+  now: Int = 5,
+  ceiling: Int = 7,
+  bookings: List<Booking> = [],
+  leases: List<Lease> = [],
+  stops: List<Stop> = [],
+}
+
+fn Model.reserved(self, second: Int) -> Int {
+  @bookings.filter(booking => booking.from <= second < booking.until).sum(booking => booking.rate)
+}
+
+fn Model.live(self) -> List<Lease> { @leases.filter(lease => lease.until > @now) }
+
+fn Model.is_lawful(self) -> Bool {
+  for second in @now..horizon {
+    if @reserved(second) >= @ceiling { return false }
+  }
+
+  for index, booking in @bookings {
+    leased = @live().filter(lease => lease.booking == index).sum(lease => lease.rate)
+    is_open = booking.from <= @now < booking.until and not booking.is_canceled
+    if leased > if is_open { booking.rate } else { 0 } { return false }
+  }
+
+  @live().is_empty() or @stops.all(stop => stop.is_lifted)
+}
+
+// Takes the change if it keeps the rules, and says whether it did.
+fn Model.attempt(edit self, change: fn(edit Model)) -> Bool {
+  var changed = copy self
+  change(edit changed)
+  if not changed.is_lawful() { return false }
+  self = changed
+  true
+}
+
+// Returns when the last of the revoked leases would have run out.
+fn Model.revoke(edit self, is_revoked: fn(Lease) -> Bool) -> Int {
+  var last = @now
+  for edit lease in @leases {
+    if not is_revoked(lease) { continue }
+    last = max(last, lease.until)
+    lease.until = 0
+  }
+
+  last
+}
+
+fn pick(back: Few, count: Int) -> Int? {
+  if count == 0 { none } else { count - 1 - back % count }
+}
+
+// Takes the action in both, and returns the server's status and the one that the model expects.
+fn act(edit model: Model, team: Team, action: Action) -> (Int, Int)? {
+  match action {
+    :book(ticks_ahead, ticks, rate) => {
+      from = (model.now / tick + ticks_ahead) * tick
+      until = from + ticks * tick
+      fits = model.attempt(next => next.bookings.push(Booking { rate, from, until }))
+      reply = book(team, 1, rate, hour(10) + 1s * from, hour(10) + 1s * until)
+      (reply.status(), if fits { 201 } else { 409 })
+    }
+    :cancel(back) => {
+      index = try pick(back, model.bookings.size)
+      booking = copy model.bookings[index]
+      has_ended = booking.until <= model.now and not booking.is_canceled
+      if not has_ended and not booking.is_canceled {
+        until = model.revoke(lease => lease.booking == index)
+        model.bookings[index] = Booking { ..booking, until, is_canceled: true }
+      }
+
+      (cancel(team.engineer, index + 1).status(), if has_ended { 409 } else { 200 })
+    }
+    :take_lease(back, rate) => {
+      booking = try pick(back, model.bookings.size)
+      until = min(model.now + 30, model.bookings[booking].until)
+      is_given = until > model.now
+        and model.attempt(next => next.leases.push(Lease { booking, rate, until }))
+      (take_lease(team.generator, booking + 1, rate).status(), if is_given { 201 } else { 409 })
+    }
+    :renew(back) => {
+      index = try pick(back, model.leases.size)
+      edit lease = model.leases[index]
+      is_live = lease.until > model.now
+      if is_live {
+        lease.until = min(model.now + 30, model.bookings[lease.booking].until)
+      }
+
+      (renew(team.generator, index + 1).status(), if is_live { 200 } else { 409 })
+    }
+    :release(back) => {
+      index = try pick(back, model.leases.size)
+      model.leases[index].until = 0
+      (release(team.generator, index + 1).status(), 200)
+    }
+    :set_ceiling(amount) => {
+      is_set = model.attempt(next => next.ceiling = 2 * amount)
+      (set_ceiling(1, 2 * amount).status(), if is_set { 200 } else { 409 })
+    }
+    :stop => {
+      liftable_at = model.revoke(_ => true)
+      model.stops.push(Stop { liftable_at })
+      (order_stop(1).status(), 201)
+    }
+    :lift(back) => {
+      index = try pick(back, model.stops.size)
+      is_lifted = model.stops[index].liftable_at <= model.now
+      model.stops[index].is_lifted = is_lifted
+      (lift(index + 1).status(), if is_lifted { 200 } else { 409 })
+    }
+    :tick => {
+      model.now += tick
+      set_clock(model.now)
+      none
+    }
+    :crash => {
+      kill()
+      start([])
+      none
+    }
+  }
+}
+
+fn set_clock(second: Int) {
+  move_clock(hour(10) + 1s * second - Moment.from_ms(scenarios.checkpoint().at))
+}
+
+test "the server agrees with a plain model" (actions: Actions) {
+  set_time_limit(5m)
+  with_server(() => {
+    var model = Model {}
+    team = staffed_team("search")
+    _ = add_target("staging", model.ceiling)
+    set_clock(model.now)
+
+    // Most actions need a reservation and a lease to act on.
+    opening: List<Action> = [:book(0, 4, 4), :take_lease(0, 2)]
+    for action in opening + actions {
+      if act(edit model, team, action) is some((status, expected)) { expect status == expected }
+
+      now = admin().get("/targets/1/status")
+      expect now.int_at("reserved_rate") == model.reserved(model.now)
+      expect now.int_at("leased_rate") == model.live().sum(lease => lease.rate)
+      expect now.int_at("stops.size") == model.stops.count(stop => not stop.is_lifted)
+    }
+  })
+}

@@ -14,16 +14,25 @@ with Keys, keys.KeyChecks = helpers.server_keys()
 
 fn set_up_team(name: Str) -> Customer {
   (team, target) = (staffed_team(name), add_target(name, 9))
-  _ = lift(order_stop(target).int_at("id"))
+  for _ in 0..2 { _ = lift(order_stop(target).int_at("id")) }
   _ = set_ceiling(target, 10)
   _ = team.engineer.get("/targets/{target}/capacity?ends_at={hour(24)}")
   _ = cancel(team.engineer, book(team, target, 2, hour(13), hour(14)).int_at("id"))
+  _ = book(team, target, 2, hour(13), hour(14))
 
   reservation = reserve_now(team, target, 6)
   for client in [team.engineer, team.generator] {
     _ = release(client, take_lease(client, reservation, 1).int_at("id"))
     _ = renew(client, take_lease(client, reservation, 1).int_at("id"))
   }
+
+  // The test can't make up a page's cursor, or an account that has no team.
+  _ = add_target("{name} spare", 9)
+  for path in ["/targets", "/targets/{target}/stops", "/reservations", "/leases"] {
+    _ = team.engineer.get("{path}?after={team.engineer.get("{path}?limit=1").text_at("next")}")
+  }
+
+  _ = helpers.add_account("{name}-operator", "operator", none)
 
   members = [team.engineer, team.generator]
   Customer {

@@ -1,0 +1,63 @@
+#!/usr/bin/env python3
+"""Sends each route that reads many rows to a crowded target, and prints how long it takes."""
+import os
+import subprocess
+import time
+
+from service import ADMIN, add_engineer, call, must, servers
+
+TEAMS = 50  # Each has its full quota of reservations, and they all overlap.
+LIVE_LEASES = 20_000
+ENDED_LEASES = 200_000
+FAR = "2999-01-01T00:00:00Z"
+
+
+def timed(token, method, path, body=None, status=200):
+    began = time.monotonic()
+    answer, reply = call(token, method, path, body)
+    print(f"{time.monotonic() - began:6.2f} s  {method} {path}")
+    assert answer == status, (answer, reply)
+    return reply
+
+
+with servers(1):
+    engineers = [add_engineer(f"team {n}") for n in range(TEAMS + 1)]
+    must(ADMIN, "POST", "/targets", {"name": "staging", "ceiling": 1_000_000_000})
+    newest = engineers[-1]
+    mine = must(newest, "POST", "/reservations", {"target_id": 1, "rate": 100_000, "ends_at": FAR})
+
+    # The rules would check each row against all the others, so they're off while it's filled.
+    subprocess.run(["psql", "-q", "-v", "ON_ERROR_STOP=1", os.environ["DATABASE_URL"]], check=True, text=True, input=f"""
+        alter table reservation disable trigger user;
+        alter table lease disable trigger user;
+        insert into reservation (target_id, team_id, rate, starts_at, ends_at)
+          select 1, team, 10000, now() - random() * interval '1 day', now() + (1 + random()) * interval '1 day'
+          from generate_series(1, {TEAMS}) team, generate_series(1, 1000);
+        insert into lease (reservation_id, target_id, team_id, holder_id, rate, status, expires_at)
+          select {mine['id']}, 1, {mine['team_id']}, 1, 1, 'expired', now() from generate_series(1, {ENDED_LEASES});
+        insert into lease (reservation_id, target_id, team_id, holder_id, rate, expires_at)
+          select {mine['id']}, 1, {mine['team_id']}, 1, 1, now() + interval '1h' from generate_series(1, {LIVE_LEASES});
+        alter table reservation enable trigger user;
+        alter table lease enable trigger user;
+        analyze reservation, lease;
+        """)
+    reserved = 100_000 + TEAMS * 1000 * 10_000
+
+    room = timed(newest, "GET", f"/targets/1/capacity?ends_at={FAR}")["reservable_rate"]
+    assert room == 999_999_999 - reserved
+    booking = {"target_id": 1, "rate": room, "ends_at": FAR}
+    assert timed(engineers[0], "POST", "/reservations", booking, 409)["code"] == "over_quota"
+    assert timed(newest, "POST", "/reservations", {**booking, "rate": room + 1}, 409)["code"] == "over_ceiling"
+    last = timed(newest, "POST", "/reservations", booking, 201)
+    timed(newest, "POST", f"/reservations/{last['id']}/cancel")
+    timed(ADMIN, "PUT", "/targets/1/ceiling", {"ceiling": reserved + 1})
+
+    lease = timed(newest, "POST", "/leases", {"reservation_id": mine["id"], "rate": 1}, 201)
+    timed(newest, "POST", f"/leases/{lease['id']}/renew")
+    timed(newest, "POST", f"/leases/{lease['id']}/release")
+    assert len(timed(ADMIN, "GET", "/leases?target_id=1&only_live=true")["items"]) == 100
+    assert len(timed(ADMIN, "GET", "/reservations?target_id=1")["items"]) == 100
+    assert timed(ADMIN, "GET", "/targets/1/status")["leased_rate"] == LIVE_LEASES
+
+    assert timed(ADMIN, "POST", "/targets/1/stops", status=201)["revoked_leases"] == LIVE_LEASES
+    timed(newest, "POST", f"/reservations/{mine['id']}/cancel")

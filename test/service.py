@@ -1,0 +1,66 @@
+"""What the scripts share: starting the built server, and calling it."""
+import contextlib
+import http.client
+import json
+import os
+import secrets
+import subprocess
+import time
+from concurrent.futures import ThreadPoolExecutor
+
+ADMIN = secrets.token_hex(16)
+PORT = int(os.environ["PORT"])
+
+
+def call(token, method, path, body=None, copy=0):
+    """Returns the status and the JSON body of a reply from one copy of the server."""
+    with contextlib.closing(http.client.HTTPConnection("127.0.0.1", PORT + copy, timeout=60)) as link:
+        headers = {"authorization": f"Bearer {token}", "content-type": "application/json"}
+        link.request(method, path, None if body is None else json.dumps(body), headers)
+        reply = link.getresponse()
+        return reply.status, json.loads(reply.read() or "null")
+
+
+def must(token, method, path, body=None, copy=0):
+    status, reply = call(token, method, path, body, copy)
+    assert status in (200, 201), (method, path, status, reply)
+    return reply
+
+
+def together(count, action, workers=32):
+    with ThreadPoolExecutor(workers) as pool:
+        return list(pool.map(action, range(count)))
+
+
+def add_engineer(team_name):
+    """Adds a team, and returns the token of an engineer in it."""
+    team = must(ADMIN, "POST", "/teams", {"name": team_name})
+    account = must(ADMIN, "POST", "/accounts", {"name": "eng", "role": "engineer", "team_id": team["id"]})
+    return must(ADMIN, "POST", f"/accounts/{account['id']}/token")["token"]
+
+
+def wait_until_serving(copy):
+    for _ in range(600):
+        with contextlib.suppress(OSError):
+            if call(ADMIN, "GET", "/teams", copy=copy)[0] == 200:
+                return
+        time.sleep(0.1)
+    raise AssertionError("the server didn't start")
+
+
+@contextlib.contextmanager
+def servers(count):
+    """Runs that many copies of the server on one database."""
+    running = []
+    try:
+        for copy in range(count):
+            settings = {**os.environ, "PORT": str(PORT + copy), "ADMIN_TOKEN": ADMIN}
+            with open(f"server-{copy}.log", "w") as log:
+                running.append(subprocess.Popen([os.environ["PROGRAM"]], env=settings, stderr=log))
+        for copy in range(count):
+            wait_until_serving(copy)
+        yield
+    finally:
+        for server in running:
+            server.kill()
+            server.wait()

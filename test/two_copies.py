@@ -1,0 +1,58 @@
+#!/usr/bin/env python3
+"""Races bookings, leases and an emergency stop across two copies of the built server."""
+import threading
+import time
+
+from service import ADMIN, add_engineer, call, must, servers, together
+
+FAR = "2999-01-01T00:00:00Z"
+
+with servers(2):
+    engineers = [add_engineer("search"), add_engineer("ads")]
+    target = must(ADMIN, "POST", "/targets", {"name": "staging", "ceiling": 1_000_000})["id"]
+
+    # Ten would reach the ceiling, so nine fit.
+    booking = {"target_id": target, "rate": 100_000, "ends_at": FAR}
+    replies = together(64, lambda i: call(engineers[i // 2 % 2], "POST", "/reservations", booking, i % 2))
+    assert sorted(status for status, _ in replies) == [201] * 9 + [409] * 55, replies
+    held = [(engineers[i // 2 % 2], reply["id"]) for i, (status, reply) in enumerate(replies) if status == 201]
+
+    token, reservation = held[0]
+    lease = {"reservation_id": reservation, "rate": 10_000}
+    replies = together(64, lambda i: call(token, "POST", "/leases", lease, i % 2))
+    assert sorted(status for status, _ in replies) == [201] * 10 + [409] * 54, replies
+
+    # Generators take and renew leases flat out, and the stop comes in the middle.
+    stop_answered = threading.Event()
+
+    def generate(index):
+        token, reservation = held[1 + index % 8]
+        given = []
+        while True:
+            was_stopped = stop_answered.is_set()
+            status, reply = call(token, "POST", "/leases", {"reservation_id": reservation, "rate": 1}, index % 2)
+            if status != 201:
+                assert (status, reply["code"]) == (409, "target_stopped"), reply
+                break
+            assert not was_stopped, "a lease was given after the stop"
+            given.append(reply["id"])
+            status, reply = call(token, "POST", f"/leases/{reply['id']}/renew", copy=1 - index % 2)
+            assert status == 200 or reply["code"] == "lease_revoked", reply
+
+        for lease_id in given:
+            status, reply = call(token, "POST", f"/leases/{lease_id}/renew", copy=index % 2)
+            assert (status, reply["code"]) == (409, "lease_revoked"), reply
+        return len(given)
+
+    def order_stop():
+        time.sleep(2)
+        began = time.monotonic()
+        stop = must(ADMIN, "POST", f"/targets/{target}/stops")
+        stop_answered.set()
+        print(f"the stop took {time.monotonic() - began:.2f} s")
+        return stop["revoked_leases"]
+
+    revoked, *given = together(25, lambda i: generate(i) if i else order_stop())
+    print(f"it revoked {revoked} leases")
+    assert revoked == 10 + sum(given), (revoked, given)
+    assert must(ADMIN, "GET", f"/targets/{target}/status", copy=1)["teams"] == []

@@ -161,15 +161,7 @@ pub fn lock_target(edit tx: Tx, id: Int) -> LockedTarget {
   // These need statements of their own, since the one that waited for the lock sees the other
   // tables, and the time, as they were before the wait.
   is_stopped = not stops_in_force(edit tx, id).is_empty()
-  locked = LockedTarget { id, ceiling: target.ceiling, is_stopped, now: now(edit tx) }
-
-  // For the rest of the transaction, the status `live` can be taken at its word. And a lease whose
-  // rate is given to another can't come back if the clock is set back.
-  tx.execute("""
-    update {leases_on(locked)} set status = 'expired'
-    where status = 'live' and expires_at <= {locked.now}
-    """)
-  locked
+  LockedTarget { id, ceiling: target.ceiling, is_stopped, now: now(edit tx) }
 }
 
 // Returns the database's time, so that all copies of the server go by one clock.

@@ -6,6 +6,7 @@ import server/http { Created }
 import server/row
 import server/verbs { Verbs }
 import ./access { LockedTarget, Member, Viewer }
+import ./ending
 import ./fields { Paging, Rate }
 import ./leasing { Lease, Refusal, Status, Terms, Usage }
 import ./reservations
@@ -60,6 +61,8 @@ fn take_lease(member: Member, edit tx: Tx, new: NewLease) -> Created<LeaseView> 
     fail conflict(refusal)
   }
 
+  // The new lease may be taking a lapsed one's rate.
+  ending.mark_expired(edit tx, target)
   lease = row.required(tx.execute_one<Lease>("""
     insert into {access.leases_on(target)}
       (reservation_id, target_id, team_id, holder_id, rate, expires_at)
@@ -73,7 +76,7 @@ fn usage_of(edit tx: Tx, target: LockedTarget, reservation_id: Int) -> Usage {
   row.required(tx.one<Usage>("""
     select coalesce(sum(rate) filter (where reservation_id = {reservation_id}), 0) as on_reservation,
       coalesce(sum(rate), 0) as on_target, {target.ceiling}::bigint as ceiling
-    from {access.leases_on(target)} where status = 'live'
+    from {access.leases_on(target)} where status = 'live' and expires_at > {target.now}
     """))
 }
 
@@ -88,7 +91,7 @@ fn renew_lease(member: Member, edit tx: Tx, id: Int) -> LeaseView {
 // The holder says that it has stopped sending. A lease that has already ended stays as it is.
 fn release_lease(member: Member, edit tx: Tx, id: Int) -> LeaseView {
   (target, _, lease) = lock_own_lease(edit tx, member, id)
-  if lease.status is not :live { return view_of(lease, target.now) }
+  if lease.status_at(target.now) is not :live { return view_of(lease, target.now) }
 
   released = Lease { ..lease, status: :released }
   tx.save(access.leases_on(target), lease, released)

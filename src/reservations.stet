@@ -8,9 +8,9 @@ import server/row
 import server/verbs { Verbs }
 import ./access { Engineer, LockedTarget, Planner, Viewer }
 import ./capacity { Load }
+import ./ending
 import ./fields { Paging, Rate, Time }
 import ./leasing { Terms }
-import ./revoking
 
 pub fn add_routes(edit router: http.Router<Text>) {
   router.change("POST /reservations", book)
@@ -96,7 +96,7 @@ fn cancel(planner: Planner, edit tx: Tx, id: Int) -> Reservation {
   }
 
   leases = access.leases_on(target).where("reservation_id = {id}")
-  revoked = revoking.revoke(edit tx, target, leases)
+  revoked = ending.revoke(edit tx, target, leases)
   ends_at = max(reservation.starts_at, revoked.quiet_at)
   canceled = Reservation { ..reservation, ends_at, canceled_at: target.now }
   tx.save(access.cancelable_reservations(planner, target), reservation, canceled)

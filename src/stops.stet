@@ -8,8 +8,8 @@ import server/http { Created, SignedIn }
 import server/row
 import server/verbs { Verbs }
 import ./access { Operator }
+import ./ending
 import ./fields { Paging }
-import ./revoking
 
 pub fn add_routes(edit router: http.Router<Text>) {
   // An order has to stop the target, even if its key was used for a stop that has been lifted.
@@ -36,7 +36,7 @@ Stop is Row
 // The leases are revoked and the stop is saved together, under the lock that a new lease waits for.
 fn order_stop(operator: Operator, edit tx: Tx, id: Int) -> Created<Stop> {
   target = access.lock_target(edit tx, id)
-  revoked = revoking.revoke(edit tx, target, access.leases_on(target))
+  revoked = ending.revoke(edit tx, target, access.leases_on(target))
   Created(row.required(tx.execute_one<Stop>("""
     insert into {access.stops_on(operator, target)}
       (target_id, ordered_by, ordered_at, revoked_leases, liftable_at)

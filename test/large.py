@@ -12,6 +12,11 @@ ENDED_LEASES = 200_000
 FAR = "2999-01-01T00:00:00Z"
 
 
+def run_sql(statements):
+    command = ["psql", "-qAt", "-v", "ON_ERROR_STOP=1", os.environ["DATABASE_URL"]]
+    return subprocess.run(command, input=statements, stdout=subprocess.PIPE, text=True, check=True).stdout
+
+
 def timed(token, method, path, body=None, status=200):
     began = time.monotonic()
     answer, reply = call(token, method, path, body)
@@ -27,7 +32,7 @@ with servers(1):
     mine = must(newest, "POST", "/reservations", {"target_id": 1, "rate": 100_000, "ends_at": FAR})
 
     # The rules would check each row against all the others, so they're off while it's filled.
-    subprocess.run(["psql", "-q", "-v", "ON_ERROR_STOP=1", os.environ["DATABASE_URL"]], check=True, text=True, input=f"""
+    run_sql(f"""
         alter table reservation disable trigger user;
         alter table lease disable trigger user;
         insert into reservation (target_id, team_id, rate, starts_at, ends_at)
@@ -58,6 +63,18 @@ with servers(1):
     assert len(timed(ADMIN, "GET", "/leases?target_id=1&only_live=true")["items"]) == 100
     assert len(timed(ADMIN, "GET", "/reservations?target_id=1")["items"]) == 100
     assert timed(ADMIN, "GET", "/targets/1/status")["leased_rate"] == LIVE_LEASES
+
+    # When a large test ends, all of its leases lapse together, and each generator's next call is
+    # refused. Those calls mustn't write to the lapsed rows, only to roll that back.
+    run_sql(f"""
+        alter table lease disable trigger user;
+        insert into lease (reservation_id, target_id, team_id, holder_id, rate, expires_at)
+          select {mine['id']}, 1, {mine['team_id']}, {lease['holder_id']}, 1, now() from generate_series(1, {LIVE_LEASES});
+        alter table lease enable trigger user;
+        """)
+    assert timed(newest, "POST", f"/leases/{lease['id'] + 1}/renew", status=409)["code"] == "lease_expired"
+    timed(newest, "POST", "/leases", {"reservation_id": mine["id"], "rate": 100_000}, 409)
+    assert int(run_sql(f"select count(*) from lease where id > {lease['id']} and xmax::text <> '0'")) == 0
 
     assert timed(ADMIN, "POST", "/targets/1/stops", status=201)["revoked_leases"] == LIVE_LEASES
     timed(newest, "POST", f"/reservations/{mine['id']}/cancel")

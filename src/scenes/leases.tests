@@ -98,6 +98,7 @@ test "a renewal gives 30 more seconds, but only to a live lease" {
     expect conflict(take_lease(team.generator, reservation, 1)) == "reservation_full"
     wait(30s)
     expect conflict(renew(team.generator, id)) == "lease_expired"
+    expect release(team.generator, id).text_at("status") == "expired"
   })
 }
 

@@ -13,3 +13,17 @@
 5. A revoked lease never renews, even after the stop is lifted. Nor does one that has expired or been released.
 6. Capacity that's taken from a generator isn't given to another until the first one's lease would have run out, since it may not have heard yet.
 7. A team can't see or use another team's reservations or leases, and only operators set ceilings and order or lift stops.
+
+## Other rules
+- A reservation includes its start and not its end, so one may begin at the instant that another ends. A lease has expired at its `expires_at`.
+- A start that's left out, or in the past, means now. An end in the past is refused.
+- Canceling moves a reservation's `ends_at` to when its last lease would have run out, or to now if it has none, or to its `starts_at` if it hasn't begun. One that has ended can't be canceled.
+- Each order to stop is a stop of its own, even a retry, and a target is stopped until all have been lifted.
+- A stop leaves reservations alone, and new ones can be booked during it.
+- Canceling, releasing or lifting a second time succeeds, and changes nothing.
+- The routes that take, renew or release a lease, order a stop or change a token ignore idempotency keys. If the reply to a new lease is lost, its rate is held until it's released or expires.
+- Revoking an account's token doesn't revoke its leases. They run out, since it can't renew them. `ADMIN_TOKEN` can only be changed in the settings.
+- All times are by the database's clock. If that's set back, leases last that much longer, and one that had lapsed is live again unless the target has since had a new lease, a cancellation or a stop. A new lease is still refused if the live ones would exceed the reservation or reach the ceiling.
+- Rates and ceilings are whole numbers from 1 to 1,000,000,000. Names have 1 to 100 printable characters, and are unique for teams and for targets. Times are in the years 1970 to 9999.
+- A team may have 1,000 reservations on a target that haven't ended or been canceled.
+- Nothing is deleted, and an account's role and team never change.

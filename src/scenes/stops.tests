@@ -116,3 +116,15 @@ test "whatever fails, a stop is all or nothing, and one that was answered holds"
     expect take_lease(team.generator, reservation, 1).status() == if is_stopped { 409 } else { 201 }
   })
 }
+
+test "an order stops the target even if its idempotency key was used before" {
+  with_server(() => {
+    (team, target) = (staffed_team("search"), add_target("staging", 1000))
+    operator = admin().with_header("idempotency-key", "k")
+    _ = lift(operator.post("/targets/{target}/stops", "").int_at("id"))
+    lease = take_lease(team.generator, reserve_now(team, target, 100), 1).int_at("id")
+
+    expect operator.post("/targets/{target}/stops", "").int_at("revoked_leases") == 1
+    expect lease_status(lease) == "revoked"
+  })
+}

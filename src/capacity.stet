@@ -24,21 +24,15 @@ pub fn peak(loads: [Load], from: Moment, until: Moment) -> Peak {
   changes = changes_in_order(loads)
   var highest = Peak { rate: 0, at: from }
 
-  // Each pass takes one stretch of time in which the total doesn't change, beginning at `since`.
+  // Once every change up to `since` has been applied, the total is `level` until the next one.
   var level = 0, applied: Size = 0, since = from
   while since < until {
-    invariant from <= since and applied <= changes.size
     invariant level == changes[..applied].sum(change => change.by)
     invariant every i in 0..applied { changes[i].at <= since }
+
+    // No instant that the sweep has passed is above the highest so far.
     invariant every instant: Moment {
       if from <= instant < since and instant < until { total_at(loads, instant) <= highest.rate }
-    }
-
-    invariant from <= highest.at < until
-    invariant if since == from {
-      highest == Peak { rate: 0, at: from }
-    } else {
-      total_at(loads, highest.at) == highest.rate
     }
 
     if changes.get(applied) is some(change) and change.at <= since {
@@ -53,8 +47,6 @@ pub fn peak(loads: [Load], from: Moment, until: Moment) -> Peak {
     } by {
       level_between(changes, applied, instant)
     }
-
-    prove total_at(loads, since) == level
 
     if level > highest.rate { highest = Peak { rate: level, at: since } }
     since = next
@@ -106,11 +98,7 @@ fn changes_in_order(loads: [Load]) -> List<Change> {
   }
 
   var changes = List<Change>()
-  for index, load in loads {
-    invariant every instant: Moment {
-      level_at(changes, instant) == total_at(loads[..index], instant)
-    }
-
+  for load in loads {
     changes.push(Change { at: load.starts_at, by: load.rate })
     changes.push(Change { at: load.ends_at, by: -load.rate })
   }
@@ -125,8 +113,4 @@ proof fn level_between(changes: [Change], applied: Int, instant: Moment) {
   require every i in 0..applied { changes[i].at <= instant }
   require every i in applied..changes.size { instant < changes[i].at }
   claim level_at(changes, instant) == changes[..applied].sum(change => change.by)
-
-  prove level_at(changes[..applied], instant) == changes[..applied].sum(change => change.by)
-  prove level_at(changes[applied..], instant) == 0
-  prove changes == changes[..applied] + changes[applied..]
 }

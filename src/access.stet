@@ -222,6 +222,14 @@ pub fn leases_on(target: LockedTarget) -> sql.Writable<Leases, sql.Everyone> {
   Leases.rows().restrict_to("target_id = {target.id}")
 }
 
+// Those that hold their rate, because they're live, or were revoked and haven't yet run out. Each
+// status has an index of its own.
+pub fn held_leases(target: LockedTarget) -> sql.Rows<Leases> {
+  leases_on(target)
+    .where("(status = 'live' or status = 'revoked') and expires_at > {target.now}")
+    .read_only()
+}
+
 // ## Emergency stops
 
 pub type Stops {}

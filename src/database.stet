@@ -171,5 +171,12 @@ pub Migrations is db.Schema {
           or (select canceled_at from reservation where id = lease.reservation_id) is null
         """,
     ),
+    db.step(
+      "index_revoked_lease_by_target",
+      """
+        create index concurrently if not exists revoked_lease_by_target
+          on lease (target_id, expires_at) where status = 'revoked'
+        """,
+    ),
   ]
 }

@@ -1,7 +1,8 @@
 // Ends many leases at once.
-import sql
 import server/db { Tx }
-import ./access { Leases, LockedTarget }
+import ./access { LockedTarget }
+import ./draining
+import ./leasing { Lease }
 
 // Stores that the target's lapsed leases have expired, so that they can't come back if the clock is
 // set back. Call it only once a request can't be refused. Thousands may lapse together, and every
@@ -13,19 +14,23 @@ pub fn mark_expired(edit tx: Tx, target: LockedTarget) {
     """)
 }
 
-// A generator only hears that its lease was revoked when it tries to renew, so it may go on sending
-// until `quiet_at`. Its rate mustn't be given to anyone else before then.
-pub data Revoked { count: Int, quiet_at: Moment }
+// Returns the target's leases that are live or draining.
+pub fn held_on_target(edit tx: Tx, target: LockedTarget) -> List<Lease> {
+  tx.all<Lease>("select * from {access.held_leases(target)}")
+}
 
-// Revokes those of `leases` that are live.
-pub fn revoke(
-  edit tx: Tx,
-  target: LockedTarget,
-  leases: sql.Writable<Leases, sql.Everyone>,
-) -> Revoked {
+pub fn held_on_reservation(edit tx: Tx, target: LockedTarget, id: Int) -> List<Lease> {
+  tx.all<Lease>("select * from {access.held_leases(target)} where reservation_id = {id}")
+}
+
+// Revokes those of `leases` that are live, and returns how many those are.
+pub fn revoke(edit tx: Tx, target: LockedTarget, leases: [Lease]) -> Int {
+  ids = draining.live_ids(leases, target.now)
   mark_expired(edit tx, target)
-  expiries = tx.execute_all<Moment>(
-    "update {leases} set status = 'revoked' where status = 'live' returning expires_at"
-  )
-  Revoked { count: expiries.size, quiet_at: expiries.max() else target.now }
+  mark_revoked(edit tx, target, ids)
+  ids.size
+}
+
+fn mark_revoked(edit tx: Tx, target: LockedTarget, ids: [Int]) {
+  tx.execute("update {access.leases_on(target)} set status = 'revoked' where id = any({ids})")
 }

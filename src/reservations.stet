@@ -8,6 +8,7 @@ import server/row
 import server/verbs { Verbs }
 import ./access { Engineer, LockedTarget, Planner, Viewer }
 import ./capacity { Load }
+import ./draining
 import ./ending
 import ./fields { Paging, Rate, Time }
 import ./leasing { Terms }
@@ -87,7 +88,7 @@ fn check_quota(edit tx: Tx, engineer: Engineer, target: LockedTarget) {
 }
 
 // Revokes the reservation's leases, and brings its end forward to when the last of them would have
-// run out. One that hasn't begun is left with no time at all.
+// run out, even if a stop had already revoked that. One that hasn't begun is left with no time.
 fn cancel(planner: Planner, edit tx: Tx, id: Int) -> Reservation {
   (target, reservation) = lock(edit tx, planner.viewer, id)
   if reservation.canceled_at is not none { return reservation }
@@ -95,9 +96,9 @@ fn cancel(planner: Planner, edit tx: Tx, id: Int) -> Reservation {
     fail error.conflict("The reservation has ended.", code: "reservation_ended")
   }
 
-  leases = access.leases_on(target).where("reservation_id = {id}")
-  revoked = ending.revoke(edit tx, target, leases)
-  ends_at = max(reservation.starts_at, revoked.quiet_at)
+  held = ending.held_on_reservation(edit tx, target, id)
+  _ = ending.revoke(edit tx, target, held)
+  ends_at = max(reservation.starts_at, draining.quiet_at(held, target.now))
   canceled = Reservation { ..reservation, ends_at, canceled_at: target.now }
   tx.save(access.cancelable_reservations(planner, target), reservation, canceled)
   canceled

@@ -8,6 +8,7 @@ import server/http { Created, SignedIn }
 import server/row
 import server/verbs { Verbs }
 import ./access { Operator }
+import ./draining
 import ./ending
 import ./fields { Paging }
 
@@ -36,11 +37,13 @@ Stop is Row
 // The leases are revoked and the stop is saved together, under the lock that a new lease waits for.
 fn order_stop(operator: Operator, edit tx: Tx, id: Int) -> Created<Stop> {
   target = access.lock_target(edit tx, id)
-  revoked = ending.revoke(edit tx, target, access.leases_on(target))
+  held = ending.held_on_target(edit tx, target)
+  revoked = ending.revoke(edit tx, target, held)
+  liftable_at = draining.quiet_at(held, target.now)
   Created(row.required(tx.execute_one<Stop>("""
     insert into {access.stops_on(operator, target)}
       (target_id, ordered_by, ordered_at, revoked_leases, liftable_at)
-    values ({id}, {access.account_id(operator)}, {target.now}, {revoked.count}, {revoked.quiet_at})
+    values ({id}, {access.account_id(operator)}, {target.now}, {revoked}, {liftable_at})
     returning *
     """)))
 }

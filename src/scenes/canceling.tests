@@ -42,6 +42,25 @@ test "a canceled reservation keeps its rate until its revoked leases would have 
   })
 }
 
+test "a reservation that's canceled during a stop keeps its rate for the lease that was revoked" {
+  with_server(() => {
+    (search, ads) = (staffed_team("search"), staffed_team("ads"))
+    target = add_target("staging", 1000)
+    (id, idle) = (reserve_now(search, target, 900), reserve_now(search, target, 1))
+    lease = take_lease(search.generator, id, 800)
+    _ = helpers.release(search.generator, take_lease(search.generator, idle, 1).int_at("id"))
+    _ = helpers.order_stop(target)
+
+    expect cancel(search.engineer, id).text_at("ends_at") == lease.text_at("expires_at")
+    expect cancel(search.engineer, idle).is_time_near("ends_at", 0s)
+    wait(29s)
+    expect conflict(book(ads, target, 900, hour(9), hour(12))) == "over_ceiling"
+    expect conflict(helpers.set_ceiling(target, 900)) == "over_ceiling"
+    wait(1s)
+    expect book(ads, target, 900, hour(9), hour(12)).status() == 201
+  })
+}
+
 test "a reservation is canceled by its team's engineers, or by an operator" {
   with_server(() => {
     (search, ads) = (staffed_team("search"), staffed_team("ads"))

@@ -34,7 +34,7 @@ const tick = 20
 const horizon = 40 * tick
 
 data Booking { rate: Int, from: Int, until: Int, is_canceled: Bool = false }
-data Lease { booking: Int, rate: Int, until: Int }
+data Lease { booking: Int, rate: Int, until: Int, is_revoked: Bool = false }
 data Stop { liftable_at: Int, is_lifted: Bool = false }
 
 data Model {
@@ -49,7 +49,9 @@ fn Model.reserved(self, second: Int) -> Int {
   @bookings.filter(booking => booking.from <= second < booking.until).sum(booking => booking.rate)
 }
 
-fn Model.live(self) -> List<Lease> { @leases.filter(lease => lease.until > @now) }
+fn Model.live(self) -> List<Lease> {
+  @leases.filter(lease => lease.until > @now and not lease.is_revoked)
+}
 
 fn Model.is_lawful(self) -> Bool {
   for second in @now..horizon {
@@ -80,7 +82,7 @@ fn Model.revoke(edit self, is_revoked: fn(Lease) -> Bool) -> Int {
   for edit lease in @leases {
     if not is_revoked(lease) { continue }
     last = max(last, lease.until)
-    lease.until = 0
+    lease.is_revoked = true
   }
 
   last
@@ -121,7 +123,7 @@ fn act(edit model: Model, team: Team, action: Action) -> (Int, Int)? {
     :renew(back) => {
       index = try pick(back, model.leases.size)
       edit lease = model.leases[index]
-      is_live = lease.until > model.now
+      is_live = lease.until > model.now and not lease.is_revoked
       if is_live {
         lease.until = min(model.now + 30, model.bookings[lease.booking].until)
       }
@@ -130,7 +132,7 @@ fn act(edit model: Model, team: Team, action: Action) -> (Int, Int)? {
     }
     :release(back) => {
       index = try pick(back, model.leases.size)
-      model.leases[index].until = 0
+      if not model.leases[index].is_revoked { model.leases[index].until = 0 }
       (release(team.generator, index + 1).status(), 200)
     }
     :set_ceiling(amount) => {

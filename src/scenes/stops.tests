@@ -2,8 +2,8 @@ import keys
 import tasks
 import server/scenarios { wait }
 import ./helpers {
-  add_target, admin, conflict, lease_status, lift, order_stop, renew, reserve_now, staffed_team,
-  take_lease, with_server,
+  add_target, admin, cancel, conflict, lease_status, lift, order_stop, renew, reserve_now,
+  staffed_team, take_lease, with_server,
 }
 
 with scenarios
@@ -46,6 +46,25 @@ test "a stop can't be lifted while a revoked lease's generator may still be send
     last = take_lease(team.generator, reservation, 1)
     stop = order_stop(target)
     expect stop.text_at("liftable_at") == last.text_at("expires_at")
+
+    wait(29s)
+    expect conflict(lift(stop.int_at("id"))) == "still_draining"
+    wait(1s)
+    expect lift(stop.int_at("id")).status() == 200
+  })
+}
+
+test "a stop also waits for a lease that an earlier stop or a cancellation revoked" {
+  with_server(() => {
+    (team, target) = (staffed_team("search"), add_target("staging", 1000))
+    reservation = reserve_now(team, target, 100)
+    lease = take_lease(team.generator, reservation, 1)
+    _ = if each(true, false) { order_stop(target) } else { cancel(team.engineer, reservation) }
+
+    stop = order_stop(target)
+    expect stop.int_at("revoked_leases") == 0
+    expect stop.text_at("liftable_at") == lease.text_at("expires_at")
+    expect lift(order_stop(add_target("other", 1000)).int_at("id")).status() == 200
 
     wait(29s)
     expect conflict(lift(stop.int_at("id"))) == "still_draining"

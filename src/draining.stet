@@ -42,3 +42,36 @@ pub fn quiet_at(leases: [Lease], now: Moment) -> Moment {
 
   latest
 }
+
+// Returns the new end of a reservation that's canceled now, or none if it has already ended.
+pub fn canceled_end(starts_at: Moment, ends_at: Moment, leases: [Lease], now: Moment) -> Moment? {
+  claim (result is none) == (ends_at <= now)
+
+  // It keeps its rate for just as long as one of its generators may be sending.
+  claim if result is some(end) {
+    end >= starts_at and end >= now and every instant: Moment {
+      if instant >= starts_at and instant >= now {
+        (instant < end) == not is_quiet(leases, instant)
+      }
+    }
+  }
+
+  // It doesn't grow into time that someone else may have booked.
+  claim if starts_at <= ends_at and is_quiet(leases, ends_at) and result is some(end) {
+    end <= ends_at
+  }
+
+  if ends_at <= now { return none }
+  max(starts_at, quiet_at(leases, now))
+}
+
+pub data StillDraining { until: Moment }
+
+// Fails unless a stop may be lifted now. This asks the leases too, so that it doesn't rely on
+// whatever worked out the stop's `liftable_at`.
+pub fn check_lift(liftable_at: Moment, leases: [Lease], now: Moment) {
+  claim succeeds == (liftable_at <= now and is_quiet(leases, now))
+
+  until = max(liftable_at, quiet_at(leases, now))
+  if now < until { fail StillDraining { until } }
+}

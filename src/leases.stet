@@ -76,7 +76,7 @@ fn usage_of(edit tx: Tx, target: LockedTarget, reservation_id: Int) -> Usage {
   row.required(tx.one<Usage>("""
     select coalesce(sum(rate) filter (where reservation_id = {reservation_id}), 0) as on_reservation,
       coalesce(sum(rate), 0) as on_target, {target.ceiling}::bigint as ceiling
-    from {access.leases_on(target)} where status = 'live' and expires_at > {target.now}
+    from {access.held_leases(target)}
     """))
 }
 

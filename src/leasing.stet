@@ -37,7 +37,7 @@ pub data Terms {
   is_stopped: Bool,
 }
 
-// The rates of the live leases, and the ceiling of the target that they're on.
+// The rates of the leases that are live or draining, and the ceiling of the target that they're on.
 pub data Usage is Row { on_reservation: Size, on_target: Size, ceiling: Rate }
 
 pub table Refusal         | message: Literal {
@@ -45,8 +45,8 @@ pub table Refusal         | message: Literal {
   reservation_canceled    | "The reservation was canceled."
   reservation_not_started | "The reservation hasn't begun."
   reservation_ended       | "The reservation has ended."
-  reservation_full        | "The reservation's live leases would add up to more than its rate."
-  over_ceiling            | "The target's live leases would reach its ceiling."
+  reservation_full        | "The reservation's leases would add up to more than its rate."
+  over_ceiling            | "The target's leases would reach its ceiling."
   lease_expired           | "The lease has expired."
   lease_released          | "The lease was released."
   lease_revoked           | "The lease was revoked. Stop sending."

@@ -92,13 +92,12 @@ fn check_quota(edit tx: Tx, engineer: Engineer, target: LockedTarget) {
 fn cancel(planner: Planner, edit tx: Tx, id: Int) -> Reservation {
   (target, reservation) = lock(edit tx, planner.viewer, id)
   if reservation.canceled_at is not none { return reservation }
-  if reservation.ends_at <= target.now {
-    fail error.conflict("The reservation has ended.", code: "reservation_ended")
-  }
 
   held = ending.held_on_reservation(edit tx, target, id)
+  ends_at = draining.canceled_end(reservation.starts_at, reservation.ends_at, held, target.now)
+    else fail error.conflict("The reservation has ended.", code: "reservation_ended")
+
   _ = ending.revoke(edit tx, target, held)
-  ends_at = max(reservation.starts_at, draining.quiet_at(held, target.now))
   canceled = Reservation { ..reservation, ends_at, canceled_at: target.now }
   tx.save(access.cancelable_reservations(planner, target), reservation, canceled)
   canceled

@@ -61,9 +61,10 @@ fn lift_stop(operator: Operator, edit tx: Tx, id: Int) -> Stop {
   stop = row.required(tx.find<Stop>(stops, id))
   if stop.lifted_at is not none { return stop }
 
-  if target.now < stop.liftable_at {
+  held = ending.held_on_target(edit tx, target)
+  draining.check_lift(stop.liftable_at, held, target.now) catch e {
     fail error.conflict(
-      "Generators may still be sending on revoked leases until {stop.liftable_at}.",
+      "Generators may still be sending on revoked leases until {e.until}.",
       code: "still_draining",
     )
   }

@@ -141,3 +141,18 @@ test "as a lease runs out, its rate goes to a renewal or to a new lease, and nev
     expect [(200, 409), (409, 201), (409, 409)].has(statuses)
   })
 }
+
+test "a revoked lease holds its rate by itself, with no stop or cancellation to wait for" {
+  with_server(() => {
+    team = staffed_team("search")
+    reservation = reserve_now(team, add_target("staging", 1000), 100)
+    _ = take_lease(team.generator, reservation, 60)
+    helpers.execute("update lease set status = 'revoked'")
+
+    wait(29s)
+    expect conflict(take_lease(team.generator, reservation, 41)) == "reservation_full"
+    expect take_lease(team.generator, reservation, 40).status() == 201
+    wait(1s)
+    expect take_lease(team.generator, reservation, 60).status() == 201
+  })
+}

@@ -73,6 +73,23 @@ test "a stop also waits for a lease that an earlier stop or a cancellation revok
   })
 }
 
+test "a stop that was saved with too short a wait still isn't lifted early" {
+  with_server(() => {
+    (team, target) = (staffed_team("search"), add_target("staging", 1000))
+    _ = take_lease(team.generator, reserve_now(team, target, 100), 1)
+    helpers.execute("update lease set status = 'revoked'")
+    helpers.execute("""
+      insert into emergency_stop (target_id, ordered_by, ordered_at, revoked_leases, liftable_at)
+      values (1, 1, now(), 0, now())
+      """)
+
+    wait(29s)
+    expect conflict(lift(1)) == "still_draining"
+    wait(1s)
+    expect lift(1).status() == 200
+  })
+}
+
 test "a target is stopped until an operator has lifted each of its stops" {
   with_server(() => {
     (team, target) = (staffed_team("search"), add_target("staging", 1000))

@@ -1,6 +1,6 @@
 // How much of a target's ceiling is reserved. Nothing here reads the clock or the database.
 import sql { Row }
-import ./fields { Rate }
+import ./fields { Rate, end_of_time }
 
 // A rate that's reserved from `starts_at` up to, but not including, `ends_at`.
 pub data Load is Row { rate: Rate, starts_at: Moment, ends_at: Moment } where starts_at <= ends_at
@@ -77,7 +77,22 @@ pub fn fits(ceiling: Rate, loads: [Load], new: Load) -> Bool {
   // A target that was under its ceiling at every instant still is, exactly when this is true.
   claim if stays_under(ceiling, loads) { result == stays_under(ceiling, loads + [new]) }
 
+  // Only the new one's own span matters, so `loads` needs just those that overlap it.
+  claim result == every instant: Moment {
+    if new.starts_at <= instant < new.ends_at { total_at(loads, instant) + new.rate < ceiling }
+  }
+
   new.rate <= headroom(ceiling, loads, new.starts_at, new.ends_at)
+}
+
+// Says whether a target with these loads may be given this ceiling now.
+pub fn allows_ceiling(ceiling: Rate, loads: [Load], now: Moment) -> Bool {
+  require now < end_of_time
+  claim result == every instant: Moment {
+    if now <= instant < end_of_time { total_at(loads, instant) < ceiling }
+  }
+
+  peak(loads, now, end_of_time).rate < ceiling
 }
 
 spec fn stays_under(ceiling: Rate, loads: [Load]) -> Bool {

@@ -25,3 +25,11 @@ test "a long load has to fit beside the highest total, and not the sum of all th
 test "an empty load takes nothing" {
   expect peak([load(500, 1, 1)], at(0), at(2)) == Peak { rate: 0, at: at(0) }
 }
+
+test "a new ceiling has to be above every total that's still to come" {
+  loads = [load(900, 0, 1), load(300, 5, 6), load(200, 5, 9)]
+  expect not allows_ceiling(900, loads, at(1) - 1us)
+  expect allows_ceiling(501, loads, at(1))
+  expect not allows_ceiling(500, loads, at(1))
+  expect allows_ceiling(1, [], at(0))
+}

@@ -17,7 +17,11 @@ pub type Time = Moment where Moment.epoch() <= it < end_of_time, "must be in the
 // Returns when a span that a caller asks for begins, which is never in the past. A caller's "now"
 // is already past when it arrives, so that isn't an error.
 pub fn start_of_span(starts_at: Moment?, ends_at: Moment, now: Moment) -> Moment {
+  claim succeeds == (now < ends_at and (starts_at else now) < ends_at)
   claim if succeeds { now <= result < ends_at }
+  claim if succeeds {
+    result == if starts_at is some(asked) and asked > now { asked } else { now }
+  }
 
   start = max(starts_at else now, now)
   if ends_at <= start {

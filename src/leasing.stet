@@ -25,6 +25,9 @@ pub data Lease is Row {
 }
 
 pub fn Lease.status_at(self, now: Moment) -> Status {
+  claim (result is :live) == (@status is :live and now < @expires_at)
+  claim result == @status or (@status is :live and result is :expired)
+
   if @status is :live and now >= @expires_at { :expired } else { @status }
 }
 
@@ -56,6 +59,11 @@ spec fn is_open(terms: Terms, now: Moment) -> Bool {
   not terms.is_stopped and not terms.is_canceled and terms.starts_at <= now < terms.ends_at
 }
 
+// A lease's full term is 30 seconds, or all that's left of its reservation.
+spec fn has_full_term(expires_at: Moment, terms: Terms, now: Moment) -> Bool {
+  expires_at >= now + 30s or expires_at >= terms.ends_at
+}
+
 // Returns when a new lease of this rate expires.
 pub fn grant(terms: Terms, usage: Usage, rate: Rate, now: Moment) -> Moment {
   claim succeeds
@@ -65,6 +73,7 @@ pub fn grant(terms: Terms, usage: Usage, rate: Rate, now: Moment) -> Moment {
 
   // It's of some use, it's short, and it doesn't run on into someone else's time.
   claim if succeeds { now < result <= now + 30s and result <= terms.ends_at }
+  claim if succeeds { has_full_term(result, terms, now) }
 
   expires_at = next_expiry(terms, now)
   if usage.on_reservation + rate > terms.rate { fail Refusal.reservation_full }
@@ -79,6 +88,7 @@ pub fn grant(terms: Terms, usage: Usage, rate: Rate, now: Moment) -> Moment {
 pub fn renew(lease: Lease, terms: Terms, now: Moment) -> Moment {
   claim succeeds == (lease.status is :live and now < lease.expires_at and is_open(terms, now))
   claim if lease.status is :revoked { fails Refusal.lease_revoked }
+  claim if succeeds { has_full_term(result, terms, now) }
 
   // The generator may never get this reply, so the time that it was promised before still counts.
   claim if succeeds { result >= lease.expires_at }

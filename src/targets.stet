@@ -44,7 +44,7 @@ data NewCeiling is Json { ceiling: Rate }
 fn set_ceiling(operator: Operator, edit tx: Tx, id: Int, new: NewCeiling) -> Target {
   target = access.lock_target(edit tx, id)
   loads = access.loads(edit tx, id, target.now, end_of_time)
-  if capacity.peak(loads, target.now, end_of_time).rate >= new.ceiling {
+  if not capacity.allows_ceiling(new.ceiling, loads, target.now) {
     fail error.conflict("The target's reservations would reach that ceiling.", code: "over_ceiling")
   }
 

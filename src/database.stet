@@ -178,5 +178,45 @@ pub Migrations is db.Schema {
           on lease (target_id, expires_at) where status = 'revoked'
         """,
     ),
+    // The next four rules keep a lease's rate from being used again while its generator may be
+    // sending.
+    db_rules.on_update(
+      "lease_is_not_cut_short",
+      "lease",
+      """
+        new.expires_at >= old.expires_at
+          and (new.status <> 'expired' or new.expires_at <= statement_timestamp())
+        """,
+    ),
+    db_rules.on_delete(
+      "held_lease_is_not_deleted",
+      "lease",
+      "old.status = 'released' or old.expires_at <= statement_timestamp()",
+    ),
+    // This asks more than leases_fit_reservation did, and takes its place, since each subquery on
+    // leases adds half a second to a stop that revokes 20,000.
+    db_rules.on_insert(
+      "held_leases_fit_reservation",
+      "lease",
+      """
+        (select rate from reservation where id = new.reservation_id) >= (
+          select coalesce(sum(other.rate), 0) from lease other
+          where other.target_id = new.target_id and other.reservation_id = new.reservation_id
+            and (other.status = 'live'
+              or (other.status = 'revoked' and other.expires_at > statement_timestamp())))
+        """,
+    ),
+    db_rules.drop("leases_fit_reservation"),
+    // This isn't an `always`, since earlier builds saved cancellations that break it.
+    db_rules.on_update(
+      "booking_outlasts_draining_leases",
+      "reservation",
+      """
+        new.ends_at = old.ends_at or not exists (
+          select 1 from lease
+          where target_id = new.target_id and reservation_id = new.id
+            and status = 'revoked' and expires_at > new.ends_at)
+        """,
+    ),
   ]
 }

@@ -76,5 +76,11 @@ with servers(1):
     timed(newest, "POST", "/leases", {"reservation_id": mine["id"], "rate": 100_000}, 409)
     assert int(run_sql(f"select count(*) from lease where id > {lease['id']} and xmax::text <> '0'")) == 0
 
-    assert timed(ADMIN, "POST", "/targets/1/stops", status=201)["revoked_leases"] == LIVE_LEASES
-    timed(newest, "POST", f"/reservations/{mine['id']}/cancel")
+    stop = timed(ADMIN, "POST", "/targets/1/stops", status=201)
+    assert stop["revoked_leases"] == LIVE_LEASES
+
+    # Each of these has to wait for all the leases that the first stop revoked.
+    second = timed(ADMIN, "POST", "/targets/1/stops", status=201)
+    assert second["liftable_at"] == stop["liftable_at"]
+    assert timed(ADMIN, "POST", f"/stops/{second['id']}/lift", status=409)["code"] == "still_draining"
+    assert timed(newest, "POST", f"/reservations/{mine['id']}/cancel")["ends_at"] == stop["liftable_at"]

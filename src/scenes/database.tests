@@ -1,7 +1,10 @@
 // The database has to refuse these writes by itself, since no route would send them.
 import keys
 import sql
-import server/scenarios
+import server/scenarios { move_clock }
+import server/test_db
+import ../database
+import ../main
 import ./helpers { add_target, book, execute, hour, reserve_now, staffed_team, with_server }
 
 with scenarios
@@ -36,10 +39,10 @@ test "the database keeps reservations under the ceiling" {
   })
 }
 
-fn insert_lease(rate: Int) -> Sql {
+fn insert_lease(rate: Int, until: Moment = hour(10)) -> Sql {
   """
     insert into lease (reservation_id, target_id, team_id, holder_id, rate, expires_at)
-    values (1, 1, 1, 3, {rate}, {hour(10)})
+    values (1, 1, 1, 3, {rate}, {until})
     """
 }
 
@@ -47,7 +50,7 @@ test "the database keeps leases within their reservation, and an ended one ended
   with_server(() => {
     _ = reserve_now(staffed_team("search"), add_target("staging", 1000), 100)
     execute(insert_lease(60))
-    expect_refused("leases_fit_reservation", insert_lease(41))
+    expect_refused("held_leases_fit_reservation", insert_lease(41))
     execute(insert_lease(40))
 
     expect_refused("ended_lease_is_final", "update lease set rate = rate + 1")
@@ -73,5 +76,64 @@ test "the database allows no live lease on a stopped target" {
     execute("update lease set status = 'revoked'")
     execute(stop)
     expect_refused("stopped_target_has_no_lease", insert_lease(1))
+  })
+}
+
+test "the database keeps a lease until it has run out or been released" {
+  with_server(() => {
+    _ = reserve_now(staffed_team("search"), add_target("staging", 1000), 100)
+    for _ in 0..3 { execute(insert_lease(1)) }
+    expect_refused("lease_is_not_cut_short", "update lease set expires_at = {hour(10) - 1us}")
+    expect_refused("lease_is_not_cut_short", "update lease set status = 'expired'")
+
+    execute("update lease set status = 'revoked' where id = 2")
+    execute("update lease set status = 'released' where id = 3")
+    expect_refused("held_lease_is_not_deleted", "delete from lease where id = 1")
+    expect_refused("held_lease_is_not_deleted", "delete from lease where id = 2")
+    execute("delete from lease where id = 3")
+
+    move_clock(1h)
+    execute("update lease set status = 'expired' where id = 1")
+    execute("delete from lease")
+  })
+}
+
+test "the database gives a revoked lease's rate to nobody until it would have run out" {
+  with_server(() => {
+    _ = reserve_now(staffed_team("search"), add_target("staging", 1000), 100)
+    execute(insert_lease(60))
+    execute("update lease set status = 'revoked'")
+    expect_refused("held_leases_fit_reservation", insert_lease(41))
+    execute(insert_lease(40))
+    expect_refused("held_leases_fit_reservation", insert_lease(1))
+
+    execute("update lease set status = 'released' where status = 'live'")
+    expect_refused(
+      "booking_outlasts_draining_leases",
+      "update reservation set ends_at = {hour(10) - 1us}",
+    )
+    execute("update reservation set ends_at = {hour(11)}")
+
+    move_clock(1h)
+    execute(insert_lease(100, until: hour(11)))
+  })
+}
+
+// It was canceled during a stop, and ended before its revoked lease did.
+const early_cancellation: Sql = """
+  insert into team (name) values ('search');
+  insert into target (name, ceiling) values ('staging', 1000);
+  insert into reservation (target_id, team_id, rate, starts_at, ends_at, canceled_at)
+    values (1, 1, 100, now() - interval '1h', now(), now());
+  insert into lease (reservation_id, target_id, team_id, holder_id, rate, status, expires_at)
+    values (1, 1, 1, 1, 100, 'revoked', now() + interval '30s')
+  """
+
+test "the server starts on rows that the first release saved" {
+  first_release = database.Migrations.steps[..17]
+  test_db.run(main.main, first_release, inserts: [early_cancellation], () => {
+    expect helpers.lease_status(1) == "revoked"
+    execute("update reservation set canceled_at = now()")
+    expect_refused("booking_outlasts_draining_leases", "update reservation set ends_at = starts_at")
   })
 }

@@ -218,5 +218,20 @@ pub Migrations is db.Schema {
             and status = 'revoked' and expires_at > new.ends_at)
         """,
     ),
+    // A lease is only live from its insert on, and a reservation's start never moves.
+    db_rules.on_insert(
+      "lease_waits_for_reservation",
+      "lease",
+      """
+        new.status <> 'live'
+          or (select starts_at from reservation where id = new.reservation_id) <= statement_timestamp()
+        """,
+    ),
+    // This goes by when the transaction began, since a lease may lapse while its renewal is saved.
+    db_rules.on_update(
+      "lapsed_lease_is_not_renewed",
+      "lease",
+      "new.expires_at <= old.expires_at or (new.status = 'live' and old.expires_at > now())",
+    ),
   ]
 }

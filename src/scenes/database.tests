@@ -63,6 +63,23 @@ test "the database keeps leases within their reservation, and an ended one ended
   })
 }
 
+test "the database allows a lease once its reservation has begun, and no renewal once it has lapsed" {
+  with_server(() => {
+    _ = book(staffed_team("search"), add_target("staging", 1000), 100, hour(10), hour(13))
+    expect_refused("lease_waits_for_reservation", insert_lease(1, until: hour(11)))
+    move_clock(1h)
+    execute(insert_lease(1, until: hour(11)))
+
+    execute("update lease set expires_at = {hour(12)}")
+    expect_refused(
+      "lapsed_lease_is_not_renewed",
+      "update lease set status = 'revoked', expires_at = {hour(13)}",
+    )
+    move_clock(2h)
+    expect_refused("lapsed_lease_is_not_renewed", "update lease set expires_at = {hour(13)}")
+  })
+}
+
 test "the database allows no live lease on a stopped target" {
   with_server(() => {
     _ = reserve_now(staffed_team("search"), add_target("staging", 1000), 100)

@@ -156,12 +156,28 @@ pub check LockedTarget {
 data Ceiling is Row { id: Int, ceiling: Rate }
 
 pub fn lock_target(edit tx: Tx, id: Int) -> LockedTarget {
-  target = error.found(tx.find_for_update<Ceiling>(Targets.rows(), id))
+  // All that it says of the target was read once the lock was held.
+  claim before stops_in_force(_, _) { lock_row(_, id) returned _ }
+  claim before now(_) { lock_row(_, id) returned _ }
+  claim if succeeds {
+    result.id == id
+      and last lock_row(_, id) returned target
+      and result.ceiling == target.ceiling
+      and last stops_in_force(_, id) returned in_force
+      and result.is_stopped == (in_force.size > 0)
+      and now returned result.now
+  }
+
+  target = lock_row(edit tx, id)
 
   // These need statements of their own, since the one that waited for the lock sees the other
   // tables, and the time, as they were before the wait.
   is_stopped = not stops_in_force(edit tx, id).is_empty()
   LockedTarget { id, ceiling: target.ceiling, is_stopped, now: now(edit tx) }
+}
+
+fn lock_row(edit tx: Tx, id: Int) -> Ceiling {
+  error.found(tx.find_for_update<Ceiling>(Targets.rows(), id))
 }
 
 // Returns the database's time, so that all copies of the server go by one clock.

@@ -34,6 +34,11 @@ data LeaseView is Json {
 }
 
 fn view_of(lease: Lease, now: Moment) -> LeaseView {
+  // A generator that goes by either of these stops by the time that its rate may be given away.
+  claim result.expires_at == lease.expires_at and result.rate == lease.rate
+  claim result.ms_left == 0
+    or (lease.status is :live and 0 < result.ms_left * 1000 <= (lease.expires_at - now).micros())
+
   status = lease.status_at(now)
   LeaseView {
     id: lease.id,
@@ -55,21 +60,38 @@ fn conflict(refusal: Refusal) -> error.Error {
 data NewLease is Json { reservation_id: Int, rate: Rate }
 
 fn take_lease(member: Member, edit tx: Tx, new: NewLease) -> Created<LeaseView> {
+  // The generator is told of the lease that was saved, which is the one that it asked for.
+  claim if succeeds {
+    last insert_lease(_, target, _, new.reservation_id, new.rate, _) returned lease
+      and result.value == view_of(lease, target.now)
+  }
+
   (target, reservation) = reservations.lock(edit tx, member.viewer(), new.reservation_id)
-  usage = usage_of(edit tx, target, reservation.id)
+  usage = usage_of(edit tx, target, new.reservation_id)
   expires_at = leasing.grant(reservation.terms(target), usage, new.rate, target.now) catch refusal {
     fail conflict(refusal)
   }
 
   // The new lease may be taking a lapsed one's rate.
   ending.mark_expired(edit tx, target)
-  lease = row.required(tx.execute_one<Lease>("""
+  lease = insert_lease(edit tx, target, member, new.reservation_id, new.rate, expires_at)
+  Created(view_of(lease, target.now))
+}
+
+fn insert_lease(
+  edit tx: Tx,
+  target: LockedTarget,
+  holder: Member,
+  reservation_id: Int,
+  rate: Rate,
+  expires_at: Moment,
+) -> Lease {
+  row.required(tx.execute_one<Lease>("""
     insert into {access.leases_on(target)}
       (reservation_id, target_id, team_id, holder_id, rate, expires_at)
-    values ({reservation.id}, {target.id}, {member.team_id}, {member.id}, {new.rate}, {expires_at})
+    values ({reservation_id}, {target.id}, {holder.team_id}, {holder.id}, {rate}, {expires_at})
     returning *
     """))
-  Created(view_of(lease, target.now))
 }
 
 fn usage_of(edit tx: Tx, target: LockedTarget, reservation_id: Int) -> Usage {
@@ -81,11 +103,21 @@ fn usage_of(edit tx: Tx, target: LockedTarget, reservation_id: Int) -> Usage {
 }
 
 fn renew_lease(member: Member, edit tx: Tx, id: Int) -> LeaseView {
+  // The generator is only promised time that was saved.
+  claim if succeeds {
+    last save_expiry(_, target, lease, expires_at) returned _
+      and read_lease(_, target, id) returned lease
+      and result == view_of(Lease { ..lease, expires_at }, target.now)
+  }
+
   (target, terms, lease) = lock_own_lease(edit tx, member, id)
   expires_at = leasing.renew(lease, terms, target.now) catch refusal { fail conflict(refusal) }
-  renewed = Lease { ..lease, expires_at }
-  tx.save(access.leases_on(target), lease, renewed)
-  view_of(renewed, target.now)
+  save_expiry(edit tx, target, lease, expires_at)
+  view_of(Lease { ..lease, expires_at }, target.now)
+}
+
+fn save_expiry(edit tx: Tx, target: LockedTarget, lease: Lease, expires_at: Moment) {
+  tx.save(access.leases_on(target), lease, Lease { ..lease, expires_at })
 }
 
 // The holder says that it has stopped sending. A lease that has already ended stays as it is.
@@ -93,9 +125,12 @@ fn release_lease(member: Member, edit tx: Tx, id: Int) -> LeaseView {
   (target, _, lease) = lock_own_lease(edit tx, member, id)
   if lease.status_at(target.now) is not :live { return view_of(lease, target.now) }
 
-  released = Lease { ..lease, status: :released }
-  tx.save(access.leases_on(target), lease, released)
-  view_of(released, target.now)
+  save_release(edit tx, target, lease)
+  view_of(Lease { ..lease, status: :released }, target.now)
+}
+
+fn save_release(edit tx: Tx, target: LockedTarget, lease: Lease) {
+  tx.save(access.leases_on(target), lease, Lease { ..lease, status: :released })
 }
 
 // Locks a lease's target, and returns the lease as it is after that wait. Only its holder knows
@@ -104,8 +139,15 @@ fn lock_own_lease(edit tx: Tx, member: Member, id: Int) -> (LockedTarget, Terms,
   seen = error.found(tx.find<Lease>(access.visible_leases(member.viewer()), id))
   if seen.holder_id != member.id { fail error.forbidden("Only the lease's holder may do that.") }
 
-  (target, reservation) = reservations.lock(edit tx, member.viewer(), seen.reservation_id)
-  (target, reservation.terms(target), row.required(tx.find<Lease>(access.leases_on(target), id)))
+  target = access.lock_target(edit tx, seen.target_id)
+  lease = read_lease(edit tx, target, id)
+  reservation =
+    reservations.read_reservation(edit tx, member.viewer(), target, lease.reservation_id)
+  (target, reservation.terms(target), lease)
+}
+
+fn read_lease(edit tx: Tx, target: LockedTarget, id: Int) -> Lease {
+  row.required(tx.find<Lease>(access.leases_on(target), id))
 }
 
 data Filter is http.Query {

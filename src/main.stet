@@ -13,10 +13,25 @@ import ./accounts
 import ./database
 import ./leases
 import ./reservations
+import ./rules
 import ./status
 import ./stops
 import ./targets
 import ./teams
+
+// A handler is one transaction. A new one can't send any of these statements until it's listed
+// after `inside`, and then it has to prove the same rule.
+claim before leases.insert_lease(_, target, _, id, rate, expires_at) inside leases.take_lease {
+  rules.may_lease(target, id, rate, expires_at)
+}
+
+claim before leases.save_expiry(_, target, lease, expires_at) inside leases.renew_lease {
+  rules.may_renew(target, lease, expires_at)
+}
+
+claim before leases.save_release(_, target, lease) inside leases.release_lease {
+  rules.may_release(target, lease)
+}
 
 fn add_routes(edit router: http.Router<Text>) {
   teams.add_routes(edit router)

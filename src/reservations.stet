@@ -53,7 +53,12 @@ pub fn lock(edit tx: Tx, viewer: Viewer, id: Int) -> (LockedTarget, Reservation)
   rows = access.visible_reservations(viewer)
   target_id = error.found(tx.find<Reservation>(rows, id)).target_id
   target = access.lock_target(edit tx, target_id)
-  (target, row.required(tx.find<Reservation>(rows, id)))
+  (target, read_reservation(edit tx, viewer, target, id))
+}
+
+pub fn read_reservation(edit tx: Tx, viewer: Viewer, target: LockedTarget, id: Int) -> Reservation {
+  rows = access.visible_reservations(viewer).where("target_id = {target.id}")
+  row.required(tx.find<Reservation>(rows, id))
 }
 
 data NewReservation is Json { target_id: Int, rate: Rate, starts_at: Time? = none, ends_at: Time }

@@ -1,0 +1,55 @@
+// What has to be true before each statement that saves a decision, which main.stet claims of the
+// whole program. These are worded from NOTES.md, and call none of the code that decides.
+//
+// Each read that they name is one statement, and a proof can't see which rows that finds. One that
+// takes a LockedTarget can only come after the lock.
+import ./access { LockedTarget }
+import ./leases
+import ./leasing { Lease }
+import ./reservations { Reservation }
+
+spec fn holds_lock(target: LockedTarget) -> Bool {
+  last access.lock_target returned locked and locked == target
+}
+
+// ## Leases
+
+spec fn is_running(reservation: Reservation, now: Moment) -> Bool {
+  reservation.canceled_at is none and reservation.starts_at <= now < reservation.ends_at
+}
+
+// A new lease is on a target that isn't stopped, within its reservation's time, and within what
+// the live and draining leases leave of its rate. One reading of those serves for only one lease.
+pub spec fn may_lease(target: LockedTarget, id: Int, rate: Int, expires_at: Moment) -> Bool {
+  holds_lock(target)
+    and not target.is_stopped
+    and not leases.insert_lease called
+    and last reservations.read_reservation(_, _, target, id) returned reservation
+    and is_running(reservation, target.now)
+    and expires_at == min(target.now + 30s, reservation.ends_at)
+    and last leases.usage_of(_, target, id) returned usage
+    and usage.on_reservation + rate <= reservation.rate
+    and usage.on_target + rate < usage.ceiling
+}
+
+spec fn is_live(target: LockedTarget, lease: Lease) -> Bool {
+  last leases.read_lease(_, target, _) returned found
+    and found == lease
+    and lease.status is :live
+    and target.now < lease.expires_at
+}
+
+// Only a live lease renews, on a target that isn't stopped, and within its reservation's time.
+pub spec fn may_renew(target: LockedTarget, lease: Lease, expires_at: Moment) -> Bool {
+  holds_lock(target)
+    and not target.is_stopped
+    and is_live(target, lease)
+    and last reservations.read_reservation(_, _, target, lease.reservation_id) returned reservation
+    and is_running(reservation, target.now)
+    and expires_at == max(lease.expires_at, min(target.now + 30s, reservation.ends_at))
+}
+
+// A release frees a lease's rate at once, so a revoked lease is never stored as released.
+pub spec fn may_release(target: LockedTarget, lease: Lease) -> Bool {
+  holds_lock(target) and is_live(target, lease)
+}

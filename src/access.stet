@@ -220,6 +220,13 @@ pub fn loads(edit tx: Tx, target_id: Int, from: Moment, until: Moment) -> List<L
     """)
 }
 
+// The same, for a decision. No booking can add to these until this transaction ends.
+pub fn loads_on(edit tx: Tx, target: LockedTarget, from: Moment, until: Moment) -> List<Load> {
+  claim if succeeds { loads(_, target.id, from, until) returned result }
+
+  loads(edit tx, target.id, from, until)
+}
+
 // ## Leases
 
 pub type Leases {}

@@ -21,6 +21,14 @@ import ./teams
 
 // A handler is one transaction. A new one can't send any of these statements until it's listed
 // after `inside`, and then it has to prove the same rule.
+claim before reservations.insert_reservation(_, _, target, new) inside reservations.book {
+  rules.may_book(target, new)
+}
+
+claim before targets.save_ceiling(_, _, target, ceiling) inside targets.set_ceiling {
+  rules.may_set_ceiling(target, ceiling)
+}
+
 claim before leases.insert_lease(_, target, _, id, rate, expires_at) inside leases.take_lease {
   rules.may_lease(target, id, rate, expires_at)
 }

@@ -64,22 +64,41 @@ pub fn read_reservation(edit tx: Tx, viewer: Viewer, target: LockedTarget, id: I
 data NewReservation is Json { target_id: Int, rate: Rate, starts_at: Time? = none, ends_at: Time }
 
 fn book(engineer: Engineer, edit tx: Tx, new: NewReservation) -> Created<Reservation> {
+  // The reply is the reservation that was saved, which is the one that was asked for.
+  claim if succeeds {
+    last insert_reservation(_, _, target, load) returned saved
+      and result.value == saved
+      and target.id == new.target_id
+      and load.rate == new.rate
+      and load.starts_at == max(new.starts_at else target.now, target.now)
+      and load.ends_at == new.ends_at
+  }
+
   target = access.lock_target(edit tx, new.target_id)
   starts_at = fields.start_of_span(new.starts_at, new.ends_at, target.now)
   check_quota(edit tx, engineer, target)
 
-  others = access.loads(edit tx, target.id, starts_at, new.ends_at)
+  others = access.loads_on(edit tx, target, starts_at, new.ends_at)
   wanted = Load { rate: new.rate, starts_at, ends_at: new.ends_at }
   if not capacity.fits(target.ceiling, others, wanted) {
     fail error.conflict("The target's reservations would reach its ceiling.", code: "over_ceiling")
   }
 
-  Created(row.required(tx.execute_one<Reservation>("""
+  Created(insert_reservation(edit tx, engineer, target, wanted))
+}
+
+fn insert_reservation(
+  edit tx: Tx,
+  engineer: Engineer,
+  target: LockedTarget,
+  load: Load,
+) -> Reservation {
+  row.required(tx.execute_one<Reservation>("""
     insert into {access.own_reservations(engineer, target)}
       (target_id, team_id, rate, starts_at, ends_at)
-    values ({target.id}, {engineer.team_id}, {wanted.rate}, {wanted.starts_at}, {wanted.ends_at})
+    values ({target.id}, {engineer.team_id}, {load.rate}, {load.starts_at}, {load.ends_at})
     returning *
-    """)))
+    """))
 }
 
 fn check_quota(edit tx: Tx, engineer: Engineer, target: LockedTarget) {

@@ -4,12 +4,42 @@
 // Each read that they name is one statement, and a proof can't see which rows that finds. One that
 // takes a LockedTarget can only come after the lock.
 import ./access { LockedTarget }
+import ./capacity { Load }
+import ./fields { end_of_time }
 import ./leases
 import ./leasing { Lease }
 import ./reservations { Reservation }
 
 spec fn holds_lock(target: LockedTarget) -> Bool {
   last access.lock_target returned locked and locked == target
+}
+
+// ## Ceilings
+
+// The reservations were read for all of a span, and with `extra` they stay under the ceiling at
+// each instant of it.
+spec fn has_room(
+  target: LockedTarget,
+  from: Moment,
+  until: Moment,
+  extra: Int,
+  ceiling: Int,
+) -> Bool {
+  last access.loads_on(_, target, from, until) returned loads and every instant: Moment {
+    if from <= instant < until { capacity.total_at(loads, instant) + extra < ceiling }
+  }
+}
+
+// One reading of the reservations serves for only one booking.
+pub spec fn may_book(target: LockedTarget, new: Load) -> Bool {
+  holds_lock(target)
+    and not reservations.insert_reservation called
+    and target.now <= new.starts_at < new.ends_at
+    and has_room(target, new.starts_at, new.ends_at, new.rate, target.ceiling)
+}
+
+pub spec fn may_set_ceiling(target: LockedTarget, ceiling: Int) -> Bool {
+  holds_lock(target) and has_room(target, target.now, end_of_time, 0, ceiling)
 }
 
 // ## Leases

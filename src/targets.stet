@@ -8,7 +8,7 @@ import server/http { Created, SignedIn }
 import server/row
 import server/row_ids { Id }
 import server/verbs { Verbs }
-import ./access { Operator, Targets }
+import ./access { LockedTarget, Operator, Targets }
 import ./capacity
 import ./fields { Name, Paging, Rate, Time, end_of_time }
 
@@ -42,14 +42,24 @@ fn show_target(_: SignedIn<Text>, id: Int) -> Target {
 data NewCeiling is Json { ceiling: Rate }
 
 fn set_ceiling(operator: Operator, edit tx: Tx, id: Int, new: NewCeiling) -> Target {
+  claim if succeeds {
+    last save_ceiling(_, _, target, new.ceiling) returned saved
+      and target.id == id
+      and result == saved
+  }
+
   target = access.lock_target(edit tx, id)
-  loads = access.loads(edit tx, id, target.now, end_of_time)
+  loads = access.loads_on(edit tx, target, target.now, end_of_time)
   if not capacity.allows_ceiling(new.ceiling, loads, target.now) {
     fail error.conflict("The target's reservations would reach that ceiling.", code: "over_ceiling")
   }
 
+  save_ceiling(edit tx, operator, target, new.ceiling)
+}
+
+fn save_ceiling(edit tx: Tx, operator: Operator, target: LockedTarget, ceiling: Rate) -> Target {
   row.required(tx.execute_one<Target>("""
-    update {access.targets_to_change(operator)} set ceiling = {new.ceiling} where id = {id}
+    update {access.targets_to_change(operator)} set ceiling = {ceiling} where id = {target.id}
     returning *
     """))
 }

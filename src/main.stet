@@ -11,6 +11,7 @@ import server/http
 import ./access { Role }
 import ./accounts
 import ./database
+import ./ending
 import ./leases
 import ./reservations
 import ./rules
@@ -40,6 +41,43 @@ claim before leases.save_expiry(_, target, lease, expires_at) inside leases.rene
 claim before leases.save_release(_, target, lease) inside leases.release_lease {
   rules.may_release(target, lease)
 }
+
+claim before ending.mark_revoked(_, target, _) inside stops.order_stop, reservations.cancel {
+  rules.may_revoke(target)
+}
+
+claim before stops.insert_stop(_, _, target, _, liftable_at) inside stops.order_stop {
+  rules.may_stop(target, liftable_at)
+}
+
+claim before stops.save_lift(_, _, target, stop) inside stops.lift_stop {
+  rules.may_lift(target, stop)
+}
+
+claim before reservations.save_cancellation(
+  _, _, target, reservation, ends_at,
+) inside reservations.cancel {
+  rules.may_cancel(target, reservation, ends_at)
+}
+
+// Nothing else writes, so a route can't go round those rules.
+claim never uses Db.write except [
+  reservations.insert_reservation,
+  reservations.save_cancellation,
+  targets.save_ceiling,
+  leases.insert_lease,
+  leases.save_expiry,
+  leases.save_release,
+  ending.mark_expired,
+  ending.mark_revoked,
+  stops.insert_stop,
+  stops.save_lift,
+  targets.add_target,
+  teams.add_team,
+  accounts.add_account,
+  accounts.replace_token,
+  accounts.revoke_token,
+]
 
 fn add_routes(edit router: http.Router<Text>) {
   teams.add_routes(edit router)

@@ -114,14 +114,35 @@ fn check_quota(edit tx: Tx, engineer: Engineer, target: LockedTarget) {
 // Revokes the reservation's leases, and brings its end forward to when the last of them would have
 // run out, even if a stop had already revoked that. One that hasn't begun is left with no time.
 fn cancel(planner: Planner, edit tx: Tx, id: Int) -> Reservation {
+  // A cancellation that's answered has been saved, unless it already was, and then nothing's
+  // revoked.
+  claim if succeeds {
+    last read_reservation(_, _, target, id) returned found
+      and if found.canceled_at is none {
+        save_cancellation(_, _, target, found, _) returned result
+      } else {
+        result == found and not ending.mark_revoked called
+      }
+  }
+
   (target, reservation) = lock(edit tx, planner.viewer, id)
   if reservation.canceled_at is not none { return reservation }
 
-  held = ending.held_on_reservation(edit tx, target, id)
+  held = ending.held_on_reservation(edit tx, target, reservation.id)
   ends_at = draining.canceled_end(reservation.starts_at, reservation.ends_at, held, target.now)
     else fail error.conflict("The reservation has ended.", code: "reservation_ended")
 
   _ = ending.revoke(edit tx, target, held)
+  save_cancellation(edit tx, planner, target, reservation, ends_at)
+}
+
+fn save_cancellation(
+  edit tx: Tx,
+  planner: Planner,
+  target: LockedTarget,
+  reservation: Reservation,
+  ends_at: Moment,
+) -> Reservation {
   canceled = Reservation { ..reservation, ends_at, canceled_at: target.now }
   tx.save(access.cancelable_reservations(planner, target), reservation, canceled)
   canceled

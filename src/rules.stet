@@ -5,10 +5,13 @@
 // takes a LockedTarget can only come after the lock.
 import ./access { LockedTarget }
 import ./capacity { Load }
+import ./draining { is_quiet }
+import ./ending
 import ./fields { end_of_time }
 import ./leases
 import ./leasing { Lease }
 import ./reservations { Reservation }
+import ./stops { Stop }
 
 spec fn holds_lock(target: LockedTarget) -> Bool {
   last access.lock_target returned locked and locked == target
@@ -62,18 +65,21 @@ pub spec fn may_lease(target: LockedTarget, id: Int, rate: Int, expires_at: Mome
     and usage.on_target + rate < usage.ceiling
 }
 
-spec fn is_live(target: LockedTarget, lease: Lease) -> Bool {
+spec fn is_live(lease: Lease, now: Moment) -> Bool {
+  lease.status is :live and now < lease.expires_at
+}
+
+spec fn was_read_live(target: LockedTarget, lease: Lease) -> Bool {
   last leases.read_lease(_, target, _) returned found
     and found == lease
-    and lease.status is :live
-    and target.now < lease.expires_at
+    and is_live(lease, target.now)
 }
 
 // Only a live lease renews, on a target that isn't stopped, and within its reservation's time.
 pub spec fn may_renew(target: LockedTarget, lease: Lease, expires_at: Moment) -> Bool {
   holds_lock(target)
     and not target.is_stopped
-    and is_live(target, lease)
+    and was_read_live(target, lease)
     and last reservations.read_reservation(_, _, target, lease.reservation_id) returned reservation
     and is_running(reservation, target.now)
     and expires_at == max(lease.expires_at, min(target.now + 30s, reservation.ends_at))
@@ -81,5 +87,62 @@ pub spec fn may_renew(target: LockedTarget, lease: Lease, expires_at: Moment) ->
 
 // A release frees a lease's rate at once, so a revoked lease is never stored as released.
 pub spec fn may_release(target: LockedTarget, lease: Lease) -> Bool {
-  holds_lock(target) and is_live(target, lease)
+  holds_lock(target) and was_read_live(target, lease)
+}
+
+// ## Stops and cancellations
+
+pub spec fn may_revoke(target: LockedTarget) -> Bool {
+  holds_lock(target) and not ending.mark_revoked called
+}
+
+// Each of these leases that was live has been revoked, and no other has. The lapsed ones have been
+// marked as expired, so none is left that's stored as live.
+spec fn are_revoked(target: LockedTarget, held: [Lease]) -> Bool {
+  ending.mark_expired(_, target) returned _
+    and last ending.mark_revoked(_, target, ids) returned _
+    and (every lease in held {
+      if is_live(lease, target.now) { ids.has(lease.id) }
+    })
+    and every id in ids {
+      any lease in held { lease.id == id and is_live(lease, target.now) }
+    }
+}
+
+// A stop revokes every lease on its target, and can be lifted from just when the last of their
+// generators has to have stopped.
+pub spec fn may_stop(target: LockedTarget, liftable_at: Moment) -> Bool {
+  holds_lock(target)
+    and last ending.held_on_target(_, target) returned held
+    and are_revoked(target, held)
+    and every instant: Moment {
+      if instant >= target.now { (instant >= liftable_at) == is_quiet(held, instant) }
+    }
+}
+
+pub spec fn may_lift(target: LockedTarget, stop: Stop) -> Bool {
+  holds_lock(target)
+    and last stops.read_stop(_, _, target, _) returned found
+    and found == stop
+    and stop.lifted_at is none
+    and stop.liftable_at <= target.now
+    and last ending.held_on_target(_, target) returned held
+    and is_quiet(held, target.now)
+}
+
+// A cancellation revokes its reservation's leases. The reservation then keeps its rate for just as
+// long as one of their generators may be sending, whatever revoked that one's lease.
+pub spec fn may_cancel(target: LockedTarget, reservation: Reservation, ends_at: Moment) -> Bool {
+  holds_lock(target)
+    and last reservations.read_reservation(_, _, target, _) returned found
+    and found == reservation
+    and reservation.canceled_at is none
+    and target.now < reservation.ends_at
+    and last ending.held_on_reservation(_, target, reservation.id) returned held
+    and are_revoked(target, held)
+    and every instant: Moment {
+      if instant >= target.now and instant >= reservation.starts_at {
+        (instant >= ends_at) == is_quiet(held, instant)
+      }
+    }
 }

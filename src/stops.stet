@@ -7,7 +7,7 @@ import server/db { Page, Tx }
 import server/http { Created, SignedIn }
 import server/row
 import server/verbs { Verbs }
-import ./access { Operator }
+import ./access { LockedTarget, Operator }
 import ./draining
 import ./ending
 import ./fields { Paging }
@@ -20,7 +20,7 @@ pub fn add_routes(edit router: http.Router<Text>) {
   router.change("POST /stops/:id/lift", lift_stop)
 }
 
-data Stop {
+pub data Stop {
   id: Int,
   target_id: Int,
   ordered_by: Int,
@@ -31,21 +31,38 @@ data Stop {
   lifted_at: Moment?,
 }
 
-Stop is Json { writes_null = true }
-Stop is Row
+pub Stop is Json { writes_null = true }
+pub Stop is Row
 
 // The leases are revoked and the stop is saved together, under the lock that a new lease waits for.
 fn order_stop(operator: Operator, edit tx: Tx, id: Int) -> Created<Stop> {
+  // An order that's answered has been saved.
+  claim if succeeds {
+    last insert_stop(_, _, target, _, _) returned saved
+      and target.id == id
+      and result.value == saved
+  }
+
   target = access.lock_target(edit tx, id)
   held = ending.held_on_target(edit tx, target)
   revoked = ending.revoke(edit tx, target, held)
   liftable_at = draining.quiet_at(held, target.now)
-  Created(row.required(tx.execute_one<Stop>("""
+  Created(insert_stop(edit tx, operator, target, revoked, liftable_at))
+}
+
+fn insert_stop(
+  edit tx: Tx,
+  operator: Operator,
+  target: LockedTarget,
+  revoked: Int,
+  liftable_at: Moment,
+) -> Stop {
+  row.required(tx.execute_one<Stop>("""
     insert into {access.stops_on(operator, target)}
       (target_id, ordered_by, ordered_at, revoked_leases, liftable_at)
-    values ({id}, {access.account_id(operator)}, {target.now}, {revoked}, {liftable_at})
+    values ({target.id}, {access.account_id(operator)}, {target.now}, {revoked}, {liftable_at})
     returning *
-    """)))
+    """))
 }
 
 fn list_stops(_: SignedIn<Text>, edit tx: Tx, id: Int, paging: Paging) -> Page<Stop> {
@@ -57,8 +74,7 @@ fn list_stops(_: SignedIn<Text>, edit tx: Tx, id: Int, paging: Paging) -> Page<S
 fn lift_stop(operator: Operator, edit tx: Tx, id: Int) -> Stop {
   target_id = error.found(tx.find<Stop>(access.stops(), id)).target_id
   target = access.lock_target(edit tx, target_id)
-  stops = access.stops_on(operator, target)
-  stop = row.required(tx.find<Stop>(stops, id))
+  stop = read_stop(edit tx, operator, target, id)
   if stop.lifted_at is not none { return stop }
 
   held = ending.held_on_target(edit tx, target)
@@ -69,7 +85,15 @@ fn lift_stop(operator: Operator, edit tx: Tx, id: Int) -> Stop {
     )
   }
 
+  save_lift(edit tx, operator, target, stop)
+}
+
+fn read_stop(edit tx: Tx, operator: Operator, target: LockedTarget, id: Int) -> Stop {
+  row.required(tx.find<Stop>(access.stops_on(operator, target), id))
+}
+
+fn save_lift(edit tx: Tx, operator: Operator, target: LockedTarget, stop: Stop) -> Stop {
   lifted = Stop { ..stop, lifted_by: access.account_id(operator), lifted_at: target.now }
-  tx.save(stops, stop, lifted)
+  tx.save(access.stops_on(operator, target), stop, lifted)
   lifted
 }

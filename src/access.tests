@@ -1,0 +1,40 @@
+// A proof takes the rows that a statement reads on trust, so this tries every kind of overlap.
+import keys
+import server/scenarios
+import server/test_db
+import ./scenes/helpers { add_target, add_team, execute, hour, with_server }
+
+with scenarios
+with Keys, keys.KeyChecks = helpers.server_keys()
+
+test "a span's loads are all those on its target that share an instant with it" {
+  with_server(() => {
+    _ = (add_team("search"), add_team("ads"))
+    _ = (add_target("staging", 1000), add_target("other", 1000))
+    instants = [hour(10), hour(10) + 1us, hour(10) + 2us, hour(10) + 3us]
+    var all = List<Load>()
+    for starts_at in instants {
+      for ends_at in instants.filter(instant => instant >= starts_at) {
+        rate = all.size + 1
+        all.push(Load { rate, starts_at, ends_at })
+
+        // A canceled reservation counts for as long as it has left.
+        canceled_at: Moment? = if rate % 3 == 0 { hour(9) } else { none }
+        execute("""
+          insert into reservation (target_id, team_id, rate, starts_at, ends_at, canceled_at)
+          select id, {1 + rate % 2}, {rate}, {starts_at}, {ends_at}, {canceled_at} from target
+          """)
+      }
+    }
+
+    with db.Pool = db.new_pool(), db.Db = test_db.of_scene() {
+      for from in instants {
+        for until in instants.filter(instant => instant > from) {
+          found = db.transaction(tx => loads_on(edit tx, lock_target(edit tx, 1), from, until))
+          expect found.sorted_by(load => load.rate)
+            == all.filter(load => max(load.starts_at, from) < min(load.ends_at, until))
+        }
+      }
+    }
+  })
+}

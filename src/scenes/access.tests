@@ -1,16 +1,31 @@
 // These find each route by themselves, including any that's added later.
 import keys
+import sql
 import server/access_test { Customer }
 import server/request_search
 import server/scenarios
 import server/test_db
+import ../database
+import ../main
 import ./helpers {
   add_target, admin, book, cancel, hour, lift, order_stop, release, renew, reserve_now, set_ceiling,
-  staffed_team, take_lease, with_server,
+  staffed_team, take_lease,
 }
 
 with scenarios
 with Keys, keys.KeyChecks = helpers.server_keys()
+
+// These tests know whose an id is by its number, so they'd take one team's lease 4 for the other's
+// reservation 4.
+const separate_ids: Sql = """
+  select setval('team_id_seq', 11000), setval('account_id_seq', 12000),
+    setval('target_id_seq', 13000), setval('reservation_id_seq', 14000),
+    setval('lease_id_seq', 15000), setval('emergency_stop_id_seq', 16000)
+  """
+
+fn with_server(scene: fn()) {
+  test_db.run(main.main, database.Migrations.steps, inserts: [separate_ids], scene)
+}
 
 fn set_up_team(name: Str) -> Customer {
   (team, target) = (staffed_team(name), add_target(name, 9))

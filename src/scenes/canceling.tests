@@ -71,6 +71,26 @@ test "a reservation is canceled by its team's engineers, or by an operator" {
   })
 }
 
+test "a stop, a cancellation and another team's booking that arrive together free no rate early" {
+  with_server(() => {
+    (search, ads) = (staffed_team("search"), staffed_team("ads"))
+    target = add_target("staging", 1000)
+    id = reserve_now(search, target, 900)
+    expires_at = take_lease(search.generator, id, 900).text_at("expires_at")
+    (stop, canceled, booked) = simulate(
+      only: [],
+      () => tasks.all(
+        () => helpers.order_stop(target),
+        () => cancel(search.engineer, id),
+        () => book(ads, target, 900, hour(9), hour(12)),
+      ),
+    )
+
+    expect stop.text_at("liftable_at") == expires_at and canceled.text_at("ends_at") == expires_at
+    expect conflict(booked) == "over_ceiling"
+  })
+}
+
 test "no lease slips past a cancellation that arrives with it" {
   with_server(() => {
     team = staffed_team("search")

@@ -62,6 +62,16 @@ fn Model.is_lawful(self) -> Bool {
     leased = @live().filter(lease => lease.booking == index).sum(lease => lease.rate)
     is_open = booking.from <= @now < booking.until and not booking.is_canceled
     if leased > if is_open { booking.rate } else { 0 } { return false }
+
+    // Even if no generator hears that it was revoked, all that they send is reserved for them.
+    for second in @now..@now + 30 {
+      sent = @leases
+        .filter(lease => lease.booking == index and second < lease.until)
+        .sum(lease => lease.rate)
+      if sent > if booking.from <= second < booking.until { booking.rate } else { 0 } {
+        return false
+      }
+    }
   }
 
   @live().is_empty() or @stops.all(stop => stop.is_lifted)
@@ -167,7 +177,7 @@ fn set_clock(second: Int) {
   move_clock(hour(10) + 1s * second - Moment.from_ms(scenarios.checkpoint().at))
 }
 
-test "the server agrees with a plain model" (actions: Actions) {
+test "the server agrees with a plain model" (opens_with_stop: Bool, actions: Actions) {
   set_time_limit(5m)
   with_server(() => {
     var model = Model {}
@@ -176,9 +186,11 @@ test "the server agrees with a plain model" (actions: Actions) {
     set_clock(model.now)
 
     // Most actions need a reservation and a lease to act on.
-    opening: List<Action> = [:book(0, 4, 4), :take_lease(0, 2)]
+    var opening: List<Action> = [:book(0, 4, 4), :take_lease(0, 2)]
+    if opens_with_stop { opening.push(:stop) }
     for action in opening + actions {
       if act(edit model, team, action) is some((status, expected)) { expect status == expected }
+      expect model.is_lawful()
 
       now = admin().get("/targets/1/status")
       expect now.int_at("reserved_rate") == model.reserved(model.now)

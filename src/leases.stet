@@ -39,6 +39,11 @@ fn view_of(lease: Lease, now: Moment) -> LeaseView {
   claim result.ms_left == 0
     or (lease.status is :live and 0 < result.ms_left * 1000 <= (lease.expires_at - now).micros())
 
+  // It's told of all the time that it has, to the millisecond.
+  claim if lease.status is :live {
+    (result.ms_left + 1) * 1000 > (lease.expires_at - now).micros()
+  }
+
   status = lease.status_at(now)
   LeaseView {
     id: lease.id,

@@ -17,13 +17,14 @@
 ## Other rules
 - A reservation includes its start and not its end, so one may begin at the instant that another ends. A lease has expired at its `expires_at`.
 - A start that's left out, or in the past, means now. An end in the past is refused.
-- Canceling moves a reservation's `ends_at` to when its last lease would have run out, or to now if it has none, or to its `starts_at` if it hasn't begun. One that has ended can't be canceled.
-- Each order to stop is a stop of its own, even a retry, and a target is stopped until all have been lifted.
+- Canceling moves a reservation's `ends_at` to when its last lease would have run out, even if a stop had already revoked that, or to now if it has none, or to its `starts_at` if it hasn't begun. One that has ended can't be canceled.
+- Each order to stop is a stop of its own, even a retry, and a target is stopped until all have been lifted. Each waits for every revoked lease on the target, including those of an earlier stop or a cancellation.
 - A stop leaves reservations alone, and new ones can be booked during it.
 - Canceling, releasing or lifting a second time succeeds, and changes nothing.
 - The routes that take, renew or release a lease, order a stop or change a token ignore idempotency keys. If the reply to a new lease is lost, its rate is held until it's released or expires.
 - Revoking an account's token doesn't revoke its leases. They run out, since it can't renew them. `ADMIN_TOKEN` can only be changed in the settings.
-- All times are by the database's clock. If that's set back, leases last that much longer, and one that had lapsed is live again unless the target has since had a new lease, a cancellation or a stop. A new lease is still refused if the live ones would exceed the reservation or reach the ceiling.
+- All times are by the database's clock. If that's set back, leases last that much longer, and one that had lapsed is live again unless the target has since had a new lease, a cancellation or a stop. A revoked one holds its rate that much longer too. A new lease is still refused if they would exceed the reservation or reach the ceiling. A write that's under way just as the clock is set back may get a 500, and can be sent again.
+- Any team can tell how much of a target is reserved, and how many leases a stop revoked and when the last runs out. Ids count up across teams, so they show how many reservations and leases there have been.
 - Rates and ceilings are whole numbers from 1 to 1,000,000,000. Names have 1 to 100 printable characters, and are unique for teams and for targets. Times are in the years 1970 to 9999.
 - A team may have 1,000 reservations on a target that haven't ended or been canceled.
 - Nothing is deleted, and an account's role and team never change.

@@ -48,7 +48,7 @@ An account is an `operator`, or else an `engineer` or a `generator` in one team.
 | `GET /leases`, `/leases/:id` | any account | Filter by `?target_id`, `reservation_id` or `only_live=true` |
 | `POST /targets/:id/stops` | operator | Orders an emergency stop. It takes no body |
 | `GET /targets/:id/stops` | any account | Newest first |
-| `POST /stops/:id/lift` | operator | Allowed from the stop's `liftable_at`, when the leases that it revoked would have run out |
+| `POST /stops/:id/lift` | operator | Allowed from the stop's `liftable_at`, when all of the target's revoked leases would have run out |
 | `GET /healthz` | no token needed | |
 
 Times are RFC 3339. A list has up to 100 `items`, and a `next` to pass as `?after`. Send an `idempotency-key` header to retry a booking safely.
@@ -58,15 +58,31 @@ An error is `{"error": "…"}`. When one of the service's rules refuses a reques
 **A generator has to keep its side,** since the service never sees the traffic. Send at no more than the lease's rate, and renew about every 10 seconds. Stop as soon as a renewal gets a 4xx, and in any case `ms_left` after you *sent* the last request that succeeded. Stop before you release.
 
 ## What's checked
-**Proved,** of the functions that make the decisions (src/capacity.stet, src/leasing.stet):
-- Given reservations that are under the ceiling at every instant, a booking fits exactly when they still would be with it. The peak and the reservable rate of a span are exact.
-- Given the rates already leased, a lease is granted exactly when its target isn't stopped, its reservation is running and not canceled, and it fits within the reservation and under the ceiling. It lasts at most 30 seconds, and ends by the reservation's end.
-- A revoked, released or expired lease isn't renewed, and nor is any on a stopped target. A renewal never shortens a lease, and never extends one beyond 30 seconds from now or the reservation's end.
+The numbers are those of the rules in NOTES.md.
 
-Reading the right rows for those functions, saving their answers and taking the target's lock are only tested.
+**Proved, of what's saved** (the claims in src/main.stet, which src/rules.stet spells out). Each of these is saved only in a transaction that has locked the target, and is judged on rows that were read after the lock:
+- A booking or a new ceiling leaves the reservations under the ceiling at every instant that it affects (1).
+- A new lease is on a target that isn't stopped, and a reservation that has begun and isn't canceled. It fits within what's left of the reservation's rate by its live leases, and by revoked ones that haven't run out. It lasts exactly 30 seconds, or until the reservation ends (2, 3, 4, 6).
+- Only a live lease is renewed or released. A renewal needs a running reservation and no stop. It gives 30 seconds from now, or until the reservation ends, and never shortens the lease (3, 4, 5).
+- A stop revokes every live lease that was read for its target, and a cancellation every one that was read for its reservation (4).
+- A stop's `liftable_at` is just when the last live or revoked lease on its target runs out, and it isn't lifted before then. A canceled reservation keeps its rate for just as long as any of its own has left (6).
 
-**Checked by the database at each commit,** whichever program writes (src/database.stet): a new reservation or a lower ceiling leaves the total under the ceiling; live leases fit within their reservation's rate, and end by its end; a stopped target or a canceled reservation has no live lease; and a lease that's stored as ended is never updated.
+Apart from marking lapsed leases as expired, only the routes that add a target, a team or an account, or change a token, can write anything else.
 
-**Only tested:** who may see and do what, the wait before a revoked lease's rate is used again, and the status report. The tests in src/scenes/ include races, crashes and a comparison with a plain model. Those in test/ race two real copies, and load a target with 50,000 overlapping reservations and 20,000 live leases.
+**Proved, of the answers:**
+- A booking, ceiling, lease, renewal, cancellation or stop that succeeds has gone to the statement that saves it. A lease's `ms_left` is the time that it has left, rounded down.
+- The functions that decide refuse nothing that the rules allow. That covers a booking, a ceiling, a lease, a renewal, a cancellation and lifting a stop (src/capacity.stet, src/leasing.stet, src/draining.stet). The peak and the reservable rate of a span are exact.
 
-Writes to one target take turns. On a four-core machine that also ran Postgres and the clients, that was 150 to 350 a second, which is enough for over a thousand generators. A stop took 0.1 s while 800 connections renewed flat out, and under 2 s with 20,000 live leases.
+**Where the proofs stop.** They know which statements are sent, in what order and with which values, but not what the SQL does. So it's only tested that a read finds all the right rows, that a write stores what it's given, and that the lock keeps others out. So is that a route accepts every request that its deciding function would.
+
+**Checked by the database at each commit,** whichever program writes (src/database.stet):
+- A new reservation or a lower ceiling leaves the total under the ceiling (1).
+- A new lease fits within its reservation's rate, beside the live ones and the revoked ones that haven't run out (2, 6).
+- A lease isn't given before its reservation begins, and a live one ends by its end (3).
+- A stopped target or a canceled reservation has no live lease (4).
+- A lease that's stored as ended is never updated, and one that had lapsed before the transaction began isn't extended (5).
+- A lease isn't shortened, or marked as expired or deleted before it runs out, though a released one may be deleted. A reservation's end isn't moved to before a revoked lease's (6).
+
+**Only tested:** who may see and do what (7), the quota and the status report. The tests in src/scenes/ include races, crashes, a comparison with a plain model, every route as another team, and pairs of runs that differ only in whose a reservation is or how much is leased. src/access.tests and src/leases.tests try the reads of reservations and leases on every kind of tie. The scripts in test/ race two real copies, and load a target with 50,000 overlapping reservations and 20,000 live leases.
+
+Writes to one target take turns. On a four-core machine that also ran Postgres and the clients, that was 150 to 350 a second, which is enough for over a thousand generators. A stop took 0.1 s while 800 connections renewed flat out, and about 3 s with 20,000 live leases.

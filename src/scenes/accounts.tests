@@ -1,5 +1,6 @@
 import keys
-import server/scenarios { count_writes_containing }
+import tasks
+import server/scenarios { count_writes_containing, wait }
 import ./helpers { add_account, add_team, admin, staffed_team, with_server, with_token }
 
 with scenarios
@@ -18,6 +19,21 @@ test "a token stops working once it's replaced or revoked, and is never stored" 
     expect admin().delete("/accounts/2/token").status() == 204
     expect with_token("olga", token).get("/accounts").status() == 401
     expect admin().post("/accounts/9/token", "").status() == 404
+  })
+}
+
+test "a revoked operator can't get a new token from a request that it had begun" {
+  with_server(() => {
+    olga = add_account("olga", "operator", none)
+    (renewed, revoked) = tasks.all(
+      () => olga.with_slow_body(2s).post("/accounts/2/token", `{"slow":true}`),
+      () => {
+        wait(500ms)
+        admin().delete("/accounts/2/token")
+      },
+    )
+
+    expect revoked.status() == 204 and renewed.status() == 401
   })
 }
 

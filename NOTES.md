@@ -13,6 +13,7 @@
 5. A revoked lease never renews, even after the stop is lifted. Nor does one that has expired or been released.
 6. Capacity that's taken from a generator isn't given to another until the first one's lease would have run out, since it may not have heard yet.
 7. A team can't see or use another team's reservations or leases, and only operators set ceilings and order or lift stops.
+8. Once revoking or replacing a token has been answered, nothing more is saved with that token, even by a request that had already begun.
 
 ## Other rules
 - A reservation includes its start and not its end, so one may begin at the instant that another ends. A lease has expired at its `expires_at`.
@@ -22,6 +23,7 @@
 - A stop leaves reservations alone, and new ones can be booked during it.
 - Canceling, releasing or lifting a second time succeeds, and changes nothing.
 - The routes that take, renew or release a lease, order a stop or change a token ignore idempotency keys. If the reply to a new lease is lost, its rate is held until it's released or expires.
+- Revoking or replacing a token waits for the writes that it has under way.
 - Revoking an account's token doesn't revoke its leases. They run out, since it can't renew them. `ADMIN_TOKEN` can only be changed in the settings.
 - All times are by the database's clock. If that's set back, leases last that much longer, and one that had lapsed is live again unless the target has since had a new lease, a cancellation or a stop. A revoked one holds its rate that much longer too. A new lease is still refused if they would exceed the reservation or reach the ceiling. A write that's under way just as the clock is set back may get a 500, and can be sent again.
 - Any team can tell how much of a target is reserved, and how many leases a stop revoked and when the last runs out. Ids count up across teams, so they show how many reservations and leases there have been.

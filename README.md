@@ -83,6 +83,6 @@ Apart from marking lapsed leases as expired, only the routes that add a target, 
 - A lease that's stored as ended is never updated, and one that had lapsed before the transaction began isn't extended (5).
 - A lease isn't shortened, or marked as expired or deleted before it runs out, though a released one may be deleted. A reservation's end isn't moved to before a revoked lease's (6).
 
-**Only tested:** who may see and do what (7), the quota and the status report. The tests in src/scenes/ include races, crashes, a comparison with a plain model, every route as another team, and pairs of runs that differ only in whose a reservation is or how much is leased. src/access.tests and src/leases.tests try the reads of reservations and leases on every kind of tie. The scripts in test/ race two real copies, and load a target with 50,000 overlapping reservations and 20,000 live leases.
+**Only tested:** who may see and do what (7), that a token which has ended does nothing (8), the quota and the status report. The tests in src/scenes/ include races, crashes, a comparison with a plain model, every route as another team, and pairs of runs that differ only in whose a reservation is or how much is leased. src/access.tests and src/leases.tests try the reads of reservations and leases on every kind of tie. The scripts in test/ race two real copies, and load a target with 50,000 overlapping reservations and 20,000 live leases.
 
 Writes to one target take turns. On a four-core machine that also ran Postgres and the clients, that was 150 to 350 a second, which is enough for over a thousand generators. A stop took 0.1 s while 800 connections renewed flat out, and about 3 s with 20,000 live leases.

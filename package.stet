@@ -9,5 +9,8 @@ limits src/main.stet
   only src/access may use server/tables
   nobody may use db.unchecked
 
+  // A route takes one of that file's callers, which check the token again in its transaction.
+  only src/access may use http.SignedIn.admit, http.Staff.admit
+
   // Only a stop or a cancellation revokes leases.
   only src/stops, src/reservations may use src/ending.revoke

@@ -22,55 +22,84 @@ pub type Role = generator | engineer | operator
 pub Role is Json
 pub Role is Row
 
-pub type Operator = Staff<Text>
-
 // A migration adds this account, which is an operator's.
-const admin_id: Str = "1"
+const admin_id = 1
 
-data TokenOwner is Row { id: Int, role: Role }
+// Who a request's token belonged to when its headers arrived. The admin's token is a setting, and
+// every other is stored, as its hash.
+pub type Bearer { account: Identity, token_hash: [u8; 32]? }
 
-// The admin's token is a setting. Every other is stored, as its hash.
-pub fn sign_in(request: http.SignInRequest, admin_token: keys.Key) -> auth.SignIn<Text> {
+data Identity is Row { id: Int, role: Role, team_id: Int? }
+
+pub fn sign_in(request: http.SignInRequest, admin_token: keys.Key) -> auth.SignIn<Bearer> {
   proof = auth.verify_key("ADMIN_TOKEN", request.bearer(), admin_token) catch e {
     return auth.key_unavailable(e)
   }
 
   if proof is not none {
-    return auth.by_proof_lookup(proof, _ => :found(copy admin_id, Int(Role.operator)))
+    admin = Identity { id: admin_id, role: :operator, team_id: none }
+    return auth.by_proof_lookup_with_id(proof, _ => found(admin, none), Bearer.id)
   }
 
-  auth.by_hash(request.bearer(), hash => {
-    owner = Accounts.whole().find_by_token<TokenOwner>("token_hash", hash) else return :unknown
-    :found("{owner.id}", Int(owner.role))
-  })
+  auth.by_hash_with_id(request.bearer(), find_bearer, Bearer.id)
 }
 
-data Identity is Row { id: Int, role: Role, team_id: Int? }
+fn find_bearer(take hash: [u8; 32]) -> auth.LookupResult<Bearer> {
+  account = Accounts.whole().find_by_token<Identity>("token_hash", hash) else return :unknown
+  found(account, hash)
+}
 
-fn parse_id(id: Str) -> Int { id.to_int() else panic("sign_in gives an account's id") }
+fn found(account: Identity, token_hash: [u8; 32]?) -> auth.LookupResult<Bearer> {
+  :found(Bearer { account, token_hash }, Int(account.role))
+}
 
-pub fn account_id(operator: Operator) -> Int { parse_id(operator.id) }
+fn Bearer.id(self) -> Text { "{@account.id}" }
 
-fn identify(edit tx: Tx, caller: SignedIn<Text>) -> Identity {
-  row.required(tx.find<Identity>(Accounts.rows(), parse_id(caller.id)))
+// Fails with 401 if the token has ended since the request was signed in, which may have been
+// seconds ago. Otherwise it can't end until this transaction has.
+fn identify(edit tx: Tx, bearer: Bearer) -> Identity {
+  hash = bearer.token_hash else return bearer.account
+  id = bearer.account.id
+  _ = tx.one<Int>("select 1 from pg_advisory_xact_lock_shared({token_lock(id)})")
+
+  // This needs a statement of its own, to see a change that the lock waited for.
+  tx.one<Identity>("select * from {Accounts.rows()} where id = {id} and token_hash = {hash}")
+    else fail error.new(401, "The token was revoked or replaced.")
+}
+
+// It isn't a lock on the account's row, since new sharers of one of those go ahead of whoever is
+// waiting to change it, and so a busy token might never be revoked.
+type TokenLock {}
+
+fn token_lock(account_id: Int) -> sql.Fragment<TokenLock> {
+  "hashtextextended(current_schema() || ' token', {account_id})"
+}
+
+pub check Operator { pub readonly id: Int }
+
+pub Operator is verbs.Caller<Bearer> {
+  checks = []
+  fn admit(take by: Staff<Bearer>, _: (), edit tx: Tx) -> Operator {
+    Operator { id: identify(edit tx, by.id).id }
+  }
 }
 
 // Anyone who is signed in. Only an operator has no team.
 pub check Viewer { team_id: Int? }
 
-pub Viewer is verbs.Caller<Text> {
+pub Viewer is verbs.Caller<Bearer> {
   checks = []
-  fn admit(take by: SignedIn<Text>, _: (), edit tx: Tx) -> Viewer {
-    Viewer { team_id: identify(edit tx, by).team_id }
+  fn admit(take by: SignedIn<Bearer>, _: (), edit tx: Tx) -> Viewer {
+    Viewer { team_id: identify(edit tx, by.id).team_id }
   }
 }
 
 pub check Engineer { pub readonly team_id: Int }
 
-pub Engineer is verbs.Caller<Text> {
+pub Engineer is verbs.Caller<Bearer> {
   checks = ["not generator", "not operator"]
-  fn admit(take by: SignedIn<Text>, _: (), edit tx: Tx) -> Engineer {
-    who = identify(edit tx, by)
+  fn admit(take by: SignedIn<Bearer>, _: (), edit tx: Tx) -> Engineer {
+    who = identify(edit tx, by.id)
     if who.role is :engineer and who.team_id is some(team_id) { return Engineer { team_id } }
     fail error.forbidden("Only an engineer may do that.")
   }
@@ -79,10 +108,10 @@ pub Engineer is verbs.Caller<Text> {
 // An engineer or an operator.
 pub check Planner { pub readonly viewer: Viewer }
 
-pub Planner is verbs.Caller<Text> {
+pub Planner is verbs.Caller<Bearer> {
   checks = ["not generator"]
-  fn admit(take by: SignedIn<Text>, _: (), edit tx: Tx) -> Planner {
-    who = identify(edit tx, by)
+  fn admit(take by: SignedIn<Bearer>, _: (), edit tx: Tx) -> Planner {
+    who = identify(edit tx, by.id)
     if who.role is :generator { fail error.forbidden("A generator may not do that.") }
     Planner { viewer: Viewer { team_id: who.team_id } }
   }
@@ -91,10 +120,10 @@ pub Planner is verbs.Caller<Text> {
 // An engineer or a generator.
 pub check Member { pub readonly id: Int, pub readonly team_id: Int }
 
-pub Member is verbs.Caller<Text> {
+pub Member is verbs.Caller<Bearer> {
   checks = ["not operator"]
-  fn admit(take by: SignedIn<Text>, _: (), edit tx: Tx) -> Member {
-    who = identify(edit tx, by)
+  fn admit(take by: SignedIn<Bearer>, _: (), edit tx: Tx) -> Member {
+    who = identify(edit tx, by.id)
     team_id = who.team_id else fail error.forbidden("Only a team's members may do that.")
     Member { id: who.id, team_id }
   }
@@ -128,6 +157,12 @@ pub Accounts is row_ids.Table {
 }
 
 pub fn accounts(_: Operator) -> sql.Writable<Accounts, sql.Everyone> { Accounts.rows() }
+
+// Call this before changing an account's token. It waits for the requests that the token has under
+// way, and holds off its new ones.
+pub fn lock_token(edit tx: Tx, _: Operator, account_id: Int) {
+  _ = tx.one<Int>("select 1 from pg_advisory_xact_lock({token_lock(account_id)})")
+}
 
 // ## Targets
 

@@ -8,10 +8,10 @@ import server/http { Created }
 import server/row
 import server/row_ids { Id }
 import server/verbs { Verbs }
-import ./access { Accounts, Operator, Role }
+import ./access { Bearer, Accounts, Operator, Role }
 import ./fields { Name, Paging }
 
-pub fn add_routes(edit router: http.Router<Text>) {
+pub fn add_routes(edit router: http.Router<Bearer>) {
   router.change("POST /accounts", add_account)
   router.read("GET /accounts", list_accounts)
 
@@ -47,11 +47,13 @@ fn list_accounts(operator: Operator, paging: Paging) -> Page<Account> {
 
 // The account's last token stops working.
 fn replace_token(operator: Operator, edit tx: Tx, id: Int) -> http.Response {
+  access.lock_token(edit tx, operator, id)
   token = auth.new_token()
   tx.must_change("update {access.accounts(operator)} set token_hash = {token.hash} where id = {id}")
   http.json_with_token(201, "token", token)
 }
 
 fn revoke_token(operator: Operator, edit tx: Tx, id: Int) {
+  access.lock_token(edit tx, operator, id)
   tx.must_change("update {access.accounts(operator)} set token_hash = null where id = {id}")
 }

@@ -5,13 +5,13 @@ import server/db { Page, Tx }
 import server/http { Created }
 import server/row
 import server/verbs { Verbs }
-import ./access { LockedTarget, Member, Viewer }
+import ./access { Bearer, LockedTarget, Member, Viewer }
 import ./ending
 import ./fields { Paging, Rate }
 import ./leasing { Lease, Refusal, Status, Terms, Usage }
 import ./reservations
 
-pub fn add_routes(edit router: http.Router<Text>) {
+pub fn add_routes(edit router: http.Router<Bearer>) {
   // A repeated reply could tell a generator that a lease is live after it has ended.
   router.change("POST /leases", take_lease, key: :ignored)
   router.change("POST /leases/:id/renew", renew_lease, key: :ignored)

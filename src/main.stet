@@ -8,7 +8,7 @@ import system
 import server/config
 import server/db { Db }
 import server/http
-import ./access { Role }
+import ./access { Bearer, Role }
 import ./accounts
 import ./database
 import ./ending
@@ -79,7 +79,7 @@ claim never uses Db.write except [
   accounts.revoke_token,
 ]
 
-fn add_routes(edit router: http.Router<Text>) {
+fn add_routes(edit router: http.Router<Bearer>) {
   teams.add_routes(edit router)
   accounts.add_routes(edit router)
   targets.add_routes(edit router)

@@ -6,14 +6,14 @@ import server/db { Page, Tx }
 import server/http { Created }
 import server/row
 import server/verbs { Verbs }
-import ./access { Engineer, LockedTarget, Planner, Viewer }
+import ./access { Bearer, Engineer, LockedTarget, Planner, Viewer }
 import ./capacity { Load }
 import ./draining
 import ./ending
 import ./fields { Paging, Rate, Time }
 import ./leasing { Terms }
 
-pub fn add_routes(edit router: http.Router<Text>) {
+pub fn add_routes(edit router: http.Router<Bearer>) {
   router.change("POST /reservations", book)
   router.read("GET /reservations", list_reservations)
   router.read("GET /reservations/:id", show_reservation)

@@ -5,11 +5,11 @@ import sql { Row }
 import server/db { Tx }
 import server/http
 import server/verbs { Verbs }
-import ./access { Operator }
+import ./access { Bearer, Operator }
 import ./capacity
 import ./fields { Rate }
 
-pub fn add_routes(edit router: http.Router<Text>) {
+pub fn add_routes(edit router: http.Router<Bearer>) {
   router.query("GET /targets/:id/status", show_status)
 }
 

@@ -4,15 +4,15 @@ import error
 import json { Json }
 import sql { Row }
 import server/db { Page, Tx }
-import server/http { Created, SignedIn }
+import server/http { Created }
 import server/row
 import server/verbs { Verbs }
-import ./access { LockedTarget, Operator }
+import ./access { Bearer, LockedTarget, Operator, Viewer }
 import ./draining
 import ./ending
 import ./fields { Paging }
 
-pub fn add_routes(edit router: http.Router<Text>) {
+pub fn add_routes(edit router: http.Router<Bearer>) {
   // An order has to stop the target, even if its key was used for a stop that has been lifted.
   router.change("POST /targets/:id/stops", order_stop, key: :ignored)
 
@@ -60,12 +60,12 @@ fn insert_stop(
   row.required(tx.execute_one<Stop>("""
     insert into {access.stops_on(operator, target)}
       (target_id, ordered_by, ordered_at, revoked_leases, liftable_at)
-    values ({target.id}, {access.account_id(operator)}, {target.now}, {revoked}, {liftable_at})
+    values ({target.id}, {operator.id}, {target.now}, {revoked}, {liftable_at})
     returning *
     """))
 }
 
-fn list_stops(_: SignedIn<Text>, edit tx: Tx, id: Int, paging: Paging) -> Page<Stop> {
+fn list_stops(_: Viewer, edit tx: Tx, id: Int, paging: Paging) -> Page<Stop> {
   _ = error.found(tx.one<Int>("select id from {access.targets()} where id = {id}"))
   tx.page<Stop>(access.stops().where("target_id = {id}"), "id desc", paging.page())
 }
@@ -93,7 +93,7 @@ fn read_stop(edit tx: Tx, operator: Operator, target: LockedTarget, id: Int) -> 
 }
 
 fn save_lift(edit tx: Tx, operator: Operator, target: LockedTarget, stop: Stop) -> Stop {
-  lifted = Stop { ..stop, lifted_by: access.account_id(operator), lifted_at: target.now }
+  lifted = Stop { ..stop, lifted_by: operator.id, lifted_at: target.now }
   tx.save(access.stops_on(operator, target), stop, lifted)
   lifted
 }

@@ -4,15 +4,15 @@ import error
 import json { Json }
 import sql { Row }
 import server/db { Page, Tx }
-import server/http { Created, SignedIn }
+import server/http { Created }
 import server/row
 import server/row_ids { Id }
 import server/verbs { Verbs }
-import ./access { LockedTarget, Operator, Targets }
+import ./access { Bearer, LockedTarget, Operator, Targets, Viewer }
 import ./capacity
 import ./fields { Name, Paging, Rate, Time, end_of_time }
 
-pub fn add_routes(edit router: http.Router<Text>) {
+pub fn add_routes(edit router: http.Router<Bearer>) {
   router.change("POST /targets", add_target)
   router.read("GET /targets", list_targets)
   router.read("GET /targets/:id", show_target)
@@ -31,13 +31,11 @@ fn add_target(operator: Operator, edit tx: Tx, new: NewTarget) -> Created<Target
   Created(added else fail error.conflict("A target has that name.", code: "name_taken"))
 }
 
-fn list_targets(_: SignedIn<Text>, paging: Paging) -> Page<Target> {
+fn list_targets(_: Viewer, paging: Paging) -> Page<Target> {
   db.page<Target>(access.targets(), "id", paging.page())
 }
 
-fn show_target(_: SignedIn<Text>, id: Int) -> Target {
-  error.found(db.find<Target>(access.targets(), id))
-}
+fn show_target(_: Viewer, id: Int) -> Target { error.found(db.find<Target>(access.targets(), id)) }
 
 data NewCeiling is Json { ceiling: Rate }
 
@@ -69,7 +67,7 @@ data Span is http.Query { starts_at: Time? = none, ends_at: Time }
 data Capacity is Json { ceiling: Rate, peak_rate: Int, peak_at: Moment, reservable_rate: Int }
 
 // Says how much a booking for this span could have.
-fn show_capacity(_: SignedIn<Text>, edit tx: Tx, id: Int, span: Span) -> Capacity {
+fn show_capacity(_: Viewer, edit tx: Tx, id: Int, span: Span) -> Capacity {
   target = error.found(tx.find<Target>(access.targets(), id))
   starts_at = fields.start_of_span(span.starts_at, span.ends_at, access.now(edit tx))
   loads = access.loads(edit tx, id, starts_at, span.ends_at)

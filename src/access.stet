@@ -41,7 +41,7 @@ pub fn sign_in(request: http.SignInRequest, admin_token: keys.Key) -> auth.SignI
     return auth.by_proof_lookup_with_id(proof, _ => found(admin, none), Bearer.id)
   }
 
-  auth.by_hash_with_id(request.bearer(), find_bearer, Bearer.id)
+  auth.by_hash_with_id(request.bearer(), find_bearer, Bearer.id).limit_by_tenant(Bearer.share)
 }
 
 fn find_bearer(take hash: [u8; 32]) -> auth.LookupResult<Bearer> {
@@ -54,6 +54,13 @@ fn found(account: Identity, token_hash: [u8; 32]?) -> auth.LookupResult<Bearer> 
 }
 
 fn Bearer.id(self) -> Text { "{@account.id}" }
+
+// A busy server takes turns among shares. A team's generators have one between them, or a large
+// fleet would keep a stop waiting. Its engineers have another, and each operator has their own.
+fn Bearer.share(self) -> Text {
+  team_id = @account.team_id else return "operator {@account.id}"
+  "team {team_id} {@account.role}s"
+}
 
 // Fails with 401 if the token has ended since the request was signed in, which may have been
 // seconds ago. Otherwise it can't end until this transaction has.

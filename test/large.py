@@ -1,20 +1,13 @@
 #!/usr/bin/env python3
 """Sends each route that reads many rows to a crowded target, and prints how long it takes."""
-import os
-import subprocess
 import time
 
-from service import ADMIN, add_engineer, call, must, servers
+from service import ADMIN, add_engineer, call, must, run_sql, servers
 
 TEAMS = 50  # Each has its full quota of reservations, and they all overlap.
 LIVE_LEASES = 20_000
 ENDED_LEASES = 200_000
 FAR = "2999-01-01T00:00:00Z"
-
-
-def run_sql(statements):
-    command = ["psql", "-qAt", "-v", "ON_ERROR_STOP=1", os.environ["DATABASE_URL"]]
-    return subprocess.run(command, input=statements, stdout=subprocess.PIPE, text=True, check=True).stdout
 
 
 def timed(token, method, path, body=None, status=200):

@@ -1,4 +1,4 @@
-"""What the scripts share: starting the built server, and calling it."""
+"""What the scripts share: starting the built server, and calling it and its database."""
 import contextlib
 import http.client
 import json
@@ -25,6 +25,11 @@ def must(token, method, path, body=None, copy=0):
     status, reply = call(token, method, path, body, copy)
     assert status in (200, 201), (method, path, status, reply)
     return reply
+
+
+def run_sql(statements):
+    command = ["psql", "-qAt", "-v", "ON_ERROR_STOP=1", os.environ["DATABASE_URL"]]
+    return subprocess.run(command, input=statements, stdout=subprocess.PIPE, text=True, check=True).stdout
 
 
 def together(count, action, workers=32):

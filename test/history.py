@@ -1,0 +1,51 @@
+#!/usr/bin/env python3
+"""Counts the rows that Postgres reads for a write. Nothing is deleted, and a target's renewals and
+stops wait for each write, so one mustn't read what's finished."""
+import contextlib
+import time
+
+from service import ADMIN, add_engineer, must, run_sql, servers
+
+HISTORY = 50_000
+FAR = "2999-01-01T00:00:00Z"
+
+
+def rows_read():
+    """Returns each table's count so far. A connection only has to report its own as it closes."""
+    others = """select count(*) from pg_stat_activity where datname = current_database()
+        and backend_type = 'client backend' and pid <> pg_backend_pid()"""
+    while int(run_sql(others)) > 0:
+        time.sleep(0.1)
+    time.sleep(1)  # Postgres 14 collects them in another process.
+    counts = run_sql("""
+        select relname, seq_tup_read + (select sum(idx_tup_read) from pg_stat_user_indexes i where i.relid = t.relid)
+        from pg_stat_user_tables t where relname in ('reservation', 'lease', 'emergency_stop')
+        """)
+    return {table: int(count) for table, count in (line.split("|") for line in counts.split())}
+
+
+@contextlib.contextmanager
+def reading_no_history():
+    before = rows_read()
+    with servers(1):
+        yield
+    read = {table: count - before[table] for table, count in rows_read().items()}
+    print(read)
+    assert 0 < sum(read.values()) < HISTORY / 2, read
+
+
+with servers(1):
+    engineer = add_engineer("search")
+    must(ADMIN, "POST", "/targets", {"name": "staging", "ceiling": 1000})
+
+# This is what a team leaves by booking and canceling, which its quota doesn't count.
+run_sql(f"""
+    alter table reservation disable trigger user;
+    insert into reservation (target_id, team_id, rate, starts_at, ends_at, canceled_at)
+      select 1, 1, 1, now() + n * interval '1h', now() + n * interval '1h', now() from generate_series(1, {HISTORY}) n;
+    alter table reservation enable trigger user;
+    analyze reservation;
+    """)
+
+with reading_no_history():
+    must(engineer, "POST", "/reservations", {"target_id": 1, "rate": 100, "ends_at": FAR})

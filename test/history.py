@@ -34,18 +34,50 @@ def reading_no_history():
     assert 0 < sum(read.values()) < HISTORY / 2, read
 
 
+def send_every_write():
+    standing = {"reservation_id": 1, "rate": 1}
+    lease = must(engineer, "POST", "/leases", standing)["id"]
+    must(engineer, "POST", f"/leases/{lease}/renew")
+    must(engineer, "POST", f"/leases/{lease}/release")
+    booked = must(engineer, "POST", "/reservations", {"target_id": 1, "rate": 100, "ends_at": FAR})["id"]
+    must(ADMIN, "PUT", "/targets/1/ceiling", {"ceiling": 2000})
+    must(ADMIN, "PUT", "/targets/1/ceiling", {"ceiling": 1000})
+    must(engineer, "POST", f"/reservations/{booked}/cancel")
+    stop = must(ADMIN, "POST", "/targets/1/stops")["id"]
+    must(ADMIN, "POST", f"/stops/{stop}/lift")
+
+
 with servers(1):
     engineer = add_engineer("search")
     must(ADMIN, "POST", "/targets", {"name": "staging", "ceiling": 1000})
+    must(engineer, "POST", "/reservations", {"target_id": 1, "rate": 100, "ends_at": FAR})
 
-# This is what a team leaves by booking and canceling, which its quota doesn't count.
+# Each way that a row can be finished. A team's quota counts none of them. The leases are on the
+# reservation that's still in use, and on the others.
 run_sql(f"""
     alter table reservation disable trigger user;
+    alter table lease disable trigger user;
+    alter table emergency_stop disable trigger user;
     insert into reservation (target_id, team_id, rate, starts_at, ends_at, canceled_at)
       select 1, 1, 1, now() + n * interval '1h', now() + n * interval '1h', now() from generate_series(1, {HISTORY}) n;
+    insert into reservation (target_id, team_id, rate, starts_at, ends_at)
+      select 1, 1, 1, now() - (n + 1) * interval '1h', now() - n * interval '1h' from generate_series(1, {HISTORY}) n;
+    insert into lease (reservation_id, target_id, team_id, holder_id, rate, status, expires_at)
+      select id, 1, 1, 2, 1, status, now() - n * interval '1s'
+      from generate_series(1, {HISTORY}) n, unnest(array[1, 1 + {HISTORY} + n]) id,
+        unnest(array['expired', 'released', 'revoked']) status;
+    insert into emergency_stop (target_id, ordered_by, ordered_at, revoked_leases, liftable_at, lifted_by, lifted_at)
+      select 1, 1, now(), 0, now(), 1, now() from generate_series(1, {HISTORY});
     alter table reservation enable trigger user;
-    analyze reservation;
+    alter table lease enable trigger user;
+    alter table emergency_stop enable trigger user;
+    analyze reservation, lease, emergency_stop;
     """)
 
 with reading_no_history():
     must(engineer, "POST", "/reservations", {"target_id": 1, "rate": 100, "ends_at": FAR})
+
+# Postgres may change to a general plan once a connection has run a statement five times.
+with reading_no_history():
+    for _ in range(30):
+        send_every_write()

@@ -233,5 +233,74 @@ pub Migrations is db.Schema {
       "lease",
       "new.expires_at <= old.expires_at or (new.status = 'live' and old.expires_at > now())",
     ),
+    // Nothing is deleted, so what's read under a target's lock needs an index that leaves finished
+    // rows out. A reservation that was canceled before it began has no time, but may be years
+    // ahead.
+    db.step(
+      "index_load_by_target",
+      """
+        create index concurrently if not exists load_by_target
+          on reservation (target_id, ends_at) include (starts_at, rate) where starts_at < ends_at
+        """,
+    ),
+    db.step(
+      "index_uncanceled_reservation",
+      """
+        create index concurrently if not exists uncanceled_reservation
+          on reservation (target_id, team_id, ends_at) where canceled_at is null
+        """,
+    ),
+    db.step(
+      "index_stop_in_force",
+      """
+        create index concurrently if not exists stop_in_force
+          on emergency_stop (target_id, id) where lifted_at is null
+        """,
+    ),
+    // The next three rules ask just what those that they replace did, in a way that can use those
+    // indexes and the ones on held leases.
+    db_rules.on_insert(
+      "new_load_is_under_ceiling",
+      "reservation",
+      """
+        not exists (
+          select 1 from (
+            select sum(change.amount) over (order by change.at) as total
+            from reservation other, lateral (
+              values (other.starts_at, other.rate), (other.ends_at, -other.rate)) change (at, amount)
+            where other.target_id = new.target_id and other.starts_at < other.ends_at
+              and other.ends_at > new.starts_at and other.starts_at < new.ends_at) totals
+          where totals.total >= (select ceiling from target where id = new.target_id))
+        """,
+    ),
+    db_rules.drop("booking_is_under_ceiling"),
+    db_rules.on_update(
+      "ceiling_is_over_loads",
+      "target",
+      """
+        new.ceiling >= old.ceiling or not exists (
+          select 1 from (
+            select sum(change.amount) over (order by change.at) as total
+            from reservation other, lateral (
+              values (other.starts_at, other.rate), (other.ends_at, -other.rate)) change (at, amount)
+            where other.target_id = new.id and other.starts_at < other.ends_at
+              and other.ends_at > statement_timestamp()) totals
+          where totals.total >= new.ceiling)
+        """,
+    ),
+    db_rules.drop("ceiling_is_over_bookings"),
+    db_rules.on_insert(
+      "new_lease_fits_reservation",
+      "lease",
+      """
+        (select rate from reservation where id = new.reservation_id) >= (
+          select coalesce(sum(other.rate) filter (where other.reservation_id = new.reservation_id), 0)
+          from lease other
+          where other.target_id = new.target_id
+            and (other.status = 'live'
+              or (other.status = 'revoked' and other.expires_at > statement_timestamp())))
+        """,
+    ),
+    db_rules.drop("held_leases_fit_reservation"),
   ]
 }

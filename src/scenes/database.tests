@@ -29,13 +29,13 @@ fn insert_reservation(rate: Int, from: Moment, until: Moment) -> Sql {
 test "the database keeps reservations under the ceiling" {
   with_server(() => {
     _ = book(staffed_team("search"), add_target("staging", 1000), 600, hour(10), hour(12))
-    expect_refused("booking_is_under_ceiling", insert_reservation(400, hour(11), hour(13)))
+    expect_refused("new_load_is_under_ceiling", insert_reservation(400, hour(11), hour(13)))
     execute(insert_reservation(600, hour(12), hour(13)))
     execute(insert_reservation(399, hour(10), hour(13)))
 
     expect_refused("reservation_only_shrinks", "update reservation set rate = rate + 1")
     expect_refused("reservation_only_shrinks", "update reservation set ends_at = {hour(14)}")
-    expect_refused("ceiling_is_over_bookings", "update target set ceiling = 999")
+    expect_refused("ceiling_is_over_loads", "update target set ceiling = 999")
   })
 }
 
@@ -50,7 +50,7 @@ test "the database keeps leases within their reservation, and an ended one ended
   with_server(() => {
     _ = reserve_now(staffed_team("search"), add_target("staging", 1000), 100)
     execute(insert_lease(60))
-    expect_refused("held_leases_fit_reservation", insert_lease(41))
+    expect_refused("new_lease_fits_reservation", insert_lease(41))
     execute(insert_lease(40))
 
     expect_refused("ended_lease_is_final", "update lease set rate = rate + 1")
@@ -120,9 +120,9 @@ test "the database gives a revoked lease's rate to nobody until it would have ru
     _ = reserve_now(staffed_team("search"), add_target("staging", 1000), 100)
     execute(insert_lease(60))
     execute("update lease set status = 'revoked'")
-    expect_refused("held_leases_fit_reservation", insert_lease(41))
+    expect_refused("new_lease_fits_reservation", insert_lease(41))
     execute(insert_lease(40))
-    expect_refused("held_leases_fit_reservation", insert_lease(1))
+    expect_refused("new_lease_fits_reservation", insert_lease(1))
 
     execute("update lease set status = 'released' where status = 'live'")
     expect_refused(

@@ -55,7 +55,7 @@ def wait_until_serving(copy):
 
 @contextlib.contextmanager
 def servers(count):
-    """Runs that many copies of the server on one database."""
+    """Runs that many copies of the server on one database, and gives their processes."""
     running = []
     try:
         for copy in range(count):
@@ -64,7 +64,7 @@ def servers(count):
                 running.append(subprocess.Popen([os.environ["PROGRAM"]], env=settings, stderr=log))
         for copy in range(count):
             wait_until_serving(copy)
-        yield
+        yield running
     finally:
         for server in running:
             server.kill()

@@ -1,0 +1,53 @@
+#!/usr/bin/env python3
+"""Leaves a target's lock with someone who doesn't give it up. The database's own timeouts decide
+what happens then, and they don't follow a scene's clock."""
+import contextlib
+import os
+import signal
+import subprocess
+import time
+from concurrent.futures import ThreadPoolExecutor
+
+from service import ADMIN, add_engineer, call, must, run_sql, servers
+
+FAR = "2999-01-01T00:00:00Z"
+CONNECTIONS = 14  # A copy has this many for its transactions.
+
+
+@contextlib.contextmanager
+def target_locked(target):
+    command = ["psql", "-qAt", os.environ["DATABASE_URL"]]
+    with subprocess.Popen(command, stdin=subprocess.PIPE, stdout=subprocess.PIPE, text=True) as other:
+        print(f"begin; select id from target where id = {target} for update;", file=other.stdin, flush=True)
+        assert other.stdout.readline().strip() == str(target)
+        yield
+
+
+def queue_for_lock(pool, token, reservation):
+    """Fills the first copy's connections with requests for a lease, and returns their replies to come."""
+    lease = {"reservation_id": reservation, "rate": 1}
+    replies = [pool.submit(call, token, "POST", "/leases", lease) for _ in range(CONNECTIONS)]
+    waiting = "select count(*) from pg_stat_activity where datname = current_database() and wait_event_type = 'Lock'"
+    while int(run_sql(waiting)) < CONNECTIONS and not any(reply.done() for reply in replies):
+        time.sleep(0.05)
+    return replies
+
+
+with servers(2) as copies, ThreadPoolExecutor(32) as pool:
+    search = add_engineer("search")
+
+    def add_reserved_target(name, token):
+        target = must(ADMIN, "POST", "/targets", {"name": name, "ceiling": 1000})["id"]
+        return target, must(token, "POST", "/reservations", {"target_id": target, "rate": 100, "ends_at": FAR})["id"]
+
+    # A busy copy freezes, or its machine drops off the network.
+    target, reservation = add_reserved_target("staging", search)
+    with target_locked(target):
+        queue_for_lock(pool, search, reservation)
+        copies[0].send_signal(signal.SIGSTOP)
+    began = time.monotonic()
+    try:
+        must(ADMIN, "POST", f"/targets/{target}/stops", copy=1)
+    finally:
+        copies[0].send_signal(signal.SIGCONT)
+    print(f"a stop behind a frozen copy took {time.monotonic() - began:.1f} s")

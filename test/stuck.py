@@ -51,3 +51,24 @@ with servers(2) as copies, ThreadPoolExecutor(32) as pool:
     finally:
         copies[0].send_signal(signal.SIGCONT)
     print(f"a stop behind a frozen copy took {time.monotonic() - began:.1f} s")
+
+    # Whoever holds one target, and for however long, the others carry on. Operators wait it out.
+    ads = add_engineer("ads")
+    target, reservation = add_reserved_target("stuck", search)
+    _, other_reservation = add_reserved_target("other", ads)
+    spare, _ = add_reserved_target("spare", ads)
+    with target_locked(target):
+        queued = queue_for_lock(pool, search, reservation)
+        stop = pool.submit(must, ADMIN, "POST", f"/targets/{target}/stops", copy=1)
+        elsewhere = [
+            pool.submit(must, ads, "POST", "/leases", {"reservation_id": other_reservation, "rate": 1}),
+            pool.submit(must, ADMIN, "POST", f"/targets/{spare}/stops"),
+        ]
+        for reply in elsewhere:
+            reply.result(timeout=20)  # This is all that a generator has, if it renews every 10 s.
+
+        # It isn't a 4xx, which would tell a generator to stop.
+        assert [reply.result()[0] for reply in queued] == [503] * CONNECTIONS
+        time.sleep(3)
+        assert not stop.done()
+    assert stop.result()["revoked_leases"] == 0

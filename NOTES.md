@@ -30,4 +30,5 @@
 - Rates and ceilings are whole numbers from 1 to 1,000,000,000. Names have 1 to 100 printable characters, and are unique for teams and for targets. Times are in the years 1970 to 9999.
 - A team may have 1,000 reservations on a target that haven't ended or been canceled.
 - A busy server takes turns. A team's generators have one turn between them, its engineers have another, and each operator has their own.
+- A write that has waited 5 to 10 s for its target gets a 503, and can be sent again. The routes that are only for operators wait for up to 30 s.
 - Nothing is deleted, and an account's role and team never change.

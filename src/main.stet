@@ -110,6 +110,10 @@ pub fn main() {
   var opened = db.open_from_settings(db.all_read_committed())
   opened.migrate<database.Migrations>()
 
+  // Writes that wait for a stuck target hold connections that the other targets need. And if their
+  // own copy freezes, each still gets the lock in turn, and keeps it for seconds.
+  opened.lock_timeout = 5s
+
   cores.each(config.core_count(port), _ => {
     with Db = opened {
       http.serve(

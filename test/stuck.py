@@ -6,7 +6,7 @@ import os
 import signal
 import subprocess
 import time
-from concurrent.futures import ThreadPoolExecutor
+from concurrent.futures import ThreadPoolExecutor, wait
 
 from service import ADMIN, add_engineer, call, must, run_sql, servers
 
@@ -43,7 +43,7 @@ with servers(2) as copies, ThreadPoolExecutor(32) as pool:
     # A busy copy freezes, or its machine drops off the network.
     target, reservation = add_reserved_target("staging", search)
     with target_locked(target):
-        queue_for_lock(pool, search, reservation)
+        queued = queue_for_lock(pool, search, reservation)
         copies[0].send_signal(signal.SIGSTOP)
     began = time.monotonic()
     try:
@@ -51,6 +51,7 @@ with servers(2) as copies, ThreadPoolExecutor(32) as pool:
     finally:
         copies[0].send_signal(signal.SIGCONT)
     print(f"a stop behind a frozen copy took {time.monotonic() - began:.1f} s")
+    wait(queued)
 
     # Whoever holds one target, and for however long, the others carry on. Operators wait it out.
     ads = add_engineer("ads")

@@ -1,7 +1,7 @@
 import keys
 import tasks
 import server/scenarios { count_writes_containing, wait }
-import ./helpers { add_account, add_team, admin, staffed_team, with_server, with_token }
+import ./helpers { add_account, add_team, admin, conflict, staffed_team, with_server, with_token }
 
 with scenarios
 with Keys, keys.KeyChecks = helpers.server_keys()
@@ -34,6 +34,13 @@ test "a revoked operator can't get a new token from a request that it had begun"
     )
 
     expect revoked.status() == 204 and renewed.status() == 401
+  })
+}
+
+test "the admin's token is a setting, so revoking or replacing it is refused" {
+  with_server(() => {
+    expect conflict(admin().delete("/accounts/1/token")) == "token_is_setting"
+    expect conflict(admin().post("/accounts/1/token", "")) == "token_is_setting"
   })
 }
 

@@ -17,6 +17,20 @@ fn end_token(account_id: Int, ending: Ending) -> Reply {
   }
 }
 
+test "whatever the account, its token has ended just when the reply says so" {
+  with_server(() => {
+    (team, olga) = (staffed_team("search"), add_account("olga", "operator", none))
+    clients = [admin(), team.engineer, team.generator, olga]
+    expect admin().get("/accounts").int_at("items.size") == clients.size
+
+    index = each(0..4)
+    has_ended = end_token(index + 1, each(Ending.all)).status() < 300
+    for other, client in clients {
+      expect client.get("/targets").status() == if has_ended and other == index { 401 } else { 200 }
+    }
+  })
+}
+
 // Calls each route but the public one, including any that's added later. None can succeed in
 // changing anything, since there's no row 9 and no field `slow`.
 fn call_every_route(client: TestClient) -> List<(Text, Int)> {

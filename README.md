@@ -33,7 +33,7 @@ An account is an `operator`, or else an `engineer` or a `generator` in one team.
 |-|-|-|
 | `POST`, `GET /teams` | operator | `name` |
 | `POST`, `GET /accounts` | operator | `name`, `role`, and `team_id` unless it's an operator |
-| `POST`, `DELETE /accounts/:id/token` | operator | Replaces the account's token, which is shown once, or revokes it |
+| `POST`, `DELETE /accounts/:id/token` | operator | Replaces the account's token, which is shown once, or revokes it. Neither is allowed for account 1, whose token is `ADMIN_TOKEN` |
 | `POST /targets` | operator | `name`, `ceiling` |
 | `GET /targets`, `/targets/:id` | any account | |
 | `PUT /targets/:id/ceiling` | operator | `ceiling` |
@@ -53,7 +53,7 @@ An account is an `operator`, or else an `engineer` or a `generator` in one team.
 
 Times are RFC 3339. A list has up to 100 `items`, and a `next` to pass as `?after`. Send an `idempotency-key` header to retry a booking safely.
 
-An error is `{"error": "…"}`. When one of the service's rules refuses a request, that's a 409 with a `code`: `name_taken`, `over_ceiling`, `over_quota`, `target_stopped`, `still_draining`, `reservation_not_started`, `reservation_ended`, `reservation_canceled`, `reservation_full`, `lease_expired`, `lease_released` or `lease_revoked`.
+An error is `{"error": "…"}`. When one of the service's rules refuses a request, that's a 409 with a `code`: `name_taken`, `token_is_setting`, `over_ceiling`, `over_quota`, `target_stopped`, `still_draining`, `reservation_not_started`, `reservation_ended`, `reservation_canceled`, `reservation_full`, `lease_expired`, `lease_released` or `lease_revoked`.
 
 **A generator has to keep its side,** since the service never sees the traffic. Send at no more than the lease's rate, and renew about every 10 seconds. Stop as soon as a renewal gets a 4xx, and in any case `ms_left` after you *sent* the last request that succeeded. Stop before you release.
 

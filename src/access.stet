@@ -170,6 +170,10 @@ pub fn accounts(_: Operator) -> sql.Writable<Accounts, sql.Everyone> { Accounts.
 // Call this before changing an account's token. It waits for the requests that the token has under
 // way, and holds off its new ones.
 pub fn lock_token(edit tx: Tx, _: Operator, account_id: Int) {
+  if account_id == admin_id {
+    fail error.conflict("The admin's token is the setting ADMIN_TOKEN.", code: "token_is_setting")
+  }
+
   _ = tx.one<Int>("select 1 from pg_advisory_xact_lock({token_lock(account_id)})")
 }
 

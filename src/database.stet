@@ -302,5 +302,13 @@ pub Migrations is db.Schema {
         """,
     ),
     db_rules.drop("held_leases_fit_reservation"),
+    // The admin's token is a setting, and no route could revoke a stored one.
+    db.step(
+      "admin_has_no_stored_token",
+      """
+        update account set token_hash = null where id = 1;
+        alter table account add constraint admin_has_no_stored_token check (id <> 1 or token_hash is null)
+        """,
+    ),
   ]
 }

@@ -154,3 +154,15 @@ test "the server starts on rows that the first release saved" {
     expect_refused("booking_outlasts_draining_leases", "update reservation set ends_at = starts_at")
   })
 }
+
+test "the admin is left with no stored token, and other accounts keep theirs" {
+  tokens: Sql = """
+    insert into account (name, role) values ('olga', 'operator');
+    update account set token_hash = sha256(name::bytea)
+    """
+  test_db.run(main.main, database.Migrations.steps[..17], inserts: [tokens], () => {
+    expect helpers.with_token("old", "admin").get("/teams").status() == 401
+    expect helpers.with_token("olga", "olga").get("/teams").status() == 200
+    expect_refused("admin_has_no_stored_token", "update account set token_hash = 'x' where id = 1")
+  })
+}

@@ -70,6 +70,20 @@ test "setting the clock back revives no lease, and doesn't overload the target" 
   })
 }
 
+test "setting the clock back revives no lease over a ceiling that has since been lowered" {
+  with_server(() => {
+    (team, target) = (staffed_team("search"), add_target("staging", 1000))
+    reservation = book(team, target, 900, hour(9), hour(10)).int_at("id")
+    lapsed = take_lease(team.generator, reservation, 900).int_at("id")
+    move_clock(1h)
+    expect helpers.set_ceiling(target, 100).status() == 200
+
+    move_clock(-1h)
+    expect conflict(renew(team.generator, lapsed)) == "lease_expired"
+    expect conflict(take_lease(team.generator, reservation, 100)) == "over_ceiling"
+  })
+}
+
 test "only a reservation's team can lease it" {
   with_server(() => {
     (search, ads) = (staffed_team("search"), staffed_team("ads"))

@@ -17,6 +17,10 @@ spec fn holds_lock(target: LockedTarget) -> Bool {
   last access.lock_target returned locked and locked == target
 }
 
+// No lease that has lapsed is still stored as live. Whatever puts their rate to another use needs
+// this, or they'd have it too if the clock were set back.
+spec fn has_ended_lapsed(target: LockedTarget) -> Bool { ending.mark_expired(_, target) returned _ }
+
 // ## Ceilings
 
 // The reservations were read for all of a span, and with `extra` they stay under the ceiling at
@@ -42,7 +46,9 @@ pub spec fn may_book(target: LockedTarget, new: Load) -> Bool {
 }
 
 pub spec fn may_set_ceiling(target: LockedTarget, ceiling: Int) -> Bool {
-  holds_lock(target) and has_room(target, target.now, end_of_time, 0, ceiling)
+  holds_lock(target)
+    and has_ended_lapsed(target)
+    and has_room(target, target.now, end_of_time, 0, ceiling)
 }
 
 // ## Leases
@@ -57,6 +63,7 @@ pub spec fn may_lease(target: LockedTarget, id: Int, rate: Int, expires_at: Mome
   holds_lock(target)
     and not target.is_stopped
     and not leases.insert_lease called
+    and has_ended_lapsed(target)
     and last reservations.read_reservation(_, _, target, id) returned reservation
     and is_running(reservation, target.now)
     and expires_at == min(target.now + 30s, reservation.ends_at)
@@ -99,7 +106,7 @@ pub spec fn may_revoke(target: LockedTarget) -> Bool {
 // Each of these leases that was live has been revoked, and no other has. The lapsed ones have been
 // marked as expired, so none is left that's stored as live.
 spec fn are_revoked(target: LockedTarget, held: [Lease]) -> Bool {
-  ending.mark_expired(_, target) returned _
+  has_ended_lapsed(target)
     and last ending.mark_revoked(_, target, ids) returned _
     and (every lease in held {
       if is_live(lease, target.now) { ids.has(lease.id) }

@@ -25,7 +25,7 @@
 - The routes that take, renew or release a lease, order a stop or change a token ignore idempotency keys. If the reply to a new lease is lost, its rate is held until it's released or expires.
 - Revoking or replacing a token waits for the writes that it has under way.
 - Revoking an account's token doesn't revoke its leases. They run out, since it can't renew them. `ADMIN_TOKEN` can only be changed in the settings.
-- All times are by the database's clock. If that's set back, leases last that much longer, and one that had lapsed is live again unless the target has since had a new lease, a cancellation or a stop. A revoked one holds its rate that much longer too. A new lease is still refused if they would exceed the reservation or reach the ceiling. A write that's under way just as the clock is set back may get a 500, and can be sent again.
+- All times are by the database's clock. If that's set back, leases last that much longer, and one that had lapsed is live again unless the target has since had a new lease, a new ceiling, a cancellation or a stop. A revoked one holds its rate that much longer too. A new lease is still refused if they would exceed the reservation or reach the ceiling. A write that's under way just as the clock is set back may get a 500, and can be sent again.
 - Any team can tell how much of a target is reserved, and how many leases a stop revoked and when the last runs out. Ids count up across teams, so they show how many reservations and leases there have been.
 - Rates and ceilings are whole numbers from 1 to 1,000,000,000. Names have 1 to 100 printable characters, and are unique for teams and for targets. Times are in the years 1970 to 9999.
 - A team may have 1,000 reservations on a target that haven't ended or been canceled.

@@ -10,6 +10,7 @@ import server/row_ids { Id }
 import server/verbs { Verbs }
 import ./access { Bearer, LockedTarget, Operator, Targets, Viewer }
 import ./capacity
+import ./ending
 import ./fields { Name, Paging, Rate, Time, end_of_time }
 
 pub fn add_routes(edit router: http.Router<Bearer>) {
@@ -52,6 +53,8 @@ fn set_ceiling(operator: Operator, edit tx: Tx, id: Int, new: NewCeiling) -> Tar
     fail error.conflict("The target's reservations would reach that ceiling.", code: "over_ceiling")
   }
 
+  // The new ceiling may leave no room for a lapsed lease's rate.
+  ending.mark_expired(edit tx, target)
   save_ceiling(edit tx, operator, target, new.ceiling)
 }
 

@@ -44,6 +44,9 @@ fn view_of(lease: Lease, now: Moment) -> LeaseView {
     (result.ms_left + 1) * 1000 > (lease.expires_at - now).micros()
   }
 
+  // It's never told that a lease which has ended is live.
+  claim (result.status is :live) == (lease.status is :live and now < lease.expires_at)
+
   status = lease.status_at(now)
   LeaseView {
     id: lease.id,
@@ -127,6 +130,17 @@ fn save_expiry(edit tx: Tx, target: LockedTarget, lease: Lease, expires_at: Mome
 
 // The holder says that it has stopped sending. A lease that has already ended stays as it is.
 fn release_lease(member: Member, edit tx: Tx, id: Int) -> LeaseView {
+  // It's the lease that was named, and a release that's answered has been saved.
+  claim if succeeds {
+    last read_lease(_, target, id) returned lease
+      and if lease.status_at(target.now) is :live {
+        save_release(_, target, lease) returned _
+          and result == view_of(Lease { ..lease, status: :released }, target.now)
+      } else {
+        result == view_of(lease, target.now)
+      }
+  }
+
   (target, _, lease) = lock_own_lease(edit tx, member, id)
   if lease.status_at(target.now) is not :live { return view_of(lease, target.now) }
 

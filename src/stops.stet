@@ -72,6 +72,16 @@ fn list_stops(_: Viewer, edit tx: Tx, id: Int, paging: Paging) -> Page<Stop> {
 
 // A stop that has already been lifted stays as it is.
 fn lift_stop(operator: Operator, edit tx: Tx, id: Int) -> Stop {
+  // It's the stop that was named, and a lift that's answered has been saved.
+  claim if succeeds {
+    last read_stop(_, _, target, id) returned found
+      and if found.lifted_at is none {
+        save_lift(_, _, target, found) returned result
+      } else {
+        result == found
+      }
+  }
+
   target_id = error.found(tx.find<Stop>(access.stops(), id)).target_id
   target = access.lock_target(edit tx, target_id)
   stop = read_stop(edit tx, operator, target, id)

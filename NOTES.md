@@ -3,7 +3,9 @@
 ## Open questions
 - **May reservations reach the ceiling?** SPEC.md says "less than the ceiling", and that's taken at its word: a ceiling of 1,000 leaves 999 to reserve. Leases, which "never add up to more than" their reservation, may use all of it.
 - **What if an operator lowers a ceiling below what's reserved?** It's refused, since the spec's rule would break and the service can't know whose test should give way. The operator cancels reservations first, or orders a stop.
-- **Is the capacity that "remains" what isn't reserved, or what isn't leased?** Operators are told both.
+- **Is the capacity that "remains" what isn't reserved, or what isn't leased?** Operators are told both. What isn't leased includes the rate of revoked leases, though their generators may be sending for another 30 seconds.
+- **Can the database's clock be trusted not to jump?** The rules take it that it can. If it jumps forward, leases lapse and stops can be lifted that much early, so for up to 30 seconds two generators may send on one rate. If it's set back, an expired lease may renew (below). The alternative is to notice a jump, and give no lease for the next 30 seconds.
+- **Should revoking a token also revoke its account's leases?** It doesn't, so they show as live for up to 30 seconds. Their rate would be held for that long either way.
 
 ## Rules that must always hold
 1. At every instant, the reservations on a target total less than its ceiling, even when bookings arrive together or the ceiling changes.
@@ -24,7 +26,7 @@
 - Canceling, releasing or lifting a second time succeeds, and changes nothing.
 - The routes that take, renew or release a lease, order a stop or change a token ignore idempotency keys. If the reply to a new lease is lost, its rate is held until it's released or expires.
 - Revoking or replacing a token waits for the writes that it has under way.
-- Revoking an account's token doesn't revoke its leases. They run out, since it can't renew them. `ADMIN_TOKEN` can only be changed in the settings.
+- A revoked token's leases run out, since it can't renew them. `ADMIN_TOKEN` can only be changed in the settings.
 - All times are by the database's clock. If that's set back, leases last that much longer, and one that had lapsed is live again unless the target has since had a new lease, a new ceiling, a cancellation or a stop. A revoked one holds its rate that much longer too. A new lease is still refused if they would exceed the reservation or reach the ceiling. A write that's under way just as the clock is set back may get a 500, and can be sent again.
 - Any team can tell how much of a target is reserved, and how many leases a stop revoked and when the last runs out. Ids count up across teams, so they show how many reservations and leases there have been.
 - Rates and ceilings are whole numbers from 1 to 1,000,000,000. Names have 1 to 100 printable characters, and are unique for teams and for targets. Times are in the years 1970 to 9999.

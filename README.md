@@ -55,7 +55,7 @@ Times are RFC 3339. A list has up to 100 `items`, and a `next` to pass as `?afte
 
 An error is `{"error": "…"}`. When one of the service's rules refuses a request, that's a 409 with a `code`: `name_taken`, `token_is_setting`, `over_ceiling`, `over_quota`, `target_stopped`, `still_draining`, `reservation_not_started`, `reservation_ended`, `reservation_canceled`, `reservation_full`, `lease_expired`, `lease_released` or `lease_revoked`.
 
-**A generator has to keep its side,** since the service never sees the traffic. Send at no more than the lease's rate, and renew about every 10 seconds. Stop as soon as a renewal gets a 4xx, and in any case `ms_left` after you *sent* the last request that succeeded. Stop before you release.
+**A generator has to keep its side,** since the service never sees the traffic. Send at no more than the lease's rate, and renew about every 10 seconds, trying again after a 5xx. Stop as soon as a renewal gets a 4xx, and in any case `ms_left` after you *sent* the last request that succeeded. Stop before you release.
 
 ## What's checked
 The numbers are those of the rules in NOTES.md.
@@ -66,12 +66,13 @@ The numbers are those of the rules in NOTES.md.
 - Only a live lease is renewed or released. A renewal needs a running reservation and no stop. It gives 30 seconds from now, or until the reservation ends, and never shortens the lease (3, 4, 5).
 - A stop revokes every live lease that was read for its target, and a cancellation every one that was read for its reservation (4).
 - A stop's `liftable_at` is just when the last live or revoked lease on its target runs out, and it isn't lifted before then. A canceled reservation keeps its rate for just as long as any of its own has left (6).
+- A new lease or ceiling, a stop or a cancellation first marks the target's lapsed leases as expired, so that setting the clock back can't revive them (5).
 
 Apart from marking lapsed leases as expired, only the routes that add a target, a team or an account, or change a token, can write anything else.
 
 **Proved, of the answers:**
-- A booking, ceiling, lease, renewal, cancellation or stop that succeeds has gone to the statement that saves it. A lease's `ms_left` is the time that it has left, rounded down.
-- The functions that decide refuse nothing that the rules allow. That covers a booking, a ceiling, a lease, a renewal, a cancellation and lifting a stop (src/capacity.stet, src/leasing.stet, src/draining.stet). The peak and the reservable rate of a span are exact.
+- A booking, ceiling, lease, renewal, release, cancellation, stop or lift that succeeds has gone to the statement that saves it, unless there was nothing to change. In those replies, a lease is only shown as live if it is, and its `ms_left` is the time that it has left, rounded down.
+- The functions that decide refuse nothing that the rules allow. That covers a booking, a ceiling, a lease, a renewal, a cancellation and lifting a stop (src/capacity.stet, src/leasing.stet, src/draining.stet). The functions that work out a span's peak and reservable rate are exact.
 
 **Where the proofs stop.** They know which statements are sent, in what order and with which values, but not what the SQL does. So it's only tested that a read finds all the right rows, that a write stores what it's given, and that the lock keeps others out. So is that a route accepts every request that its deciding function would.
 
@@ -83,6 +84,6 @@ Apart from marking lapsed leases as expired, only the routes that add a target, 
 - A lease that's stored as ended is never updated, and one that had lapsed before the transaction began isn't extended (5).
 - A lease isn't shortened, or marked as expired or deleted before it runs out, though a released one may be deleted. A reservation's end isn't moved to before a revoked lease's (6).
 
-**Only tested:** who may see and do what (7), that a token which has ended does nothing (8), the quota and the status report. The tests in src/scenes/ include races, crashes, a comparison with a plain model, every route as another team, and pairs of runs that differ only in whose a reservation is or how much is leased. src/access.tests and src/leases.tests try the reads of reservations and leases on every kind of tie. The scripts in test/ race two real copies, and load a target with 50,000 overlapping reservations and 20,000 live leases.
+**Only tested:** who may see and do what (7), that a token which has ended does nothing (8), the quota, and what the `GET` routes answer, including a target's capacity and status. The tests in src/scenes/ include races, crashes, a comparison with a plain model, every route as another team, and pairs of runs that differ only in whose a reservation is or how much is leased. src/access.tests and src/leases.tests try the reads of reservations and leases on every kind of tie. The scripts in test/ race two real copies, freeze one, load a target with 50,000 overlapping reservations and 20,000 live leases, and count the rows that each write reads over a long history.
 
-Writes to one target take turns. On a four-core machine that also ran Postgres and the clients, that was 150 to 350 a second, which is enough for over a thousand generators. A stop took 0.1 s while 800 connections renewed flat out, and about 3 s with 20,000 live leases.
+Writes to one target take turns. On a four-core machine that also ran Postgres and the clients, that was 150 to 350 a second, which is enough for over a thousand generators. While 6,000 of a team's generators asked for leases flat out, a stop of their target took 0.3 s, and requests for other targets under 0.1 s. A stop took about 3.5 s with 20,000 live leases, and 9 s when a busy copy of the server had just frozen.

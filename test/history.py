@@ -1,6 +1,7 @@
 #!/usr/bin/env python3
 """Counts the rows that Postgres reads for a write. Nothing is deleted, and a target's renewals and
-stops wait for each write, so one mustn't read what's finished."""
+stops wait for each write, so one mustn't read what's finished. A cancellation does read its own
+reservation's ended leases, but only once."""
 import contextlib
 import time
 

@@ -1,14 +1,10 @@
 # Notes
 
 ## Open questions
-- **May reservations reach the ceiling?** SPEC.md says "less than the ceiling", and that's taken at its word: a ceiling of 1,000 leaves 999 to reserve. Leases, which "never add up to more than" their reservation, may use all of it.
-- **What if an operator lowers a ceiling below what's reserved?** It's refused, since the spec's rule would break and the service can't know whose test should give way. The operator cancels reservations first, or orders a stop.
-- **Is the capacity that "remains" what isn't reserved, or what isn't leased?** Operators are told both. What isn't leased includes the rate of revoked leases, though their generators may be sending for another 30 seconds.
-- **Can the database's clock be trusted not to jump?** The rules take it that it can. If it jumps forward, leases lapse and stops can be lifted that much early, so for up to 30 seconds two generators may send on one rate. If it's set back, an expired lease may renew (below). The alternative is to notice a jump, and give no lease for the next 30 seconds.
-- **Should revoking a token also revoke its account's leases?** It doesn't, so they show as live for up to 30 seconds. Their rate would be held for that long either way.
+None.
 
 ## Rules that must always hold
-1. At every instant, the reservations on a target total less than its ceiling, even when bookings arrive together or the ceiling changes.
+1. At every instant, the reservations on a target total strictly less than its ceiling, even when bookings arrive together or the ceiling changes.
 2. A reservation's live leases never add up to more than its rate.
 3. A lease is live only during its reservation.
 4. While a target is stopped, it has no live lease, and nobody is given one.
@@ -18,6 +14,9 @@
 8. Once revoking or replacing a token has been answered, nothing more is saved with that token, even by a request that had already begun.
 
 ## Other rules
+- A ceiling of 1,000 leaves 999 to reserve. Leases may use all of their reservation.
+- A ceiling at or below what's reserved is refused. The operator cancels reservations first, or orders a stop.
+- Operators are told both what isn't reserved and what isn't leased.
 - A reservation includes its start and not its end, so one may begin at the instant that another ends. A lease has expired at its `expires_at`.
 - A start that's left out, or in the past, means now. An end in the past is refused.
 - Canceling moves a reservation's `ends_at` to when its last lease would have run out, even if a stop had already revoked that, or to now if it has none, or to its `starts_at` if it hasn't begun. One that has ended can't be canceled.
@@ -26,8 +25,8 @@
 - Canceling, releasing or lifting a second time succeeds, and changes nothing.
 - The routes that take, renew or release a lease, order a stop or change a token ignore idempotency keys. If the reply to a new lease is lost, its rate is held until it's released or expires.
 - Revoking or replacing a token waits for the writes that it has under way.
-- A revoked token's leases run out, since it can't renew them. `ADMIN_TOKEN` can only be changed in the settings.
-- All times are by the database's clock. If that's set back, leases last that much longer, and one that had lapsed is live again unless the target has since had a new lease, a new ceiling, a cancellation or a stop. A revoked one holds its rate that much longer too. A new lease is still refused if they would exceed the reservation or reach the ceiling. A write that's under way just as the clock is set back may get a 500, and can be sent again.
+- Revoking or replacing a token doesn't revoke its account's leases. They stay live until they run out, and a new token can renew them. `ADMIN_TOKEN` can only be changed in the settings.
+- All times are by the database's clock, which is trusted, so a jump doesn't pause leasing. If it's set back, leases last that much longer, and one that had lapsed is live again unless the target has since had a new lease, a new ceiling, a cancellation or a stop. A revoked one holds its rate that much longer too. A new lease is still refused if they would exceed the reservation or reach the ceiling. A write that's under way just as the clock is set back may get a 500, and can be sent again.
 - Any team can tell how much of a target is reserved, and how many leases a stop revoked and when the last runs out. Ids count up across teams, so they show how many reservations and leases there have been.
 - Rates and ceilings are whole numbers from 1 to 1,000,000,000. Names have 1 to 100 printable characters, and are unique for teams and for targets. Times are in the years 1970 to 9999.
 - A team may have 1,000 reservations on a target that haven't ended or been canceled.

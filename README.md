@@ -26,6 +26,10 @@ That serves http://127.0.0.1:8080 on a development database. For your own, set `
     api $ANN /leases/1/renew -X POST            # 409 lease_revoked
     sleep 30; api $ADMIN_TOKEN /stops/1/lift -X POST
 
+**Keep the database's clock from jumping.** Every time comes from it, and the service doesn't notice a jump. Have it corrected gradually (slewed, not stepped), and keep any standby's clock in step with it.
+- If it jumps forward, leases lapse and stops can be lifted that much early. For up to 30 seconds, two generators may then send on one rate, which can take a target over its ceiling, and the status misses the first one's traffic.
+- If it's set back, leases and stops last that much longer, and a lease that had expired may be live again.
+
 ## Routes
 An account is an `operator`, or else an `engineer` or a `generator` in one team. Operators see all reservations and leases. Others see their team's, and get 404 for the rest.
 

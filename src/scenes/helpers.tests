@@ -64,6 +64,9 @@ pub fn hour(n: Int) -> Moment {
   midnight + 1h * n
 }
 
+// From now on only `move_clock` changes the time, so a request can land on an exact instant.
+pub fn stop_clock() { scenarios.main_host().set_clock_speed(0) }
+
 pub fn book(team: Team, target_id: Int, rate: Int, from: Moment, until: Moment) -> Reply {
   body = json.object().put("target_id", target_id).put("rate", rate)
   team.engineer.post("/reservations", body.put("starts_at", from).put("ends_at", until).finish())
@@ -99,6 +102,8 @@ pub fn renew(client: TestClient, lease_id: Int) -> Reply {
 pub fn release(client: TestClient, lease_id: Int) -> Reply {
   client.post("/leases/{lease_id}/release", "")
 }
+
+pub fn status_of(target_id: Int) -> Reply { admin().get("/targets/{target_id}/status") }
 
 pub fn order_stop(target_id: Int) -> Reply { admin().post("/targets/{target_id}/stops", "") }
 

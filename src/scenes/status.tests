@@ -1,8 +1,8 @@
 import keys
-import server/scenarios { wait }
+import server/scenarios { Reply, move_clock, wait }
 import ./helpers {
-  add_target, admin, book, hour, order_stop, release, reserve_now, staffed_team, take_lease,
-  with_server,
+  add_target, admin, book, cancel, hour, order_stop, release, reserve_now, staffed_team, status_of,
+  stop_clock, take_lease, with_server,
 }
 
 with scenarios
@@ -38,5 +38,68 @@ test "an operator sees which teams hold live leases, and how much capacity remai
 
     expect search.engineer.get(path).status() == 403
     expect admin().get("/targets/9/status").status() == 404
+  })
+}
+
+// Returns the rates that are leased, draining and unleased.
+fn rates(status: Reply) -> (Int, Int, Int) {
+  (status.int_at("leased_rate"), status.int_at("draining_rate"), status.int_at("unleased_rate"))
+}
+
+test "a stop's revoked lease is draining until the instant that it would have run out" {
+  with_server(() => {
+    stop_clock()
+    (team, target) = (staffed_team("search"), add_target("staging", 1000))
+    lease = take_lease(team.generator, reserve_now(team, target, 900), 900).int_at("id")
+    busy = status_of(target)
+    move_clock(10s)
+    _ = order_stop(target)
+
+    stopped = status_of(target)
+    expect stopped.int_at("unleased_rate") == 99
+    expect rates(busy) == (900, 0, 99) and busy.json_at("draining_teams") == "[]"
+    expect rates(stopped) == (0, 900, 99) and stopped.json_at("teams") == "[]"
+    expect stopped.json_at("draining_teams")
+      == `[{"team_id":1,"name":"search","leases":1,"rate":900}]`
+
+    expect release(team.generator, lease).status() == 200
+    expect status_of(target).body == stopped.body
+
+    move_clock(20s - 1ms)
+    expect rates(status_of(target)) == (0, 900, 99)
+    move_clock(1ms)
+    quiet = status_of(target)
+    expect rates(quiet) == (0, 0, 999) and quiet.json_at("draining_teams") == "[]"
+  })
+}
+
+test "a canceled reservation's leases are draining, beside its team's live ones" {
+  with_server(() => {
+    (search, ads) = (staffed_team("search"), staffed_team("ads"))
+    target = add_target("staging", 1000)
+    (first, second) = (reserve_now(search, target, 300), reserve_now(search, target, 200))
+    advertising = reserve_now(ads, target, 400)
+    for rate in [100, 150] { _ = take_lease(search.generator, first, rate) }
+    _ = take_lease(search.generator, second, 80)
+    _ = take_lease(ads.generator, advertising, 250)
+    _ = release(ads.generator, take_lease(ads.generator, advertising, 40).int_at("id"))
+    _ = cancel(search.engineer, first)
+
+    status = status_of(target)
+    expect status.int_at("unleased_rate") == 419
+    expect status.int_at("leased_rate") == 330 and status.int_at("draining_rate") == 250
+    expect status.int_at("reserved_rate") == 900 and status.int_at("reservable_rate") == 99
+    expect status.int_at("teams.size") == 2
+    expect status.json_at("teams.0") == `{"team_id":1,"name":"search","leases":1,"rate":80}`
+    expect status.json_at("teams.1") == `{"team_id":2,"name":"ads","leases":1,"rate":250}`
+    expect status.json_at("draining_teams")
+      == `[{"team_id":1,"name":"search","leases":2,"rate":250}]`
+
+    _ = order_stop(target)
+    stopped = status_of(target)
+    expect rates(stopped) == (0, 580, 419)
+    expect stopped.json_at("draining_teams.0")
+      == `{"team_id":1,"name":"search","leases":3,"rate":330}`
+    expect stopped.json_at("draining_teams.1") == status.json_at("teams.1")
   })
 }

@@ -196,6 +196,10 @@ test "the server agrees with a plain model" (opens_with_stop: Bool, actions: Act
       expect now.int_at("reserved_rate") == model.reserved(model.now)
       expect now.int_at("leased_rate") == model.live().sum(lease => lease.rate)
       expect now.int_at("stops.size") == model.stops.count(stop => not stop.is_lifted)
+
+      // A rate is unleased only if no generator may be sending on it, whatever ended its lease.
+      sending = model.leases.filter(lease => lease.until > model.now).sum(lease => lease.rate)
+      expect now.int_at("unleased_rate") == model.ceiling - 1 - sending
     }
   })
 }

@@ -1,4 +1,5 @@
 import keys
+import tasks
 import server/scenarios { Reply, move_clock, wait }
 import ./helpers {
   add_target, admin, book, cancel, hour, order_stop, release, reserve_now, staffed_team, status_of,
@@ -101,5 +102,26 @@ test "a canceled reservation's leases are draining, beside its team's live ones"
     expect stopped.json_at("draining_teams.0")
       == `{"team_id":1,"name":"search","leases":3,"rate":330}`
     expect stopped.json_at("draining_teams.1") == status.json_at("teams.1")
+  })
+}
+
+test "a status that's read as a stop or a cancellation arrives counts each lease once" {
+  with_server(() => {
+    (team, target) = (staffed_team("search"), add_target("staging", 1000))
+    reservation = reserve_now(team, target, 900)
+    for rate in [500, 400] { _ = take_lease(team.generator, reservation, rate) }
+    is_stop = each(true, false)
+
+    // The reads begin closer together than any two statements of one request.
+    (seen, _) = tasks.all(
+      () => tasks.map_index(100, index => {
+        wait(4ms * index)
+        status_of(target)
+      }),
+      () => if is_stop { order_stop(target) } else { cancel(team.engineer, reservation) },
+    )
+
+    for status in seen { expect status.int_at("unleased_rate") == 99 }
+    expect Set.of(seen.map(status => rates(status))) == Set.of([(900, 0, 99), (0, 900, 99)])
   })
 }

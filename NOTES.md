@@ -12,6 +12,7 @@ None.
 6. Capacity that's taken from a generator isn't given to another until the first one's lease would have run out, since it may not have heard yet.
 7. A team can't see or use another team's reservations or leases, and only operators set ceilings and order or lift stops.
 8. Once revoking or replacing a token has been answered, nothing more is saved with that token, even by a request that had already begun.
+9. The status never counts a rate as unleased while a live or draining lease holds it, and counts each lease once.
 
 ## Other rules
 - A ceiling of 1,000 leaves 999 to reserve. Leases may use all of their reservation.

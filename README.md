@@ -42,7 +42,7 @@ An account is an `operator`, or else an `engineer` or a `generator` in one team.
 | `GET /targets`, `/targets/:id` | any account | |
 | `PUT /targets/:id/ceiling` | operator | `ceiling` |
 | `GET /targets/:id/capacity` | any account | `?ends_at`, and optionally `starts_at`. The span's `peak_rate`, and the `reservable_rate` that a booking could have |
-| `GET /targets/:id/status` | operator | The `teams` that hold live leases, the `stops` in force, and the rates that are reserved, reservable, leased and unleased at this instant |
+| `GET /targets/:id/status` | operator | The `teams` that hold live leases, the `draining_teams` that hold draining ones, the `stops` in force, and the rates that are reserved, reservable, leased, draining and unleased at this instant |
 | `POST /reservations` | engineer | `target_id`, `rate`, `ends_at`, and optionally `starts_at` |
 | `GET /reservations`, `/reservations/:id` | any account | Filter by `?target_id` or `ends_after` |
 | `POST /reservations/:id/cancel` | engineer, operator | Revokes its leases, and frees its rate once they would have run out |
@@ -54,6 +54,8 @@ An account is an `operator`, or else an `engineer` or a `generator` in one team.
 | `GET /targets/:id/stops` | any account | Newest first |
 | `POST /stops/:id/lift` | operator | Allowed from the stop's `liftable_at`, when all of the target's revoked leases would have run out |
 | `GET /healthz` | no token needed | |
+
+A lease is *draining* if it was revoked and hasn't reached its `expires_at`, so its generator may still be sending. A status's `unleased_rate` is the ceiling, less 1, less `leased_rate`, less `draining_rate`.
 
 Times are RFC 3339. A list has up to 100 `items`, and a `next` to pass as `?after`. Send an `idempotency-key` header to retry a booking safely.
 
@@ -88,6 +90,6 @@ Apart from marking lapsed leases as expired, only the routes that add a target, 
 - A lease that's stored as ended is never updated, and one that had lapsed before the transaction began isn't extended (5).
 - A lease isn't shortened, or marked as expired or deleted before it runs out, though a released one may be deleted. A reservation's end isn't moved to before a revoked lease's (6).
 
-**Only tested:** who may see and do what (7), that a token which has ended does nothing (8), the quota, and what the `GET` routes answer, including a target's capacity and status. The tests in src/scenes/ include races, crashes, a comparison with a plain model, every route as another team, and pairs of runs that differ only in whose a reservation is or how much is leased. src/access.tests and src/leases.tests try the reads of reservations and leases on every kind of tie. The scripts in test/ race two real copies, freeze one, load a target with 50,000 overlapping reservations and 20,000 live leases, and count the rows that each write reads over a long history.
+**Only tested:** who may see and do what (7), that a token which has ended does nothing (8), the quota, and what the `GET` routes answer, including a target's capacity and status (9). The tests in src/scenes/ include races, crashes, a comparison with a plain model, every route as another team, and pairs of runs that differ only in whose a reservation is or how much is leased. src/access.tests and src/leases.tests try the reads of reservations and leases on every kind of tie. The scripts in test/ race two real copies, freeze one, load a target with 50,000 overlapping reservations and 20,000 live leases, and count the rows that each write reads over a long history.
 
 Writes to one target take turns. On a four-core machine that also ran Postgres and the clients, that was 150 to 350 a second, which is enough for over a thousand generators. While 6,000 of a team's generators asked for leases flat out, a stop of their target took 0.3 s, and requests for other targets under 0.1 s. A stop took about 3.5 s with 20,000 live leases, and 9 s when a busy copy of the server had just frozen.

@@ -286,8 +286,6 @@ pub fn visible_leases(viewer: Viewer) -> sql.Rows<Leases> {
   Leases.rows().where("team_id = {team_id}").read_only()
 }
 
-pub fn all_leases(_: Operator) -> sql.Rows<Leases> { Leases.rows().read_only() }
-
 // Every team's, since a target's rules are about them all.
 pub fn leases_on(target: LockedTarget) -> sql.Writable<Leases, sql.Everyone> {
   Leases.rows().restrict_to("target_id = {target.id}")
@@ -295,10 +293,18 @@ pub fn leases_on(target: LockedTarget) -> sql.Writable<Leases, sql.Everyone> {
 
 // Those that hold their rate, because they're live, or were revoked and haven't yet run out. Each
 // status has an index of its own.
-pub fn held_leases(target: LockedTarget) -> sql.Rows<Leases> {
-  leases_on(target)
-    .where("(status = 'live' or status = 'revoked') and expires_at > {target.now}")
+fn held(target_id: Int, at: Moment) -> sql.Rows<Leases> {
+  Leases.rows()
+    .where("target_id = {target_id}")
+    .where("(status = 'live' or status = 'revoked') and expires_at > {at}")
     .read_only()
+}
+
+pub fn held_leases(target: LockedTarget) -> sql.Rows<Leases> { held(target.id, target.now) }
+
+// The same, for a report, which doesn't wait for the lock.
+pub fn held_leases_at(_: Operator, target_id: Int, at: Moment) -> sql.Rows<Leases> {
+  held(target_id, at)
 }
 
 // ## Emergency stops

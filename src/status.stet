@@ -8,6 +8,7 @@ import server/verbs { Verbs }
 import ./access { Bearer, Operator }
 import ./capacity
 import ./fields { Rate }
+import ./leasing { Status }
 
 pub fn add_routes(edit router: http.Router<Bearer>) {
   router.query("GET /targets/:id/status", show_status)
@@ -22,8 +23,10 @@ data TargetStatus is Json {
   reserved_rate: Int,
   reservable_rate: Int,
   leased_rate: Int,
+  draining_rate: Int,
   unleased_rate: Int,
   teams: List<Holder>,
+  draining_teams: List<Holder>,
 }
 
 fn show_status(operator: Operator, edit tx: Tx, id: Int) -> TargetStatus {
@@ -32,13 +35,11 @@ fn show_status(operator: Operator, edit tx: Tx, id: Int) -> TargetStatus {
   next_instant = now + 1us
   loads = access.loads(edit tx, id, now, next_instant)
 
-  teams = tx.all<Holder>("""
-    select team.id as team_id, team.name, count(*) as leases, sum(lease.rate) as rate
-    from {access.all_leases(operator)} join {access.teams(operator)} on team.id = lease.team_id
-    where lease.target_id = {id} and lease.status = 'live' and lease.expires_at > {now}
-    group by team.id, team.name order by team.id
-    """)
+  // A query sees the database at one moment, so a lease that's being revoked is in just one list.
+  teams = holders(edit tx, operator, id, now, :live)
+  draining_teams = holders(edit tx, operator, id, now, :revoked)
   leased_rate = teams.sum(team => team.rate)
+  draining_rate = draining_teams.sum(team => team.rate)
 
   TargetStatus {
     at: now,
@@ -47,7 +48,26 @@ fn show_status(operator: Operator, edit tx: Tx, id: Int) -> TargetStatus {
     reserved_rate: capacity.peak(loads, now, next_instant).rate,
     reservable_rate: capacity.headroom(ceiling, loads, now, next_instant),
     leased_rate,
-    unleased_rate: ceiling - 1 - leased_rate,
+    draining_rate,
+    unleased_rate: ceiling - 1 - leased_rate - draining_rate,
     teams,
+    draining_teams,
   }
+}
+
+// Totals each team's leases that have this status, and still hold their rate.
+fn holders(
+  edit tx: Tx,
+  operator: Operator,
+  target_id: Int,
+  now: Moment,
+  status: Status,
+) -> List<Holder> {
+  tx.all<Holder>("""
+    select team.id as team_id, team.name, count(*) as leases, sum(lease.rate) as rate
+    from {access.held_leases_at(operator, target_id, now)}
+      join {access.teams(operator)} on team.id = lease.team_id
+    where lease.status = {status}
+    group by team.id, team.name order by team.id
+    """)
 }

@@ -71,6 +71,7 @@ with servers(1):
 
     stop = timed(ADMIN, "POST", "/targets/1/stops", status=201)
     assert stop["revoked_leases"] == LIVE_LEASES
+    assert timed(ADMIN, "GET", "/targets/1/status")["draining_rate"] == LIVE_LEASES
 
     # Each of these has to wait for all the leases that the first stop revoked.
     second = timed(ADMIN, "POST", "/targets/1/stops", status=201)

@@ -200,6 +200,7 @@ test "the server agrees with a plain model" (opens_with_stop: Bool, actions: Act
       // A rate is unleased only if no generator may be sending on it, whatever ended its lease.
       sending = model.leases.filter(lease => lease.until > model.now).sum(lease => lease.rate)
       expect now.int_at("unleased_rate") == model.ceiling - 1 - sending
+      expect now.int_at("leased_rate") + now.int_at("draining_rate") == sending
     }
   })
 }

@@ -32,6 +32,21 @@ def run_sql(statements):
     return subprocess.run(command, input=statements, stdout=subprocess.PIPE, text=True, check=True).stdout
 
 
+@contextlib.contextmanager
+def holding(lock):
+    """Runs a query that takes a lock and returns 1, and keeps its transaction open."""
+    command = ["psql", "-qAt", os.environ["DATABASE_URL"]]
+    with subprocess.Popen(command, stdin=subprocess.PIPE, stdout=subprocess.PIPE, text=True) as other:
+        print(f"begin; {lock};", file=other.stdin, flush=True)
+        assert other.stdout.readline().strip() == "1"
+        yield
+
+
+def lock_waiters():
+    waiting = "select count(*) from pg_stat_activity where datname = current_database() and wait_event_type = 'Lock'"
+    return int(run_sql(waiting))
+
+
 def together(count, action, workers=32):
     with ThreadPoolExecutor(workers) as pool:
         return list(pool.map(action, range(count)))

@@ -1,34 +1,25 @@
 #!/usr/bin/env python3
 """Leaves a target's lock with someone who doesn't give it up. The database's own timeouts decide
 what happens then, and they don't follow a scene's clock."""
-import contextlib
-import os
 import signal
-import subprocess
 import time
 from concurrent.futures import ThreadPoolExecutor, wait
 
-from service import ADMIN, add_engineer, call, must, run_sql, servers
+from service import ADMIN, add_engineer, call, holding, lock_waiters, must, servers
 
 FAR = "2999-01-01T00:00:00Z"
 CONNECTIONS = 14  # A copy has this many for its transactions.
 
 
-@contextlib.contextmanager
 def target_locked(target):
-    command = ["psql", "-qAt", os.environ["DATABASE_URL"]]
-    with subprocess.Popen(command, stdin=subprocess.PIPE, stdout=subprocess.PIPE, text=True) as other:
-        print(f"begin; select id from target where id = {target} for update;", file=other.stdin, flush=True)
-        assert other.stdout.readline().strip() == str(target)
-        yield
+    return holding(f"select 1 from target where id = {target} for update")
 
 
 def queue_for_lock(pool, token, reservation):
     """Fills the first copy's connections with requests for a lease, and returns their replies to come."""
     lease = {"reservation_id": reservation, "rate": 1}
     replies = [pool.submit(call, token, "POST", "/leases", lease) for _ in range(CONNECTIONS)]
-    waiting = "select count(*) from pg_stat_activity where datname = current_database() and wait_event_type = 'Lock'"
-    while int(run_sql(waiting)) < CONNECTIONS and not any(reply.done() for reply in replies):
+    while lock_waiters() < CONNECTIONS and not any(reply.done() for reply in replies):
         time.sleep(0.05)
     return replies
 

@@ -1,0 +1,34 @@
+#!/usr/bin/env python3
+"""Holds up the reads of a lease once they have begun, while it's renewed and its first expiry passes."""
+import time
+from concurrent.futures import ThreadPoolExecutor
+
+from service import ADMIN, add_engineer, holding, lock_waiters, must, run_sql, servers
+
+FAR = "2999-01-01T00:00:00Z"
+
+with servers(1), ThreadPoolExecutor(3) as pool:
+    engineer = add_engineer("search")
+    account = must(ADMIN, "POST", "/accounts", {"name": "olga", "role": "operator"})["id"]
+    olga = must(ADMIN, "POST", f"/accounts/{account}/token")["token"]
+    must(ADMIN, "POST", "/targets", {"name": "staging", "ceiling": 1000})
+    must(engineer, "POST", "/reservations", {"target_id": 1, "rate": 900, "ends_at": FAR})
+
+    # This is the lock on Olga's token, which her requests wait for.
+    with holding(f"select 1 from pg_advisory_xact_lock(hashtextextended(current_schema() || ' token', {account}))"):
+        first_expiry = run_sql("""
+            insert into lease (reservation_id, target_id, team_id, holder_id, rate, expires_at)
+            values (1, 1, 1, 2, 900, now() + interval '5s') returning expires_at
+            """).strip()
+        paths = ["/targets/1/status", "/leases/1", "/leases?only_live=true"]
+        replies = [pool.submit(must, olga, "GET", path) for path in paths]
+        while lock_waiters() < len(paths) and not any(reply.done() for reply in replies):
+            time.sleep(0.05)
+        must(engineer, "POST", "/leases/1/renew")
+        run_sql(f"select pg_sleep_until('{first_expiry}')")
+        assert not any(reply.done() for reply in replies)
+
+    # The lease was live all along.
+    status, lease, live = (reply.result() for reply in replies)
+    assert (status["leased_rate"], status["unleased_rate"]) == (900, 99), status
+    assert lease["status"] == "live" and len(live["items"]) == 1, (lease, live)

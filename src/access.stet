@@ -231,6 +231,10 @@ fn lock_row(edit tx: Tx, id: Int) -> Ceiling {
 // Returns the database's time, so that all copies of the server go by one clock.
 pub fn now(edit tx: Tx) -> Moment { row.required(tx.one<Moment>("select clock_timestamp()")) }
 
+// Returns when a `query` began, which is the moment that its rows are from. By a later time, a
+// lease that has since been renewed would seem to have run out.
+pub fn snapshot_time(edit tx: Tx) -> Moment { row.required(tx.one<Moment>("select now()")) }
+
 // ## Reservations
 
 pub type Reservations {}

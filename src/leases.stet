@@ -176,7 +176,7 @@ data Filter is http.Query {
 }
 
 fn list_leases(viewer: Viewer, edit tx: Tx, filter: Filter, paging: Paging) -> Page<LeaseView> {
-  now = access.now(edit tx)
+  now = access.snapshot_time(edit tx)
   var rows = access.visible_leases(viewer)
   if filter.target_id is some(id) { rows = rows.where("target_id = {id}") }
   if filter.reservation_id is some(id) { rows = rows.where("reservation_id = {id}") }
@@ -187,5 +187,8 @@ fn list_leases(viewer: Viewer, edit tx: Tx, filter: Filter, paging: Paging) -> P
 }
 
 fn show_lease(viewer: Viewer, edit tx: Tx, id: Int) -> LeaseView {
-  view_of(error.found(tx.find<Lease>(access.visible_leases(viewer), id)), access.now(edit tx))
+  view_of(
+    error.found(tx.find<Lease>(access.visible_leases(viewer), id)),
+    access.snapshot_time(edit tx),
+  )
 }

@@ -31,7 +31,7 @@ data TargetStatus is Json {
 
 fn show_status(operator: Operator, edit tx: Tx, id: Int) -> TargetStatus {
   ceiling = error.found(tx.one<Rate>("select ceiling from {access.targets()} where id = {id}"))
-  now = access.now(edit tx)
+  now = access.snapshot_time(edit tx)
   next_instant = now + 1us
   loads = access.loads(edit tx, id, now, next_instant)
 

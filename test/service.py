@@ -12,17 +12,19 @@ ADMIN = secrets.token_hex(16)
 PORT = int(os.environ["PORT"])
 
 
-def call(token, method, path, body=None, copy=0):
+def call(token, method, path, body=None, copy=0, key=None):
     """Returns the status and the JSON body of a reply from one copy of the server."""
     with contextlib.closing(http.client.HTTPConnection("127.0.0.1", PORT + copy, timeout=60)) as link:
         headers = {"authorization": f"Bearer {token}", "content-type": "application/json"}
+        if key is not None:
+            headers["idempotency-key"] = key
         link.request(method, path, None if body is None else json.dumps(body), headers)
         reply = link.getresponse()
         return reply.status, json.loads(reply.read() or "null")
 
 
-def must(token, method, path, body=None, copy=0):
-    status, reply = call(token, method, path, body, copy)
+def must(token, method, path, body=None, copy=0, key=None):
+    status, reply = call(token, method, path, body, copy, key)
     assert status in (200, 201), (method, path, status, reply)
     return reply
 

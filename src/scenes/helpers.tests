@@ -23,6 +23,10 @@ pub fn with_token(name: Str, token: Str) -> TestClient {
   as_user(name).with_header("authorization", "Bearer {token}")
 }
 
+pub fn with_key(client: TestClient, key: Str) -> TestClient {
+  client.with_header("idempotency-key", key)
+}
+
 pub fn admin() -> TestClient { with_token("admin", admin_token) }
 
 // Returns the code of a reply that has to be a 409.

@@ -4,7 +4,7 @@ import keys
 import server/scenarios { kill, move_clock, start }
 import ./helpers {
   Team, add_target, admin, book, cancel, hour, lift, order_stop, release, renew, set_ceiling,
-  staffed_team, take_lease, with_server,
+  staffed_team, take_lease, with_key, with_server,
 }
 
 with scenarios
@@ -17,7 +17,8 @@ type Amount = Int where 1 <= it <= 4
 type Action =
   | book(ticks_ahead: Few, ticks: Amount, rate: Amount)
   | cancel(Few)
-  | take_lease(Few, rate: Amount)
+  | take_lease(Few, rate: Amount, key: Few?)
+  | ask_again(Few)
   | renew(Few)
   | release(Few)
   | set_ceiling(Amount)
@@ -34,7 +35,7 @@ const tick = 20
 const horizon = 40 * tick
 
 data Booking { rate: Int, from: Int, until: Int, is_canceled: Bool = false }
-data Lease { booking: Int, rate: Int, until: Int, is_revoked: Bool = false }
+data Lease { booking: Int, rate: Int, key: Few?, until: Int, is_revoked: Bool = false }
 data Stop { liftable_at: Int, is_lifted: Bool = false }
 
 data Model {
@@ -123,12 +124,11 @@ fn act(edit model: Model, team: Team, action: Action) -> (Int, Int)? {
 
       (cancel(team.engineer, index + 1).status(), if has_ended { 409 } else { 200 })
     }
-    :take_lease(back, rate) => {
-      booking = try pick(back, model.bookings.size)
-      until = min(model.now + 30, model.bookings[booking].until)
-      is_given = until > model.now
-        and model.attempt(next => next.leases.push(Lease { booking, rate, until }))
-      (take_lease(team.generator, booking + 1, rate).status(), if is_given { 201 } else { 409 })
+    :take_lease(back, rate, key) =>
+      ask(edit model, team, try pick(back, model.bookings.size), rate, key)
+    :ask_again(back) => {
+      lease = copy model.leases[try pick(back, model.leases.size)]
+      ask(edit model, team, lease.booking, lease.rate, lease.key)
     }
     :renew(back) => {
       index = try pick(back, model.leases.size)
@@ -173,6 +173,24 @@ fn act(edit model: Model, team: Team, action: Action) -> (Int, Int)? {
   }
 }
 
+// Asks both for a lease. A key that has been given one gets that one, or nothing.
+fn ask(edit model: Model, team: Team, booking: Int, rate: Int, key: Few?) -> (Int, Int) {
+  client = if key is some(number) { with_key(team.generator, "{number}") } else { team.generator }
+  reply = take_lease(client, booking + 1, rate)
+
+  if key is not none and model.leases.find_where(lease => lease.key == key) is some(index) {
+    given = model.leases[index]
+    is_shown = given.booking == booking and given.rate == rate and model.live().has(given)
+    if is_shown { expect reply.int_at("id") == index + 1 }
+    return (reply.status(), if is_shown { 201 } else { 409 })
+  }
+
+  until = min(model.now + 30, model.bookings[booking].until)
+  is_given = until > model.now
+    and model.attempt(next => next.leases.push(Lease { booking, rate, key, until }))
+  (reply.status(), if is_given { 201 } else { 409 })
+}
+
 fn set_clock(second: Int) {
   move_clock(hour(10) + 1s * second - Moment.from_ms(scenarios.checkpoint().at))
 }
@@ -186,7 +204,7 @@ test "the server agrees with a plain model" (opens_with_stop: Bool, actions: Act
     set_clock(model.now)
 
     // Most actions need a reservation and a lease to act on.
-    var opening: List<Action> = [:book(0, 4, 4), :take_lease(0, 2)]
+    var opening: List<Action> = [:book(0, 4, 4), :take_lease(0, 2, 0)]
     if opens_with_stop { opening.push(:stop) }
     for action in opening + actions {
       if act(edit model, team, action) is some((status, expected)) { expect status == expected }

@@ -1,9 +1,11 @@
 // A generator asks for a lease again with the same idempotency key, as it would after a lost reply.
 import keys
-import server/scenarios { move_clock }
+import tasks
+import server/scenarios { kill, move_clock, start, wait }
+import server/test_db
 import ./helpers {
-  add_target, admin, conflict, lift, order_stop, release, renew, reserve_now, staffed_team,
-  stop_clock, take_lease, with_key, with_server,
+  add_target, admin, book, cancel, conflict, hour, lift, order_stop, release, renew, reserve_now,
+  staffed_team, stop_clock, take_lease, with_key, with_server,
 }
 
 with scenarios
@@ -97,5 +99,114 @@ test "a retry of a refused request may succeed, and a request with no key is nev
 
     first = take_lease(team.generator, reservation, 200).int_at("id")
     expect take_lease(team.generator, reservation, 200).int_at("id") != first
+  })
+}
+
+test "whatever fails, a request and its retry take one lease" {
+  set_time_limit(5m)
+  with_server(() => {
+    team = staffed_team("search")
+    reservation = reserve_now(team, add_target("staging", 1000), 900)
+    generator = with_key(team.generator, "k")
+    _ = simulate(() => take_lease(generator, reservation, 1))
+
+    // A failure may outlast the lease.
+    stop_clock()
+    again = take_lease(generator, reservation, 1)
+    leases = admin().get("/leases")
+    expect leases.int_at("items.size") == 1
+    if leases.text_at("items.0.status") == "live" {
+      expect again.status() == 201 and again.body == leases.json_at("items.0")
+    } else {
+      expect conflict(again) == "lease_expired"
+    }
+  })
+}
+
+test "a key that's sent twice at once takes one lease, and only a retry is shown it" {
+  with_server(() => {
+    team = staffed_team("search")
+    (staging, other) = (add_target("staging", 1000), add_target("other", 1000))
+    reservations = [staging, staging, other].map(target => reserve_now(team, target, 100))
+    generator = with_key(team.generator, "k")
+    (index, rate) = each((0, 100), (0, 99), (1, 100), (2, 100))
+    (first, second) = simulate(
+      only: [],
+      () => tasks.all(
+        () => take_lease(generator, reservations[0], 100),
+        () => take_lease(generator, reservations[index], rate),
+      ),
+    )
+
+    expect lease_count() == 1
+    (winner, loser) = if first.status() == 201 { (first, second) } else { (second, first) }
+    expect winner.status() == 201
+    if index == 0 and rate == 100 {
+      expect loser.status() == 201 and loser.int_at("id") == winner.int_at("id")
+    } else {
+      expect conflict(loser) == "key_reused"
+    }
+  })
+}
+
+table Ending   | code: Str {
+  lapse        | "lease_expired"
+  release      | "lease_released"
+  stop         | "lease_revoked"
+  cancellation | "lease_revoked"
+}
+
+test "however a lease ended, a retry is told what a renewal is, and changes nothing" {
+  with_server(() => {
+    (team, target) = (staffed_team("search"), add_target("staging", 1000))
+    reservation = reserve_now(team, target, 900)
+    elsewhere = book(team, add_target("other", 1000), 900, hour(9), hour(99)).int_at("id")
+    generator = with_key(team.generator, "k")
+    id = take_lease(generator, reservation, 900).int_at("id")
+    ending = each(Ending.all)
+    match ending {
+      :lapse => move_clock(30s)
+      :release => _ = release(team.generator, id)
+      :stop => _ = order_stop(target)
+      :cancellation => _ = cancel(team.engineer, reservation)
+    }
+
+    // The second time, the target is stopped, the reservation is over and the server is new.
+    for _ in 0..2 {
+      stored = test_db.rows("select * from lease")
+      again = take_lease(generator, reservation, 900)
+      expect conflict(again) == ending.code and again.body == renew(team.generator, id).body
+      expect conflict(take_lease(generator, reservation, 1)) == "key_reused"
+      expect conflict(take_lease(generator, elsewhere, 900)) == "key_reused"
+      expect test_db.rows("select * from lease") == stored
+
+      _ = order_stop(target)
+      move_clock(25h)
+      kill()
+      start([])
+    }
+  })
+}
+
+test "a booking's key doesn't make a request for a lease a retry, and both refuse the same keys" {
+  with_server(() => {
+    var team = staffed_team("search")
+    target = add_target("staging", 1000)
+    plain = copy team.engineer
+    team.engineer = with_key(plain, "k")
+    reservation = reserve_now(team, target, 100)
+    expect take_lease(team.engineer, reservation, 1).status() == 201
+    expect reserve_now(team, target, 100) == reservation
+    expect take_lease(team.engineer, reservation, 0).status() == 400
+
+    odd_keys: List<List<Text>> = [[""], [`""`], ["k", "k"], ["k", "j"]]
+    for sent in odd_keys {
+      team.engineer.headers = plain.headers + sent.map(key => ("idempotency-key", key))
+      refused = take_lease(team.engineer, reservation, 1)
+      expect refused.status() == 400
+      expect refused.body == book(team, target, 1, hour(9), hour(12)).body
+    }
+
+    expect lease_count() == 1
   })
 }

@@ -13,6 +13,8 @@ None.
 7. A team can't see or use another team's reservations or leases, and only operators set ceilings and order or lift stops.
 8. Once revoking or replacing a token has been answered, nothing more is saved with that token, even by a request that had already begun.
 9. The status never counts a rate as unleased while a live or draining lease holds it, and counts each lease once.
+10. While an idempotency key is remembered, it takes at most one lease for its account.
+11. A retry never tells a generator that an ended lease is live, or promises more time than the lease has left.
 
 ## Other rules
 - A ceiling of 1,000 leaves 999 to reserve. Leases may use all of their reservation.
@@ -24,7 +26,9 @@ None.
 - Each order to stop is a stop of its own, even a retry, and a target is stopped until all have been lifted. Each waits for every revoked lease on the target, including those of an earlier stop or a cancellation.
 - A stop leaves reservations alone, and new ones can be booked during it.
 - Canceling, releasing or lifting a second time succeeds, and changes nothing.
-- The routes that take, renew or release a lease, order a stop or change a token ignore idempotency keys. If the reply to a new lease is lost, its rate is held until it's released or expires.
+- The routes that renew or release a lease, order a stop or change a token ignore idempotency keys.
+- A lease's key is remembered for as long as the lease is stored, which is for good. Keys are compared byte for byte. One that's `""` or isn't UTF-8 gets 400 `odd_key`, as an empty one does, though an operator gets 403 first.
+- A status doesn't wait for its target, so it leaves out a write that hasn't been saved yet. If a lease runs out while its renewal is being saved, it shows as expired until then, and its generator has to have stopped.
 - Revoking or replacing a token waits for the writes that it has under way.
 - Revoking or replacing a token doesn't revoke its account's leases. They stay live until they run out, and a new token can renew them. `ADMIN_TOKEN` can only be changed in the settings.
 - All times are by the database's clock, which is trusted, so a jump doesn't pause leasing. If it's set back, leases last that much longer, and one that had lapsed is live again unless the target has since had a new lease, a new ceiling, a cancellation or a stop. A revoked one holds its rate that much longer too. A new lease is still refused if they would exceed the reservation or reach the ceiling. A write that's under way just as the clock is set back may get a 500, and can be sent again.

@@ -18,7 +18,7 @@ That serves http://127.0.0.1:8080 on a development database. For your own, set `
     ANN=$(api $ADMIN_TOKEN /accounts/2/token -X POST | cut -d '"' -f 4)
 
     api $ANN /reservations --json '{"target_id": 1, "rate": 600, "ends_at": "2099-01-01T00:00:00Z"}'
-    api $ANN /leases --json '{"reservation_id": 1, "rate": 250}'
+    api $ANN /leases --json '{"reservation_id": 1, "rate": 250}' -H "idempotency-key: $(openssl rand -hex 16)"
     api $ANN /leases/1/renew -X POST
     api $ADMIN_TOKEN /targets/1/status
 
@@ -46,7 +46,7 @@ An account is an `operator`, or else an `engineer` or a `generator` in one team.
 | `POST /reservations` | engineer | `target_id`, `rate`, `ends_at`, and optionally `starts_at` |
 | `GET /reservations`, `/reservations/:id` | any account | Filter by `?target_id` or `ends_after` |
 | `POST /reservations/:id/cancel` | engineer, operator | Revokes its leases, and frees its rate once they would have run out |
-| `POST /leases` | engineer, generator | `reservation_id`, `rate` |
+| `POST /leases` | engineer, generator | `reservation_id`, `rate`, and optionally an `idempotency-key` header |
 | `POST /leases/:id/renew` | its holder | Gives it 30 seconds from now, or until the reservation ends |
 | `POST /leases/:id/release` | its holder | Frees its rate at once |
 | `GET /leases`, `/leases/:id` | any account | Filter by `?target_id`, `reservation_id` or `only_live=true` |
@@ -57,11 +57,21 @@ An account is an `operator`, or else an `engineer` or a `generator` in one team.
 
 A lease is *draining* if it was revoked and hasn't reached its `expires_at`, so its generator may still be sending. A status's `unleased_rate` is the ceiling, less 1, less `leased_rate`, less `draining_rate`.
 
-Times are RFC 3339. A list has up to 100 `items`, and a `next` to pass as `?after`. Send an `idempotency-key` header to retry a booking safely.
+Times are RFC 3339. A list has up to 100 `items`, and a `next` to pass as `?after`. Send an `idempotency-key` header to retry a booking or a request for a lease safely.
 
-An error is `{"error": "…"}`. When one of the service's rules refuses a request, that's a 409 with a `code`: `name_taken`, `token_is_setting`, `over_ceiling`, `over_quota`, `target_stopped`, `still_draining`, `reservation_not_started`, `reservation_ended`, `reservation_canceled`, `reservation_full`, `lease_expired`, `lease_released` or `lease_revoked`.
+An error is `{"error": "…"}`. When one of the service's rules refuses a request, that's a 409 with a `code`: `name_taken`, `token_is_setting`, `over_ceiling`, `over_quota`, `target_stopped`, `still_draining`, `reservation_not_started`, `reservation_ended`, `reservation_canceled`, `reservation_full`, `lease_expired`, `lease_released`, `lease_revoked` or `key_reused`.
 
 **A generator has to keep its side,** since the service never sees the traffic. Send at no more than the lease's rate, and renew about every 10 seconds, trying again after a 5xx. Stop as soon as a renewal gets a 4xx, and in any case `ms_left` after you *sent* the last request that succeeded. Stop before you release.
+
+**To ask for a lease safely,** send a new `idempotency-key` for each new lease, such as a random UUID. If there's no reply, or a 5xx, send the same request with the same key, to any copy of the server. Once your account has been given a lease for a key, that key takes, renews and changes nothing:
+
+| If | The answer is |
+|-|-|
+| `reservation_id` or `rate` differs | 409 `key_reused`, after the usual 400, 401, 403 and 404 |
+| The lease is live | 201, with the lease as it stands now. Go by its `ms_left`, which may be short, and renew in time |
+| The lease has ended | 409 `lease_expired`, `lease_released` or `lease_revoked`. Don't send, and use a new key to ask for another |
+
+A key is remembered for at least 24 hours, across restarts. It belongs to one account, so generators that share an account need different keys. It's separate from keys that are sent to other routes, and a refused request doesn't use it up. An empty key, or the header sent twice, gets 400. With no key, each request asks for another lease.
 
 ## What's checked
 The numbers are those of the rules in NOTES.md.

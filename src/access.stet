@@ -282,7 +282,11 @@ pub fn loads_on(edit tx: Tx, target: LockedTarget, from: Moment, until: Moment) 
 // ## Leases
 
 pub type Leases {}
-Leases is tables.Shared { name = "lease" }
+
+Leases is tables.Shared {
+  name = "lease"
+  fixed = ["key_hash"]
+}
 
 // Operators see every lease, and others see their team's.
 pub fn visible_leases(viewer: Viewer) -> sql.Rows<Leases> {

@@ -310,5 +310,14 @@ pub Migrations is db.Schema {
         alter table account add constraint admin_has_no_stored_token check (id <> 1 or token_hash is null)
         """,
     ),
+    db.step("add_lease_key_hash", "alter table lease add key_hash bytea"),
+    // Requests for different targets share no lock, so only this stops them from using one key.
+    db.step(
+      "index_lease_by_key",
+      """
+        create unique index concurrently if not exists lease_by_key
+          on lease (holder_id, key_hash) where key_hash is not null
+        """,
+    ),
   ]
 }

@@ -1,6 +1,7 @@
 // Traffic generators take out leases on their team's reservations, and renew and release them.
 import error
 import json { Json }
+import sha256
 import server/db { Page, Tx }
 import server/http { Created }
 import server/row
@@ -12,7 +13,8 @@ import ./leasing { Lease, Refusal, Status, Terms, Usage }
 import ./reservations
 
 pub fn add_routes(edit router: http.Router<Bearer>) {
-  // A repeated reply could tell a generator that a lease is live after it has ended.
+  // A repeated reply could tell a generator that a lease is live after it has ended. So the
+  // library keeps none, and `take_lease` reads its own key.
   router.change("POST /leases", take_lease, key: :ignored)
   router.change("POST /leases/:id/renew", renew_lease, key: :ignored)
   router.change("POST /leases/:id/release", release_lease, key: :ignored)
@@ -67,14 +69,28 @@ fn conflict(refusal: Refusal) -> error.Error {
 
 data NewLease is Json { reservation_id: Int, rate: Rate }
 
-fn take_lease(member: Member, edit tx: Tx, new: NewLease) -> Created<LeaseView> {
+fn take_lease(
+  member: Member,
+  edit tx: Tx,
+  request: http.Request,
+  new: NewLease,
+) -> Created<LeaseView> {
   // The generator is told of the lease that was saved, which is the one that it asked for.
   claim if succeeds {
-    last insert_lease(_, target, _, new.reservation_id, new.rate, _) returned lease
+    last insert_lease(_, target, _, _, new.reservation_id, new.rate, _) returned lease
       and result.value == view_of(lease, target.now)
   }
 
+  key = key_of(request)
   (target, reservation) = reservations.lock(edit tx, member.viewer(), new.reservation_id)
+  if key is some(sent) and lease_with_key(edit tx, target, member, sent) is some(given) {
+    leasing.check_retry(given, new.reservation_id, new.rate, target.now) catch refusal {
+      fail conflict(refusal)
+    }
+
+    return Created(view_of(given, target.now))
+  }
+
   usage = usage_of(edit tx, target, new.reservation_id)
   expires_at = leasing.grant(reservation.terms(target), usage, new.rate, target.now) catch refusal {
     fail conflict(refusal)
@@ -82,24 +98,51 @@ fn take_lease(member: Member, edit tx: Tx, new: NewLease) -> Created<LeaseView> 
 
   // The new lease may be taking a lapsed one's rate.
   ending.mark_expired(edit tx, target)
-  lease = insert_lease(edit tx, target, member, new.reservation_id, new.rate, expires_at)
+  lease = insert_lease(edit tx, target, member, key, new.reservation_id, new.rate, expires_at)
   Created(view_of(lease, target.now))
 }
 
+// An idempotency key is stored as its hash, since it may be too long for an index.
+pub type KeyHash = [u8; 32]
+
+// This refuses the keys that the library does for a booking, in the same words.
+fn key_of(request: http.Request) -> KeyHash? {
+  odd_key = error.with_field(
+    error.bad_request("must be sent once, and can't be empty", code: "odd_key"),
+    "idempotency-key",
+  )
+  sent = request.header("idempotency-key") catch error.Error { status: 400, .. } { fail odd_key }
+  key = try sent
+  if key == "" or key == `""` { fail odd_key }
+  sha256.sha256(key)
+}
+
+// Returns the lease that this account was given for a key, on any target. It's read under the lock,
+// so that it sees what a twin of this request, or a stop, has just saved.
+fn lease_with_key(edit tx: Tx, _: LockedTarget, holder: Member, key: KeyHash) -> Lease? {
+  tx.one<Lease>("""
+    select * from {access.visible_leases(holder.viewer())}
+    where holder_id = {holder.id} and key_hash = {key}
+    """)
+}
+
+// Fails if the key has just been used on another target, whose lock this doesn't hold.
 fn insert_lease(
   edit tx: Tx,
   target: LockedTarget,
   holder: Member,
+  key: KeyHash?,
   reservation_id: Int,
   rate: Rate,
   expires_at: Moment,
 ) -> Lease {
-  row.required(tx.execute_one<Lease>("""
+  tx.execute_one<Lease>("""
     insert into {access.leases_on(target)}
-      (reservation_id, target_id, team_id, holder_id, rate, expires_at)
-    values ({reservation_id}, {target.id}, {holder.team_id}, {holder.id}, {rate}, {expires_at})
-    returning *
-    """))
+      (reservation_id, target_id, team_id, holder_id, key_hash, rate, expires_at)
+    values ({reservation_id}, {target.id}, {holder.team_id}, {holder.id}, {key}, {rate}, {expires_at})
+    on conflict (holder_id, key_hash) where key_hash is not null do nothing returning *
+    """)
+    else fail conflict(:key_reused)
 }
 
 fn usage_of(edit tx: Tx, target: LockedTarget, reservation_id: Int) -> Usage {

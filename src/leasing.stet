@@ -53,6 +53,7 @@ pub table Refusal         | message: Literal {
   lease_expired           | "The lease has expired."
   lease_released          | "The lease was released."
   lease_revoked           | "The lease was revoked. Stop sending."
+  key_reused              | "That idempotency key was used for a lease with another reservation or rate."
 }
 
 spec fn is_open(terms: Terms, now: Moment) -> Bool {
@@ -96,8 +97,19 @@ pub fn renew(lease: Lease, terms: Terms, now: Moment) -> Moment {
     result <= now + 30s and result <= terms.ends_at
   }
 
+  check_live(lease, now)
+  max(lease.expires_at, next_expiry(terms, now))
+}
+
+// Fails unless a request may be answered with the lease that its key was already given.
+pub fn check_retry(given: Lease, reservation_id: Int, rate: Rate, now: Moment) {
+  if given.reservation_id != reservation_id or given.rate != rate { fail Refusal.key_reused }
+  check_live(given, now)
+}
+
+fn check_live(lease: Lease, now: Moment) {
   match lease.status_at(now) {
-    :live => max(lease.expires_at, next_expiry(terms, now))
+    :live => {}
     :expired => fail Refusal.lease_expired
     :released => fail Refusal.lease_released
     :revoked => fail Refusal.lease_revoked

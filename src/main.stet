@@ -30,7 +30,7 @@ claim before targets.save_ceiling(_, _, target, ceiling) inside targets.set_ceil
   rules.may_set_ceiling(target, ceiling)
 }
 
-claim before leases.insert_lease(_, target, _, id, rate, expires_at) inside leases.take_lease {
+claim before leases.insert_lease(_, target, _, _, id, rate, expires_at) inside leases.take_lease {
   rules.may_lease(target, id, rate, expires_at)
 }
 

@@ -2,21 +2,26 @@
 """Asks two copies of the built server for a lease with one idempotency key, and restarts them."""
 from service import ADMIN, add_engineer, call, must, servers, together
 
-FAR = "2999-01-01T00:00:00Z"
+BOOKING = {"target_id": 1, "rate": 900, "ends_at": "2999-01-01T00:00:00Z"}
 LEASE = {"reservation_id": 1, "rate": 10}
 
 with servers(2):
     engineer = add_engineer("search")
     must(ADMIN, "POST", "/targets", {"name": "staging", "ceiling": 1000})
-    must(engineer, "POST", "/reservations", {"target_id": 1, "rate": 900, "ends_at": FAR})
+    must(engineer, "POST", "/reservations", BOOKING)
 
-    replies = together(20, lambda i: call(engineer, "POST", "/leases", LEASE, i % 2, key="k"))
+    replies = together(20, lambda i: call(engineer, "POST", "/leases", LEASE, i % 2, keys=["k"]))
     assert [status for status, _ in replies] == [201] * 20, replies
     ids = {reply["id"] for _, reply in replies}
     assert len(ids) == 1, ids
     assert must(ADMIN, "GET", "/targets/1/status")["leased_rate"] == 10
 
+    # A scene's client can't send these.
+    for keys in [""], ["k", "k"], ["k", "j"], [b"\xff"]:
+        refused = call(engineer, "POST", "/leases", LEASE, keys=keys)
+        assert refused[0] == 400 and refused == call(engineer, "POST", "/reservations", BOOKING, keys=keys), refused
+
 with servers(2):
     for copy in range(2):
-        status, reply = call(engineer, "POST", "/leases", LEASE, copy, key="k")
+        status, reply = call(engineer, "POST", "/leases", LEASE, copy, keys=["k"])
         assert status == 201 and {reply["id"]} == ids, reply

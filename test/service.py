@@ -12,19 +12,23 @@ ADMIN = secrets.token_hex(16)
 PORT = int(os.environ["PORT"])
 
 
-def call(token, method, path, body=None, copy=0, key=None):
+def call(token, method, path, body=None, copy=0, keys=()):
     """Returns the status and the JSON body of a reply from one copy of the server."""
     with contextlib.closing(http.client.HTTPConnection("127.0.0.1", PORT + copy, timeout=60)) as link:
-        headers = {"authorization": f"Bearer {token}", "content-type": "application/json"}
-        if key is not None:
-            headers["idempotency-key"] = key
-        link.request(method, path, None if body is None else json.dumps(body), headers)
+        sent = b"" if body is None else json.dumps(body).encode()
+        link.putrequest(method, path)
+        link.putheader("authorization", f"Bearer {token}")
+        link.putheader("content-type", "application/json")
+        link.putheader("content-length", len(sent))
+        for key in keys:
+            link.putheader("idempotency-key", key)
+        link.endheaders(sent)
         reply = link.getresponse()
         return reply.status, json.loads(reply.read() or "null")
 
 
-def must(token, method, path, body=None, copy=0, key=None):
-    status, reply = call(token, method, path, body, copy, key)
+def must(token, method, path, body=None, copy=0, keys=()):
+    status, reply = call(token, method, path, body, copy, keys)
     assert status in (200, 201), (method, path, status, reply)
     return reply
 

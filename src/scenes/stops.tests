@@ -26,14 +26,15 @@ test "a stop revokes every lease on its target, and they never renew" {
     expect stop.int_at("revoked_leases") == 2 and stop.int_at("ordered_by") == 1
     expect conflict(renew(generator, first)) == "lease_revoked"
     expect conflict(renew(ads.generator, second)) == "lease_revoked"
-    expect conflict(take_lease(generator, reservation, 100)) == "target_stopped"
+    expect conflict(take_lease(generator, reservation, 100)) == "lease_revoked"
+    expect conflict(take_lease(search.generator, reservation, 100)) == "target_stopped"
     expect renew(ads.generator, elsewhere).status() == 200
     expect helpers.release(generator, first).text_at("status") == "revoked"
 
     wait(30s)
     expect lift(stop.int_at("id")).int_at("lifted_by") == 1
     expect conflict(renew(generator, first)) == "lease_revoked"
-    expect take_lease(generator, reservation, 100).status() == 201
+    expect take_lease(search.generator, reservation, 100).status() == 201
   })
 }
 

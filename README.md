@@ -79,6 +79,7 @@ The numbers are those of the rules in NOTES.md.
 **Proved, of what's saved** (the claims in src/main.stet, which src/rules.stet spells out). Each of these is saved only in a transaction that has locked the target, and is judged on rows that were read after the lock:
 - A booking or a new ceiling leaves the reservations under the ceiling at every instant that it affects (1).
 - A new lease is on a target that isn't stopped, and a reservation that has begun and isn't canceled. It fits within what's left of the reservation's rate by its live leases, and by revoked ones that haven't run out. It lasts exactly 30 seconds, or until the reservation ends (2, 3, 4, 6).
+- A new lease is saved with its request's idempotency key, and only after a search for that account's lease with that key found none (10).
 - Only a live lease is renewed or released. A renewal needs a running reservation and no stop. It gives 30 seconds from now, or until the reservation ends, and never shortens the lease (3, 4, 5).
 - A stop revokes every live lease that was read for its target, and a cancellation every one that was read for its reservation (4).
 - A stop's `liftable_at` is just when the last live or revoked lease on its target runs out, and it isn't lifted before then. A canceled reservation keeps its rate for just as long as any of its own has left (6).
@@ -88,7 +89,8 @@ Apart from marking lapsed leases as expired, only the routes that add a target, 
 
 **Proved, of the answers:**
 - A booking, ceiling, lease, renewal, release, cancellation, stop or lift that succeeds has gone to the statement that saves it, unless there was nothing to change. In those replies, a lease is only shown as live if it is, and its `ms_left` is the time that it has left, rounded down.
-- The functions that decide refuse nothing that the rules allow. That covers a booking, a ceiling, a lease, a renewal, a cancellation and lifting a stop (src/capacity.stet, src/leasing.stet, src/draining.stet). The functions that work out a span's peak and reservable rate are exact.
+- If a lease is found for a request's key, nothing is written. The request succeeds only if that lease is live and has the reservation and rate that were asked for, and its `ms_left` is what the lease has left (11).
+- The functions that decide refuse nothing that the rules allow. That covers a booking, a ceiling, a lease, a retry, a renewal, a cancellation and lifting a stop (src/capacity.stet, src/leasing.stet, src/draining.stet). The functions that work out a span's peak and reservable rate are exact.
 
 **Where the proofs stop.** They know which statements are sent, in what order and with which values, but not what the SQL does. So it's only tested that a read finds all the right rows, that a write stores what it's given, and that the lock keeps others out. So is that a route accepts every request that its deciding function would.
 
@@ -99,7 +101,8 @@ Apart from marking lapsed leases as expired, only the routes that add a target, 
 - A stopped target or a canceled reservation has no live lease (4).
 - A lease that's stored as ended is never updated, and one that had lapsed before the transaction began isn't extended (5).
 - A lease isn't shortened, or marked as expired or deleted before it runs out, though a released one may be deleted. A reservation's end isn't moved to before a revoked lease's (6).
+- An account has at most one lease for each idempotency key, even across targets (10).
 
-**Only tested:** who may see and do what (7), that a token which has ended does nothing (8), the quota, and what the `GET` routes answer, including a target's capacity and status (9). The tests in src/scenes/ include races, crashes, a comparison with a plain model, every route as another team, and pairs of runs that differ only in whose a reservation is or how much is leased. src/access.tests and src/leases.tests try the reads of reservations and leases on every kind of tie. The scripts in test/ race two real copies, freeze one, load a target with 50,000 overlapping reservations and 20,000 live leases, and count the rows that each write reads over a long history.
+**Only tested:** who may see and do what (7), that a token which has ended does nothing (8), the quota, reading a key from its header, and what the `GET` routes answer, including a target's capacity and status (9). The tests in src/scenes/ include races, crashes, a comparison with a plain model, every route as another team, and pairs of runs that differ only in whose a reservation is or how much is leased. src/access.tests and src/leases.tests try the reads of reservations and leases on every kind of tie. The scripts in test/ race two real copies, restart them, freeze one, hold up a read while its lease is renewed, load a target with 50,000 overlapping reservations and 20,000 live leases, and count the rows that each write reads over a long history.
 
 Writes to one target take turns. On a four-core machine that also ran Postgres and the clients, that was 150 to 350 a second, which is enough for over a thousand generators. While 6,000 of a team's generators asked for leases flat out, a stop of their target took 0.3 s, and requests for other targets under 0.1 s. A stop took about 3.5 s with 20,000 live leases, and 9 s when a busy copy of the server had just frozen.

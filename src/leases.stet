@@ -75,10 +75,28 @@ fn take_lease(
   request: http.Request,
   new: NewLease,
 ) -> Created<LeaseView> {
-  // The generator is told of the lease that was saved, which is the one that it asked for.
+  // The generator is told of the lease that was saved, now or for its key, which is the one that it
+  // asked for. A retry is only shown one that's live.
   claim if succeeds {
-    last insert_lease(_, target, _, _, new.reservation_id, new.rate, _) returned lease
-      and result.value == view_of(lease, target.now)
+    if insert_lease called {
+      last insert_lease(_, target, member, _, new.reservation_id, new.rate, _) returned lease
+        and result.value == view_of(lease, target.now)
+    } else {
+      last key_of returned some(sent)
+        and last lease_with_key(_, target, member, sent) returned some(given)
+        and reservations.read_reservation(_, _, target, new.reservation_id) returned _
+        and given.reservation_id == new.reservation_id
+        and given.rate == new.rate
+        and given.status is :live
+        and target.now < given.expires_at
+        and result.value == view_of(given, target.now)
+    }
+  }
+
+  // A key that has a lease changes nothing.
+  claim never uses db.Db.write except [ending.mark_expired, insert_lease]
+  claim if last lease_with_key returned some(_) {
+    not ending.mark_expired called and not insert_lease called
   }
 
   key = key_of(request)

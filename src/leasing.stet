@@ -103,6 +103,13 @@ pub fn renew(lease: Lease, terms: Terms, now: Moment) -> Moment {
 
 // Fails unless a request may be answered with the lease that its key was already given.
 pub fn check_retry(given: Lease, reservation_id: Int, rate: Rate, now: Moment) {
+  spec is_same = given.reservation_id == reservation_id and given.rate == rate
+  claim succeeds == (is_same and given.status is :live and now < given.expires_at)
+  claim if not is_same { fails Refusal.key_reused }
+  claim if is_same and given.status is :released { fails Refusal.lease_released }
+  claim if is_same and given.status is :revoked { fails Refusal.lease_revoked }
+  claim if is_same and given.status_at(now) is :expired { fails Refusal.lease_expired }
+
   if given.reservation_id != reservation_id or given.rate != rate { fail Refusal.key_reused }
   check_live(given, now)
 }

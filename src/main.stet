@@ -30,8 +30,10 @@ claim before targets.save_ceiling(_, _, target, ceiling) inside targets.set_ceil
   rules.may_set_ceiling(target, ceiling)
 }
 
-claim before leases.insert_lease(_, target, _, _, id, rate, expires_at) inside leases.take_lease {
-  rules.may_lease(target, id, rate, expires_at)
+claim before leases.insert_lease(
+  _, target, holder, key, id, rate, expires_at,
+) inside leases.take_lease {
+  rules.may_lease(target, id, rate, expires_at) and rules.may_use_key(target, holder, key)
 }
 
 claim before leases.save_expiry(_, target, lease, expires_at) inside leases.renew_lease {

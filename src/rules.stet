@@ -3,12 +3,12 @@
 //
 // Each read that they name is one statement, and a proof can't see which rows that finds. One that
 // takes a LockedTarget can only come after the lock.
-import ./access { LockedTarget }
+import ./access { LockedTarget, Member }
 import ./capacity { Load }
 import ./draining { is_quiet }
 import ./ending
 import ./fields { end_of_time }
-import ./leases
+import ./leases { KeyHash }
 import ./leasing { Lease }
 import ./reservations { Reservation }
 import ./stops { Stop }
@@ -70,6 +70,15 @@ pub spec fn may_lease(target: LockedTarget, id: Int, rate: Int, expires_at: Mome
     and last leases.usage_of(_, target, id) returned usage
     and usage.on_reservation + rate <= reservation.rate
     and usage.on_target + rate < usage.ceiling
+}
+
+// A lease is saved with its request's key, if it has one, and its holder has no other for that key.
+pub spec fn may_use_key(target: LockedTarget, holder: Member, key: KeyHash?) -> Bool {
+  last leases.key_of returned sent
+    and sent == key
+    and if key is some(hash) {
+      last leases.lease_with_key(_, target, holder, hash) returned none
+    }
 }
 
 spec fn is_live(lease: Lease, now: Moment) -> Bool {

@@ -136,6 +136,19 @@ test "the database gives a revoked lease's rate to nobody until it would have ru
   })
 }
 
+test "the database allows an account one lease for each key" {
+  with_server(() => {
+    _ = reserve_now(staffed_team("search"), add_target("staging", 1000), 100)
+    for_each_account: Sql = """
+      insert into lease (reservation_id, target_id, team_id, holder_id, key_hash, rate, expires_at)
+      select 1, 1, 1, id, sha256('k'), 1, {hour(10)} from account
+      """
+    execute(for_each_account)
+    execute("update lease set status = 'released'")
+    expect_refused("lease_by_key", for_each_account)
+  })
+}
+
 // It was canceled during a stop, and ended before its revoked lease did.
 const early_cancellation: Sql = """
   insert into team (name) values ('search');

@@ -3,6 +3,7 @@
 stops wait for each write, so one mustn't read what's finished. A cancellation does read its own
 reservation's ended leases, but only once."""
 import contextlib
+import secrets
 import time
 
 from service import ADMIN, add_engineer, must, run_sql, servers
@@ -37,6 +38,10 @@ def reading_no_history():
 
 def send_every_write():
     standing = {"reservation_id": 1, "rate": 1}
+    keys = [secrets.token_hex()]
+    keyed = must(engineer, "POST", "/leases", standing, keys=keys)["id"]
+    assert must(engineer, "POST", "/leases", standing, keys=keys)["id"] == keyed
+    must(engineer, "POST", f"/leases/{keyed}/release")
     lease = must(engineer, "POST", "/leases", standing)["id"]
     must(engineer, "POST", f"/leases/{lease}/renew")
     must(engineer, "POST", f"/leases/{lease}/release")
@@ -63,8 +68,8 @@ run_sql(f"""
       select 1, 1, 1, now() + n * interval '1h', now() + n * interval '1h', now() from generate_series(1, {HISTORY}) n;
     insert into reservation (target_id, team_id, rate, starts_at, ends_at)
       select 1, 1, 1, now() - (n + 1) * interval '1h', now() - n * interval '1h' from generate_series(1, {HISTORY}) n;
-    insert into lease (reservation_id, target_id, team_id, holder_id, rate, status, expires_at)
-      select id, 1, 1, 2, 1, status, now() - n * interval '1s'
+    insert into lease (reservation_id, target_id, team_id, holder_id, key_hash, rate, status, expires_at)
+      select id, 1, 1, 2, sha256(uuid_send(gen_random_uuid())), 1, status, now() - n * interval '1s'
       from generate_series(1, {HISTORY}) n, unnest(array[1, 1 + {HISTORY} + n]) id,
         unnest(array['expired', 'released', 'revoked']) status;
     insert into emergency_stop (target_id, ordered_by, ordered_at, revoked_leases, liftable_at, lifted_by, lifted_at)
@@ -82,3 +87,4 @@ with reading_no_history():
 with reading_no_history():
     for _ in range(30):
         send_every_write()
+        must(ADMIN, "GET", "/targets/1/status")

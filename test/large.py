@@ -1,5 +1,6 @@
 #!/usr/bin/env python3
 """Sends each route that reads many rows to a crowded target, and prints how long it takes."""
+import secrets
 import time
 
 from service import ADMIN, add_engineer, call, must, run_sql, servers
@@ -10,9 +11,9 @@ ENDED_LEASES = 200_000
 FAR = "2999-01-01T00:00:00Z"
 
 
-def timed(token, method, path, body=None, status=200):
+def timed(token, method, path, body=None, status=200, keys=()):
     began = time.monotonic()
-    answer, reply = call(token, method, path, body)
+    answer, reply = call(token, method, path, body, keys=keys)
     print(f"{time.monotonic() - began:6.2f} s  {method} {path}")
     assert answer == status, (answer, reply)
     return reply
@@ -33,8 +34,9 @@ with servers(1):
           from generate_series(1, {TEAMS}) team, generate_series(1, 1000);
         insert into lease (reservation_id, target_id, team_id, holder_id, rate, status, expires_at)
           select {mine['id']}, 1, {mine['team_id']}, 1, 1, 'expired', now() from generate_series(1, {ENDED_LEASES});
-        insert into lease (reservation_id, target_id, team_id, holder_id, rate, expires_at)
-          select {mine['id']}, 1, {mine['team_id']}, 1, 1, now() + interval '1h' from generate_series(1, {LIVE_LEASES});
+        insert into lease (reservation_id, target_id, team_id, holder_id, key_hash, rate, expires_at)
+          select {mine['id']}, 1, {mine['team_id']}, 1, sha256(int4send(n)), 1, now() + interval '1h'
+          from generate_series(1, {LIVE_LEASES}) n;
         alter table reservation enable trigger user;
         alter table lease enable trigger user;
         analyze reservation, lease;
@@ -50,7 +52,13 @@ with servers(1):
     timed(newest, "POST", f"/reservations/{last['id']}/cancel")
     timed(ADMIN, "PUT", "/targets/1/ceiling", {"ceiling": reserved + 1})
 
-    lease = timed(newest, "POST", "/leases", {"reservation_id": mine["id"], "rate": 1}, 201)
+    # This key is about as long as a request's headers may be.
+    wanted, keys = {"reservation_id": mine["id"], "rate": 1}, [secrets.token_hex(15_000)]
+    keyed = timed(newest, "POST", "/leases", wanted, 201, keys)["id"]
+    assert timed(newest, "POST", "/leases", wanted, 201, keys)["id"] == keyed
+    timed(newest, "POST", f"/leases/{keyed}/release")
+
+    lease = timed(newest, "POST", "/leases", wanted, 201)
     timed(newest, "POST", f"/leases/{lease['id']}/renew")
     timed(newest, "POST", f"/leases/{lease['id']}/release")
     assert len(timed(ADMIN, "GET", "/leases?target_id=1&only_live=true")["items"]) == 100

@@ -4,7 +4,7 @@
 None.
 
 ## Rules that must always hold
-1. At every instant, the reservations on a target total strictly less than its ceiling, even when bookings arrive together or the ceiling changes.
+1. At every instant, the reservations on a target total strictly less than its ceiling, even when bookings and changes arrive together or the ceiling changes. One with a hold in force counts as the greater of its rate and its held rate.
 2. A reservation's live leases never add up to more than its rate.
 3. A lease is live only during its reservation.
 4. While a target is stopped, it has no live lease, and nobody is given one.
@@ -15,14 +15,24 @@ None.
 9. The status never counts a rate as unleased while a live or draining lease holds it, and counts each lease once.
 10. While an idempotency key is remembered, it takes at most one lease for its account.
 11. A retry never tells a generator that an ended lease is live, or promises more time than the lease has left.
+12. A change is all or nothing. A refused one leaves the reservation and its leases as they were, and capacity that it has both before and after is never open to anyone else.
+13. No change frees capacity that a live or draining lease may still be using.
+14. A change revokes a lease only when asked to, and only while the live leases exceed the new rate.
+15. An operator's change only takes capacity back.
 
 ## Other rules
 - A ceiling of 1,000 leaves 999 to reserve. Leases may use all of their reservation.
-- A ceiling at or below what's reserved is refused. The operator cancels reservations first, or orders a stop.
+- A ceiling at or below what's reserved is refused. The operator cuts back or cancels reservations first, or orders a stop.
 - Operators are told both what isn't reserved and what isn't leased.
 - A reservation includes its start and not its end, so one may begin at the instant that another ends. A lease has expired at its `expires_at`.
 - A start that's left out, or in the past, means now. An end in the past is refused.
 - Canceling moves a reservation's `ends_at` to when its last lease would have run out, even if a stop had already revoked that, or to now if it has none, or to its `starts_at` if it hasn't begun. One that has ended can't be canceled.
+- A change applies from now on, and the reservation's earlier rates aren't kept. So stored reservations may seem to have reached the ceiling at an instant that's past.
+- A change's `revoke` may be null, which means false. A body with none of `rate`, `starts_at` and `ends_at` gets 400 before any 404.
+- An operator who sends a past `starts_at` for a reservation that hasn't begun is asking for it to begin now, and gets 403.
+- A change that asks for no higher rate and no new time is never refused as `over_ceiling`.
+- A hold's end is fixed when it begins. Leases that are revoked later fit within the new rate, and don't prolong it.
+- A change that repeats an idempotency key gets the first answer, with the hold as it was then.
 - Each order to stop is a stop of its own, even a retry, and a target is stopped until all have been lifted. Each waits for every revoked lease on the target, including those of an earlier stop or a cancellation.
 - A stop leaves reservations alone, and new ones can be booked during it.
 - Canceling, releasing or lifting a second time succeeds, and changes nothing.
@@ -31,7 +41,7 @@ None.
 - A status doesn't wait for its target, so it leaves out a write that hasn't been saved yet. If a lease runs out while its renewal is being saved, it shows as expired until then, and its generator has to have stopped.
 - Revoking or replacing a token waits for the writes that it has under way.
 - Revoking or replacing a token doesn't revoke its account's leases. They stay live until they run out, and a new token can renew them. `ADMIN_TOKEN` can only be changed in the settings.
-- All times are by the database's clock, which is trusted, so a jump doesn't pause leasing. If it's set back, leases last that much longer, and one that had lapsed is live again unless the target has since had a new lease, a new ceiling, a cancellation or a stop. A revoked one holds its rate that much longer too. A new lease is still refused if they would exceed the reservation or reach the ceiling. A write that's under way just as the clock is set back may get a 500, and can be sent again.
+- All times are by the database's clock, which is trusted, so a jump doesn't pause leasing. If it's set back, leases last that much longer, and one that had lapsed is live again unless the target has since had a new lease, a new ceiling, a changed reservation, a cancellation or a stop. A revoked one holds its rate that much longer too, as does a hold, and a change treats a reservation with a live or draining lease as having begun. A new lease is still refused if they would exceed the reservation or reach the ceiling. A write that's under way just as the clock is set back may get a 500, and can be sent again.
 - Any team can tell how much of a target is reserved, and how many leases a stop revoked and when the last runs out. Ids count up across teams, so they show how many reservations and leases there have been.
 - Rates and ceilings are whole numbers from 1 to 1,000,000,000. Names have 1 to 100 printable characters, and are unique for teams and for targets. Times are in the years 1970 to 9999.
 - A team may have 1,000 reservations on a target that haven't ended or been canceled.

@@ -263,12 +263,17 @@ pub fn cancelable_reservations(
   on_target.where("team_id = {team_id}")
 }
 
-// Returns every team's reservations that overlap a span, without saying whose they are.
+// Returns every team's reservations that overlap a span, without saying whose they are. What a hold
+// keeps beyond its reservation's rate is a load of its own.
 pub fn loads(edit tx: Tx, target_id: Int, from: Moment, until: Moment) -> List<Load> {
   tx.all<Load>("""
     select rate, starts_at, ends_at from {Reservations.rows()}
     where target_id = {target_id} and ends_at > {from} and starts_at < {until}
       and starts_at < ends_at
+    union all
+    select held_rate - rate, starts_at, held_until from {Reservations.rows()}
+    where target_id = {target_id} and held_until > {from} and starts_at < {until}
+      and held_rate > rate
     """)
 }
 

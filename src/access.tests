@@ -38,3 +38,22 @@ test "a span's loads are all those on its target that share an instant with it" 
     }
   })
 }
+
+test "a reservation counts as the greater of its rate and its held rate, until its hold runs out" {
+  with_server(() => {
+    _ = (add_team("search"), add_target("staging", 1000), add_target("other", 1000))
+    execute("""
+      insert into reservation (target_id, team_id, rate, starts_at, ends_at, held_rate, held_until)
+      select id, 1, rate, {hour(10)}, {hour(12)}, 20, {hour(11)}
+      from target, unnest(array[1, 20, 300]) rate
+      """)
+
+    totals = [(hour(10) - 1us, 0), (hour(10), 340), (hour(11) - 1us, 340), (hour(11), 321)]
+    with db.Pool = db.new_pool(), db.Db = test_db.of_scene() {
+      for (instant, total) in totals {
+        found = db.transaction(tx => loads(edit tx, 1, instant, instant + 1us))
+        expect found.sum(load => load.rate) == total
+      }
+    }
+  })
+}

@@ -319,5 +319,63 @@ pub Migrations is db.Schema {
           on lease (holder_id, key_hash) where key_hash is not null
         """,
     ),
+    // No stored row has a hold, so there's nothing to validate.
+    db.step(
+      "add_reservation_hold",
+      """
+        alter table reservation add held_rate bigint, add held_until timestamptz,
+          add constraint hold_is_within_reservation check (
+            (held_rate is null) = (held_until is null) and held_rate between 1 and 1000000000
+              and held_until > starts_at and held_until <= ends_at) not valid
+        """,
+    ),
+    db.step(
+      "index_hold_by_target",
+      """
+        create index concurrently if not exists hold_by_target
+          on reservation (target_id, held_until) where held_until is not null
+        """,
+    ),
+    // The next two rules ask what those that they replace did, and count holds too.
+    db_rules.on_insert(
+      "new_load_is_under_ceiling_with_holds",
+      "reservation",
+      """
+        not exists (
+          select 1 from (
+            select sum(change.amount) over (order by change.at) as total
+            from (
+              select other.rate, other.starts_at, other.ends_at from reservation other
+              where other.target_id = new.target_id and other.starts_at < other.ends_at
+              union all
+              select held.held_rate - held.rate, held.starts_at, held.held_until from reservation held
+              where held.target_id = new.target_id and held.held_rate > held.rate
+            ) load, lateral (
+              values (load.starts_at, load.rate), (load.ends_at, -load.rate)) change (at, amount)
+            where load.ends_at > new.starts_at and load.starts_at < new.ends_at) totals
+          where totals.total >= (select ceiling from target where id = new.target_id))
+        """,
+    ),
+    db_rules.drop("new_load_is_under_ceiling"),
+    db_rules.on_update(
+      "ceiling_is_over_loads_with_holds",
+      "target",
+      """
+        new.ceiling >= old.ceiling or not exists (
+          select 1 from (
+            select sum(change.amount) over (order by change.at) as total
+            from (
+              select other.rate, other.starts_at, other.ends_at from reservation other
+              where other.target_id = new.id and other.starts_at < other.ends_at
+              union all
+              select held.held_rate - held.rate, held.starts_at, held.held_until from reservation held
+              where held.target_id = new.id and held.held_rate > held.rate
+            ) load, lateral (
+              values (load.starts_at, load.rate), (load.ends_at, -load.rate)) change (at, amount)
+            where load.ends_at > statement_timestamp()) totals
+          where totals.total >= new.ceiling)
+        """,
+    ),
+    db_rules.drop("ceiling_is_over_loads"),
   ]
 }

@@ -15,8 +15,8 @@ import ./leasing { Terms }
 
 pub fn add_routes(edit router: http.Router<Bearer>) {
   router.change("POST /reservations", book)
-  router.read("GET /reservations", list_reservations)
-  router.read("GET /reservations/:id", show_reservation)
+  router.query("GET /reservations", list_reservations)
+  router.query("GET /reservations/:id", show_reservation)
   router.change("POST /reservations/:id/cancel", cancel)
 }
 
@@ -32,10 +32,23 @@ pub data Reservation {
   starts_at: Moment,
   ends_at: Moment,
   canceled_at: Moment?,
+
+  // A *hold* keeps an earlier, higher rate for leases that are draining. It stays stored once it
+  // has run out, so a reply has to go through `shown_at`.
+  held_rate: Rate?,
+  held_until: Moment?,
 }
 
 pub Reservation is Json { writes_null = true }
 pub Reservation is Row
+
+pub fn Reservation.has_hold_at(self, now: Moment) -> Bool {
+  @held_until is some(until) and now < until
+}
+
+fn Reservation.shown_at(self, now: Moment) -> Reservation {
+  if @has_hold_at(now) { self } else { Reservation { ..self, held_rate: none, held_until: none } }
+}
 
 pub fn Reservation.terms(self, target: LockedTarget) -> Terms {
   Terms {
@@ -119,21 +132,22 @@ fn cancel(planner: Planner, edit tx: Tx, id: Int) -> Reservation {
   claim if succeeds {
     last read_reservation(_, _, target, id) returned found
       and if found.canceled_at is none {
-        save_cancellation(_, _, target, found, _) returned result
+        last save_cancellation(_, _, target, found, _) returned saved
+          and result == saved.shown_at(target.now)
       } else {
-        result == found and not ending.mark_revoked called
+        result == found.shown_at(target.now) and not ending.mark_revoked called
       }
   }
 
   (target, reservation) = lock(edit tx, planner.viewer, id)
-  if reservation.canceled_at is not none { return reservation }
+  if reservation.canceled_at is not none { return reservation.shown_at(target.now) }
 
   held = ending.held_on_reservation(edit tx, target, reservation.id)
   ends_at = draining.canceled_end(reservation.starts_at, reservation.ends_at, held, target.now)
     else fail error.conflict("The reservation has ended.", code: "reservation_ended")
 
   _ = ending.revoke(edit tx, target, held)
-  save_cancellation(edit tx, planner, target, reservation, ends_at)
+  save_cancellation(edit tx, planner, target, reservation, ends_at).shown_at(target.now)
 }
 
 fn save_cancellation(
@@ -150,13 +164,22 @@ fn save_cancellation(
 
 data Filter is http.Query { target_id: Int? = none, ends_after: Time? = none }
 
-fn list_reservations(viewer: Viewer, filter: Filter, paging: Paging) -> Page<Reservation> {
+fn list_reservations(
+  viewer: Viewer,
+  edit tx: Tx,
+  filter: Filter,
+  paging: Paging,
+) -> Page<Reservation> {
+  now = access.snapshot_time(edit tx)
   var rows = access.visible_reservations(viewer)
   if filter.target_id is some(id) { rows = rows.where("target_id = {id}") }
   if filter.ends_after is some(moment) { rows = rows.where("ends_at > {moment}") }
-  db.page<Reservation>(rows, "id", paging.page())
+
+  page = tx.page<Reservation>(rows, "id", paging.page())
+  Page { items: page.items.map(reservation => reservation.shown_at(now)), next: page.next }
 }
 
-fn show_reservation(viewer: Viewer, id: Int) -> Reservation {
-  error.found(db.find<Reservation>(access.visible_reservations(viewer), id))
+fn show_reservation(viewer: Viewer, edit tx: Tx, id: Int) -> Reservation {
+  reservation = error.found(tx.find<Reservation>(access.visible_reservations(viewer), id))
+  reservation.shown_at(access.snapshot_time(edit tx))
 }

@@ -39,6 +39,25 @@ test "the database keeps reservations under the ceiling" {
   })
 }
 
+test "the database counts a hold against the ceiling, until it runs out" {
+  with_server(() => {
+    _ = reserve_now(staffed_team("search"), add_target("staging", 1000), 100)
+    expect_refused("hold_is_within_reservation", "update reservation set held_rate = 600")
+    expect_refused(
+      "hold_is_within_reservation",
+      "update reservation set held_rate = 600, held_until = {hour(13)}",
+    )
+    execute("update reservation set held_rate = 600, held_until = {hour(10)}")
+
+    expect_refused("ceiling_is_over_loads", "update target set ceiling = 600")
+    expect_refused("new_load_is_under_ceiling", insert_reservation(400, hour(10) - 1us, hour(11)))
+    execute(insert_reservation(399, hour(9), hour(10)))
+    execute(insert_reservation(400, hour(10), hour(11)))
+    move_clock(1h)
+    execute("update target set ceiling = 501")
+  })
+}
+
 fn insert_lease(rate: Int, until: Moment = hour(10)) -> Sql {
   """
     insert into lease (reservation_id, target_id, team_id, holder_id, rate, expires_at)

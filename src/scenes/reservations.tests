@@ -97,3 +97,26 @@ test "a team has at most 1,000 unfinished reservations on a target" {
     expect book(search, target, 1, hour(10), hour(11)).status() == 201
   })
 }
+
+test "every reply shows a hold while it's in force, and nulls otherwise" {
+  with_server(() => {
+    team = staffed_team("search")
+    booked = book(team, add_target("staging", 1000), 100, hour(9), hour(12))
+    no_hold = `"held_rate":null,"held_until":null`
+    expect booked.body.contains(no_hold)
+
+    helpers.execute("update reservation set held_rate = 600, held_until = {hour(10)}")
+    paths = ["/reservations", "/reservations/1"]
+    for path in paths {
+      expect admin()
+        .get(path).body
+        .contains(`"held_rate":600,"held_until":"2027-03-01T10:00:00.000Z"`)
+    }
+
+    scenarios.move_clock(1h)
+    for path in paths { expect admin().get(path).body.contains(no_hold) }
+    for _ in 0..2 {
+      expect helpers.cancel(team.engineer, 1).body.contains(no_hold)
+    }
+  })
+}

@@ -12,5 +12,5 @@ limits src/main.stet
   // A route takes one of that file's callers, which check the token again in its transaction.
   only src/access may use http.SignedIn.admit, http.Staff.admit
 
-  // Only a stop or a cancellation revokes leases.
+  // Only a stop, a cancellation or a change revokes leases.
   only src/stops, src/reservations may use src/ending.revoke

@@ -114,15 +114,15 @@ pub Engineer is verbs.Caller<Bearer> {
   }
 }
 
-// An engineer or an operator.
-pub check Planner { pub readonly viewer: Viewer }
+// An engineer, or an operator, who may only take capacity back.
+pub check Planner { pub readonly viewer: Viewer, pub readonly may_grow: Bool }
 
 pub Planner is verbs.Caller<Bearer> {
   checks = ["not generator"]
   fn admit(take by: SignedIn<Bearer>, _: (), edit tx: Tx) -> Planner {
     who = identify(edit tx, by.id)
     if who.role is :generator { fail error.forbidden("A generator may not do that.") }
-    Planner { viewer: Viewer { team_id: who.team_id } }
+    Planner { viewer: Viewer { team_id: who.team_id }, may_grow: who.role is :engineer }
   }
 }
 
@@ -253,8 +253,8 @@ pub fn own_reservations(
   Reservations.rows().restrict_to("team_id = {engineer.team_id} and target_id = {target.id}")
 }
 
-// Operators may cancel any reservation, and engineers their team's.
-pub fn cancelable_reservations(
+// Operators may change or cancel any reservation, and engineers their team's.
+pub fn changeable_reservations(
   planner: Planner,
   target: LockedTarget,
 ) -> sql.Writable<Reservations, sql.Everyone> {
@@ -263,18 +263,9 @@ pub fn cancelable_reservations(
   on_target.where("team_id = {team_id}")
 }
 
-// Returns every team's reservations that overlap a span, without saying whose they are. What a hold
-// keeps beyond its reservation's rate is a load of its own.
+// Returns every team's reservations that overlap a span, without saying whose they are.
 pub fn loads(edit tx: Tx, target_id: Int, from: Moment, until: Moment) -> List<Load> {
-  tx.all<Load>("""
-    select rate, starts_at, ends_at from {Reservations.rows()}
-    where target_id = {target_id} and ends_at > {from} and starts_at < {until}
-      and starts_at < ends_at
-    union all
-    select held_rate - rate, starts_at, held_until from {Reservations.rows()}
-    where target_id = {target_id} and held_until > {from} and starts_at < {until}
-      and held_rate > rate
-    """)
+  loads_among(edit tx, reservations_on(target_id), from, until)
 }
 
 // The same, for a decision. No booking can add to these until this transaction ends.
@@ -282,6 +273,37 @@ pub fn loads_on(edit tx: Tx, target: LockedTarget, from: Moment, until: Moment) 
   claim if succeeds { loads(_, target.id, from, until) returned result }
 
   loads(edit tx, target.id, from, until)
+}
+
+// The same, without the reservation that's being changed, or its hold.
+pub fn loads_beside(
+  edit tx: Tx,
+  target: LockedTarget,
+  id: Int,
+  from: Moment,
+  until: Moment,
+) -> List<Load> {
+  loads_among(edit tx, reservations_on(target.id).where("id <> {id}"), from, until)
+}
+
+fn reservations_on(target_id: Int) -> sql.Rows<Reservations> {
+  Reservations.rows().where("target_id = {target_id}").read_only()
+}
+
+// What a hold keeps beyond its reservation's rate is a load of its own.
+fn loads_among(
+  edit tx: Tx,
+  rows: sql.Rows<Reservations>,
+  from: Moment,
+  until: Moment,
+) -> List<Load> {
+  tx.all<Load>("""
+    select rate, starts_at, ends_at from {rows}
+    where ends_at > {from} and starts_at < {until} and starts_at < ends_at
+    union all
+    select held_rate - rate, starts_at, held_until from {rows}
+    where held_until > {from} and starts_at < {until} and held_rate > rate
+    """)
 }
 
 // ## Leases

@@ -218,7 +218,7 @@ pub Migrations is db.Schema {
             and status = 'revoked' and expires_at > new.ends_at)
         """,
     ),
-    // A lease is only live from its insert on, and a reservation's start never moves.
+    // A lease is only live from its insert on, and a reservation's start never moves past one.
     db_rules.on_insert(
       "lease_waits_for_reservation",
       "lease",
@@ -377,5 +377,69 @@ pub Migrations is db.Schema {
         """,
     ),
     db_rules.drop("ceiling_is_over_loads"),
+    // The next five rules take the place of reservation_only_shrinks.
+    db_rules.on_update(
+      "reservation_keeps_its_owner",
+      "reservation",
+      "(new.target_id, new.team_id) = (old.target_id, old.team_id)",
+    ),
+    // This goes by when the transaction began, since either end may pass while a change is saved.
+    db_rules.on_update(
+      "change_is_not_too_late",
+      "reservation",
+      """
+        (new.starts_at = old.starts_at or (old.canceled_at is null and old.starts_at > now()))
+          and ((new.rate = old.rate and new.ends_at <= old.ends_at)
+            or (old.canceled_at is null and old.ends_at > now()))
+        """,
+    ),
+    db_rules.on_update(
+      "hold_keeps_the_old_rate",
+      "reservation",
+      """
+        case when (new.held_rate, new.held_until) is not distinct from (old.held_rate, old.held_until)
+            and new.rate >= old.rate then true
+          when old.held_until > statement_timestamp() then false
+          when new.held_until > statement_timestamp() then new.held_rate = old.rate
+          else true end
+        """,
+    ),
+    db_rules.on_update(
+      "changed_load_is_under_ceiling",
+      "reservation",
+      """
+        (new.rate <= old.rate and new.starts_at >= old.starts_at and new.ends_at <= old.ends_at)
+          or not exists (
+            select 1 from (
+              select sum(change.amount) over (order by change.at) as total
+              from (
+                select other.rate, other.starts_at, other.ends_at from reservation other
+                where other.target_id = new.target_id and other.starts_at < other.ends_at
+                union all
+                select held.held_rate - held.rate, held.starts_at, held.held_until from reservation held
+                where held.target_id = new.target_id and held.held_rate > held.rate
+              ) load, lateral (
+                values (load.starts_at, load.rate), (load.ends_at, -load.rate)) change (at, amount)
+              where load.ends_at > greatest(new.starts_at, statement_timestamp())
+                and load.starts_at < new.ends_at) totals
+            where totals.total >= (select ceiling from target where id = new.target_id))
+        """,
+    ),
+    // A lower rate has to cover the live leases, and the draining ones that outlast its hold. A
+    // later start covers none.
+    db_rules.on_update(
+      "change_leaves_room_for_leases",
+      "reservation",
+      """
+        (new.rate >= old.rate and new.starts_at <= old.starts_at)
+          or case when new.starts_at > old.starts_at then 0 else new.rate end >= (
+            select coalesce(sum(other.rate) filter (where other.reservation_id = new.id), 0)
+            from lease other
+            where other.target_id = new.target_id
+              and (other.status = 'live' or (other.status = 'revoked'
+                and other.expires_at > greatest(new.held_until, statement_timestamp()))))
+        """,
+    ),
+    db_rules.drop("reservation_only_shrinks"),
   ]
 }

@@ -44,7 +44,9 @@ claim before leases.save_release(_, target, lease) inside leases.release_lease {
   rules.may_release(target, lease)
 }
 
-claim before ending.mark_revoked(_, target, _) inside stops.order_stop, reservations.cancel {
+claim before ending.mark_revoked(_, target, _) inside stops.order_stop,
+    reservations.cancel,
+    reservations.change {
   rules.may_revoke(target)
 }
 
@@ -65,6 +67,7 @@ claim before reservations.save_cancellation(
 // Nothing else writes, so a route can't go round those rules.
 claim never uses Db.write except [
   reservations.insert_reservation,
+  reservations.save_change,
   reservations.save_cancellation,
   targets.save_ceiling,
   leases.insert_lease,

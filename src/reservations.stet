@@ -1,4 +1,4 @@
-// Engineers reserve a rate on a target for a span of time, which can be canceled.
+// Engineers reserve a rate on a target for a span of time, which can be changed or canceled.
 import error
 import json { Json }
 import sql { Row }
@@ -8,6 +8,7 @@ import server/row
 import server/verbs { Verbs }
 import ./access { Bearer, Engineer, LockedTarget, Planner, Viewer }
 import ./capacity { Load }
+import ./changing { Refusal, Wanted }
 import ./draining
 import ./ending
 import ./fields { Paging, Rate, Time }
@@ -17,6 +18,7 @@ pub fn add_routes(edit router: http.Router<Bearer>) {
   router.change("POST /reservations", book)
   router.query("GET /reservations", list_reservations)
   router.query("GET /reservations/:id", show_reservation)
+  router.change("POST /reservations/:id/change", change)
   router.change("POST /reservations/:id/cancel", cancel)
 }
 
@@ -93,11 +95,13 @@ fn book(engineer: Engineer, edit tx: Tx, new: NewReservation) -> Created<Reserva
 
   others = access.loads_on(edit tx, target, starts_at, new.ends_at)
   wanted = Load { rate: new.rate, starts_at, ends_at: new.ends_at }
-  if not capacity.fits(target.ceiling, others, wanted) {
-    fail error.conflict("The target's reservations would reach its ceiling.", code: "over_ceiling")
-  }
+  if not capacity.fits(target.ceiling, others, wanted) { fail over_ceiling() }
 
   Created(insert_reservation(edit tx, engineer, target, wanted))
+}
+
+fn over_ceiling() -> error.Error {
+  error.conflict("The target's reservations would reach its ceiling.", code: "over_ceiling")
 }
 
 fn insert_reservation(
@@ -122,6 +126,53 @@ fn check_quota(edit tx: Tx, engineer: Engineer, target: LockedTarget) {
   if unfinished >= max_unfinished {
     fail error.conflict("Your team has too many reservations on this target.", code: "over_quota")
   }
+}
+
+// The row is changed where it is, so capacity that it keeps is never open to anyone else.
+fn change(planner: Planner, edit tx: Tx, id: Int, wanted: Wanted) -> Reservation {
+  if wanted.rate is none and wanted.starts_at is none and wanted.ends_at is none {
+    fail error.bad_request("Send at least one of rate, starts_at and ends_at.")
+  }
+
+  (target, current) = lock(edit tx, planner.viewer, id)
+  held = ending.held_on_reservation(edit tx, target, current.id)
+  plan = changing.plan(current, held, wanted, planner.may_grow, target.now) catch refusal {
+    fail error_for(refusal)
+  }
+
+  changed = plan.changed
+  if changed == current { return current.shown_at(target.now) }
+
+  // A hold only keeps what the reservation already has, so it needs no room.
+  if changing.grows(current, changed) {
+    starts_at = max(changed.starts_at, target.now)
+    others = access.loads_beside(edit tx, target, current.id, starts_at, changed.ends_at)
+    load = Load { rate: changed.rate, starts_at, ends_at: changed.ends_at }
+    if not capacity.fits(target.ceiling, others, load) { fail over_ceiling() }
+  }
+
+  // This also ends the lapsed leases, whose rate the change may be giving up.
+  _ = ending.revoke(edit tx, target, plan.revoked)
+  save_change(edit tx, planner, target, current, changed)
+  changed.shown_at(target.now)
+}
+
+fn error_for(refusal: Refusal) -> error.Error {
+  match refusal {
+    :empty_span => error.bad_request("{refusal.message}")
+    :may_not_grow => error.forbidden("{refusal.message}")
+    else => error.conflict("{refusal.message}", code: "{refusal}")
+  }
+}
+
+fn save_change(
+  edit tx: Tx,
+  planner: Planner,
+  target: LockedTarget,
+  current: Reservation,
+  changed: Reservation,
+) {
+  tx.save(access.changeable_reservations(planner, target), current, changed)
 }
 
 // Revokes the reservation's leases, and brings its end forward to when the last of them would have
@@ -158,7 +209,7 @@ fn save_cancellation(
   ends_at: Moment,
 ) -> Reservation {
   canceled = Reservation { ..reservation, ends_at, canceled_at: target.now }
-  tx.save(access.cancelable_reservations(planner, target), reservation, canceled)
+  tx.save(access.changeable_reservations(planner, target), reservation, canceled)
   canceled
 }
 

@@ -33,7 +33,8 @@ fn set_up_team(name: Str) -> Customer {
   _ = set_ceiling(target, 10)
   _ = team.engineer.get("/targets/{target}/capacity?ends_at={hour(24)}")
   _ = cancel(team.engineer, book(team, target, 2, hour(13), hour(14)).int_at("id"))
-  _ = book(team, target, 2, hour(13), hour(14))
+  later = book(team, target, 2, hour(13), hour(14)).int_at("id")
+  _ = helpers.change(team.engineer, later, rate: 3, from: hour(14), until: hour(15), revoke: true)
 
   reservation = reserve_now(team, target, 6)
   for client in [team.engineer, team.generator] {

@@ -33,21 +33,21 @@ test "the database keeps reservations under the ceiling" {
     execute(insert_reservation(600, hour(12), hour(13)))
     execute(insert_reservation(399, hour(10), hour(13)))
 
-    expect_refused("reservation_only_shrinks", "update reservation set rate = rate + 1")
-    expect_refused("reservation_only_shrinks", "update reservation set ends_at = {hour(14)}")
+    expect_refused("changed_load_is_under_ceiling", "update reservation set rate = rate + 1")
+    expect_refused("changed_load_is_under_ceiling", "update reservation set ends_at = {hour(14)}")
     expect_refused("ceiling_is_over_loads", "update target set ceiling = 999")
   })
 }
 
 test "the database counts a hold against the ceiling, until it runs out" {
   with_server(() => {
-    _ = reserve_now(staffed_team("search"), add_target("staging", 1000), 100)
+    _ = reserve_now(staffed_team("search"), add_target("staging", 1000), 600)
     expect_refused("hold_is_within_reservation", "update reservation set held_rate = 600")
     expect_refused(
       "hold_is_within_reservation",
       "update reservation set held_rate = 600, held_until = {hour(13)}",
     )
-    execute("update reservation set held_rate = 600, held_until = {hour(10)}")
+    execute("update reservation set rate = 100, held_rate = 600, held_until = {hour(10)}")
 
     expect_refused("ceiling_is_over_loads", "update target set ceiling = 600")
     expect_refused("new_load_is_under_ceiling", insert_reservation(400, hour(10) - 1us, hour(11)))

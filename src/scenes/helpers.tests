@@ -116,3 +116,19 @@ pub fn lift(stop_id: Int) -> Reply { admin().post("/stops/{stop_id}/lift", "") }
 pub fn cancel(client: TestClient, reservation_id: Int) -> Reply {
   client.post("/reservations/{reservation_id}/cancel", "")
 }
+
+pub fn change(
+  client: TestClient,
+  reservation_id: Int,
+  rate: Int? = none,
+  from: Moment? = none,
+  until: Moment? = none,
+  revoke: Bool = false,
+) -> Reply {
+  var body = json.object()
+  if rate is some(number) { body = body.put("rate", number) }
+  if from is some(moment) { body = body.put("starts_at", moment) }
+  if until is some(moment) { body = body.put("ends_at", moment) }
+  if revoke { body = body.put("revoke", true) }
+  client.post("/reservations/{reservation_id}/change", body.finish())
+}

@@ -101,11 +101,11 @@ test "a team has at most 1,000 unfinished reservations on a target" {
 test "every reply shows a hold while it's in force, and nulls otherwise" {
   with_server(() => {
     team = staffed_team("search")
-    booked = book(team, add_target("staging", 1000), 100, hour(9), hour(12))
+    booked = book(team, add_target("staging", 1000), 600, hour(9), hour(12))
     no_hold = `"held_rate":null,"held_until":null`
     expect booked.body.contains(no_hold)
 
-    helpers.execute("update reservation set held_rate = 600, held_until = {hour(10)}")
+    helpers.execute("update reservation set rate = 100, held_rate = 600, held_until = {hour(10)}")
     paths = ["/reservations", "/reservations/1"]
     for path in paths {
       expect admin()

@@ -1,0 +1,251 @@
+// In each of these, target 1 has a ceiling of 1,000, and reservation 1 is team A's, for 600.
+import keys
+import time
+import server/scenarios { Reply, move_clock }
+import ./helpers {
+  Team, add_account, add_target, admin, book, cancel, change, conflict, hour, lease_status,
+  order_stop, release, renew, set_ceiling, staffed_team, status_of, stop_clock, take_lease,
+  with_server,
+}
+
+with scenarios
+with Keys, keys.KeyChecks = helpers.server_keys()
+
+fn at(offset: Duration) -> Moment { hour(10) + offset }
+
+// The database's clock adds a few microseconds to the scene's, so the times that it gives are
+// compared to the millisecond. src/changing.tests has the exact ties.
+fn set_clock(offset: Duration) {
+  move_clock(at(offset) - Moment.from_ms(time_at(status_of(1), "at").ms()))
+}
+
+fn time_at(reply: Reply, field: Str) -> Moment {
+  time.parse(reply.text_at(field)) else panic("it isn't a time")
+}
+
+fn offset_at(reply: Reply, field: Str) -> Duration {
+  Moment.from_ms(time_at(reply, field).ms()) - at(0s)
+}
+
+fn set_up(from: Duration = 0s, until: Duration = 1h) -> (Team, Team) {
+  (a, b, _) = (staffed_team("a"), staffed_team("b"), add_target("staging", 1000))
+  stop_clock()
+  set_clock(0s)
+  expect book(a, 1, 600, at(from), at(until)).int_at("id") == 1
+  (a, b)
+}
+
+fn holds_until(reply: Reply, offset: Duration) -> Bool {
+  reply.int_at("held_rate") == 600 and offset_at(reply, "held_until") == offset
+}
+
+fn has_no_hold(reply: Reply) -> Bool {
+  reply.json_at("held_rate") == "null" and reply.json_at("held_until") == "null"
+}
+
+test "after an extension, a live lease renews past the old end" {
+  with_server(() => {
+    (a, b) = set_up(until: 20s)
+    _ = book(b, 1, 400, at(20m), at(30m))
+    _ = take_lease(a.generator, 1, 600)
+
+    set_clock(10s)
+    expect conflict(change(a.engineer, 1, until: at(1h))) == "over_ceiling"
+    extended = change(a.engineer, 1, until: at(20m))
+    expect extended.status() == 200 and extended.int_at("id") == 1
+    expect admin().get("/leases/1").text_at("expires_at") == "{at(20s)}"
+
+    set_clock(15s)
+    expect offset_at(renew(a.generator, 1), "expires_at") == 45s
+  })
+}
+
+test "a reservation that moves isn't counted against itself, and frees what it leaves" {
+  with_server(() => {
+    (a, b) = set_up(24h, 25h)
+    _ = book(b, 1, 399, at(24h), at(26h))
+    moved = change(a.engineer, 1, from: at(24h + 30m), until: at(25h + 30m))
+    expect moved.int_at("rate") == 600 and moved.text_at("ends_at") == "{at(25h + 30m)}"
+    expect conflict(change(a.engineer, 1, rate: 601, until: at(25h + 15m))) == "over_ceiling"
+    expect admin().get("/reservations/1").body == moved.body
+
+    expect change(a.engineer, 1, rate: 999, from: at(26h), until: at(27h)).status() == 200
+    left = b.engineer.get("/targets/1/capacity?starts_at={at(24h)}&ends_at={at(26h)}")
+    expect left.int_at("reservable_rate") == 600
+    expect change(a.engineer, 1, from: at(27h)).status() == 400
+  })
+}
+
+test "past instants can't refuse a higher rate, which can be leased at once" {
+  with_server(() => {
+    (a, b) = set_up()
+    _ = book(b, 1, 399, at(0s), at(10s))
+    _ = take_lease(a.generator, 1, 600)
+
+    set_clock(5s)
+    expect conflict(change(a.engineer, 1, rate: 900)) == "over_ceiling"
+    set_clock(10s)
+    expect offset_at(change(a.engineer, 1, rate: 900), "starts_at") == 0s
+    expect take_lease(add_account("h", "generator", a.id), 1, 300).status() == 201
+    expect lease_status(1) == "live"
+
+    // Nor can they refuse what comes after.
+    expect set_ceiling(1, 902).status() == 200
+    expect book(b, 1, 1, at(0s), at(1h)).status() == 201
+  })
+}
+
+test "a lower rate leaves leases that fit alone, and a refused change revokes none" {
+  with_server(() => {
+    (a, b) = set_up()
+    _ = take_lease(a.generator, 1, 400)
+    expect conflict(change(a.engineer, 1, rate: 399)) == "reservation_in_use"
+    lowered = change(a.engineer, 1, rate: 400, revoke: true)
+    expect has_no_hold(lowered) and lease_status(1) == "live"
+
+    expect book(b, 1, 599, at(0s), at(1h)).status() == 201
+    expect book(b, 1, 999, at(1h), at(2h)).status() == 201
+    expect conflict(change(a.engineer, 1, rate: 100, until: at(2h), revoke: true)) == "over_ceiling"
+    expect renew(a.generator, 1).status() == 200
+    expect admin().get("/reservations/1").body == lowered.body
+  })
+}
+
+test "a lower rate revokes the newest leases, and the old rate is held while they drain" {
+  with_server(() => {
+    (a, b) = set_up()
+    second = add_account("h", "generator", a.id)
+    _ = take_lease(a.generator, 1, 300)
+    set_clock(2s)
+    _ = take_lease(second, 1, 200)
+    set_clock(4s)
+    last_expiry = time_at(take_lease(second, 1, 100), "expires_at")
+
+    set_clock(10s)
+    expect holds_until(change(a.engineer, 1, rate: 450, revoke: true), 34s)
+    expect [1, 2, 3].map(id => lease_status(id)) == ["live", "revoked", "revoked"]
+    status = status_of(1)
+    expect status.int_at("reserved_rate") == 600
+    expect status.int_at("leased_rate") == 300 and status.int_at("draining_rate") == 300
+    expect b.engineer.get("/targets/1/capacity?ends_at={at(1h)}").int_at("reservable_rate") == 399
+    expect conflict(book(b, 1, 400, at(10s), at(1h))) == "over_ceiling"
+    expect book(b, 1, 549, last_expiry, at(1h)).status() == 201
+    expect conflict(change(b.engineer, 2, from: last_expiry - 1us)) == "over_ceiling"
+    expect conflict(change(a.engineer, 1, rate: 400)) == "still_draining"
+    expect holds_until(change(a.engineer, 1, rate: 450), 34s)
+
+    set_clock(20s)
+    expect renew(a.generator, 1).status() == 200
+    expect conflict(renew(second, 2)) == "lease_revoked"
+    set_clock(31s)
+    expect conflict(take_lease(second, 1, 50)) == "reservation_full"
+    set_clock(32s)
+    expect take_lease(second, 1, 50).status() == 201
+    set_clock(34s)
+    expect has_no_hold(admin().get("/reservations/1"))
+    expect status_of(1).int_at("reserved_rate") == 999
+    for rate in [450, 400] { expect has_no_hold(change(a.engineer, 1, rate)) }
+  })
+}
+
+fn lower_during_stop() -> (Team, Team) {
+  (a, b) = set_up()
+  _ = take_lease(a.generator, 1, 600)
+  set_clock(5s)
+  _ = order_stop(1)
+  set_clock(10s)
+  expect holds_until(change(a.engineer, 1, rate: 100), 30s)
+  (a, b)
+}
+
+test "a hold keeps the ceiling up for a stop's draining leases, even after a cancellation" {
+  with_server(() => {
+    (a, _) = lower_during_stop()
+    if each(false, true) { expect holds_until(cancel(a.engineer, 1), 30s) }
+    set_clock(29s)
+    expect conflict(set_ceiling(1, 101)) == "over_ceiling"
+    set_clock(30s)
+    expect set_ceiling(1, 101).status() == 200
+  })
+}
+
+test "a reservation can go back to the rate that it holds" {
+  with_server(() => {
+    (a, b) = lower_during_stop()
+    set_clock(15s)
+    expect book(b, 1, 399, at(15s), at(1h + 15s)).status() == 201
+    expect holds_until(change(a.engineer, 1, rate: 600), 30s)
+    expect status_of(1).int_at("reserved_rate") == 999
+  })
+}
+
+test "an earlier end waits for a live lease" {
+  with_server(() => {
+    (a, b) = set_up()
+    expiry = time_at(take_lease(a.generator, 1, 100), "expires_at")
+    set_clock(5s)
+    expect offset_at(change(a.engineer, 1, until: at(10s)), "ends_at") == 30s
+
+    set_clock(20s)
+    expect offset_at(renew(a.generator, 1), "expires_at") == 30s
+    expect conflict(book(b, 1, 999, at(29s), at(1h))) == "over_ceiling"
+    expect book(b, 1, 999, expiry, at(1h)).status() == 201
+    set_clock(30s)
+    expect conflict(change(a.engineer, 1, until: at(1h))) == "reservation_ended"
+  })
+}
+
+test "an earlier end waits for a revoked lease, and not for a released one" {
+  with_server(() => {
+    (a, _) = set_up()
+    _ = take_lease(a.generator, 1, 100)
+    set_clock(3s)
+    (is_stopped, end) = each((true, 30s), (false, 10s))
+    _ = if is_stopped { order_stop(1) } else { release(a.generator, 1) }
+    set_clock(5s)
+    expect offset_at(change(a.engineer, 1, until: at(10s)), "ends_at") == end
+  })
+}
+
+test "a team's engineers change its reservation, and an operator only takes capacity back" {
+  with_server(() => {
+    (a, b) = set_up()
+    expect change(a.generator, 1, rate: 500).status() == 403
+    expect change(b.engineer, 1, rate: 500).status() == 404
+    expect change(admin(), 1, rate: 500).int_at("rate") == 500
+    expect change(admin(), 1, rate: 600).status() == 403
+    expect change(admin(), 1, until: at(2h)).status() == 403
+    expect change(admin(), 1, from: at(-24h), until: at(1h)).status() == 200
+
+    _ = book(a, 1, 1, at(2h), at(4h))
+    expect change(admin(), 2, from: at(-24h)).status() == 403
+    expect offset_at(change(admin(), 2, from: at(3h)), "starts_at") == 3h
+
+    _ = cancel(a.engineer, 1)
+    expect conflict(change(a.engineer, 1, rate: 400)) == "reservation_canceled"
+  })
+}
+
+test "a change has to ask for something, and may ask for what's already so" {
+  with_server(() => {
+    (a, _) = set_up()
+    (path, booked) = ("/reservations/1/change", admin().get("/reservations/1").body)
+    for body in [
+      `{}`,
+      `{"revoke":true}`,
+      `{"rate":null}`,
+      `{"rate":0}`,
+      `{"rate":1000000001}`,
+      `{"ends_at":"9999-12-31T23:59:59-05:00"}`,
+      `{"starts_at":"1969-01-01T00:00:00Z"}`,
+    ] {
+      expect a.engineer.post(path, body).status() == 400
+    }
+
+    expect conflict(change(a.engineer, 1, from: at(10m))) == "reservation_started"
+    expect change(a.engineer, 1, from: at(-24h)).body == booked
+    expect a.engineer.post(path, `{"rate":600,"starts_at":null,"ends_at":null,"revoke":null}`).body
+      == booked
+    expect admin().get("/reservations/1").body == booked
+  })
+}

@@ -1,5 +1,6 @@
 // In each of these, target 1 has a ceiling of 1,000, and reservation 1 is team A's, for 600.
 import keys
+import tasks
 import time
 import server/scenarios { Reply, move_clock }
 import ./helpers {
@@ -32,6 +33,13 @@ fn set_up(from: Duration = 0s, until: Duration = 1h) -> (Team, Team) {
   stop_clock()
   set_clock(0s)
   expect book(a, 1, 600, at(from), at(until)).int_at("id") == 1
+  (a, b)
+}
+
+// The same, with a clock that runs, and a reservation from now until noon.
+fn set_up_running() -> (Team, Team) {
+  (a, b) = (staffed_team("a"), staffed_team("b"))
+  expect helpers.reserve_now(a, add_target("staging", 1000), 600) == 1
   (a, b)
 }
 
@@ -247,5 +255,102 @@ test "a change has to ask for something, and may ask for what's already so" {
     expect a.engineer.post(path, `{"rate":600,"starts_at":null,"ends_at":null,"revoke":null}`).body
       == booked
     expect admin().get("/reservations/1").body == booked
+  })
+}
+
+test "a retry gets the first answer and changes nothing, even if a reply is lost" {
+  with_server(() => {
+    (a, _) = set_up_running()
+    keyed = helpers.with_key(a.engineer, "k")
+    _ = simulate(only: [:lost_reply], () => change(keyed, 1, rate: 500))
+    first = change(keyed, 1, rate: 500)
+    expect first.int_at("rate") == 500
+
+    _ = change(a.engineer, 1, rate: 700)
+    expect change(keyed, 1, rate: 500).body == first.body
+    expect conflict(change(keyed, 1, rate: 400)) == "key_reused"
+    expect admin().get("/reservations/1").int_at("rate") == 700
+  })
+}
+
+test "setting the clock back revives no lease whose rate a change has given up" {
+  with_server(() => {
+    (a, _) = set_up()
+    _ = take_lease(a.generator, 1, 600)
+    set_clock(40s)
+    expect has_no_hold(change(a.engineer, 1, rate: 100))
+    set_clock(10s)
+    expect conflict(renew(a.generator, 1)) == "lease_expired"
+  })
+}
+
+// ## Requests that arrive together
+
+test "a booking can't take what a reservation has both before and after its change" {
+  with_server(() => {
+    (a, b) = set_up_running()
+    (changed, booked) = simulate(
+      only: [],
+      () => tasks.all(
+        () => change(a.engineer, 1, rate: 500, until: hour(13)),
+        () => book(b, 1, 500, hour(9), hour(10)),
+      ),
+    )
+    expect changed.status() == 200 and conflict(booked) == "over_ceiling"
+  })
+}
+
+test "spare capacity goes to just one of two changes and a booking" {
+  with_server(() => {
+    (a, b) = set_up_running()
+    other = helpers.reserve_now(b, 1, 100)
+    (first, second, booked) = simulate(
+      only: [],
+      () => tasks.all(
+        () => change(a.engineer, 1, rate: 800),
+        () => change(b.engineer, other, rate: 300),
+        () => book(b, 1, 200, hour(9), hour(10)),
+      ),
+    )
+    refused = [first, second, booked].filter(reply => reply.status() >= 300)
+    expect refused.map(reply => conflict(reply)) == ["over_ceiling", "over_ceiling"]
+    expect status_of(1).int_at("reserved_rate") == 900
+  })
+}
+
+test "a lower rate and a lease that wouldn't fit it aren't both taken, and another change isn't lost" {
+  with_server(() => {
+    (a, _) = set_up_running()
+    statuses = simulate(
+      only: [],
+      () => tasks.all(
+        () => change(admin(), 1, rate: 500).status(),
+        () => take_lease(a.generator, 1, 600).status(),
+        () => change(a.engineer, 1, until: hour(13)).status(),
+      ),
+    )
+
+    saved = admin().get("/reservations/1")
+    expect saved.text_at("ends_at") == "{hour(13)}"
+    expect statuses == if saved.int_at("rate") == 500 { (200, 409, 200) } else { (409, 201, 200) }
+  })
+}
+
+test "a hold and an earlier end cover a lease that's renewed or stopped as they arrive" {
+  with_server(() => {
+    (a, _) = set_up_running()
+    soon = time_at(take_lease(a.generator, 1, 600), "expires_at") - 10s
+    (changed, _, _) = simulate(
+      only: [],
+      () => tasks.all(
+        () => change(a.engineer, 1, rate: 100, until: soon, revoke: true),
+        () => renew(a.generator, 1),
+        () => order_stop(1),
+      ),
+    )
+
+    expires_at = admin().get("/leases/1").text_at("expires_at")
+    expect changed.text_at("held_until") == expires_at and changed.text_at("ends_at") == expires_at
+    expect lease_status(1) == "revoked" and status_of(1).int_at("reserved_rate") == 600
   })
 }

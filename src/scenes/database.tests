@@ -155,6 +155,72 @@ test "the database gives a revoked lease's rate to nobody until it would have ru
   })
 }
 
+test "the database lets no change free what a live or draining lease is using" {
+  with_server(() => {
+    _ = reserve_now(staffed_team("search"), add_target("staging", 1000), 100)
+    for rate in [60, 30] { execute(insert_lease(rate)) }
+    execute("update lease set status = 'revoked' where rate = 30")
+
+    move_clock(-1h)
+    expect_refused("change_leaves_room_for_leases", "update reservation set starts_at = {hour(11)}")
+    move_clock(1h)
+    expect_refused("change_leaves_room_for_leases", "update reservation set rate = 89")
+    expect_refused("change_leaves_room_for_leases", lower_and_hold(59, 100, hour(10)))
+    expect_refused("change_leaves_room_for_leases", lower_and_hold(60, 100, hour(10) - 1us))
+    expect_refused("hold_keeps_the_old_rate", lower_and_hold(60, 99, hour(10)))
+    execute(lower_and_hold(70, 100, hour(10)))
+
+    expect_refused("hold_keeps_the_old_rate", "update reservation set rate = 60")
+    expect_refused(
+      "hold_keeps_the_old_rate",
+      "update reservation set held_rate = null, held_until = null",
+    )
+    execute(insert_reservation(899, hour(9), hour(10)))
+    expect_refused(
+      "changed_load_is_under_ceiling",
+      "update reservation set rate = 900 where id = 2",
+    )
+  })
+}
+
+fn lower_and_hold(rate: Int, held_rate: Int, until: Moment) -> Sql {
+  "update reservation set rate = {rate}, held_rate = {held_rate}, held_until = {until}"
+}
+
+test "the database keeps a reservation's owner, its start once it has begun, and its end once it's over" {
+  with_server(() => {
+    _ = reserve_now(staffed_team("search"), add_target("staging", 1000), 100)
+    _ = (helpers.add_team("ads"), add_target("other", 1000))
+    expect_refused("reservation_keeps_its_owner", "update reservation set team_id = 2")
+    expect_refused("reservation_keeps_its_owner", "update reservation set target_id = 2")
+    expect_refused("change_is_not_too_late", "update reservation set starts_at = {hour(10)}")
+
+    if each(true, false) {
+      move_clock(3h)
+    } else {
+      execute("update reservation set canceled_at = now()")
+    }
+
+    expect_refused("change_is_not_too_late", "update reservation set ends_at = {hour(13)}")
+    expect_refused("change_is_not_too_late", "update reservation set rate = 101")
+  })
+}
+
+test "a reservation that the first release saved can be changed" {
+  rows: Sql = """
+    insert into team (name) values ('search');
+    insert into target (name, ceiling) values ('staging', 1000);
+    insert into reservation (target_id, team_id, rate, starts_at, ends_at)
+      values (1, 1, 600, now(), now() + interval '3h');
+    insert into lease (reservation_id, target_id, team_id, holder_id, rate, expires_at)
+      values (1, 1, 1, 1, 600, now() + interval '2h')
+    """
+  test_db.run(main.main, database.Migrations.steps[..17], inserts: [rows], () => {
+    expect helpers.admin().get("/reservations/1").json_at("held_rate") == "null"
+    expect helpers.change(helpers.admin(), 1, rate: 500, revoke: true).int_at("held_rate") == 600
+  })
+}
+
 test "the database allows an account one lease for each key" {
   with_server(() => {
     _ = reserve_now(staffed_team("search"), add_target("staging", 1000), 100)

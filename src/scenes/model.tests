@@ -3,8 +3,8 @@
 import keys
 import server/scenarios { kill, move_clock, start }
 import ./helpers {
-  Team, add_target, admin, book, cancel, hour, lift, order_stop, release, renew, set_ceiling,
-  staffed_team, take_lease, with_key, with_server,
+  Team, add_target, admin, book, cancel, change, hour, lift, order_stop, release, renew,
+  set_ceiling, staffed_team, take_lease, with_key, with_server,
 }
 
 with scenarios
@@ -13,9 +13,13 @@ with Keys, keys.KeyChecks = helpers.server_keys()
 type Few = Int where 0 <= it <= 2
 type Amount = Int where 1 <= it <= 4
 
+// Its times are in ticks from the last one.
+data Change { rate: Amount?, from: Few?, until: Amount?, revoke: Bool, is_by_operator: Bool }
+
 // Actions pick a reservation, a lease or a stop by counting back from the newest.
 type Action =
   | book(ticks_ahead: Few, ticks: Amount, rate: Amount)
+  | change(Few, Change)
   | cancel(Few)
   | take_lease(Few, rate: Amount, key: Few?)
   | ask_again(Few)
@@ -34,7 +38,15 @@ type Actions = List<Action> where it.size <= 30
 const tick = 20
 const horizon = 40 * tick
 
-data Booking { rate: Int, from: Int, until: Int, is_canceled: Bool = false }
+data Booking {
+  rate: Int,
+  from: Int,
+  until: Int,
+  is_canceled: Bool = false,
+  held_rate: Int = 0,
+  held_until: Int = 0,
+}
+
 data Lease { booking: Int, rate: Int, key: Few?, until: Int, is_revoked: Bool = false }
 data Stop { liftable_at: Int, is_lifted: Bool = false }
 
@@ -46,8 +58,16 @@ data Model {
   stops: List<Stop> = [],
 }
 
-fn Model.reserved(self, second: Int) -> Int {
-  @bookings.filter(booking => booking.from <= second < booking.until).sum(booking => booking.rate)
+fn Booking.rate_at(self, second: Int) -> Int {
+  if second < @from or second >= @until { return 0 }
+  if second < @held_until { max(@rate, @held_rate) } else { @rate }
+}
+
+fn Model.reserved(self, second: Int) -> Int { @bookings.sum(booking => booking.rate_at(second)) }
+
+// Returns a booking's live and draining leases.
+fn Model.sending(self, booking: Int) -> List<Lease> {
+  @leases.filter(lease => lease.booking == booking and lease.until > @now)
 }
 
 fn Model.live(self) -> List<Lease> {
@@ -69,9 +89,7 @@ fn Model.is_lawful(self) -> Bool {
       sent = @leases
         .filter(lease => lease.booking == index and second < lease.until)
         .sum(lease => lease.rate)
-      if sent > if booking.from <= second < booking.until { booking.rate } else { 0 } {
-        return false
-      }
+      if sent > booking.rate_at(second) { return false }
     }
   }
 
@@ -79,9 +97,9 @@ fn Model.is_lawful(self) -> Bool {
 }
 
 // Takes the change if it keeps the rules, and says whether it did.
-fn Model.attempt(edit self, change: fn(edit Model)) -> Bool {
+fn Model.attempt(edit self, apply: fn(edit Model)) -> Bool {
   var changed = copy self
-  change(edit changed)
+  apply(edit changed)
   if not changed.is_lawful() { return false }
   self = changed
   true
@@ -99,6 +117,47 @@ fn Model.revoke(edit self, is_revoked: fn(Lease) -> Bool) -> Int {
   last
 }
 
+// Returns the status that a change gets.
+fn Model.change(edit self, index: Int, wanted: Change, from: Int?, until: Int?) -> Int {
+  was = copy @bookings[index]
+  if was.is_canceled or was.until <= @now { return 409 }
+  if was.from <= @now and (from else @now) > @now { return 409 }
+
+  var booking = Booking { ..was, rate: wanted.rate else was.rate, until: until else was.until }
+  if was.from > @now and from is some(second) { booking.from = max(second, @now) }
+  if booking.until <= booking.from or booking.until <= @now { return 400 }
+
+  takes_more = booking.rate > was.rate or booking.from < was.from or booking.until > was.until
+  if wanted.is_by_operator and takes_more { return 403 }
+  if booking.rate < was.rate and @now < was.held_until { return 409 }
+
+  var next = copy self
+  while next.sending(index).filter(lease => not lease.is_revoked).sum(lease => lease.rate)
+      > booking.rate {
+    if not wanted.revoke { return 409 }
+    newest = next.leases.find_last_where(lease => lease.booking == index and next.live().has(lease))
+    next.leases[newest else panic("one is live")].is_revoked = true
+  }
+
+  sending = next.sending(index)
+  needs_hold = booking.rate < was.rate and booking.rate < sending.sum(lease => lease.rate)
+  for lease in sending {
+    booking.until = max(booking.until, lease.until)
+    if needs_hold and lease.is_revoked {
+      booking.held_rate = was.rate
+      booking.held_until = max(booking.held_until, lease.until)
+    }
+  }
+
+  next.bookings[index] = booking
+  for second in @now..horizon {
+    if next.reserved(second) >= @ceiling { return 409 }
+  }
+
+  self = next
+  200
+}
+
 fn pick(back: Few, count: Int) -> Int? {
   if count == 0 { none } else { count - 1 - back % count }
 }
@@ -112,6 +171,20 @@ fn act(edit model: Model, team: Team, action: Action) -> (Int, Int)? {
       fits = model.attempt(next => next.bookings.push(Booking { rate, from, until }))
       reply = book(team, 1, rate, hour(10) + 1s * from, hour(10) + 1s * until)
       (reply.status(), if fits { 201 } else { 409 })
+    }
+    :change(back, wanted) => {
+      index = try pick(back, model.bookings.size)
+      from = wanted.from.map(ticks => (model.now / tick + ticks) * tick)
+      until = wanted.until.map(ticks => (model.now / tick + ticks) * tick)
+      reply = change(
+        if wanted.is_by_operator { admin() } else { team.engineer },
+        index + 1,
+        wanted.rate,
+        from.map(second => hour(10) + 1s * second),
+        until.map(second => hour(10) + 1s * second),
+        wanted.revoke,
+      )
+      (reply.status(), model.change(index, wanted, from, until))
     }
     :cancel(back) => {
       index = try pick(back, model.bookings.size)
@@ -187,6 +260,7 @@ fn ask(edit model: Model, team: Team, booking: Int, rate: Int, key: Few?) -> (In
 
   until = min(model.now + 30, model.bookings[booking].until)
   is_given = until > model.now
+    and model.sending(booking).sum(lease => lease.rate) + rate <= model.bookings[booking].rate
     and model.attempt(next => next.leases.push(Lease { booking, rate, key, until }))
   (reply.status(), if is_given { 201 } else { 409 })
 }
@@ -195,7 +269,11 @@ fn set_clock(second: Int) {
   move_clock(hour(10) + 1s * second - Moment.from_ms(scenarios.checkpoint().at))
 }
 
-test "the server agrees with a plain model" (opens_with_stop: Bool, actions: Actions) {
+test "the server agrees with a plain model" (
+  opens_with_hold: Bool,
+  opens_with_stop: Bool,
+  actions: Actions,
+) {
   set_time_limit(5m)
   with_server(() => {
     var model = Model {}
@@ -205,6 +283,11 @@ test "the server agrees with a plain model" (opens_with_stop: Bool, actions: Act
 
     // Most actions need a reservation and a lease to act on.
     var opening: List<Action> = [:book(0, 4, 4), :take_lease(0, 2, 0)]
+    if opens_with_hold {
+      lower = Change { rate: 2, from: none, until: none, revoke: true, is_by_operator: false }
+      opening += [:take_lease(0, 1, none), :change(0, lower)]
+    }
+
     if opens_with_stop { opening.push(:stop) }
     for action in opening + actions {
       if act(edit model, team, action) is some((status, expected)) { expect status == expected }
@@ -219,6 +302,13 @@ test "the server agrees with a plain model" (opens_with_stop: Bool, actions: Act
       sending = model.leases.filter(lease => lease.until > model.now).sum(lease => lease.rate)
       expect now.int_at("unleased_rate") == model.ceiling - 1 - sending
       expect now.int_at("leased_rate") + now.int_at("draining_rate") == sending
+
+      listed = admin().get("/reservations")
+      for index, booking in model.bookings {
+        expect listed.int_at("items.{index}.rate") == booking.rate
+        expect listed.json_at("items.{index}.held_rate")
+          == if model.now < booking.held_until { "{booking.held_rate}" } else { "null" }
+      }
     }
   })
 }

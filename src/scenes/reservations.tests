@@ -92,6 +92,7 @@ test "a team has at most 1,000 unfinished reservations on a target" {
     expect book(search, target, 1, hour(10), hour(11)).status() == 201
     expect conflict(book(search, target, 1, hour(10), hour(11))) == "over_quota"
     expect book(ads, target, 1, hour(10), hour(11)).status() == 201
+    expect helpers.change(search.engineer, 500, rate: 2).status() == 200
 
     _ = helpers.cancel(search.engineer, 500)
     expect book(search, target, 1, hour(10), hour(11)).status() == 201

@@ -441,5 +441,40 @@ pub Migrations is db.Schema {
         """,
     ),
     db_rules.drop("reservation_only_shrinks"),
+    // The next three rules ask what the three that they replace did. Those could read every lease
+    // that a reservation has ever had, each time that it changed.
+    db_rules.on_insert(
+      "new_lease_ends_with_reservation",
+      "lease",
+      """
+        new.status <> 'live' or (
+          select canceled_at is null and ends_at >= new.expires_at
+          from reservation where id = new.reservation_id)
+        """,
+    ),
+    db_rules.on_update(
+      "renewed_lease_ends_with_reservation",
+      "lease",
+      """
+        new.status <> 'live' or (
+          select canceled_at is null and ends_at >= new.expires_at
+          from reservation where id = new.reservation_id)
+        """,
+    ),
+    db_rules.on_update(
+      "reservation_outlasts_its_leases",
+      "reservation",
+      """
+        (new.ends_at, new.canceled_at) is not distinct from (old.ends_at, old.canceled_at) or 0 = (
+          select count(*) filter (where other.reservation_id = new.id)
+          from lease other
+          where other.target_id = new.target_id and (
+            (other.status = 'live' and (other.expires_at > new.ends_at or new.canceled_at is not null))
+            or (other.status = 'revoked' and other.expires_at > new.ends_at and new.ends_at <> old.ends_at)))
+        """,
+    ),
+    db_rules.drop("lease_ends_with_reservation"),
+    db_rules.drop("canceled_booking_has_no_lease"),
+    db_rules.drop("booking_outlasts_draining_leases"),
   ]
 }

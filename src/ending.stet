@@ -19,8 +19,9 @@ pub fn held_on_target(edit tx: Tx, target: LockedTarget) -> List<Lease> {
   tx.all<Lease>("select * from {access.held_leases(target)}")
 }
 
+// The `+ 0` keeps Postgres off the index of every lease that the reservation has ever had.
 pub fn held_on_reservation(edit tx: Tx, target: LockedTarget, id: Int) -> List<Lease> {
-  tx.all<Lease>("select * from {access.held_leases(target)} where reservation_id = {id}")
+  tx.all<Lease>("select * from {access.held_leases(target)} where reservation_id + 0 = {id}")
 }
 
 // Revokes those of `leases` that are live, and returns how many those are.

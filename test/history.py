@@ -1,7 +1,6 @@
 #!/usr/bin/env python3
 """Counts the rows that Postgres reads for a write. Nothing is deleted, and a target's renewals and
-stops wait for each write, so one mustn't read what's finished. A cancellation does read its own
-reservation's ended leases, but only once."""
+stops wait for each write, so one mustn't read what's finished."""
 import contextlib
 import secrets
 import time
@@ -46,6 +45,8 @@ def send_every_write():
     must(engineer, "POST", f"/leases/{lease}/renew")
     must(engineer, "POST", f"/leases/{lease}/release")
     booked = must(engineer, "POST", "/reservations", {"target_id": 1, "rate": 100, "ends_at": FAR})["id"]
+    must(engineer, "POST", "/reservations/1/change", {"rate": 50, "ends_at": "2998-01-01T00:00:00Z"})
+    must(engineer, "POST", "/reservations/1/change", {"rate": 100, "ends_at": FAR})
     must(ADMIN, "PUT", "/targets/1/ceiling", {"ceiling": 2000})
     must(ADMIN, "PUT", "/targets/1/ceiling", {"ceiling": 1000})
     must(engineer, "POST", f"/reservations/{booked}/cancel")

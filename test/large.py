@@ -50,6 +50,12 @@ with servers(1):
     assert timed(newest, "POST", "/reservations", {**booking, "rate": room + 1}, 409)["code"] == "over_ceiling"
     last = timed(newest, "POST", "/reservations", booking, 201)
     timed(newest, "POST", f"/reservations/{last['id']}/cancel")
+
+    change = f"/reservations/{mine['id']}/change"
+    assert timed(newest, "POST", change, {"rate": 100_000 + room + 1}, 409)["code"] == "over_ceiling"
+    timed(newest, "POST", change, {"rate": 100_000 + room, "ends_at": "9999-12-31T23:59:59.999999Z"})
+    assert timed(newest, "POST", change, {"rate": LIVE_LEASES - 1}, 409)["code"] == "reservation_in_use"
+    assert timed(newest, "POST", change, {"rate": 100_000})["held_rate"] is None
     timed(ADMIN, "PUT", "/targets/1/ceiling", {"ceiling": reserved + 1})
 
     # This key is about as long as a request's headers may be.
@@ -86,3 +92,16 @@ with servers(1):
     assert second["liftable_at"] == stop["liftable_at"]
     assert timed(ADMIN, "POST", f"/stops/{second['id']}/lift", status=409)["code"] == "still_draining"
     assert timed(newest, "POST", f"/reservations/{mine['id']}/cancel")["ends_at"] == stop["liftable_at"]
+
+    # A change revokes all but one of as many leases.
+    must(ADMIN, "POST", "/targets", {"name": "other", "ceiling": 1_000_000_000})
+    busy = must(newest, "POST", "/reservations", {"target_id": 2, "rate": LIVE_LEASES, "ends_at": FAR})
+    run_sql(f"""
+        alter table lease disable trigger user;
+        insert into lease (reservation_id, target_id, team_id, holder_id, rate, expires_at)
+          select {busy['id']}, 2, {busy['team_id']}, 1, 1, now() + interval '1h' from generate_series(1, {LIVE_LEASES});
+        alter table lease enable trigger user;
+        """)
+    lowered = timed(newest, "POST", f"/reservations/{busy['id']}/change", {"rate": 1, "revoke": True})
+    assert lowered["held_rate"] == LIVE_LEASES
+    assert timed(ADMIN, "GET", "/targets/2/status")["draining_rate"] == LIVE_LEASES - 1

@@ -1,5 +1,5 @@
 #!/usr/bin/env python3
-"""Races bookings, leases and an emergency stop across two copies of the built server."""
+"""Races bookings, changes, leases and an emergency stop across two copies of the built server."""
 import threading
 import time
 
@@ -16,6 +16,14 @@ with servers(2):
     replies = together(64, lambda i: call(engineers[i // 2 % 2], "POST", "/reservations", booking, i % 2))
     assert sorted(status for status, _ in replies) == [201] * 9 + [409] * 55, replies
     held = [(engineers[i // 2 % 2], reply["id"]) for i, (status, reply) in enumerate(replies) if status == 201]
+
+    # There's room for one of them to grow by half.
+    def change(index, rate):
+        token, reservation = held[index]
+        return call(token, "POST", f"/reservations/{reservation}/change", {"rate": rate}, index % 2)[0]
+
+    assert sorted(together(9, lambda i: change(i, 150_000))) == [200] + [409] * 8
+    assert together(9, lambda i: change(i, 100_000)) == [200] * 9
 
     token, reservation = held[0]
     lease = {"reservation_id": reservation, "rate": 10_000}
@@ -56,3 +64,18 @@ with servers(2):
     print(f"it revoked {revoked} leases")
     assert revoked == 10 + sum(given), (revoked, given)
     assert must(ADMIN, "GET", f"/targets/{target}/status", copy=1)["teams"] == []
+
+    # However many leases get in before a lower rate, those that are left fit it, and the rest are held.
+    target = must(ADMIN, "POST", "/targets", {"name": "other", "ceiling": 1000})["id"]
+    reservation = must(token, "POST", "/reservations", {"target_id": target, "rate": 600, "ends_at": FAR})["id"]
+
+    def lease_or_lower(index):
+        if index == 40:
+            return call(token, "POST", f"/reservations/{reservation}/change", {"rate": 50, "revoke": True})[0]
+        return call(token, "POST", "/leases", {"reservation_id": reservation, "rate": 10}, index % 2)[0]
+
+    statuses = together(80, lease_or_lower)
+    assert set(statuses) == {200, 201, 409}, statuses
+    status = must(ADMIN, "GET", f"/targets/{target}/status", copy=1)
+    rates = status["reserved_rate"], status["leased_rate"], status["draining_rate"]
+    assert rates == (600, 50, 10 * statuses.count(201) - 50), status

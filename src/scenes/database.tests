@@ -73,9 +73,12 @@ test "the database keeps leases within their reservation, and an ended one ended
     execute(insert_lease(40))
 
     expect_refused("ended_lease_is_final", "update lease set rate = rate + 1")
-    expect_refused("lease_ends_with_reservation", "update lease set expires_at = {hour(13)}")
-    expect_refused("lease_ends_with_reservation", "update reservation set ends_at = starts_at")
-    expect_refused("canceled_booking_has_no_lease", "update reservation set canceled_at = now()")
+    expect_refused(
+      "renewed_lease_ends_with_reservation",
+      "update lease set expires_at = {hour(13)}",
+    )
+    expect_refused("reservation_outlasts_its_leases", "update reservation set ends_at = starts_at")
+    expect_refused("reservation_outlasts_its_leases", "update reservation set canceled_at = now()")
 
     execute("update lease set status = 'revoked'")
     expect_refused("ended_lease_is_final", "update lease set status = 'live'")
@@ -96,6 +99,15 @@ test "the database allows a lease once its reservation has begun, and no renewal
     )
     move_clock(2h)
     expect_refused("lapsed_lease_is_not_renewed", "update lease set expires_at = {hour(13)}")
+  })
+}
+
+test "the database allows no new lease past its reservation's end, or on one that's canceled" {
+  with_server(() => {
+    _ = reserve_now(staffed_team("search"), add_target("staging", 1000), 100)
+    expect_refused("new_lease_ends_with_reservation", insert_lease(1, until: hour(12) + 1us))
+    execute("update reservation set canceled_at = now()")
+    expect_refused("new_lease_ends_with_reservation", insert_lease(1))
   })
 }
 
@@ -145,7 +157,7 @@ test "the database gives a revoked lease's rate to nobody until it would have ru
 
     execute("update lease set status = 'released' where status = 'live'")
     expect_refused(
-      "booking_outlasts_draining_leases",
+      "reservation_outlasts_its_leases",
       "update reservation set ends_at = {hour(10) - 1us}",
     )
     execute("update reservation set ends_at = {hour(11)}")
@@ -249,7 +261,7 @@ test "the server starts on rows that the first release saved" {
   test_db.run(main.main, first_release, inserts: [early_cancellation], () => {
     expect helpers.lease_status(1) == "revoked"
     execute("update reservation set canceled_at = now()")
-    expect_refused("booking_outlasts_draining_leases", "update reservation set ends_at = starts_at")
+    expect_refused("reservation_outlasts_its_leases", "update reservation set ends_at = starts_at")
   })
 }
 

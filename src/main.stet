@@ -64,6 +64,12 @@ claim before reservations.save_cancellation(
   rules.may_cancel(target, reservation, ends_at)
 }
 
+claim before reservations.save_change(
+  _, planner, target, current, changed,
+) inside reservations.change {
+  rules.may_change(planner, target, current, changed)
+}
+
 // Nothing else writes, so a route can't go round those rules.
 claim never uses Db.write except [
   reservations.insert_reservation,

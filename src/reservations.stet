@@ -130,6 +130,21 @@ fn check_quota(edit tx: Tx, engineer: Engineer, target: LockedTarget) {
 
 // The row is changed where it is, so capacity that it keeps is never open to anyone else.
 fn change(planner: Planner, edit tx: Tx, id: Int, wanted: Wanted) -> Reservation {
+  // The reply is what was planned for this request. That has been saved, with just the plan's
+  // leases revoked, unless there was nothing to change.
+  claim if succeeds {
+    last read_reservation(_, _, target, id) returned found
+      and last ending.held_on_reservation(_, target, found.id) returned leases
+      and last changing.plan(found, leases, wanted, planner.may_grow, target.now) returned planned
+      and result == planned.changed.shown_at(target.now)
+      and if planned.changed == found {
+        not ending.revoke called and not save_change called
+      } else {
+        ending.revoke(_, target, planned.revoked) returned _
+          and save_change(_, _, target, found, planned.changed) returned _
+      }
+  }
+
   if wanted.rate is none and wanted.starts_at is none and wanted.ends_at is none {
     fail error.bad_request("Send at least one of rate, starts_at and ends_at.")
   }

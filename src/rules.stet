@@ -3,8 +3,9 @@
 //
 // Each read that they name is one statement, and a proof can't see which rows that finds. One that
 // takes a LockedTarget can only come after the lock.
-import ./access { LockedTarget, Member }
+import ./access { LockedTarget, Member, Planner }
 import ./capacity { Load }
+import ./changing
 import ./draining { is_quiet }
 import ./ending
 import ./fields { end_of_time }
@@ -160,5 +161,50 @@ pub spec fn may_cancel(target: LockedTarget, reservation: Reservation, ends_at: 
       if instant >= target.now and instant >= reservation.starts_at {
         (instant >= ends_at) == is_quiet(held, instant)
       }
+    }
+}
+
+// ## Changes
+
+spec fn takes_no_more(current: Reservation, changed: Reservation) -> Bool {
+  changed.rate <= current.rate
+    and changed.starts_at >= current.starts_at
+    and changed.ends_at <= current.ends_at
+}
+
+// The other reservations were read for all that's left of this one, and leave room for its rate.
+spec fn fits_beside_others(target: LockedTarget, changed: Reservation) -> Bool {
+  from = max(changed.starts_at, target.now)
+  last access.loads_beside(_, target, changed.id, from, changed.ends_at) returned others
+    and every instant: Moment {
+      if from <= instant < changed.ends_at {
+        capacity.total_at(others, instant) + changed.rate < target.ceiling
+      }
+    }
+}
+
+// A change only takes more if there's room. An operator's takes no more at all, given that no lease
+// outlasts its reservation. None frees what's in use, or leaves live leases over a lower rate.
+pub spec fn may_change(
+  planner: Planner,
+  target: LockedTarget,
+  current: Reservation,
+  changed: Reservation,
+) -> Bool {
+  holds_lock(target)
+    and not reservations.save_change called
+    and last reservations.read_reservation(_, _, target, _) returned found
+    and found == current
+    and current.canceled_at is none
+    and target.now < current.ends_at
+    and (takes_no_more(current, changed) or fits_beside_others(target, changed))
+    and last ending.held_on_reservation(_, target, current.id) returned held
+    and (planner.may_grow or if is_quiet(held, current.ends_at) { takes_no_more(current, changed) })
+    and is_quiet(held, changed.ends_at)
+    and changing.frees_none_in_use(current, changed, held, target.now)
+    and last ending.revoke(_, target, revoked) returned _
+    and are_revoked(target, revoked)
+    and if changed.rate < current.rate {
+      changing.live_rate_without(held, revoked, target.now) <= changed.rate
     }
 }

@@ -20,6 +20,7 @@ That serves http://127.0.0.1:8080 on a development database. For your own, set `
     api $ANN /reservations --json '{"target_id": 1, "rate": 600, "ends_at": "2099-01-01T00:00:00Z"}'
     api $ANN /leases --json '{"reservation_id": 1, "rate": 250}' -H "idempotency-key: $(openssl rand -hex 16)"
     api $ANN /leases/1/renew -X POST
+    api $ANN /reservations/1/change --json '{"rate": 500}'
     api $ADMIN_TOKEN /targets/1/status
 
     api $ADMIN_TOKEN /targets/1/stops -X POST
@@ -28,7 +29,7 @@ That serves http://127.0.0.1:8080 on a development database. For your own, set `
 
 **Keep the database's clock from jumping.** Every time comes from it, and the service doesn't notice a jump. Have it corrected gradually (slewed, not stepped), and keep any standby's clock in step with it.
 - If it jumps forward, leases lapse and stops can be lifted that much early. For up to 30 seconds, two generators may then send on one rate, which can take a target over its ceiling, and the status misses the first one's traffic.
-- If it's set back, leases and stops last that much longer, and a lease that had expired may be live again.
+- If it's set back, leases, holds and stops last that much longer, and a lease that had expired may be live again.
 
 ## Routes
 An account is an `operator`, or else an `engineer` or a `generator` in one team. Operators see all reservations and leases. Others see their team's, and get 404 for the rest.
@@ -45,6 +46,7 @@ An account is an `operator`, or else an `engineer` or a `generator` in one team.
 | `GET /targets/:id/status` | operator | The `teams` that hold live leases, the `draining_teams` that hold draining ones, the `stops` in force, and the rates that are reserved, reservable, leased, draining and unleased at this instant |
 | `POST /reservations` | engineer | `target_id`, `rate`, `ends_at`, and optionally `starts_at` |
 | `GET /reservations`, `/reservations/:id` | any account | Filter by `?target_id` or `ends_after` |
+| `POST /reservations/:id/change` | engineer, operator | At least one of `rate`, `starts_at` and `ends_at`, and optionally `revoke`. See below |
 | `POST /reservations/:id/cancel` | engineer, operator | Revokes its leases, and frees its rate once they would have run out |
 | `POST /leases` | engineer, generator | `reservation_id`, `rate`, and optionally an `idempotency-key` header |
 | `POST /leases/:id/renew` | its holder | Gives it 30 seconds from now, or until the reservation ends |
@@ -57,9 +59,9 @@ An account is an `operator`, or else an `engineer` or a `generator` in one team.
 
 A lease is *draining* if it was revoked and hasn't reached its `expires_at`, so its generator may still be sending. A status's `unleased_rate` is the ceiling, less 1, less `leased_rate`, less `draining_rate`.
 
-Times are RFC 3339. A list has up to 100 `items`, and a `next` to pass as `?after`. Send an `idempotency-key` header to retry a booking or a request for a lease safely.
+Times are RFC 3339. A list has up to 100 `items`, and a `next` to pass as `?after`. Send an `idempotency-key` header to retry a booking, a change or a request for a lease safely.
 
-An error is `{"error": "…"}`. When one of the service's rules refuses a request, that's a 409 with a `code`: `name_taken`, `token_is_setting`, `over_ceiling`, `over_quota`, `target_stopped`, `still_draining`, `reservation_not_started`, `reservation_ended`, `reservation_canceled`, `reservation_full`, `lease_expired`, `lease_released`, `lease_revoked` or `key_reused`.
+An error is `{"error": "…"}`. When one of the service's rules refuses a request, that's a 409 with a `code`: `name_taken`, `token_is_setting`, `over_ceiling`, `over_quota`, `target_stopped`, `still_draining`, `reservation_not_started`, `reservation_started`, `reservation_ended`, `reservation_canceled`, `reservation_full`, `reservation_in_use`, `lease_expired`, `lease_released`, `lease_revoked` or `key_reused`.
 
 **A generator has to keep its side,** since the service never sees the traffic. Send at no more than the lease's rate, and renew about every 10 seconds, trying again after a 5xx. Stop as soon as a renewal gets a 4xx, and in any case `ms_left` after you *sent* the last request that succeeded. Stop before you release.
 
@@ -73,6 +75,25 @@ An error is `{"error": "…"}`. When one of the service's rules refuses a reques
 
 A key is remembered for at least 24 hours, across restarts. It belongs to one account, so generators that share an account need different keys. It's separate from keys that are sent to other routes, and a refused request doesn't use it up. An empty key, or the header sent twice, gets 400. With no key, each request asks for another lease.
 
+### Changing a reservation
+A change applies from now on, all or nothing, and answers with the reservation under the same id. What's left out or null stays as it is. It's allowed during a stop, and at the team's quota.
+- **The start** can move either way until the reservation begins, and a past one means now. After that, one that isn't in the future is ignored.
+- **The end** is never earlier than the last expiry among the live and draining leases, so look at the answer's `ends_at`. No lease's `expires_at` moves, and after an extension, leases renew past the old end.
+- **A higher rate** can be leased at once. **A lower one** leaves the live leases alone if they fit. If they don't and `revoke` is true, they're revoked, highest id first, until the rest do.
+- **A hold** begins if the rate is lowered below the total of the live and draining leases. Until the last draining one runs out, at `held_until`, the reservation counts as the greater of its rate and its old one, `held_rate`. A new lease has to fit within the rate itself. Raising the rate or canceling leaves a hold as it is, and both fields are null when none is in force.
+
+After the usual 400, 401, 403 and 404, a change gets the first of these that applies:
+
+| If | The answer is |
+|-|-|
+| The reservation was canceled, or else has ended | 409 `reservation_canceled` or `reservation_ended` |
+| It has begun, and `starts_at` is in the future | 409 `reservation_started` |
+| The end wouldn't be after both the start and now | 400 |
+| An operator asks for a higher rate, or for time outside the present span | 403 |
+| The rate is lower, and a hold is in force | 409 `still_draining` |
+| The live leases exceed the new rate, and `revoke` isn't true | 409 `reservation_in_use` |
+| The target has no room | 409 `over_ceiling` |
+
 ## What's checked
 The numbers are those of the rules in NOTES.md.
 
@@ -83,19 +104,25 @@ The numbers are those of the rules in NOTES.md.
 - Only a live lease is renewed or released. A renewal needs a running reservation and no stop. It gives 30 seconds from now, or until the reservation ends, and never shortens the lease (3, 4, 5).
 - A stop revokes every live lease that was read for its target, and a cancellation every one that was read for its reservation (4).
 - A stop's `liftable_at` is just when the last live or revoked lease on its target runs out, and it isn't lifted before then. A canceled reservation keeps its rate for just as long as any of its own has left (6).
-- A new lease or ceiling, a stop or a cancellation first marks the target's lapsed leases as expired, so that setting the clock back can't revive them (5).
+- A change to a higher rate or to new time leaves that rate and the other reservations under the ceiling for all that's left of its span (1). An operator's change takes neither, given that no lease outlasts its reservation, which the database checks (15).
+- A change gives up nothing that a live or draining lease may be using, at any instant from now on. The live leases that it leaves fit within a lower rate (2, 6, 13).
+- A new lease or ceiling, a change, a stop or a cancellation first marks the target's lapsed leases as expired, so that setting the clock back can't revive them (5).
 
 Apart from marking lapsed leases as expired, only the routes that add a target, a team or an account, or change a token, can write anything else.
 
 **Proved, of the answers:**
-- A booking, ceiling, lease, renewal, release, cancellation, stop or lift that succeeds has gone to the statement that saves it, unless there was nothing to change. In those replies, a lease is only shown as live if it is, and its `ms_left` is the time that it has left, rounded down.
+- A booking, change, ceiling, lease, renewal, release, cancellation, stop or lift that succeeds has gone to the statement that saves it, unless there was nothing to change. In those replies, a lease is only shown as live if it is, and its `ms_left` is the time that it has left, rounded down.
 - If a lease is found for a request's key, nothing is written. The request succeeds only if that lease is live and has the reservation and rate that were asked for, and its `ms_left` is what the lease has left (11).
+- A change that succeeds has revoked a lease only if `revoke` was true, and the live leases would exceed the new rate even without all those of higher id (14).
+- The function that plans a change gives the first six of its refusals just when the table above says. Otherwise it gives the rate, start, end and hold that are described there (src/changing.stet).
 - The functions that decide refuse nothing that the rules allow. That covers a booking, a ceiling, a lease, a retry, a renewal, a cancellation and lifting a stop (src/capacity.stet, src/leasing.stet, src/draining.stet). The functions that work out a span's peak and reservable rate are exact.
 
-**Where the proofs stop.** They know which statements are sent, in what order and with which values, but not what the SQL does. So it's only tested that a read finds all the right rows, that a write stores what it's given, and that the lock keeps others out. So is that a route accepts every request that its deciding function would.
+**Where the proofs stop.** They know which statements are sent, in what order and with which values, but not what the SQL does. So it's only tested that a read finds all the right rows and counts their holds, that a write stores what it's given, and that the lock keeps others out. So is that a route accepts every request that its deciding function would.
 
 **Checked by the database at each commit,** whichever program writes (src/database.stet):
-- A new reservation or a lower ceiling leaves the total under the ceiling (1).
+- A new or larger reservation, or a lower ceiling, leaves the total under the ceiling, counting holds (1).
+- A lower rate covers the live leases, and the draining ones that outlast its hold. A new hold is of the old rate, and while it's in force, it isn't changed and the rate isn't lowered (2, 13).
+- A reservation keeps its target and team, and its start once it has begun. One that has ended or been canceled doesn't grow.
 - A new lease fits within its reservation's rate, beside the live ones and the revoked ones that haven't run out (2, 6).
 - A lease isn't given before its reservation begins, and a live one ends by its end (3).
 - A stopped target or a canceled reservation has no live lease (4).
@@ -103,6 +130,6 @@ Apart from marking lapsed leases as expired, only the routes that add a target, 
 - A lease isn't shortened, or marked as expired or deleted before it runs out, though a released one may be deleted. A reservation's end isn't moved to before a revoked lease's (6).
 - An account has at most one lease for each idempotency key, even across targets (10).
 
-**Only tested:** who may see and do what (7), that a token which has ended does nothing (8), the quota, reading a key from its header, and what the `GET` routes answer, including a target's capacity and status (9). The tests in src/scenes/ include races, crashes, a comparison with a plain model, every route as another team, and pairs of runs that differ only in whose a reservation is or how much is leased. src/access.tests and src/leases.tests try the reads of reservations and leases on every kind of tie. The scripts in test/ race two real copies, restart them, freeze one, hold up a read while its lease is renewed, load a target with 50,000 overlapping reservations and 20,000 live leases, and count the rows that each write reads over a long history.
+**Only tested:** who may see and do what (7), that a token which has ended does nothing (8), that a change is all or nothing (12), when a reply shows a hold, the quota, reading a key from its header, and what the `GET` routes answer, including a target's capacity and status (9). The tests in src/scenes/ include races, crashes, a comparison with a plain model, every route as another team, and pairs of runs that differ only in whose a reservation is or how much is leased. src/access.tests and src/leases.tests try the reads of reservations and leases on every kind of tie. The scripts in test/ race two real copies, restart them, freeze one, hold up a read while its lease is renewed, load a target with 50,000 overlapping reservations and 20,000 live leases, and count the rows that each write reads over a long history.
 
-Writes to one target take turns. On a four-core machine that also ran Postgres and the clients, that was 150 to 350 a second, which is enough for over a thousand generators. While 6,000 of a team's generators asked for leases flat out, a stop of their target took 0.3 s, and requests for other targets under 0.1 s. A stop took about 3.5 s with 20,000 live leases, and 9 s when a busy copy of the server had just frozen.
+Writes to one target take turns. On a four-core machine that also ran Postgres and the clients, that was 150 to 350 a second, which is enough for over a thousand generators. While 6,000 of a team's generators asked for leases flat out, a stop of their target took 0.3 s, and requests for other targets under 0.1 s. A stop took about 4 s with 20,000 live leases, and 9 s when a busy copy of the server had just frozen. A change took 0.3 s beside 50,000 reservations, and 2 s to revoke 20,000 leases.

@@ -119,6 +119,8 @@ fn Model.revoke(edit self, is_revoked: fn(Lease) -> Bool) -> Int {
 
 // Returns the status that a change gets.
 fn Model.change(edit self, index: Int, wanted: Change, from: Int?, until: Int?) -> Int {
+  if wanted.rate is none and from is none and until is none { return 400 }
+
   was = copy @bookings[index]
   if was.is_canceled or was.until <= @now { return 409 }
   if was.from <= @now and (from else @now) > @now { return 409 }

@@ -1,7 +1,7 @@
 # Notes
 
 ## Open questions
-None.
+- Should renewals be numbered? They apply in the order that they reach the target. If a request for less is held up, and arrives after a later one for more has been answered, it frees a rate that the generator is using, until its next renewal tells it. The ticket gives no way to tell such a request from a new one, so README.md leaves it to the generator.
 
 ## Rules that must always hold
 1. At every instant, the reservations on a target total strictly less than its ceiling, even when bookings and changes arrive together or the ceiling changes. One with a hold in force counts as the greater of its rate and its held rate.
@@ -19,6 +19,8 @@ None.
 13. No change frees capacity that a live or draining lease may still be using.
 14. A change revokes a lease only when asked to, and only while the live leases exceed the new rate.
 15. An operator's change only takes capacity back.
+16. A renewal is all or nothing. One that's refused, for any reason, changes neither the lease's rate nor its expiry.
+17. A lease's rate changes only when its holder asks, and only to the rate that was asked for.
 
 ## Other rules
 - A ceiling of 1,000 leaves 999 to reserve. Leases may use all of their reservation.
@@ -33,6 +35,9 @@ None.
 - A change that asks for no higher rate and no new time is never refused as `over_ceiling`.
 - A hold's end is fixed when it begins. Leases that are revoked later fit within the new rate, and don't prolong it.
 - A change that repeats an idempotency key gets the first answer, with the hold as it was then.
+- A renewal for a higher rate needs the room that a new lease for the difference would, so draining leases count against it and a hold adds nothing. Otherwise it gets that lease's 409, `reservation_full` or else `over_ceiling`, after any that a plain renewal would get.
+- A renewal for the same rate or a lower one is never refused for lack of room, even during a hold. What it gives up is free at once, and doesn't drain. It leaves a hold as it is.
+- Only a body of no bytes counts as no body, so a renewal with `null` or just spaces gets 400. That comes after an operator's 403, and before any other 403, 404 or 409.
 - Each order to stop is a stop of its own, even a retry, and a target is stopped until all have been lifted. Each waits for every revoked lease on the target, including those of an earlier stop or a cancellation.
 - A stop leaves reservations alone, and new ones can be booked during it.
 - Canceling, releasing or lifting a second time succeeds, and changes nothing.
@@ -41,7 +46,7 @@ None.
 - A status doesn't wait for its target, so it leaves out a write that hasn't been saved yet. If a lease runs out while its renewal is being saved, it shows as expired until then, and its generator has to have stopped.
 - Revoking or replacing a token waits for the writes that it has under way.
 - Revoking or replacing a token doesn't revoke its account's leases. They stay live until they run out, and a new token can renew them. `ADMIN_TOKEN` can only be changed in the settings.
-- All times are by the database's clock, which is trusted, so a jump doesn't pause leasing. If it's set back, leases last that much longer, and one that had lapsed is live again unless the target has since had a new lease, a new ceiling, a changed reservation, a cancellation or a stop. A revoked one holds its rate that much longer too, as does a hold, and a change treats a reservation with a live or draining lease as having begun. A new lease is still refused if they would exceed the reservation or reach the ceiling. A write that's under way just as the clock is set back may get a 500, and can be sent again.
+- All times are by the database's clock, which is trusted, so a jump doesn't pause leasing. If it's set back, leases last that much longer, and one that had lapsed is live again unless the target has since had a new or raised lease, a new ceiling, a changed reservation, a cancellation or a stop. A revoked one holds its rate that much longer too, as does a hold, and a change treats a reservation with a live or draining lease as having begun. A new or raised lease is still refused if they would exceed the reservation or reach the ceiling. A write that's under way just as the clock is set back may get a 500, and can be sent again.
 - Any team can tell how much of a target is reserved, and how many leases a stop revoked and when the last runs out. Ids count up across teams, so they show how many reservations and leases there have been.
 - Rates and ceilings are whole numbers from 1 to 1,000,000,000. Names have 1 to 100 printable characters, and are unique for teams and for targets. Times are in the years 1970 to 9999.
 - A team may have 1,000 reservations on a target that haven't ended or been canceled.

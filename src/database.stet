@@ -476,5 +476,50 @@ pub Migrations is db.Schema {
     db_rules.drop("lease_ends_with_reservation"),
     db_rules.drop("canceled_booking_has_no_lease"),
     db_rules.drop("booking_outlasts_draining_leases"),
+    // It's null until a lease is ramped, so stored leases need no filling in.
+    db.step("add_lease_original_rate", "alter table lease add original_rate bigint"),
+    // The next three rules take the place of ended_lease_is_final, which let no rate change.
+    db_rules.on_update(
+      "ended_lease_is_final_with_ramps",
+      "lease",
+      """
+        old.status = 'live'
+          and (new.reservation_id, new.holder_id, coalesce(new.original_rate, new.rate))
+            = (old.reservation_id, old.holder_id, coalesce(old.original_rate, old.rate))
+        """,
+    ),
+    // This goes by when the transaction began, since a lease may lapse while its renewal is saved.
+    db_rules.on_update(
+      "only_live_lease_is_ramped",
+      "lease",
+      "new.rate = old.rate or (new.status = 'live' and old.expires_at > now())",
+    ),
+    // This asks of a raised lease what new_lease_fits_reservation does of a new one. As one of
+    // db_rules, it would run for every lease that a stop revokes, and slow that by a fifth. Its
+    // lock waits for whoever else is changing the reservation or adding to its leases. It fails
+    // with db_rules' code, which gives a 500, where a check's would blame the caller with a 400.
+    db.step(
+      "raised_lease_fits_reservation",
+      """
+        create function check_raised_lease() returns trigger language plpgsql as $$
+        declare reserved bigint;
+        begin
+          select rate into reserved from reservation where id = new.reservation_id for update;
+          if reserved < (
+            select sum(other.rate) filter (where other.reservation_id = new.reservation_id)
+            from lease other
+            where other.target_id = new.target_id
+              and (other.status = 'live'
+                or (other.status = 'revoked' and other.expires_at > statement_timestamp())))
+          then raise using errcode = '23R01', constraint = 'raised_lease_fits_reservation';
+          end if;
+          return null;
+        end $$;
+        create constraint trigger raised_lease_fits_reservation after update on lease
+          deferrable initially deferred for each row when (new.rate > old.rate)
+          execute function check_raised_lease()
+        """,
+    ),
+    db_rules.drop("ended_lease_is_final"),
   ]
 }

@@ -86,7 +86,7 @@ fn take_lease(
         and last lease_with_key(_, target, member, sent) returned some(given)
         and reservations.read_reservation(_, _, target, new.reservation_id) returned _
         and given.reservation_id == new.reservation_id
-        and given.rate == new.rate
+        and (given.original_rate else given.rate) == new.rate
         and given.status is :live
         and target.now < given.expires_at
         and result.value == view_of(given, target.now)

@@ -22,6 +22,9 @@ pub data Lease is Row {
   rate: Rate,
   status: Status,
   expires_at: Moment,
+
+  // The rate that it was taken with, which a retry repeats. It's none until the lease is ramped.
+  original_rate: Rate?,
 }
 
 pub fn Lease.status_at(self, now: Moment) -> Status {
@@ -103,14 +106,16 @@ pub fn renew(lease: Lease, terms: Terms, now: Moment) -> Moment {
 
 // Fails unless a request may be answered with the lease that its key was already given.
 pub fn check_retry(given: Lease, reservation_id: Int, rate: Rate, now: Moment) {
-  spec is_same = given.reservation_id == reservation_id and given.rate == rate
+  spec is_same =
+    given.reservation_id == reservation_id and (given.original_rate else given.rate) == rate
   claim succeeds == (is_same and given.status is :live and now < given.expires_at)
   claim if not is_same { fails Refusal.key_reused }
   claim if is_same and given.status is :released { fails Refusal.lease_released }
   claim if is_same and given.status is :revoked { fails Refusal.lease_revoked }
   claim if is_same and given.status_at(now) is :expired { fails Refusal.lease_expired }
 
-  if given.reservation_id != reservation_id or given.rate != rate { fail Refusal.key_reused }
+  original_rate = given.original_rate else given.rate
+  if given.reservation_id != reservation_id or original_rate != rate { fail Refusal.key_reused }
   check_live(given, now)
 }
 

@@ -18,6 +18,7 @@ fn lease(status: Status, expires_at: Moment) -> Lease {
     rate: 1,
     status,
     expires_at,
+    original_rate: none,
   }
 }
 
@@ -38,4 +39,10 @@ test "a lease renews until the instant that it expires" {
   expect renew(lease(:live, at(40)), terms(), at(40)) fails Refusal.lease_expired
   expect renew(lease(:live, at(100)), terms(), at(90)) == at(100)
   expect renew(lease(:released, at(40)), terms(), at(20)) fails Refusal.lease_released
+}
+
+test "a retry repeats the rate that its lease was taken with" {
+  ramped = Lease { ..lease(:live, at(40)), rate: 25, original_rate: 10 }
+  check_retry(ramped, 1, 10, at(20))
+  expect check_retry(ramped, 1, 25, at(20)) fails Refusal.key_reused
 }

@@ -1,4 +1,5 @@
 // The database has to refuse these writes by itself, since no route would send them.
+import error
 import keys
 import sql
 import server/scenarios { move_clock }
@@ -72,7 +73,7 @@ test "the database keeps leases within their reservation, and an ended one ended
     expect_refused("new_lease_fits_reservation", insert_lease(41))
     execute(insert_lease(40))
 
-    expect_refused("ended_lease_is_final", "update lease set rate = rate + 1")
+    expect_refused("raised_lease_fits_reservation", "update lease set rate = rate + 1")
     expect_refused(
       "renewed_lease_ends_with_reservation",
       "update lease set expires_at = {hour(13)}",
@@ -164,6 +165,47 @@ test "the database gives a revoked lease's rate to nobody until it would have ru
 
     move_clock(1h)
     execute(insert_lease(100, until: hour(11)))
+  })
+}
+
+fn ramp_first_lease(rate: Int) -> Sql {
+  "update lease set rate = {rate}, original_rate = coalesce(original_rate, rate) where id = 1"
+}
+
+test "the database keeps a ramped lease within its reservation, and keeps its original rate" {
+  with_server(() => {
+    _ = reserve_now(staffed_team("search"), add_target("staging", 1000), 100)
+    for rate in [10, 20, 30] { execute(insert_lease(rate)) }
+    execute("update lease set status = 'revoked' where id = 3")
+    expect_refused("raised_lease_fits_reservation", ramp_first_lease(51))
+    expect execute(ramp_first_lease(51)) fails error.Error { status: 500, .. }
+    execute(ramp_first_lease(50))
+
+    expect_refused("ended_lease_is_final", "update lease set original_rate = null where id = 1")
+    expect_refused("ended_lease_is_final", "update lease set rate = 19 where id = 2")
+    expect_refused("ended_lease_is_final", "update lease set holder_id = 2 where id = 1")
+
+    // During a hold, a lease may go down to a rate that it couldn't go up to.
+    execute(lower_and_hold(70, 100, hour(10)))
+    execute(ramp_first_lease(40))
+    expect_refused("raised_lease_fits_reservation", ramp_first_lease(41))
+  })
+}
+
+test "the database lets only a live lease be ramped" {
+  with_server(() => {
+    _ = reserve_now(staffed_team("search"), add_target("staging", 1000), 100)
+    execute(insert_lease(10))
+    expect_refused(
+      "only_live_lease_is_ramped",
+      "update lease set status = 'revoked', rate = 9, original_rate = 10",
+    )
+    move_clock(1h)
+    expect_refused("only_live_lease_is_ramped", ramp_first_lease(9))
+
+    move_clock(-1h)
+    execute("update lease set status = 'revoked'")
+    expect_refused("ended_lease_is_final", ramp_first_lease(9))
   })
 }
 

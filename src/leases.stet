@@ -171,22 +171,48 @@ fn usage_of(edit tx: Tx, target: LockedTarget, reservation_id: Int) -> Usage {
     """))
 }
 
-fn renew_lease(member: Member, edit tx: Tx, id: Int) -> LeaseView {
-  // The generator is only promised time that was saved.
+data Renewal is Json { rate: Rate? = none }
+
+// A renewal may *ramp* its lease to another rate. The holder has already slowed down if it asks for
+// less, so what it gives up is free at once.
+fn renew_lease(
+  member: Member,
+  edit tx: Tx,
+  id: Int,
+  body: http.Body,
+  renewal: http.Later<Renewal>,
+) -> LeaseView {
+  // The generator is only promised time and a rate that were saved.
   claim if succeeds {
-    last save_expiry(_, target, lease, expires_at) returned _
+    last save_renewal(_, target, lease, renewed) returned _
       and read_lease(_, target, id) returned lease
-      and result == view_of(Lease { ..lease, expires_at }, target.now)
+      and result == view_of(renewed, target.now)
   }
 
+  asked = asked_rate(body, renewal)
   (target, terms, lease) = lock_own_lease(edit tx, member, id)
   expires_at = leasing.renew(lease, terms, target.now) catch refusal { fail conflict(refusal) }
-  save_expiry(edit tx, target, lease, expires_at)
-  view_of(Lease { ..lease, expires_at }, target.now)
+
+  rate = asked else lease.rate
+  if rate > lease.rate {
+    usage = usage_of(edit tx, target, lease.reservation_id)
+    leasing.check_room(terms, usage, rate - lease.rate) catch refusal { fail conflict(refusal) }
+
+    // It may be taking a lapsed lease's rate.
+    ending.mark_expired(edit tx, target)
+  }
+
+  renewed = Lease { ..lease.ramped_to(rate), expires_at }
+  save_renewal(edit tx, target, lease, renewed)
+  view_of(renewed, target.now)
 }
 
-fn save_expiry(edit tx: Tx, target: LockedTarget, lease: Lease, expires_at: Moment) {
-  tx.save(access.leases_on(target), lease, Lease { ..lease, expires_at })
+fn asked_rate(body: http.Body, renewal: http.Later<Renewal>) -> Rate? {
+  if body.bytes.is_empty() { none } else { renewal.read().rate }
+}
+
+fn save_renewal(edit tx: Tx, target: LockedTarget, lease: Lease, renewed: Lease) {
+  tx.save(access.leases_on(target), lease, renewed)
 }
 
 // The holder says that it has stopped sending. A lease that has already ended stays as it is.

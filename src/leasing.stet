@@ -1,4 +1,4 @@
-// When a lease may be given or renewed, and until when. Nothing here reads the clock or the
+// When a lease may be given, renewed or ramped, and until when. Nothing here reads the clock or the
 // database.
 import json { Json }
 import sql { Row }
@@ -32,6 +32,14 @@ pub fn Lease.status_at(self, now: Moment) -> Status {
   claim result == @status or (@status is :live and result is :expired)
 
   if @status is :live and now >= @expires_at { :expired } else { @status }
+}
+
+pub fn Lease.ramped_to(self, rate: Rate) -> Lease {
+  if rate == @rate {
+    self
+  } else {
+    Lease { ..self, rate, original_rate: @original_rate else @rate }
+  }
 }
 
 // What a reservation allows, and whether its target is stopped.
@@ -80,12 +88,24 @@ pub fn grant(terms: Terms, usage: Usage, rate: Rate, now: Moment) -> Moment {
   claim if succeeds { has_full_term(result, terms, now) }
 
   expires_at = next_expiry(terms, now)
-  if usage.on_reservation + rate > terms.rate { fail Refusal.reservation_full }
+  check_room(terms, usage, rate)
+  expires_at
+}
+
+// Fails unless this much more may be leased, by a new lease or by raising one.
+pub fn check_room(terms: Terms, usage: Usage, extra: Rate) {
+  claim if usage.on_reservation + extra > terms.rate {
+    fails Refusal.reservation_full
+  } else if usage.on_target + extra >= usage.ceiling {
+    fails Refusal.over_ceiling
+  } else {
+    succeeds
+  }
+
+  if usage.on_reservation + extra > terms.rate { fail Refusal.reservation_full }
 
   // The reservations already see to this, unless the clock has been set back into one that ended.
-  if usage.on_target + rate >= usage.ceiling { fail Refusal.over_ceiling }
-
-  expires_at
+  if usage.on_target + extra >= usage.ceiling { fail Refusal.over_ceiling }
 }
 
 // Returns when the lease expires once it's renewed.

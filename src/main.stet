@@ -36,8 +36,8 @@ claim before leases.insert_lease(
   rules.may_lease(target, id, rate, expires_at) and rules.may_use_key(target, holder, key)
 }
 
-claim before leases.save_expiry(_, target, lease, expires_at) inside leases.renew_lease {
-  rules.may_renew(target, lease, expires_at)
+claim before leases.save_renewal(_, target, lease, renewed) inside leases.renew_lease {
+  rules.may_renew(target, lease, renewed.expires_at)
 }
 
 claim before leases.save_release(_, target, lease) inside leases.release_lease {
@@ -77,7 +77,7 @@ claim never uses Db.write except [
   reservations.save_cancellation,
   targets.save_ceiling,
   leases.insert_lease,
-  leases.save_expiry,
+  leases.save_renewal,
   leases.save_release,
   ending.mark_expired,
   ending.mark_revoked,

@@ -39,7 +39,9 @@ fn set_up_team(name: Str) -> Customer {
   reservation = reserve_now(team, target, 6)
   for client in [team.engineer, team.generator] {
     _ = release(client, take_lease(client, reservation, 1).int_at("id"))
-    _ = renew(client, take_lease(client, reservation, 1).int_at("id"))
+    lease = take_lease(client, reservation, 1).int_at("id")
+    _ = renew(client, lease)
+    _ = helpers.ramp(client, lease, 2)
   }
 
   // The test can't make up a page's cursor, or an account that has no team.

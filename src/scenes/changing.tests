@@ -1,32 +1,15 @@
 // In each of these, target 1 has a ceiling of 1,000, and reservation 1 is team A's, for 600.
 import keys
 import tasks
-import time
 import server/scenarios { Reply, move_clock }
 import ./helpers {
-  Team, add_account, add_target, admin, book, cancel, change, conflict, hour, lease_status,
-  order_stop, release, renew, set_ceiling, staffed_team, status_of, stop_clock, take_lease,
-  with_server,
+  Team, add_account, add_target, admin, at, book, cancel, change, conflict, hour, lease_status,
+  offset_at, order_stop, release, renew, set_ceiling, set_clock, staffed_team, status_of,
+  stop_clock, take_lease, time_at, with_server,
 }
 
 with scenarios
 with Keys, keys.KeyChecks = helpers.server_keys()
-
-fn at(offset: Duration) -> Moment { hour(10) + offset }
-
-// The database's clock adds a few microseconds to the scene's, so the times that it gives are
-// compared to the millisecond. src/changing.tests has the exact ties.
-fn set_clock(offset: Duration) {
-  move_clock(at(offset) - Moment.from_ms(time_at(status_of(1), "at").ms()))
-}
-
-fn time_at(reply: Reply, field: Str) -> Moment {
-  time.parse(reply.text_at(field)) else panic("it isn't a time")
-}
-
-fn offset_at(reply: Reply, field: Str) -> Duration {
-  Moment.from_ms(time_at(reply, field).ms()) - at(0s)
-}
 
 fn set_up(from: Duration = 0s, until: Duration = 1h) -> (Team, Team) {
   (a, b, _) = (staffed_team("a"), staffed_team("b"), add_target("staging", 1000))

@@ -5,7 +5,7 @@ import keys { FakeKeys }
 import sql
 import time
 import server/db { Schema }
-import server/scenarios { Reply, TestClient, as_user }
+import server/scenarios { Reply, TestClient, as_user, move_clock }
 import server/test_db
 import ../database
 import ../main
@@ -71,6 +71,22 @@ pub fn hour(n: Int) -> Moment {
 // From now on only `move_clock` changes the time, so a request can land on an exact instant.
 pub fn stop_clock() { scenarios.main_host().set_clock_speed(0) }
 
+pub fn at(offset: Duration) -> Moment { hour(10) + offset }
+
+// The database's clock adds a few microseconds to the scene's, so the times that it gives are
+// compared to the millisecond. src/changing.tests has the exact ties.
+pub fn set_clock(offset: Duration) {
+  move_clock(at(offset) - Moment.from_ms(time_at(status_of(1), "at").ms()))
+}
+
+pub fn time_at(reply: Reply, field: Str) -> Moment {
+  time.parse(reply.text_at(field)) else panic("it isn't a time")
+}
+
+pub fn offset_at(reply: Reply, field: Str) -> Duration {
+  Moment.from_ms(time_at(reply, field).ms()) - at(0s)
+}
+
 pub fn book(team: Team, target_id: Int, rate: Int, from: Moment, until: Moment) -> Reply {
   body = json.object().put("target_id", target_id).put("rate", rate)
   team.engineer.post("/reservations", body.put("starts_at", from).put("ends_at", until).finish())
@@ -101,6 +117,10 @@ pub fn lease_status(id: Int) -> Text { admin().get("/leases/{id}").text_at("stat
 
 pub fn renew(client: TestClient, lease_id: Int) -> Reply {
   client.post("/leases/{lease_id}/renew", "")
+}
+
+pub fn ramp(client: TestClient, lease_id: Int, rate: Int) -> Reply {
+  client.post("/leases/{lease_id}/renew", json.object().put("rate", rate).finish())
 }
 
 pub fn release(client: TestClient, lease_id: Int) -> Reply {

@@ -1,0 +1,171 @@
+// In each of these, target 1 has a ceiling of 1,000, and reservation 1 is team A's, for 600.
+import keys
+import server/scenarios { Reply, TestClient }
+import ./helpers {
+  Team, add_account, add_target, admin, at, book, change, conflict, offset_at, order_stop, ramp,
+  renew, set_clock, staffed_team, status_of, stop_clock, take_lease, with_key, with_server,
+}
+
+with scenarios
+with Keys, keys.KeyChecks = helpers.server_keys()
+
+// Returns team A, and its two generators.
+fn set_up(until: Duration = 1h) -> (Team, TestClient, TestClient) {
+  (a, _) = (staffed_team("a"), add_target("staging", 1000))
+  stop_clock()
+  set_clock(0s)
+  expect book(a, 1, 600, at(0s), at(until)).int_at("id") == 1
+  (a, a.generator, add_account("h", "generator", a.id))
+}
+
+fn rate_and_expiry(reply: Reply) -> (Int, Duration) {
+  expect reply.status() == 200 and reply.int_at("id") == 1
+  (reply.int_at("rate"), offset_at(reply, "expires_at"))
+}
+
+fn first_lease() -> Reply { admin().get("/leases/1") }
+
+// Returns the rates that are leased, draining and unleased.
+fn rates() -> [Int; 3] {
+  status = status_of(1)
+  [status.int_at("leased_rate"), status.int_at("draining_rate"), status.int_at("unleased_rate")]
+}
+
+test "a lease ramps up under the same id" {
+  with_server(() => {
+    (a, g, _) = set_up()
+    _ = take_lease(g, 1, 100)
+    set_clock(10s)
+    expect rate_and_expiry(ramp(g, 1, 250)) == (250, 40s)
+    set_clock(20s)
+    expect rate_and_expiry(ramp(g, 1, 600)) == (600, 50s)
+
+    expect rates() == [600, 0, 399]
+    expect status_of(1).json_at("teams") == `[{"team_id":1,"name":"a","leases":1,"rate":600}]`
+    expect a.engineer.get("/leases").int_at("items.0.rate") == 600
+  })
+}
+
+test "what a lease gives up is free at once" {
+  with_server(() => {
+    (_, g, h) = set_up()
+    _ = take_lease(g, 1, 600)
+    set_clock(10s)
+    expect rate_and_expiry(ramp(g, 1, 200)) == (200, 40s)
+    expect rates() == [200, 0, 799]
+    expect take_lease(h, 1, 400).status() == 201
+  })
+}
+
+test "a reservation can follow its lease down, with no hold" {
+  with_server(() => {
+    (a, g, _) = set_up()
+    _ = take_lease(g, 1, 600)
+    set_clock(5s)
+    expect conflict(change(a.engineer, 1, rate: 500)) == "reservation_in_use"
+
+    set_clock(10s)
+    _ = ramp(g, 1, 500)
+    lowered = change(a.engineer, 1, rate: 500)
+    expect lowered.status() == 200 and lowered.json_at("held_rate") == "null"
+    set_clock(20s)
+    expect rate_and_expiry(renew(g, 1)) == (500, 50s)
+  })
+}
+
+test "a renewal needn't ask for a rate, and any other body is refused" {
+  with_server(() => {
+    (_, g, _) = set_up()
+    _ = take_lease(g, 1, 300)
+    path = "/leases/1/renew"
+    set_clock(10s)
+    expect rate_and_expiry(g.post(path, "", :text)) == (300, 40s)
+    for body in ["", `{}`, `{"rate":null}`, `{"rate":300}`] {
+      expect rate_and_expiry(g.post(path, body)) == (300, 40s)
+    }
+
+    set_clock(20s)
+    for body in [
+      `{"rate":0}`,
+      `{"rate":-1}`,
+      `{"rate":1000000001}`,
+      `{"rate":1.5}`,
+      `{"rate":"200"}`,
+      `{"rat":200}`,
+      `{"rate":200,"rate":100}`,
+      `{"rate":200`,
+      "null",
+      "200",
+      "[]",
+      " ",
+    ] {
+      expect g.post(path, body).status() == 400
+    }
+
+    expect g.post(path, "rate=200", :form).status() == 400
+    expect rate_and_expiry(first_lease()) == (300, 40s)
+  })
+}
+
+test "only its holder ramps a lease, and only until it expires" {
+  with_server(() => {
+    (a, g, h) = set_up()
+    stranger = staffed_team("b").generator
+    _ = take_lease(g, 1, 300)
+    set_clock(10s)
+    for (client, status) in [(h, 403), (a.engineer, 403), (admin(), 403), (stranger, 404)] {
+      expect ramp(client, 1, 200).status() == status
+    }
+
+    set_clock(30s)
+    expect conflict(ramp(g, 1, 200)) == "lease_expired"
+    expect [admin(), g, h, stranger].map(client => ramp(client, 1, 0).status())
+      == [403, 400, 400, 400]
+    expect rate_and_expiry(first_lease()) == (300, 30s)
+  })
+}
+
+test "a stop drains a lease at its new rate" {
+  with_server(() => {
+    (_, g, _) = set_up()
+    _ = take_lease(g, 1, 100)
+    set_clock(10s)
+    _ = ramp(g, 1, 400)
+    set_clock(15s)
+    stop = order_stop(1)
+    expect stop.int_at("revoked_leases") == 1 and offset_at(stop, "liftable_at") == 40s
+    expect rates() == [0, 400, 599]
+  })
+}
+
+test "a lease's key goes with its original rate, and a renewal ignores keys" {
+  with_server(() => {
+    (_, g, _) = set_up()
+    keyed = with_key(g, "k")
+    _ = take_lease(keyed, 1, 100)
+    set_clock(10s)
+    _ = ramp(g, 1, 250)
+
+    set_clock(15s)
+    again = take_lease(keyed, 1, 100)
+    expect again.status() == 201 and again.int_at("id") == 1
+    expect again.int_at("rate") == 250 and again.int_at("ms_left") == 25_000
+    expect conflict(take_lease(keyed, 1, 250)) == "key_reused"
+
+    for rate in [50, 100, 300] {
+      expect ramp(keyed, 1, rate).int_at("rate") == rate
+      expect take_lease(keyed, 1, 100).int_at("rate") == rate
+      expect conflict(take_lease(keyed, 1, 250)) == "key_reused"
+    }
+  })
+}
+
+test "a lease is ramped even if its expiry can't move" {
+  with_server(() => {
+    (_, g, _) = set_up(until: 20s)
+    _ = take_lease(g, 1, 100)
+    set_clock(10s)
+    expect rate_and_expiry(ramp(g, 1, 300)) == (300, 20s)
+    expect rate_and_expiry(first_lease()) == (300, 20s)
+  })
+}

@@ -6,7 +6,10 @@ import server/scenarios { move_clock }
 import server/test_db
 import ../database
 import ../main
-import ./helpers { add_target, book, execute, hour, reserve_now, staffed_team, with_server }
+import ./helpers {
+  add_target, book, conflict, execute, hour, reserve_now, staffed_team, take_lease, with_key,
+  with_server,
+}
 
 with scenarios
 with Keys, keys.KeyChecks = helpers.server_keys()
@@ -272,6 +275,27 @@ test "a reservation that the first release saved can be changed" {
   test_db.run(main.main, database.Migrations.steps[..17], inserts: [rows], () => {
     expect helpers.admin().get("/reservations/1").json_at("held_rate") == "null"
     expect helpers.change(helpers.admin(), 1, rate: 500, revoke: true).int_at("held_rate") == 600
+  })
+}
+
+test "a lease that was saved before there were ramps can be ramped, and keeps its key" {
+  rows: Sql = """
+    insert into team (name) values ('search');
+    insert into account (name, role, team_id, token_hash) values ('g', 'generator', 1, sha256('g'));
+    insert into target (name, ceiling) values ('staging', 1000);
+    insert into reservation (target_id, team_id, rate, starts_at, ends_at)
+      values (1, 1, 600, now(), now() + interval '3h');
+    insert into lease (reservation_id, target_id, team_id, holder_id, key_hash, rate, status, expires_at)
+      select 1, 1, 1, 2, sha256(status::bytea), 100, status, now() + interval '2h'
+      from unnest(array['live', 'released']) status
+    """
+  test_db.run(main.main, database.Migrations.steps[..55], inserts: [rows], () => {
+    generator = helpers.with_token("g", "g")
+    (live, released) = (with_key(generator, "live"), with_key(generator, "released"))
+    expect helpers.ramp(generator, 1, 250).status() == 200
+    expect take_lease(live, 1, 100).int_at("rate") == 250
+    expect conflict(take_lease(live, 1, 250)) == "key_reused"
+    expect conflict(take_lease(released, 1, 100)) == "lease_released"
   })
 }
 

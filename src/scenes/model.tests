@@ -3,7 +3,7 @@
 import keys
 import server/scenarios { kill, move_clock, start }
 import ./helpers {
-  Team, add_target, admin, book, cancel, change, hour, lift, order_stop, release, renew,
+  Team, add_target, admin, book, cancel, change, hour, lift, order_stop, ramp, release, renew,
   set_ceiling, staffed_team, take_lease, with_key, with_server,
 }
 
@@ -24,6 +24,7 @@ type Action =
   | take_lease(Few, rate: Amount, key: Few?)
   | ask_again(Few)
   | renew(Few)
+  | ramp(Few, rate: Amount)
   | release(Few)
   | set_ceiling(Amount)
   | stop
@@ -47,7 +48,15 @@ data Booking {
   held_until: Int = 0,
 }
 
-data Lease { booking: Int, rate: Int, key: Few?, until: Int, is_revoked: Bool = false }
+data Lease {
+  booking: Int,
+  rate: Int,
+  first_rate: Int,
+  key: Few?,
+  until: Int,
+  is_revoked: Bool = false,
+}
+
 data Stop { liftable_at: Int, is_lifted: Bool = false }
 
 data Model {
@@ -160,6 +169,21 @@ fn Model.change(edit self, index: Int, wanted: Change, from: Int?, until: Int?) 
   200
 }
 
+// Returns the status that a renewal with this rate gets.
+fn Model.ramp(edit self, index: Int, rate: Int) -> Int {
+  was = copy @leases[index]
+  if was.until <= @now or was.is_revoked { return 409 }
+
+  booking = copy @bookings[was.booking]
+  var next = copy self
+  next.leases[index] = Lease { ..was, rate, until: min(@now + 30, booking.until) }
+  sent = next.sending(was.booking).sum(lease => lease.rate)
+  if rate > was.rate and sent > booking.rate { return 409 }
+
+  self = next
+  200
+}
+
 fn pick(back: Few, count: Int) -> Int? {
   if count == 0 { none } else { count - 1 - back % count }
 }
@@ -203,7 +227,7 @@ fn act(edit model: Model, team: Team, action: Action) -> (Int, Int)? {
       ask(edit model, team, try pick(back, model.bookings.size), rate, key)
     :ask_again(back) => {
       lease = copy model.leases[try pick(back, model.leases.size)]
-      ask(edit model, team, lease.booking, lease.rate, lease.key)
+      ask(edit model, team, lease.booking, lease.first_rate, lease.key)
     }
     :renew(back) => {
       index = try pick(back, model.leases.size)
@@ -214,6 +238,10 @@ fn act(edit model: Model, team: Team, action: Action) -> (Int, Int)? {
       }
 
       (renew(team.generator, index + 1).status(), if is_live { 200 } else { 409 })
+    }
+    :ramp(back, rate) => {
+      index = try pick(back, model.leases.size)
+      (ramp(team.generator, index + 1, rate).status(), model.ramp(index, rate))
     }
     :release(back) => {
       index = try pick(back, model.leases.size)
@@ -255,15 +283,25 @@ fn ask(edit model: Model, team: Team, booking: Int, rate: Int, key: Few?) -> (In
 
   if key is not none and model.leases.find_where(lease => lease.key == key) is some(index) {
     given = model.leases[index]
-    is_shown = given.booking == booking and given.rate == rate and model.live().has(given)
-    if is_shown { expect reply.int_at("id") == index + 1 }
+    is_shown = given.booking == booking and given.first_rate == rate and model.live().has(given)
+    if is_shown {
+      expect reply.int_at("id") == index + 1 and reply.int_at("rate") == given.rate
+    }
+
     return (reply.status(), if is_shown { 201 } else { 409 })
   }
 
   until = min(model.now + 30, model.bookings[booking].until)
   is_given = until > model.now
     and model.sending(booking).sum(lease => lease.rate) + rate <= model.bookings[booking].rate
-    and model.attempt(next => next.leases.push(Lease { booking, rate, key, until }))
+    and model.attempt(next => next.leases.push(Lease {
+      booking,
+      rate,
+      first_rate: rate,
+      key,
+      until,
+    }))
+
   (reply.status(), if is_given { 201 } else { 409 })
 }
 
@@ -304,6 +342,12 @@ test "the server agrees with a plain model" (
       sending = model.leases.filter(lease => lease.until > model.now).sum(lease => lease.rate)
       expect now.int_at("unleased_rate") == model.ceiling - 1 - sending
       expect now.int_at("leased_rate") + now.int_at("draining_rate") == sending
+
+      leases = admin().get("/leases")
+      for index, lease in model.leases {
+        expect leases.int_at("items.{index}.rate") == lease.rate
+        expect (leases.text_at("items.{index}.status") == "live") == model.live().has(lease)
+      }
 
       listed = admin().get("/reservations")
       for index, booking in model.bookings {

@@ -1,9 +1,11 @@
 // In each of these, target 1 has a ceiling of 1,000, and reservation 1 is team A's, for 600.
 import keys
+import tasks
 import server/scenarios { Reply, TestClient }
 import ./helpers {
-  Team, add_account, add_target, admin, at, book, change, conflict, offset_at, order_stop, ramp,
-  renew, set_clock, staffed_team, status_of, stop_clock, take_lease, with_key, with_server,
+  Team, add_account, add_target, admin, at, book, cancel, change, conflict, hour, offset_at,
+  order_stop, ramp, release, renew, set_clock, staffed_team, status_of, stop_clock, take_lease,
+  with_key, with_server,
 }
 
 with scenarios
@@ -15,6 +17,13 @@ fn set_up(until: Duration = 1h) -> (Team, TestClient, TestClient) {
   stop_clock()
   set_clock(0s)
   expect book(a, 1, 600, at(0s), at(until)).int_at("id") == 1
+  (a, a.generator, add_account("h", "generator", a.id))
+}
+
+// The same, with a clock that runs, and a reservation from now until noon.
+fn set_up_running() -> (Team, TestClient, TestClient) {
+  a = staffed_team("a")
+  expect helpers.reserve_now(a, add_target("staging", 1000), 600) == 1
   (a, a.generator, add_account("h", "generator", a.id))
 }
 
@@ -167,5 +176,157 @@ test "a lease is ramped even if its expiry can't move" {
     set_clock(10s)
     expect rate_and_expiry(ramp(g, 1, 300)) == (300, 20s)
     expect rate_and_expiry(first_lease()) == (300, 20s)
+  })
+}
+
+// ## Room
+
+test "a raise has to fit its reservation, and one that doesn't renews nothing" {
+  with_server(() => {
+    (a, g, h) = set_up()
+    _ = (take_lease(g, 1, 100), take_lease(h, 1, 200))
+    _ = take_lease(h, book(a, 1, 399, at(0s), at(1h)).int_at("id"), 399)
+    set_clock(10s)
+    for rate in [401, 1_000_000_000] { expect conflict(ramp(g, 1, rate)) == "reservation_full" }
+    expect rate_and_expiry(first_lease()) == (100, 30s)
+
+    for _ in 0..2 { expect rate_and_expiry(ramp(g, 1, 400)) == (400, 40s) }
+    expect rates() == [999, 0, 0]
+    expect conflict(take_lease(h, 1, 1)) == "reservation_full"
+  })
+}
+
+test "during a hold a lease can stay or go down, and goes up only as the revoked ones run out" {
+  with_server(() => {
+    (a, g, h) = set_up()
+    _ = (take_lease(g, 1, 300), take_lease(h, 1, 300))
+    held = change(a.engineer, 1, rate: 450, revoke: true)
+
+    set_clock(10s)
+    for rate in [300, 200] { expect rate_and_expiry(ramp(g, 1, rate)) == (rate, 40s) }
+    expect conflict(ramp(g, 1, 201)) == "reservation_full"
+    for rate in [100, 150] { expect ramp(g, 1, rate).status() == 200 }
+    expect admin().get("/reservations/1").body == held.body
+
+    set_clock(29s)
+    expect conflict(ramp(g, 1, 151)) == "reservation_full"
+    set_clock(30s)
+    expect rate_and_expiry(ramp(g, 1, 450)) == (450, 60s)
+  })
+}
+
+test "however a lease ended, a ramp is told what a plain renewal is, and changes nothing" {
+  with_server(() => {
+    (a, g, _) = set_up()
+    _ = take_lease(g, 1, 300)
+    match each(Ending.all) {
+      :lapse => set_clock(30s)
+      :release => _ = release(g, 1)
+      :stop => _ = order_stop(1)
+      :cancellation => _ = cancel(a.engineer, 1)
+      :change => _ = change(a.engineer, 1, rate: 200, revoke: true)
+    }
+
+    refused = renew(g, 1)
+    expect refused.status() == 409
+    for rate in [1, 300, 301, 601] { expect ramp(g, 1, rate).body == refused.body }
+    expect rate_and_expiry(first_lease()) == (300, 30s)
+  })
+}
+
+type Ending = lapse | release | stop | cancellation | change
+
+test "setting the clock back revives no lease whose rate a raise has taken" {
+  with_server(() => {
+    (_, g, h) = set_up()
+    _ = (take_lease(g, 1, 100), take_lease(h, 1, 500))
+    set_clock(20s)
+    _ = renew(g, 1)
+    set_clock(30s)
+    expect rate_and_expiry(ramp(g, 1, 600)) == (600, 60s)
+
+    set_clock(10s)
+    expect conflict(renew(h, 2)) == "lease_expired"
+    expect rate_and_expiry(ramp(g, 1, 500)) == (500, 60s)
+  })
+}
+
+test "setting the clock back lets no raise reach the ceiling" {
+  with_server(() => {
+    (a, g, h) = set_up()
+    later = book(a, 1, 900, at(1h), at(2h)).int_at("id")
+    set_clock(1h)
+    _ = take_lease(h, later, 900)
+
+    set_clock(10s)
+    id = take_lease(g, 1, 50).int_at("id")
+    expect conflict(ramp(g, id, 100)) == "over_ceiling"
+    expect ramp(g, id, 99).status() == 200
+  })
+}
+
+// ## Failures, and requests that arrive together
+
+test "whatever fails, a lease gets its new rate and its new expiry, or neither" {
+  set_time_limit(5m)
+  with_server(() => {
+    (_, g, _) = set_up_running()
+    taken = take_lease(g, 1, 100)
+    reply = simulate(() => ramp(g, 1, 250))
+
+    saved = first_lease()
+    is_renewed = saved.text_at("expires_at") != taken.text_at("expires_at")
+    expect saved.int_at("rate") == if is_renewed { 250 } else { 100 }
+    if reply.end is :status(code) and code < 500 { expect is_renewed == (code == 200) }
+  })
+}
+
+test "spare rate goes to just one of two raises and a new lease" {
+  with_server(() => {
+    (a, g, h) = set_up_running()
+    _ = (take_lease(g, 1, 200), take_lease(h, 1, 200))
+    (first, second, taken) = simulate(
+      only: [],
+      () => tasks.all(
+        () => ramp(g, 1, 400),
+        () => ramp(h, 2, 400),
+        () => take_lease(a.engineer, 1, 200),
+      ),
+    )
+    refused = [first, second, taken].filter(reply => reply.status() >= 300)
+    expect refused.map(reply => conflict(reply)) == ["reservation_full", "reservation_full"]
+    expect rates() == [600, 0, 399]
+  })
+}
+
+test "a raise and a lower reservation aren't both taken, and a plain renewal undoes no ramp" {
+  with_server(() => {
+    (a, g, _) = set_up_running()
+    _ = take_lease(g, 1, 100)
+    statuses = simulate(
+      only: [],
+      () => tasks.all(
+        () => ramp(g, 1, 600).status(),
+        () => change(a.engineer, 1, rate: 500).status(),
+        () => renew(g, 1).status(),
+      ),
+    )
+    outcome = (statuses, first_lease().int_at("rate"))
+    expect [((200, 409, 200), 600), ((409, 200, 200), 100)].has(outcome)
+  })
+}
+
+test "a stop drains whatever a lease was told as it arrived" {
+  with_server(() => {
+    (_, g, _) = set_up_running()
+    taken = take_lease(g, 1, 300)
+    rate = each(100, 500)
+    (ramped, stop) =
+      simulate(only: [], () => tasks.all(() => ramp(g, 1, rate), () => order_stop(1)))
+
+    if ramped.status() != 200 { expect conflict(ramped) == "lease_revoked" }
+    told = if ramped.status() == 200 { ramped } else { taken }
+    expect rates() == [0, told.int_at("rate"), 999 - told.int_at("rate")]
+    expect stop.text_at("liftable_at") == told.text_at("expires_at")
   })
 }

@@ -43,6 +43,8 @@ def send_every_write():
     must(engineer, "POST", f"/leases/{keyed}/release")
     lease = must(engineer, "POST", "/leases", standing)["id"]
     must(engineer, "POST", f"/leases/{lease}/renew")
+    for rate in 100, 2:
+        must(engineer, "POST", f"/leases/{lease}/renew", {"rate": rate})
     must(engineer, "POST", f"/leases/{lease}/release")
     booked = must(engineer, "POST", "/reservations", {"target_id": 1, "rate": 100, "ends_at": FAR})["id"]
     must(engineer, "POST", "/reservations/1/change", {"rate": 50, "ends_at": "2998-01-01T00:00:00Z"})

@@ -66,6 +66,9 @@ with servers(1):
 
     lease = timed(newest, "POST", "/leases", wanted, 201)
     timed(newest, "POST", f"/leases/{lease['id']}/renew")
+    spare = 100_000 - LIVE_LEASES
+    for rate, status in (1_000_000_000, 409), (spare + 1, 409), (spare, 200), (1, 200):
+        timed(newest, "POST", f"/leases/{lease['id']}/renew", {"rate": rate}, status)
     timed(newest, "POST", f"/leases/{lease['id']}/release")
     assert len(timed(ADMIN, "GET", "/leases?target_id=1&only_live=true")["items"]) == 100
     assert len(timed(ADMIN, "GET", "/reservations?target_id=1")["items"]) == 100

@@ -39,13 +39,15 @@ def run_sql(statements):
 
 
 @contextlib.contextmanager
-def holding(lock):
+def holding(lock, commits=False):
     """Runs a query that takes a lock and returns 1, and keeps its transaction open."""
     command = ["psql", "-qAt", os.environ["DATABASE_URL"]]
     with subprocess.Popen(command, stdin=subprocess.PIPE, stdout=subprocess.PIPE, text=True) as other:
         print(f"begin; {lock};", file=other.stdin, flush=True)
         assert other.stdout.readline().strip() == "1"
         yield
+        if commits:
+            print("commit;", file=other.stdin, flush=True)
 
 
 def lock_waiters():

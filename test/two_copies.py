@@ -1,9 +1,10 @@
 #!/usr/bin/env python3
-"""Races bookings, changes, leases and an emergency stop across two copies of the built server."""
+"""Races bookings, changes, leases, ramps and an emergency stop across two copies of the built server."""
 import threading
 import time
+from concurrent.futures import ThreadPoolExecutor
 
-from service import ADMIN, add_engineer, call, must, servers, together
+from service import ADMIN, add_engineer, call, holding, lock_waiters, must, servers, together
 
 FAR = "2999-01-01T00:00:00Z"
 
@@ -79,3 +80,25 @@ with servers(2):
     status = must(ADMIN, "GET", f"/targets/{target}/status", copy=1)
     rates = status["reserved_rate"], status["leased_rate"], status["draining_rate"]
     assert rates == (600, 50, 10 * statuses.count(201) - 50), status
+
+    # There's room for ten of twenty leases to double.
+    reservation = must(token, "POST", "/reservations", {"target_id": target, "rate": 300, "ends_at": FAR})["id"]
+    ids = [must(token, "POST", "/leases", {"reservation_id": reservation, "rate": 10})["id"] for _ in range(20)]
+
+    def ramp(index, rate):
+        return call(token, "POST", f"/leases/{ids[index]}/renew", {"rate": rate}, index % 2)[0]
+
+    assert sorted(together(20, lambda i: ramp(i, 20))) == [200] * 10 + [409] * 10
+    assert together(20, lambda i: ramp(i, 10)) == [200] * 20
+
+    # Another program takes what's left, without the target's lock. The database makes a raise wait
+    # for that, and then refuses it.
+    rest = f"""insert into lease (reservation_id, target_id, team_id, holder_id, rate, expires_at)
+        select reservation_id, target_id, team_id, holder_id, 100, expires_at from lease where id = {ids[0]}
+        returning 1"""
+    with ThreadPoolExecutor(1) as pool, holding(rest, commits=True):
+        raised = pool.submit(ramp, 0, 11)
+        while lock_waiters() == 0 and not raised.done():
+            time.sleep(0.05)
+    assert raised.result() == 500
+    assert must(token, "GET", f"/leases/{ids[0]}")["rate"] == 10

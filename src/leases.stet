@@ -189,6 +189,18 @@ fn renew_lease(
       and result == view_of(renewed, target.now)
   }
 
+  // Only the lease's holder saves anything, and a refusal saves neither a rate nor an expiry.
+  claim before save_renewal(_, _, _, _) {
+    last find_lease(_, member, id) returned seen and seen.holder_id == member.id
+  }
+
+  claim if fails { save_renewal never called }
+
+  // A generator that holds steady or slows down is never refused for lack of room.
+  claim before leasing.check_room(_, _, _) {
+    last asked_rate returned some(wanted) and last read_lease returned lease and wanted > lease.rate
+  }
+
   asked = asked_rate(body, renewal)
   (target, terms, lease) = lock_own_lease(edit tx, member, id)
   expires_at = leasing.renew(lease, terms, target.now) catch refusal { fail conflict(refusal) }
@@ -242,7 +254,7 @@ fn save_release(edit tx: Tx, target: LockedTarget, lease: Lease) {
 // Locks a lease's target, and returns the lease as it is after that wait. Only its holder knows
 // whether it's still sending, so nobody else may renew or release it.
 fn lock_own_lease(edit tx: Tx, member: Member, id: Int) -> (LockedTarget, Terms, Lease) {
-  seen = error.found(tx.find<Lease>(access.visible_leases(member.viewer()), id))
+  seen = find_lease(edit tx, member, id)
   if seen.holder_id != member.id { fail error.forbidden("Only the lease's holder may do that.") }
 
   target = access.lock_target(edit tx, seen.target_id)
@@ -250,6 +262,10 @@ fn lock_own_lease(edit tx: Tx, member: Member, id: Int) -> (LockedTarget, Terms,
   reservation =
     reservations.read_reservation(edit tx, member.viewer(), target, lease.reservation_id)
   (target, reservation.terms(target), lease)
+}
+
+fn find_lease(edit tx: Tx, member: Member, id: Int) -> Lease {
+  error.found(tx.find<Lease>(access.visible_leases(member.viewer()), id))
 }
 
 fn read_lease(edit tx: Tx, target: LockedTarget, id: Int) -> Lease {

@@ -37,7 +37,7 @@ claim before leases.insert_lease(
 }
 
 claim before leases.save_renewal(_, target, lease, renewed) inside leases.renew_lease {
-  rules.may_renew(target, lease, renewed.expires_at)
+  rules.may_renew(target, lease, renewed.expires_at) and rules.may_ramp(target, lease, renewed)
 }
 
 claim before leases.save_release(_, target, lease) inside leases.release_lease {

@@ -102,6 +102,31 @@ pub spec fn may_renew(target: LockedTarget, lease: Lease, expires_at: Moment) ->
     and expires_at == max(lease.expires_at, min(target.now + 30s, reservation.ends_at))
 }
 
+// Besides the expiry, a renewal changes only the rate, to the one that was asked for, and remembers
+// the original. A higher one fits beside the live and draining leases, and one reading of those
+// serves for only one renewal.
+pub spec fn may_ramp(target: LockedTarget, lease: Lease, renewed: Lease) -> Bool {
+  extra = renewed.rate - lease.rate
+  not leases.save_renewal called
+    and last leases.asked_rate returned asked
+    and renewed == Lease {
+      ..lease,
+      rate: asked else lease.rate,
+      expires_at: renewed.expires_at,
+      original_rate: renewed.original_rate,
+    }
+    and (renewed.original_rate else renewed.rate) == (lease.original_rate else lease.rate)
+    and if extra > 0 {
+      has_ended_lapsed(target)
+        and last reservations.read_reservation(
+          _, _, target, lease.reservation_id,
+        ) returned reservation
+        and last leases.usage_of(_, target, lease.reservation_id) returned usage
+        and usage.on_reservation + extra <= reservation.rate
+        and usage.on_target + extra < usage.ceiling
+    }
+}
+
 // A release frees a lease's rate at once, so a revoked lease is never stored as released.
 pub spec fn may_release(target: LockedTarget, lease: Lease) -> Bool {
   holds_lock(target) and was_read_live(target, lease)

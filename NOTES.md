@@ -1,7 +1,7 @@
 # Notes
 
 ## Open questions
-- Should renewals be numbered? They apply in the order that they reach the target. If a request for less is held up, and arrives after a later one for more has been answered, it frees a rate that the generator is using, until its next renewal tells it. The ticket gives no way to tell such a request from a new one, so README.md leaves it to the generator.
+- Should renewals be numbered? They apply in the order that they reach the target. If one with a rate is held up, and arrives after a later one for more has been answered, it frees a rate that the generator is using, until its next renewal tells it. The ticket gives no way to tell such a request from a new one, so README.md leaves it to the generator.
 
 ## Rules that must always hold
 1. At every instant, the reservations on a target total strictly less than its ceiling, even when bookings and changes arrive together or the ceiling changes. One with a hold in force counts as the greater of its rate and its held rate.

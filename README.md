@@ -20,6 +20,8 @@ That serves http://127.0.0.1:8080 on a development database. For your own, set `
     api $ANN /reservations --json '{"target_id": 1, "rate": 600, "ends_at": "2099-01-01T00:00:00Z"}'
     api $ANN /leases --json '{"reservation_id": 1, "rate": 250}' -H "idempotency-key: $(openssl rand -hex 16)"
     api $ANN /leases/1/renew -X POST
+    api $ANN /leases/1/renew --json '{"rate": 600}'    # speed up once this is answered
+    api $ANN /leases/1/renew --json '{"rate": 500}'    # slow down before you send this
     api $ANN /reservations/1/change --json '{"rate": 500}'
     api $ADMIN_TOKEN /targets/1/status
 
@@ -49,7 +51,7 @@ An account is an `operator`, or else an `engineer` or a `generator` in one team.
 | `POST /reservations/:id/change` | engineer, operator | At least one of `rate`, `starts_at` and `ends_at`, and optionally `revoke`. See below |
 | `POST /reservations/:id/cancel` | engineer, operator | Revokes its leases, and frees its rate once they would have run out |
 | `POST /leases` | engineer, generator | `reservation_id`, `rate`, and optionally an `idempotency-key` header |
-| `POST /leases/:id/renew` | its holder | Gives it 30 seconds from now, or until the reservation ends |
+| `POST /leases/:id/renew` | its holder | Gives it 30 seconds from now, or until the reservation ends, and optionally a new `rate`. See below |
 | `POST /leases/:id/release` | its holder | Frees its rate at once |
 | `GET /leases`, `/leases/:id` | any account | Filter by `?target_id`, `reservation_id` or `only_live=true` |
 | `POST /targets/:id/stops` | operator | Orders an emergency stop. It takes no body |
@@ -63,17 +65,24 @@ Times are RFC 3339. A list has up to 100 `items`, and a `next` to pass as `?afte
 
 An error is `{"error": "…"}`. When one of the service's rules refuses a request, that's a 409 with a `code`: `name_taken`, `token_is_setting`, `over_ceiling`, `over_quota`, `target_stopped`, `still_draining`, `reservation_not_started`, `reservation_started`, `reservation_ended`, `reservation_canceled`, `reservation_full`, `reservation_in_use`, `lease_expired`, `lease_released`, `lease_revoked` or `key_reused`.
 
-**A generator has to keep its side,** since the service never sees the traffic. Send at no more than the lease's rate, and renew about every 10 seconds, trying again after a 5xx. Stop as soon as a renewal gets a 4xx, and in any case `ms_left` after you *sent* the last request that succeeded. Stop before you release.
+**A generator has to keep its side,** since the service never sees the traffic. Send at no more than the lease's rate, and renew about every 10 seconds, trying again after a 5xx. Stop as soon as a renewal gets a 4xx, unless it only says that there's no room for a higher rate, and in any case `ms_left` after you *sent* the last request that succeeded. Stop before you release, and slow down before you ask for less. Speed up only once you have the answer.
 
 **To ask for a lease safely,** send a new `idempotency-key` for each new lease, such as a random UUID. If there's no reply, or a 5xx, send the same request with the same key, to any copy of the server. Once your account has been given a lease for a key, that key takes, renews and changes nothing:
 
 | If | The answer is |
 |-|-|
-| `reservation_id` or `rate` differs | 409 `key_reused`, after the usual 400, 401, 403 and 404 |
-| The lease is live | 201, with the lease as it stands now. Go by its `ms_left`, which may be short, and renew in time |
+| `reservation_id` or `rate` differs from the first request's, whatever the lease has been ramped to | 409 `key_reused`, after the usual 400, 401, 403 and 404 |
+| The lease is live | 201, with the lease as it stands now. Go by its `rate` and its `ms_left`, which may be short, and renew in time |
 | The lease has ended | 409 `lease_expired`, `lease_released` or `lease_revoked`. Don't send, and use a new key to ask for another |
 
 A key is remembered for at least 24 hours, across restarts. It belongs to one account, so generators that share an account need different keys. It's separate from keys that are sent to other routes, and a refused request doesn't use it up. An empty key, or the header sent twice, gets 400. With no key, each request asks for another lease.
+
+### Ramping a lease
+A renewal with a body such as `{"rate": 250}` gives the lease that rate from then on, under the same id. With no body, `{}`, a null `rate` or the rate that it already has, it's a plain renewal. Any other body gets 400, and a lease that has ended gets its usual 409.
+- **Slow down before you ask for less.** What you give up is free at once, even if you never get the answer.
+- **Speed up only once you have the answer,** and go by its `rate`. A higher rate has to fit beside the reservation's other live and draining leases, as a new lease does, or it gets 409 `reservation_full`. If the clock has been set back, it may get `over_ceiling`.
+- **A refused ramp doesn't renew.** After either of those, the lease still has its old rate and expiry, so renew it without a rate to keep it.
+- **Send a lease's renewals one at a time.** They apply in the order that they arrive, and one that you've given up on may still be saved. So stay at or below its rate for as long as it could arrive, even if a later one was given more.
 
 ### Changing a reservation
 A change applies from now on, all or nothing, and answers with the reservation under the same id. What's left out or null stays as it is. It's allowed during a stop, and at the team's quota.
@@ -102,20 +111,22 @@ The numbers are those of the rules in NOTES.md.
 - A new lease is on a target that isn't stopped, and a reservation that has begun and isn't canceled. It fits within what's left of the reservation's rate by its live leases, and by revoked ones that haven't run out. It lasts exactly 30 seconds, or until the reservation ends (2, 3, 4, 6).
 - A new lease is saved with its request's idempotency key, and only after a search for that account's lease with that key found none (10).
 - Only a live lease is renewed or released. A renewal needs a running reservation and no stop. It gives 30 seconds from now, or until the reservation ends, and never shortens the lease (3, 4, 5).
+- A renewal is saved only for the lease's holder. It gives the rate that was asked for, or else leaves the rate alone, and keeps the original for retries (17). A higher rate fits within what the live and draining leases leave of the reservation's (2, 6).
 - A stop revokes every live lease that was read for its target, and a cancellation every one that was read for its reservation (4).
 - A stop's `liftable_at` is just when the last live or revoked lease on its target runs out, and it isn't lifted before then. A canceled reservation keeps its rate for just as long as any of its own has left (6).
 - A change to a higher rate or to new time leaves that rate and the other reservations under the ceiling for all that's left of its span (1). An operator's change takes neither, given that no lease outlasts its reservation, which the database checks (15).
 - A change gives up nothing that a live or draining lease may be using, at any instant from now on. The live leases that it leaves fit within a lower rate (2, 6, 13).
-- A new lease or ceiling, a change, a stop or a cancellation first marks the target's lapsed leases as expired, so that setting the clock back can't revive them (5).
+- A new or raised lease, a new ceiling, a change, a stop or a cancellation first marks the target's lapsed leases as expired, so that setting the clock back can't revive them (5).
 
 Apart from marking lapsed leases as expired, only the routes that add a target, a team or an account, or change a token, can write anything else.
 
 **Proved, of the answers:**
 - A booking, change, ceiling, lease, renewal, release, cancellation, stop or lift that succeeds has gone to the statement that saves it, unless there was nothing to change. In those replies, a lease is only shown as live if it is, and its `ms_left` is the time that it has left, rounded down.
-- If a lease is found for a request's key, nothing is written. The request succeeds only if that lease is live and has the reservation and rate that were asked for, and its `ms_left` is what the lease has left (11).
+- If a lease is found for a request's key, nothing is written. The request succeeds only if that lease is live and was taken with the reservation and rate that were asked for, and its `ms_left` is what the lease has left (11).
+- A renewal's rate and expiry go to one statement, and one that the handler refuses never reaches it (16). Only a higher rate is checked for room.
 - A change that succeeds has revoked a lease only if `revoke` was true, and the live leases would exceed the new rate even without all those of higher id (14).
 - The function that plans a change gives the first six of its refusals just when the table above says. Otherwise it gives the rate, start, end and hold that are described there (src/changing.stet).
-- The functions that decide refuse nothing that the rules allow. That covers a booking, a ceiling, a lease, a retry, a renewal, a cancellation and lifting a stop (src/capacity.stet, src/leasing.stet, src/draining.stet). The functions that work out a span's peak and reservable rate are exact.
+- The functions that decide refuse nothing that the rules allow. That covers a booking, a ceiling, a lease, a retry, a renewal, a raise, a cancellation and lifting a stop (src/capacity.stet, src/leasing.stet, src/draining.stet). The functions that work out a span's peak and reservable rate are exact.
 
 **Where the proofs stop.** They know which statements are sent, in what order and with which values, but not what the SQL does. So it's only tested that a read finds all the right rows and counts their holds, that a write stores what it's given, and that the lock keeps others out. So is that a route accepts every request that its deciding function would.
 
@@ -123,13 +134,13 @@ Apart from marking lapsed leases as expired, only the routes that add a target, 
 - A new or larger reservation, or a lower ceiling, leaves the total under the ceiling, counting holds (1).
 - A lower rate covers the live leases, and the draining ones that outlast its hold. A new hold is of the old rate, and while it's in force, it isn't changed and the rate isn't lowered (2, 13).
 - A reservation keeps its target and team, and its start once it has begun. One that has ended or been canceled doesn't grow.
-- A new lease fits within its reservation's rate, beside the live ones and the revoked ones that haven't run out (2, 6).
+- A new or raised lease fits within its reservation's rate, beside the live ones and the revoked ones that haven't run out (2, 6).
 - A lease isn't given before its reservation begins, and a live one ends by its end (3).
 - A stopped target or a canceled reservation has no live lease (4).
-- A lease that's stored as ended is never updated, and one that had lapsed before the transaction began isn't extended (5).
+- A lease that's stored as ended is never updated, and one that had lapsed before the transaction began isn't extended or ramped (5). A lease keeps its reservation, its holder and its original rate.
 - A lease isn't shortened, or marked as expired or deleted before it runs out, though a released one may be deleted. A reservation's end isn't moved to before a revoked lease's (6).
 - An account has at most one lease for each idempotency key, even across targets (10).
 
-**Only tested:** who may see and do what (7), that a token which has ended does nothing (8), that a change is all or nothing (12), when a reply shows a hold, the quota, reading a key from its header, and what the `GET` routes answer, including a target's capacity and status (9). The tests in src/scenes/ include races, crashes, a comparison with a plain model, every route as another team, and pairs of runs that differ only in whose a reservation is or how much is leased. src/access.tests and src/leases.tests try the reads of reservations and leases on every kind of tie. The scripts in test/ race two real copies, restart them, freeze one, hold up a read while its lease is renewed, load a target with 50,000 overlapping reservations and 20,000 live leases, and count the rows that each write reads over a long history.
+**Only tested:** who may see and do what (7), that a token which has ended does nothing (8), that a change is all or nothing (12), when a reply shows a hold, the quota, reading a key from its header or a rate from a renewal's body, and what the `GET` routes answer, including a target's capacity and status (9). The tests in src/scenes/ include races, crashes, a comparison with a plain model, every route as another team, and pairs of runs that differ only in whose a reservation is or how much is leased. src/access.tests and src/leases.tests try the reads of reservations and leases on every kind of tie. The scripts in test/ race two real copies, restart them, freeze one, hold up a read while its lease is renewed, load a target with 50,000 overlapping reservations and 20,000 live leases, and count the rows that each write reads over a long history.
 
-Writes to one target take turns. On a four-core machine that also ran Postgres and the clients, that was 150 to 350 a second, which is enough for over a thousand generators. While 6,000 of a team's generators asked for leases flat out, a stop of their target took 0.3 s, and requests for other targets under 0.1 s. A stop took about 4 s with 20,000 live leases, and 9 s when a busy copy of the server had just frozen. A change took 0.3 s beside 50,000 reservations, and 2 s to revoke 20,000 leases.
+Writes to one target take turns. On a four-core machine that also ran Postgres and the clients, that was 150 to 350 a second, which is enough for over a thousand generators. While 6,000 of a team's generators asked for leases flat out, a stop of their target took 0.3 s, and requests for other targets under 0.1 s. A stop took about 4 s with 20,000 live leases, and 9 s when a busy copy of the server had just frozen. A change took 0.3 s beside 50,000 reservations, and 2 s to revoke 20,000 leases. Raising a lease took about 0.01 s beside 20,000 others.

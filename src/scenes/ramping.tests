@@ -247,7 +247,7 @@ test "setting the clock back revives no lease whose rate a raise has taken" {
 
     set_clock(10s)
     expect conflict(renew(h, 2)) == "lease_expired"
-    expect rate_and_expiry(ramp(g, 1, 500)) == (500, 60s)
+    for rate in [500, 600] { expect rate_and_expiry(ramp(g, 1, rate)) == (rate, 60s) }
   })
 }
 
@@ -272,6 +272,9 @@ test "whatever fails, a lease gets its new rate and its new expiry, or neither" 
   with_server(() => {
     (_, g, _) = set_up_running()
     taken = take_lease(g, 1, 100)
+
+    // Without this, a small jump back would leave the renewal with no time to add.
+    scenarios.move_clock(10s)
     reply = simulate(() => ramp(g, 1, 250))
 
     saved = first_lease()

@@ -104,31 +104,34 @@ After the usual 400, 401, 403 and 404, a change gets the first of these that app
 | The target has no room | 409 `over_ceiling` |
 
 ## What's checked
-The numbers are those of the rules in NOTES.md.
+The numbers are those of the rules in NOTES.md. A lease has *lapsed* if it has run out but is still stored as live.
 
-**Proved, of what's saved** (the claims in src/main.stet, which src/rules.stet spells out). Each of these is saved only in a transaction that has locked the target, and is judged on rows that were read after the lock:
+**Proved, of what's saved** (the claims in src/main.stet, which src/rules.stet spells out). Each of these is saved only while its target is locked, and is judged on rows that were read after the lock:
 - A booking or a new ceiling leaves the reservations under the ceiling at every instant that it affects (1).
-- A new lease is on a target that isn't stopped, and a reservation that has begun and isn't canceled. It fits within what's left of the reservation's rate by its live leases, and by revoked ones that haven't run out. It lasts exactly 30 seconds, or until the reservation ends (2, 3, 4, 6).
-- A new lease is saved with its request's idempotency key, and only after a search for that account's lease with that key found none (10).
+- A new lease needs a target that isn't stopped, and a reservation that has begun and isn't canceled. It fits in the reservation's rate, beside the live and draining leases. It lasts exactly 30 seconds, or until the reservation ends (2, 3, 4, 6).
+- A new lease is saved with its request's idempotency key, and only if no lease was found for that account and key (10).
 - Only a live lease is renewed or released. A renewal needs a running reservation and no stop. It gives 30 seconds from now, or until the reservation ends, and never shortens the lease (3, 4, 5).
-- A renewal is saved only for the lease's holder. It gives the rate that was asked for, or else leaves the rate alone, and keeps the original for retries (17). A higher rate fits within what the live and draining leases leave of the reservation's (2, 6).
-- A stop revokes every live lease that was read for its target, and a cancellation every one that was read for its reservation (4).
-- A stop's `liftable_at` is just when the last live or revoked lease on its target runs out, and it isn't lifted before then. A canceled reservation keeps its rate for just as long as any of its own has left (6).
-- A change to a higher rate or to new time leaves that rate and the other reservations under the ceiling for all that's left of its span (1). An operator's change takes neither, given that no lease outlasts its reservation, which the database checks (15).
-- A change gives up nothing that a live or draining lease may be using, at any instant from now on. The live leases that it leaves fit within a lower rate (2, 6, 13).
-- A new or raised lease, a new ceiling, a change, a stop or a cancellation first marks the target's lapsed leases as expired, so that setting the clock back can't revive them (5).
+- Only a lease's holder renews it. The lease gets the rate that was asked for, or else keeps its own, and its original rate is remembered for retries (17). A higher rate fits in the reservation's, beside the other live and draining leases (2, 6).
+- A stop revokes every live lease that was found on its target, and a cancellation every one that was found on its reservation (4).
+- A stop's `liftable_at` is exactly when the last live or draining lease on its target runs out, and it isn't lifted before then. A canceled reservation that has begun ends exactly when the last of its own leases runs out, or at once if it has none (6).
+- A change that raises the rate or adds time fits under the ceiling, beside the other reservations, for the rest of its span (1). An operator's change does neither, as long as no lease outlasts its reservation, which the database checks (15).
+- A change gives up nothing that a live or draining lease holds, at any instant from now on. After a lower rate, the leases that are still live fit in it (2, 6, 13).
+- A new or raised lease, a new ceiling, a change, a stop or a cancellation first marks the target's lapsed leases as expired, so that setting the clock back can't revive those (5).
 
-Apart from marking lapsed leases as expired, only the routes that add a target, a team or an account, or change a token, can write anything else.
+Nothing else writes, apart from marking lapsed leases, and the routes that add a target, a team or an account, or change a token.
 
 **Proved, of the answers:**
-- A booking, change, ceiling, lease, renewal, release, cancellation, stop or lift that succeeds has gone to the statement that saves it, unless there was nothing to change. In those replies, a lease is only shown as live if it is, and its `ms_left` is the time that it has left, rounded down.
+- A booking, change, ceiling, lease, renewal, release, cancellation, stop or lift succeeds only after it has been sent to be saved, unless there was nothing to change. Those replies show a lease as live only if it is, and its `ms_left` is the time that it has left, rounded down.
 - If a lease is found for a request's key, nothing is written. The request succeeds only if that lease is live and was taken with the reservation and rate that were asked for, and its `ms_left` is what the lease has left (11).
-- A renewal's rate and expiry go to one statement, and one that the handler refuses never reaches it (16). Only a higher rate is checked for room.
-- A change that succeeds has revoked a lease only if `revoke` was true, and the live leases would exceed the new rate even without all those of higher id (14).
-- The function that plans a change gives the first six of its refusals just when the table above says. Otherwise it gives the rate, start, end and hold that are described there (src/changing.stet).
-- The functions that decide refuse nothing that the rules allow. That covers a booking, a ceiling, a lease, a retry, a renewal, a raise, a cancellation and lifting a stop (src/capacity.stet, src/leasing.stet, src/draining.stet). The functions that work out a span's peak and reservable rate are exact.
+- A renewal that one of the service's rules refuses saves neither a rate nor an expiry. One that succeeds is answered with the rate and expiry that were sent to be saved (part of 16).
+- A change revokes a lease only if `revoke` was true, and the live leases would exceed the new rate even without all those of higher id (14).
+- A change is refused for the first six reasons in its table just when that says, and in that order. If it succeeds, it has the rate, start, end and hold that are described there (src/changing.stet).
+- The checks on a booking, a ceiling, a lease, a retry, a renewal, a raise, a cancellation and a lift refuse nothing that the rules allow (src/capacity.stet, src/leasing.stet, src/draining.stet). A span's peak and reservable rate are worked out exactly from the reservations that were found.
 
-**Where the proofs stop.** They know which statements are sent, in what order and with which values, but not what the SQL does. So it's only tested that a read finds all the right rows and counts their holds, that a write stores what it's given, and that the lock keeps others out. So is that a route accepts every request that its deciding function would.
+**Where the proofs stop.**
+- **They don't see the traffic.** They count each lease at its stored rate, by the database's clock. So a target can still be overloaded if the clock jumps, if a generator doesn't keep its side, or if a renewal for less arrives after a later one for more.
+- **They don't see inside a read or a write,** only which are made, in what order and with what. So it's only tested that a read finds the right rows, counts their holds and adds up their leases' rates, that a write stores what it's given and nothing else, and that the lock keeps others out.
+- **They don't cover all of a route.** It's only tested that a route knows who is calling and in what role, that it accepts every request that its checks do, such as a renewal for the same rate or less, and that a refusal gets the right status and `code`.
 
 **Checked by the database at each commit,** whichever program writes (src/database.stet):
 - A new or larger reservation, or a lower ceiling, leaves the total under the ceiling, counting holds (1).
@@ -141,6 +144,6 @@ Apart from marking lapsed leases as expired, only the routes that add a target, 
 - A lease isn't shortened, or marked as expired or deleted before it runs out, though a released one may be deleted. A reservation's end isn't moved to before a revoked lease's (6).
 - An account has at most one lease for each idempotency key, even across targets (10).
 
-**Only tested:** who may see and do what (7), that a token which has ended does nothing (8), that a change is all or nothing (12), when a reply shows a hold, the quota, reading a key from its header or a rate from a renewal's body, and what the `GET` routes answer, including a target's capacity and status (9). The tests in src/scenes/ include races, crashes, a comparison with a plain model, every route as another team, and pairs of runs that differ only in whose a reservation is or how much is leased. src/access.tests and src/leases.tests try the reads of reservations and leases on every kind of tie. The scripts in test/ race two real copies, restart them, freeze one, hold up a read while its lease is renewed, load a target with 50,000 overlapping reservations and 20,000 live leases, and count the rows that each write reads over a long history.
+**Only tested:** who may see and do what (7), that a token which has ended does nothing (8), that a change is all or nothing (12), that a renewal is too when something fails partway (16), when a reply shows a hold, the quota, reading a key from its header or a rate from a renewal's body, and what the `GET` routes answer, including a target's capacity and status (9). The tests in src/scenes/ include races, crashes, a comparison with a plain model, every route as another team, and pairs of runs that differ only in whose a reservation is or how much is leased. src/access.tests and src/leases.tests try the reads of reservations and leases on every kind of tie. The scripts in test/ race two real copies, restart them, freeze one, hold up a read while its lease is renewed, load a target with 50,000 overlapping reservations and 20,000 live leases, and count the rows that each write reads over a long history.
 
 Writes to one target take turns. On a four-core machine that also ran Postgres and the clients, that was 150 to 350 a second, which is enough for over a thousand generators. While 6,000 of a team's generators asked for leases flat out, a stop of their target took 0.3 s, and requests for other targets under 0.1 s. A stop took about 4 s with 20,000 live leases, and 9 s when a busy copy of the server had just frozen. A change took 0.3 s beside 50,000 reservations, and 2 s to revoke 20,000 leases. Raising a lease took about 0.01 s beside 20,000 others.

@@ -123,6 +123,18 @@ pub fn ramp(client: TestClient, lease_id: Int, rate: Int) -> Reply {
   client.post("/leases/{lease_id}/renew", json.object().put("rate", rate).finish())
 }
 
+pub fn renew_with(
+  client: TestClient,
+  lease_id: Int,
+  rate: Int? = none,
+  sequence: Int? = none,
+) -> Reply {
+  var body = json.object()
+  if rate is some(number) { body = body.put("rate", number) }
+  if sequence is some(number) { body = body.put("sequence", number) }
+  client.post("/leases/{lease_id}/renew", body.finish())
+}
+
 pub fn release(client: TestClient, lease_id: Int) -> Reply {
   client.post("/leases/{lease_id}/release", "")
 }

@@ -26,6 +26,7 @@ fn lease(id: Int, rate: Rate, status: Status, until: Int) -> Lease {
     rate,
     status,
     expires_at: at(until),
+    sequence: 0,
     original_rate: none,
   }
 }

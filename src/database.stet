@@ -521,5 +521,13 @@ pub Migrations is db.Schema {
         """,
     ),
     db_rules.drop("ended_lease_is_final"),
+    // Every stored row gets 0, so there's nothing to validate.
+    db.step(
+      "add_lease_sequence",
+      """
+        alter table lease add sequence bigint not null default 0,
+          add constraint sequence_is_in_range check (sequence between 0 and 9007199254740991) not valid
+        """,
+    ),
   ]
 }

@@ -12,6 +12,7 @@ fn lease(id: Int, status: Status, expires_at: Moment) -> Lease {
     rate: 1,
     status,
     expires_at,
+    sequence: 0,
     original_rate: none,
   }
 }

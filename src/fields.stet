@@ -8,6 +8,9 @@ pub type Paging = owned.Wanted<100>
 // Requests per second.
 pub type Rate = Int where 1 <= it <= 1_000_000_000
 
+// A generator's number for a renewal. Every JSON reader can hold these exactly.
+pub type Sequence = Int where 0 <= it <= 9_007_199_254_740_991
+
 // The year 10000. From then on a time has no RFC 3339 form, and would break the clients that list
 // it.
 pub const end_of_time = Moment.from_seconds(253_402_300_800)

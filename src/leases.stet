@@ -8,7 +8,7 @@ import server/row
 import server/verbs { Verbs }
 import ./access { Bearer, LockedTarget, Member, Viewer }
 import ./ending
-import ./fields { Paging, Rate }
+import ./fields { Paging, Rate, Sequence }
 import ./leasing { Lease, Refusal, Status, Terms, Usage }
 import ./reservations
 
@@ -33,6 +33,7 @@ data LeaseView is Json {
   status: Status,
   expires_at: Moment,
   ms_left: Int,  // for a generator whose clock doesn't agree with the database's
+  sequence: Sequence,
 }
 
 fn view_of(lease: Lease, now: Moment) -> LeaseView {
@@ -40,6 +41,8 @@ fn view_of(lease: Lease, now: Moment) -> LeaseView {
   claim result.expires_at == lease.expires_at and result.rate == lease.rate
   claim result.ms_left == 0
     or (lease.status is :live and 0 < result.ms_left * 1000 <= (lease.expires_at - now).micros())
+
+  claim result.sequence == lease.sequence
 
   // It's told of all the time that it has, to the millisecond.
   claim if lease.status is :live {
@@ -60,6 +63,7 @@ fn view_of(lease: Lease, now: Moment) -> LeaseView {
     status,
     expires_at: lease.expires_at,
     ms_left: if status is :live { (lease.expires_at - now).ms() } else { 0 },
+    sequence: lease.sequence,
   }
 }
 
@@ -171,7 +175,7 @@ fn usage_of(edit tx: Tx, target: LockedTarget, reservation_id: Int) -> Usage {
     """))
 }
 
-data Renewal is Json { rate: Rate? = none }
+pub data Renewal is Json { rate: Rate? = none, sequence: Sequence? = none }
 
 // A renewal may *ramp* its lease to another rate. The holder has already slowed down if it asks for
 // less, so what it gives up is free at once.
@@ -198,14 +202,16 @@ fn renew_lease(
 
   // A generator that holds steady or slows down is never refused for lack of room.
   claim before leasing.check_room(_, _, _) {
-    last asked_rate returned some(wanted) and last read_lease returned lease and wanted > lease.rate
+    last read_renewal returned sent
+      and last read_lease returned lease
+      and (sent.rate else lease.rate) > lease.rate
   }
 
-  asked = asked_rate(body, renewal)
+  asked = read_renewal(body, renewal)
   (target, terms, lease) = lock_own_lease(edit tx, member, id)
   expires_at = leasing.renew(lease, terms, target.now) catch refusal { fail conflict(refusal) }
 
-  rate = asked else lease.rate
+  rate = asked.rate else lease.rate
   if rate > lease.rate {
     usage = usage_of(edit tx, target, lease.reservation_id)
     leasing.check_room(terms, usage, rate - lease.rate) catch refusal { fail conflict(refusal) }
@@ -214,13 +220,13 @@ fn renew_lease(
     ending.mark_expired(edit tx, target)
   }
 
-  renewed = Lease { ..lease.ramped_to(rate), expires_at }
+  renewed = Lease { ..lease.ramped_to(rate), expires_at, sequence: asked.sequence else 0 }
   save_renewal(edit tx, target, lease, renewed)
   view_of(renewed, target.now)
 }
 
-fn asked_rate(body: http.Body, renewal: http.Later<Renewal>) -> Rate? {
-  if body.bytes.is_empty() { none } else { renewal.read().rate }
+fn read_renewal(body: http.Body, renewal: http.Later<Renewal>) -> Renewal {
+  if body.bytes.is_empty() { Renewal {} } else { renewal.read() }
 }
 
 fn save_renewal(edit tx: Tx, target: LockedTarget, lease: Lease, renewed: Lease) {

@@ -2,7 +2,7 @@
 // database.
 import json { Json }
 import sql { Row }
-import ./fields { Rate }
+import ./fields { Rate, Sequence }
 
 // A generator hears of a stop when it next renews, so this is also the longest that a stop takes
 // to end its traffic.
@@ -22,6 +22,7 @@ pub data Lease is Row {
   rate: Rate,
   status: Status,
   expires_at: Moment,
+  sequence: Sequence,  // that of its last saved renewal
 
   // The rate that it was taken with, which a retry repeats. It's none until the lease is ramped.
   original_rate: Rate?,

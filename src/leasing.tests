@@ -18,6 +18,7 @@ fn lease(status: Status, expires_at: Moment) -> Lease {
     rate: 1,
     status,
     expires_at,
+    sequence: 0,
     original_rate: none,
   }
 }

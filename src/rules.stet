@@ -102,16 +102,17 @@ pub spec fn may_renew(target: LockedTarget, lease: Lease, expires_at: Moment) ->
     and expires_at == max(lease.expires_at, min(target.now + 30s, reservation.ends_at))
 }
 
-// Besides the expiry, a renewal changes only the rate, to the one that was asked for, and remembers
-// the original. A higher one fits beside the live and draining leases, and one reading of those
-// serves for only one renewal.
+// Besides the expiry, a renewal changes only the rate and the number, to those that were sent, and
+// remembers the original rate. A higher one fits beside the live and draining leases, and one
+// reading of those serves for only one renewal.
 pub spec fn may_ramp(target: LockedTarget, lease: Lease, renewed: Lease) -> Bool {
   extra = renewed.rate - lease.rate
   not leases.save_renewal called
-    and last leases.asked_rate returned asked
+    and last leases.read_renewal returned asked
     and renewed == Lease {
       ..lease,
-      rate: asked else lease.rate,
+      rate: asked.rate else lease.rate,
+      sequence: asked.sequence else 0,
       expires_at: renewed.expires_at,
       original_rate: renewed.original_rate,
     }

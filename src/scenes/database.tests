@@ -299,6 +299,34 @@ test "a lease that was saved before there were ramps can be ramped, and keeps it
   })
 }
 
+test "a lease that was saved before renewals had numbers starts at 0, and takes any that's in range" {
+  rows: Sql = """
+    insert into team (name) values ('search');
+    insert into account (name, role, team_id, token_hash) values ('g', 'generator', 1, sha256('g'));
+    insert into target (name, ceiling) values ('staging', 1000);
+    insert into reservation (target_id, team_id, rate, starts_at, ends_at)
+      values (1, 1, 999, now(), now() + interval '3h');
+    insert into lease (reservation_id, target_id, team_id, holder_id, rate, expires_at)
+      values (1, 1, 1, 2, 300, now() + interval '2h')
+    """
+  test_db.run(main.main, database.Migrations.steps[..60], inserts: [rows], () => {
+    (generator, path) = (helpers.with_token("g", "g"), "/leases/1/renew")
+    expect generator.get("/leases/1").int_at("sequence") == 0
+    for body in [`{"rate":200}`, `{"sequence":null}`, `{"sequence":0}`] {
+      expect generator.post(path, body).int_at("sequence") == 0
+    }
+
+    for number in ["-1", "1.5", `"3"`, "9007199254740992", "true", "[1]"] {
+      expect generator.post(path, "\{\"sequence\":{number}}").status() == 400
+    }
+
+    highest = generator.post(path, `{"sequence":9007199254740991}`)
+    expect highest.json_at("sequence") == "9007199254740991" and highest.int_at("rate") == 200
+    expect generator.get("/leases").json_at("items.0.sequence") == "9007199254740991"
+    expect_refused("sequence_is_in_range", "update lease set sequence = sequence + 1")
+  })
+}
+
 test "the database allows an account one lease for each key" {
   with_server(() => {
     _ = reserve_now(staffed_team("search"), add_target("staging", 1000), 100)

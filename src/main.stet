@@ -40,6 +40,11 @@ claim before leases.save_renewal(_, target, lease, renewed) inside leases.renew_
   rules.may_renew(target, lease, renewed.expires_at) and rules.may_ramp(target, lease, renewed)
 }
 
+// However late a renewal arrives, it isn't saved over one that was sent after it.
+claim before leases.save_renewal(_, target, _, renewed) inside leases.renew_lease {
+  last leases.read_lease(_, target, _) returned stored and stored.sequence <= renewed.sequence
+}
+
 claim before leases.save_release(_, target, lease) inside leases.release_lease {
   rules.may_release(target, lease)
 }

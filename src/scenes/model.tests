@@ -3,7 +3,7 @@
 import keys
 import server/scenarios { kill, move_clock, start }
 import ./helpers {
-  Team, add_target, admin, book, cancel, change, hour, lift, order_stop, ramp, release, renew,
+  Team, add_target, admin, book, cancel, change, hour, lift, order_stop, release, renew, renew_with,
   set_ceiling, staffed_team, take_lease, with_key, with_server,
 }
 
@@ -23,8 +23,8 @@ type Action =
   | cancel(Few)
   | take_lease(Few, rate: Amount, key: Few?)
   | ask_again(Few)
-  | renew(Few)
-  | ramp(Few, rate: Amount)
+  | renew(Few, sequence: Few?)
+  | ramp(Few, rate: Amount, sequence: Few?)
   | release(Few)
   | set_ceiling(Amount)
   | stop
@@ -55,6 +55,7 @@ data Lease {
   key: Few?,
   until: Int,
   is_revoked: Bool = false,
+  sequence: Int = 0,
 }
 
 data Stop { liftable_at: Int, is_lifted: Bool = false }
@@ -170,13 +171,13 @@ fn Model.change(edit self, index: Int, wanted: Change, from: Int?, until: Int?) 
 }
 
 // Returns the status that a renewal with this rate gets.
-fn Model.ramp(edit self, index: Int, rate: Int) -> Int {
+fn Model.ramp(edit self, index: Int, rate: Int, sequence: Int) -> Int {
   was = copy @leases[index]
-  if was.until <= @now or was.is_revoked { return 409 }
+  if was.until <= @now or was.is_revoked or sequence < was.sequence { return 409 }
 
   booking = copy @bookings[was.booking]
   var next = copy self
-  next.leases[index] = Lease { ..was, rate, until: min(@now + 30, booking.until) }
+  next.leases[index] = Lease { ..was, rate, sequence, until: min(@now + 30, booking.until) }
   sent = next.sending(was.booking).sum(lease => lease.rate)
   if rate > was.rate and sent > booking.rate { return 409 }
 
@@ -229,19 +230,28 @@ fn act(edit model: Model, team: Team, action: Action) -> (Int, Int)? {
       lease = copy model.leases[try pick(back, model.leases.size)]
       ask(edit model, team, lease.booking, lease.first_rate, lease.key)
     }
-    :renew(back) => {
+    :renew(back, sequence) => {
       index = try pick(back, model.leases.size)
       edit lease = model.leases[index]
       is_live = lease.until > model.now and not lease.is_revoked
-      if is_live {
+      is_saved = is_live and (sequence else 0) >= lease.sequence
+      if is_saved {
         lease.until = min(model.now + 30, model.bookings[lease.booking].until)
+        lease.sequence = sequence else 0
       }
 
-      (renew(team.generator, index + 1).status(), if is_live { 200 } else { 409 })
+      reply = if sequence is none {
+        renew(team.generator, index + 1)
+      } else {
+        renew_with(team.generator, index + 1, none, sequence)
+      }
+
+      (reply.status(), if is_saved { 200 } else { 409 })
     }
-    :ramp(back, rate) => {
+    :ramp(back, rate, sequence) => {
       index = try pick(back, model.leases.size)
-      (ramp(team.generator, index + 1, rate).status(), model.ramp(index, rate))
+      reply = renew_with(team.generator, index + 1, rate, sequence)
+      (reply.status(), model.ramp(index, rate, sequence else 0))
     }
     :release(back) => {
       index = try pick(back, model.leases.size)
@@ -346,6 +356,7 @@ test "the server agrees with a plain model" (
       leases = admin().get("/leases")
       for index, lease in model.leases {
         expect leases.int_at("items.{index}.rate") == lease.rate
+        expect leases.int_at("items.{index}.sequence") == lease.sequence
         expect (leases.text_at("items.{index}.status") == "live") == model.live().has(lease)
       }
 

@@ -42,3 +42,20 @@ test "a renewal for less that's held up doesn't free what later ones were given"
     expect conflict(take_lease(h, 1, 899)) == "reservation_full"
   })
 }
+
+test "in whatever order renewals arrive, the lease is left as the highest number asked" {
+  with_server(() => {
+    (g, _) = set_up()
+    _ = take_lease(g, 1, 300)
+    rates = [100, 900, 500]
+    replies = simulate(
+      only: [],
+      () => tasks.map([0, 1, 2], number => renew_with(g, 1, rates[number], number)),
+    )
+
+    expect first_lease().int_at("sequence") == 2 and first_lease().int_at("rate") == 500
+    for reply in replies {
+      if reply.status() != 200 { expect conflict(reply) == "stale_renewal" }
+    }
+  })
+}

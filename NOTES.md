@@ -1,7 +1,7 @@
 # Notes
 
 ## Open questions
-- Should renewals be numbered? They apply in the order that they reach the target. If one with a rate is held up, and arrives after a later one for more has been answered, it frees a rate that the generator is using, until its next renewal tells it. The ticket gives no way to tell such a request from a new one, so README.md leaves it to the generator.
+None.
 
 ## Rules that must always hold
 1. At every instant, the reservations on a target total strictly less than its ceiling, even when bookings and changes arrive together or the ceiling changes. One with a hold in force counts as the greater of its rate and its held rate.
@@ -19,8 +19,9 @@
 13. No change frees capacity that a live or draining lease may still be using.
 14. A change revokes a lease only when asked to, and only while the live leases exceed the new rate.
 15. An operator's change only takes capacity back.
-16. A renewal is all or nothing. One that's refused, for any reason, changes neither the lease's rate nor its expiry.
+16. A renewal is all or nothing. One that's refused, for any reason, leaves the lease's rate, expiry and number as they were.
 17. A lease's rate changes only when its holder asks, and only to the rate that was asked for.
+18. A renewal is never saved after one with a higher number on the same lease.
 
 ## Other rules
 - A ceiling of 1,000 leaves 999 to reserve. Leases may use all of their reservation.

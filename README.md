@@ -19,14 +19,14 @@ That serves http://127.0.0.1:8080 on a development database. For your own, set `
 
     api $ANN /reservations --json '{"target_id": 1, "rate": 600, "ends_at": "2099-01-01T00:00:00Z"}'
     api $ANN /leases --json '{"reservation_id": 1, "rate": 250}' -H "idempotency-key: $(openssl rand -hex 16)"
-    api $ANN /leases/1/renew -X POST
-    api $ANN /leases/1/renew --json '{"rate": 600}'    # speed up once this is answered
-    api $ANN /leases/1/renew --json '{"rate": 500}'    # slow down before you send this
+    api $ANN /leases/1/renew --json '{"sequence": 1}'
+    api $ANN /leases/1/renew --json '{"sequence": 2, "rate": 600}'    # speed up once this is answered
+    api $ANN /leases/1/renew --json '{"sequence": 3, "rate": 500}'    # slow down before you send this
     api $ANN /reservations/1/change --json '{"rate": 500}'
     api $ADMIN_TOKEN /targets/1/status
 
     api $ADMIN_TOKEN /targets/1/stops -X POST
-    api $ANN /leases/1/renew -X POST            # 409 lease_revoked
+    api $ANN /leases/1/renew --json '{"sequence": 4}'    # 409 lease_revoked
     sleep 30; api $ADMIN_TOKEN /stops/1/lift -X POST
 
 **Keep the database's clock from jumping.** Every time comes from it, and the service doesn't notice a jump. Have it corrected gradually (slewed, not stepped), and keep any standby's clock in step with it.
@@ -51,7 +51,7 @@ An account is an `operator`, or else an `engineer` or a `generator` in one team.
 | `POST /reservations/:id/change` | engineer, operator | At least one of `rate`, `starts_at` and `ends_at`, and optionally `revoke`. See below |
 | `POST /reservations/:id/cancel` | engineer, operator | Revokes its leases, and frees its rate once they would have run out |
 | `POST /leases` | engineer, generator | `reservation_id`, `rate`, and optionally an `idempotency-key` header |
-| `POST /leases/:id/renew` | its holder | Gives it 30 seconds from now, or until the reservation ends, and optionally a new `rate`. See below |
+| `POST /leases/:id/renew` | its holder | Gives it 30 seconds from now, or until the reservation ends, and optionally a new `rate`. It may have a `sequence`. See below |
 | `POST /leases/:id/release` | its holder | Frees its rate at once |
 | `GET /leases`, `/leases/:id` | any account | Filter by `?target_id`, `reservation_id` or `only_live=true` |
 | `POST /targets/:id/stops` | operator | Orders an emergency stop. It takes no body |
@@ -63,9 +63,9 @@ A lease is *draining* if it was revoked and hasn't reached its `expires_at`, so 
 
 Times are RFC 3339. A list has up to 100 `items`, and a `next` to pass as `?after`. Send an `idempotency-key` header to retry a booking, a change or a request for a lease safely.
 
-An error is `{"error": "…"}`. When one of the service's rules refuses a request, that's a 409 with a `code`: `name_taken`, `token_is_setting`, `over_ceiling`, `over_quota`, `target_stopped`, `still_draining`, `reservation_not_started`, `reservation_started`, `reservation_ended`, `reservation_canceled`, `reservation_full`, `reservation_in_use`, `lease_expired`, `lease_released`, `lease_revoked` or `key_reused`.
+An error is `{"error": "…"}`. When one of the service's rules refuses a request, that's a 409 with a `code`: `name_taken`, `token_is_setting`, `over_ceiling`, `over_quota`, `target_stopped`, `still_draining`, `reservation_not_started`, `reservation_started`, `reservation_ended`, `reservation_canceled`, `reservation_full`, `reservation_in_use`, `lease_expired`, `lease_released`, `lease_revoked`, `stale_renewal` or `key_reused`.
 
-**A generator has to keep its side,** since the service never sees the traffic. Send at no more than the lease's rate, and renew about every 10 seconds, trying again after a 5xx. Stop as soon as a renewal gets a 4xx, unless it only says that there's no room for a higher rate, and in any case `ms_left` after you *sent* the last request that succeeded. Stop before you release, and slow down before you ask for less. Speed up only once you have the answer.
+**A generator has to keep its side,** since the service never sees the traffic. Send at no more than the lease's rate, and renew about every 10 seconds, trying again after a 5xx. Stop as soon as a renewal gets a 4xx, unless it's `stale_renewal` or only says that there's no room for a higher rate, and in any case `ms_left` after you *sent* the last request that succeeded. Stop before you release, and slow down before you ask for less. Speed up only once you have the answer.
 
 **To ask for a lease safely,** send a new `idempotency-key` for each new lease, such as a random UUID. If there's no reply, or a 5xx, send the same request with the same key, to any copy of the server. Once your account has been given a lease for a key, that key takes, renews and changes nothing:
 
@@ -78,11 +78,18 @@ An error is `{"error": "…"}`. When one of the service's rules refuses a reques
 A key is remembered for at least 24 hours, across restarts. It belongs to one account, so generators that share an account need different keys. It's separate from keys that are sent to other routes, and a refused request doesn't use it up. An empty key, or the header sent twice, gets 400. With no key, each request asks for another lease.
 
 ### Ramping a lease
-A renewal with a body such as `{"rate": 250}` gives the lease that rate from then on, under the same id. With no body, `{}`, a null `rate` or the rate that it already has, it's a plain renewal. Any other body gets 400, and a lease that has ended gets its usual 409.
+A renewal with a body such as `{"rate": 250}` gives the lease that rate from then on, under the same id. With no body, `{}`, a null `rate` or the rate that it already has, it's a plain renewal. Any other body gets 400, unless it only adds a `sequence`, and a lease that has ended gets its usual 409.
 - **Slow down before you ask for less.** What you give up is free at once, even if you never get the answer.
 - **Speed up only once you have the answer,** and go by its `rate`. A higher rate has to fit beside the reservation's other live and draining leases, as a new lease does, or it gets 409 `reservation_full`. If the clock has been set back, it may get `over_ceiling`.
 - **A refused ramp doesn't renew.** After either of those, the lease still has its old rate and expiry, so renew it without a rate to keep it.
-- **Send a lease's renewals one at a time.** They apply in the order that they arrive, and one that you've given up on may still be saved. So stay at or below its rate for as long as it could arrive, even if a later one was given more.
+- **Send a lease's renewals one at a time, and number them.** One that you've given up on may still be saved. So stay at or below its rate until one with a higher number has got 200.
+
+### Numbering renewals
+A renewal's body may have a `sequence`, with or without a `rate`. It's a whole number from 0 to 9,007,199,254,740,991. Left out or null, it counts as 0, and anything else gets 400. A lease shows the `sequence` of its last saved renewal, which starts at 0. A renewal with a lower one gets 409 `stale_renewal` and changes nothing. That comes after a plain renewal's other refusals, and before those for lack of room.
+- **Give each new renewal a higher number.** An equal one is accepted, so that a request can be sent again. Only use a number again for the same body.
+- **On `stale_renewal`,** the lease is still live, but this request hasn't renewed it. If you've since sent a higher number, ignore it and go by that one's answer. Otherwise you've lost count, as after a restart. Read the lease, send at no more than its `rate`, and renew at once with a number above its `sequence` and any that you may have sent.
+- **A generator that never numbers isn't protected.** Its renewals all count as 0, and apply in the order that they arrive. A late one for less then frees a rate that it may be using, which can take the target over its ceiling. So it has to stay at or below that rate for as long as the request could arrive, which has no limit.
+- **Upgrade every copy of the server first.** One from before there were numbers answers them with 400, and takes a renewal that has none.
 
 ### Changing a reservation
 A change applies from now on, all or nothing, and answers with the reservation under the same id. What's left out or null stays as it is. It's allowed during a stop, and at the team's quota.
@@ -111,7 +118,7 @@ The numbers are those of the rules in NOTES.md. A lease has *lapsed* if it has r
 - A new lease needs a target that isn't stopped, and a reservation that has begun and isn't canceled. It fits in the reservation's rate, beside the live and draining leases. It lasts exactly 30 seconds, or until the reservation ends (2, 3, 4, 6).
 - A new lease is saved with its request's idempotency key, and only if no lease was found for that account and key (10).
 - Only a live lease is renewed or released. A renewal needs a running reservation and no stop. It gives 30 seconds from now, or until the reservation ends, and never shortens the lease (3, 4, 5).
-- Only a lease's holder renews it. The lease gets the rate that was asked for, or else keeps its own, and its original rate is remembered for retries (17). A higher rate fits in the reservation's, beside the other live and draining leases (2, 6).
+- Only a lease's holder renews it. The lease gets the rate that was asked for, or else keeps its own, and its original rate is remembered for retries (17). Its number is saved with it, and is no lower than the lease's (18). A higher rate fits in the reservation's, beside the other live and draining leases (2, 6).
 - A stop revokes every live lease that was found on its target, and a cancellation every one that was found on its reservation (4).
 - A stop's `liftable_at` is exactly when the last live or draining lease on its target runs out, and it isn't lifted before then. A canceled reservation that has begun ends exactly when the last of its own leases runs out, or at once if it has none (6).
 - A change that raises the rate or adds time fits under the ceiling, beside the other reservations, for the rest of its span (1). An operator's change does neither, as long as no lease outlasts its reservation, which the database checks (15).
@@ -123,13 +130,13 @@ Nothing else writes, apart from marking lapsed leases, and the routes that add a
 **Proved, of the answers:**
 - A booking, change, ceiling, lease, renewal, release, cancellation, stop or lift succeeds only after it has been sent to be saved, unless there was nothing to change. Those replies show a lease as live only if it is, and its `ms_left` is the time that it has left, rounded down.
 - If a lease is found for a request's key, nothing is written. The request succeeds only if that lease is live and was taken with the reservation and rate that were asked for, and its `ms_left` is what the lease has left (11).
-- A renewal that one of the service's rules refuses saves neither a rate nor an expiry. One that succeeds is answered with the rate and expiry that were sent to be saved (part of 16).
+- A renewal that one of the service's rules refuses saves no rate, expiry or number. One that succeeds is answered with those that were sent to be saved (part of 16).
 - A change revokes a lease only if `revoke` was true, and the live leases would exceed the new rate even without all those of higher id (14).
 - A change is refused for the first six reasons in its table just when that says, and in that order. If it succeeds, it has the rate, start, end and hold that are described there (src/changing.stet).
 - The checks on a booking, a ceiling, a lease, a retry, a renewal, a raise, a cancellation and a lift refuse nothing that the rules allow (src/capacity.stet, src/leasing.stet, src/draining.stet). A span's peak and reservable rate are worked out exactly from the reservations that were found.
 
 **Where the proofs stop.**
-- **They don't see the traffic.** They count each lease at its stored rate, by the database's clock. So a target can still be overloaded if the clock jumps, if a generator doesn't keep its side, or if a renewal for less arrives after a later one for more.
+- **They don't see the traffic.** They count each lease at its stored rate, by the database's clock. So a target can still be overloaded if the clock jumps, if a generator doesn't keep its side, or if a renewal for less arrives after a later one for more that has no higher number.
 - **They don't see inside a read or a write,** only which are made, in what order and with what. So it's only tested that a read finds the right rows, counts their holds and adds up their leases' rates, that a write stores what it's given and nothing else, and that the lock keeps others out.
 - **They don't cover all of a route.** It's only tested that a route knows who is calling and in what role, that it accepts every request that its checks do, such as a renewal for the same rate or less, and that a refusal gets the right status and `code`.
 
@@ -140,10 +147,10 @@ Nothing else writes, apart from marking lapsed leases, and the routes that add a
 - A new or raised lease fits within its reservation's rate, beside the live ones and the revoked ones that haven't run out (2, 6).
 - A lease isn't given before its reservation begins, and a live one ends by its end (3).
 - A stopped target or a canceled reservation has no live lease (4).
-- A lease that's stored as ended is never updated, and one that had lapsed before the transaction began isn't extended or ramped (5). A lease keeps its reservation, its holder and its original rate.
+- A lease that's stored as ended is never updated, and one that had lapsed before the transaction began isn't extended or ramped (5). A lease keeps its reservation, its holder and its original rate, and its number never falls (18).
 - A lease isn't shortened, or marked as expired or deleted before it runs out, though a released one may be deleted. A reservation's end isn't moved to before a revoked lease's (6).
 - An account has at most one lease for each idempotency key, even across targets (10).
 
-**Only tested:** who may see and do what (7), that a token which has ended does nothing (8), that a change is all or nothing (12), that a renewal is too when something fails partway (16), when a reply shows a hold, the quota, reading a key from its header or a rate from a renewal's body, and what the `GET` routes answer, including a target's capacity and status (9). The tests in src/scenes/ include races, crashes, a comparison with a plain model, every route as another team, and pairs of runs that differ only in whose a reservation is or how much is leased. src/access.tests and src/leases.tests try the reads of reservations and leases on every kind of tie. The scripts in test/ race two real copies, restart them, freeze one, hold up a read while its lease is renewed, load a target with 50,000 overlapping reservations and 20,000 live leases, and count the rows that each write reads over a long history.
+**Only tested:** who may see and do what (7), that a token which has ended does nothing (8), that a change is all or nothing (12), that a renewal is too when something fails partway (16), when a reply shows a hold, the quota, reading a key from its header or a rate and a number from a renewal's body, and what the `GET` routes answer, including a target's capacity and status (9). The tests in src/scenes/ include races, crashes, a comparison with a plain model, every route as another team, and pairs of runs that differ only in whose a reservation is or how much is leased. src/access.tests and src/leases.tests try the reads of reservations and leases on every kind of tie. The scripts in test/ race two real copies, restart them, freeze one, hold up a read while its lease is renewed, load a target with 50,000 overlapping reservations and 20,000 live leases, and count the rows that each write reads over a long history.
 
 Writes to one target take turns. On a four-core machine that also ran Postgres and the clients, that was 150 to 350 a second, which is enough for over a thousand generators. While 6,000 of a team's generators asked for leases flat out, a stop of their target took 0.3 s, and requests for other targets under 0.1 s. A stop took about 4 s with 20,000 live leases, and 9 s when a busy copy of the server had just frozen. A change took 0.3 s beside 50,000 reservations, and 2 s to revoke 20,000 leases. Raising a lease took about 0.01 s beside 20,000 others.

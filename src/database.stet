@@ -529,5 +529,6 @@ pub Migrations is db.Schema {
           add constraint sequence_is_in_range check (sequence between 0 and 9007199254740991) not valid
         """,
     ),
+    db_rules.on_update("lease_sequence_never_falls", "lease", "new.sequence >= old.sequence"),
   ]
 }

@@ -193,12 +193,15 @@ fn renew_lease(
       and result == view_of(renewed, target.now)
   }
 
-  // Only the lease's holder saves anything, and a refusal saves neither a rate nor an expiry.
+  // Only the lease's holder saves anything, and a refusal saves no rate, expiry or number.
   claim before save_renewal(_, _, _, _) {
     last find_lease(_, member, id) returned seen and seen.holder_id == member.id
   }
 
   claim if fails { save_renewal never called }
+
+  // A stale renewal is refused before room is looked for.
+  claim before leasing.check_room(_, _, _) { leasing.renew returned _ }
 
   // A generator that holds steady or slows down is never refused for lack of room.
   claim before leasing.check_room(_, _, _) {
@@ -208,8 +211,11 @@ fn renew_lease(
   }
 
   asked = read_renewal(body, renewal)
+  sequence = asked.sequence else 0
   (target, terms, lease) = lock_own_lease(edit tx, member, id)
-  expires_at = leasing.renew(lease, terms, target.now) catch refusal { fail conflict(refusal) }
+  expires_at = leasing.renew(lease, terms, sequence, target.now) catch refusal {
+    fail conflict(refusal)
+  }
 
   rate = asked.rate else lease.rate
   if rate > lease.rate {
@@ -220,7 +226,7 @@ fn renew_lease(
     ending.mark_expired(edit tx, target)
   }
 
-  renewed = Lease { ..lease.ramped_to(rate), expires_at, sequence: asked.sequence else 0 }
+  renewed = Lease { ..lease.ramped_to(rate), expires_at, sequence }
   save_renewal(edit tx, target, lease, renewed)
   view_of(renewed, target.now)
 }

@@ -65,6 +65,7 @@ pub table Refusal         | message: Literal {
   lease_expired           | "The lease has expired."
   lease_released          | "The lease was released."
   lease_revoked           | "The lease was revoked. Stop sending."
+  stale_renewal           | "The lease has had a renewal with a higher number."
   key_reused              | "That idempotency key was used for a lease with another reservation or rate."
 }
 
@@ -110,8 +111,10 @@ pub fn check_room(terms: Terms, usage: Usage, extra: Rate) {
 }
 
 // Returns when the lease expires once it's renewed.
-pub fn renew(lease: Lease, terms: Terms, now: Moment) -> Moment {
-  claim succeeds == (lease.status is :live and now < lease.expires_at and is_open(terms, now))
+pub fn renew(lease: Lease, terms: Terms, sequence: Sequence, now: Moment) -> Moment {
+  spec is_running = lease.status is :live and now < lease.expires_at and is_open(terms, now)
+  claim succeeds == (is_running and sequence >= lease.sequence)
+  claim (fails Refusal.stale_renewal) == (is_running and sequence < lease.sequence)
   claim if lease.status is :revoked { fails Refusal.lease_revoked }
   claim if succeeds { has_full_term(result, terms, now) }
 
@@ -122,7 +125,9 @@ pub fn renew(lease: Lease, terms: Terms, now: Moment) -> Moment {
   }
 
   check_live(lease, now)
-  max(lease.expires_at, next_expiry(terms, now))
+  expires_at = max(lease.expires_at, next_expiry(terms, now))
+  if sequence < lease.sequence { fail Refusal.stale_renewal }
+  expires_at
 }
 
 // Fails unless a request may be answered with the lease that its key was already given.

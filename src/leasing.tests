@@ -36,10 +36,10 @@ test "leases may use all of a reservation, and no more" {
 }
 
 test "a lease renews until the instant that it expires" {
-  expect renew(lease(:live, at(40)), terms(), at(39)) == at(69)
-  expect renew(lease(:live, at(40)), terms(), at(40)) fails Refusal.lease_expired
-  expect renew(lease(:live, at(100)), terms(), at(90)) == at(100)
-  expect renew(lease(:released, at(40)), terms(), at(20)) fails Refusal.lease_released
+  expect renew(lease(:live, at(40)), terms(), 0, at(39)) == at(69)
+  expect renew(lease(:live, at(40)), terms(), 0, at(40)) fails Refusal.lease_expired
+  expect renew(lease(:live, at(100)), terms(), 0, at(90)) == at(100)
+  expect renew(lease(:released, at(40)), terms(), 0, at(20)) fails Refusal.lease_released
 }
 
 test "a retry repeats the rate that its lease was taken with" {

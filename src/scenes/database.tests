@@ -324,6 +324,7 @@ test "a lease that was saved before renewals had numbers starts at 0, and takes 
     expect highest.json_at("sequence") == "9007199254740991" and highest.int_at("rate") == 200
     expect generator.get("/leases").json_at("items.0.sequence") == "9007199254740991"
     expect_refused("sequence_is_in_range", "update lease set sequence = sequence + 1")
+    expect_refused("lease_sequence_never_falls", "update lease set sequence = sequence - 1")
   })
 }
 

@@ -50,6 +50,21 @@ def holding(lock, commits=False):
             print("commit;", file=other.stdin, flush=True)
 
 
+def backup_running():
+    """Keeps one snapshot open, as a backup does, so Postgres can't discard a row's old versions."""
+    return holding("set transaction isolation level repeatable read, read only; select sign(count(*)) from team")
+
+
+def within(seconds, *request):
+    """Like `must`, for a request that has only so long."""
+    began = time.monotonic()
+    reply = must(*request)
+    took = time.monotonic() - began
+    print(f"{took:6.2f} s  {request[1]} {request[2]}", flush=True)
+    assert took < seconds
+    return reply
+
+
 def lock_waiters():
     waiting = "select count(*) from pg_stat_activity where datname = current_database() and wait_event_type = 'Lock'"
     return int(run_sql(waiting))

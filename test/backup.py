@@ -1,26 +1,9 @@
 #!/usr/bin/env python3
 """Stands in for slow/backup.py, by making the row versions that 30 minutes of renewals would leave."""
-from fleet import Fleet, add_target
-from service import ADMIN, add_engineer, backup_running, run_sql, servers, within
+from fleet import Fleet, add_target, age_leases
+from service import ADMIN, add_engineer, backup_running, servers, within
 
 GENERATORS = 1000
-
-
-def age_leases(minutes):
-    """Gives each live lease a version for every 10 s that has passed, and then 30 s from now."""
-    renewals = "".join(
-        f"update lease set expires_at = now() - interval '{ago}s' where status = 'live';"
-        for ago in range(minutes * 60, 0, -10)
-    )
-    run_sql(f"""
-        begin;
-        alter table lease disable trigger user;
-        {renewals}
-        update lease set expires_at = clock_timestamp() + interval '30s' where status = 'live';
-        alter table lease enable trigger user;
-        commit;
-        """)
-
 
 with servers(1):
     token, target = add_engineer("search"), add_target("staging")

@@ -2,13 +2,29 @@
 import time
 from collections import Counter
 
-from service import ADMIN, call, must, together
+from service import ADMIN, call, must, run_sql, together
 
 FAR = "2999-01-01T00:00:00Z"
 
 
 def add_target(name):
     return must(ADMIN, "POST", "/targets", {"name": name, "ceiling": 1_000_000_000})["id"]
+
+
+def age_leases(minutes):
+    """Gives each live lease a version for every 10 s that has passed, and then 30 s from now."""
+    renewals = "".join(
+        f"update lease set expires_at = now() - interval '{ago}s' where status = 'live';"
+        for ago in range(minutes * 60, 0, -10)
+    )
+    run_sql(f"""
+        begin;
+        alter table lease disable trigger user;
+        {renewals}
+        update lease set expires_at = clock_timestamp() + interval '30s' where status = 'live';
+        alter table lease enable trigger user;
+        commit;
+        """)
 
 
 class Fleet:

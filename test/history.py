@@ -3,26 +3,18 @@
 stops wait for each write, so one mustn't read what's finished."""
 import contextlib
 import secrets
-import time
 
-from service import ADMIN, add_engineer, must, run_sql, servers
+from service import ADMIN, add_engineer, must, run_sql, servers, statistics
 
 HISTORY = 50_000
 FAR = "2999-01-01T00:00:00Z"
 
 
 def rows_read():
-    """Returns each table's count so far. A connection only has to report its own as it closes."""
-    others = """select count(*) from pg_stat_activity where datname = current_database()
-        and backend_type = 'client backend' and pid <> pg_backend_pid()"""
-    while int(run_sql(others)) > 0:
-        time.sleep(0.1)
-    time.sleep(1)  # Postgres 14 collects them in another process.
-    counts = run_sql("""
+    return statistics("""
         select relname, seq_tup_read + (select sum(idx_tup_read) from pg_stat_user_indexes i where i.relid = t.relid)
         from pg_stat_user_tables t where relname in ('reservation', 'lease', 'emergency_stop')
         """)
-    return {table: int(count) for table, count in (line.split("|") for line in counts.split())}
 
 
 @contextlib.contextmanager

@@ -65,6 +65,17 @@ def within(seconds, *request):
     return reply
 
 
+def statistics(query):
+    """Returns each table's count so far. A connection only has to report its own as it closes, so this
+    waits for all but a backup's."""
+    others = """select count(*) from pg_stat_activity where datname = current_database()
+        and backend_type = 'client backend' and pid <> pg_backend_pid() and state <> 'idle in transaction'"""
+    while int(run_sql(others)) > 0:
+        time.sleep(0.1)
+    time.sleep(1)  # Postgres 14 collects them in another process.
+    return {table: int(count) for table, count in (line.split("|") for line in run_sql(query).split())}
+
+
 def lock_waiters():
     waiting = "select count(*) from pg_stat_activity where datname = current_database() and wait_event_type = 'Lock'"
     return int(run_sql(waiting))

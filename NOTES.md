@@ -22,6 +22,7 @@ None.
 16. A renewal is all or nothing. One that's refused, for any reason, leaves the lease's rate, expiry and number as they were.
 17. A lease's rate changes only when its holder asks, and only to the rate that was asked for.
 18. A renewal is never saved after one with a higher number on the same lease.
+19. At the sizes in README.md, a generator that keeps its side never loses its lease to a backup.
 
 ## Other rules
 - A ceiling of 1,000 leaves 999 to reserve. Leases may use all of their reservation.

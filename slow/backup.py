@@ -18,7 +18,7 @@ with servers(1), ThreadPoolExecutor(1) as pool:
         running = pool.submit(fleet.run, MINUTES * 60)
         for _ in range(MINUTES - 1):
             time.sleep(60)
-            fleet.report()
+            fleet.report(latest=6000)
         time.sleep(30)
         lease = within(5, token, "POST", "/leases", fleet.wanted)
         within(5, token, "POST", f"/leases/{lease['id']}/release")

@@ -326,6 +326,19 @@ pub fn leases_on(target: LockedTarget) -> sql.Writable<Leases, sql.Everyone> {
   Leases.rows().restrict_to("target_id = {target.id}")
 }
 
+type Turns {}
+Turns is tables.Shared { name = "target_turn" }
+
+// The same, but with a time that no live one expires before, which the database keeps. A search for
+// lapsed leases would otherwise pass every version of them that a backup is keeping.
+pub fn recent_leases_on(target: LockedTarget) -> sql.Writable<Leases, sql.Everyone> {
+  leases_on(target).where("""
+    expires_at >= (
+      select target_turn.live_from from {Turns.rows()}
+      where target_turn.target_id = {target.id} order by target_turn.turn desc limit 1)
+    """)
+}
+
 // Those that hold their rate, because they're live, or were revoked and haven't yet run out. Each
 // status has an index of its own.
 fn held(target_id: Int, at: Moment) -> sql.Rows<Leases> {

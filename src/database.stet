@@ -530,5 +530,149 @@ pub Migrations is db.Schema {
         """,
     ),
     db_rules.on_update("lease_sequence_never_falls", "lease", "new.sequence >= old.sequence"),
+    // During a backup, Postgres keeps every version of a row, and a read passes each one that its
+    // index can't rule out. db_rules takes turns by updating a row, so each renewal would pass all
+    // the turns before it. Here a target's row gets a higher key at each turn, and its latest
+    // version is the first that's found.
+    //
+    // No lease that's stored as live expires before `live_from`, which follows the clock unless a
+    // lapsed lease holds it back. Searching from there leaves out the versions that were renewed.
+    db.step(
+      "create_target_turn",
+      """
+        create table target_turn (
+          target_id bigint not null references target on delete cascade,
+          turn bigint not null default 0,
+          live_from timestamptz not null default '-infinity',
+          primary key (target_id, turn));
+        select set_config('search_path', quote_ident(current_schema()) || ', pg_temp', true);
+
+        create function add_target_turn() returns trigger
+          language plpgsql set search_path from current as $$
+        begin
+          insert into target_turn (target_id) values (new.id);
+          return null;
+        end $$;
+        create trigger add_target_turn after insert on target
+          for each row execute function add_target_turn();
+        insert into target_turn (target_id) select id from target
+        """,
+    ),
+    // This waits for whoever else is committing on the target, and fails if they have committed
+    // since the caller's snapshot. It's given the expiry of a live lease that has been written.
+    db.step(
+      "create_take_turn",
+      """
+        create function take_turn(on_target bigint, expiry timestamptz) returns timestamptz
+          language plpgsql as $$
+        declare latest target_turn;
+        begin
+          loop
+            select * into strict latest from target_turn
+              where target_id = on_target order by turn desc limit 1;
+            perform from target_turn where target_id = on_target and turn = latest.turn for update;
+            exit when found;
+          end loop;
+          latest.live_from := least(expiry, statement_timestamp(), (
+            select min(expires_at) from lease
+            where target_id = on_target and status = 'live'
+              and expires_at >= latest.live_from and expires_at < statement_timestamp()));
+          update target_turn set turn = turn + 1, live_from = latest.live_from
+            where target_id = on_target and turn = latest.turn;
+          return latest.live_from;
+        end $$
+        """,
+    ),
+    // The next two steps ask just what the rules of the same names did, and take their place. A
+    // lease that ends needs no turn, since that can't break any of them.
+    db.step(
+      "check_lease_in_turn",
+      """
+        select set_config('search_path', quote_ident(current_schema()) || ', pg_temp', true);
+
+        create function check_lease() returns trigger language plpgsql
+          set search_path from current set enable_seqscan = off set jit = off as $$
+        declare
+          is_raised boolean := tg_op = 'UPDATE' and new.rate > old.rate;
+          live_from timestamptz;
+          booked reservation;
+          broken text;
+        begin
+          if is_raised then perform from reservation where id = new.reservation_id for update; end if;
+          live_from := take_turn(new.target_id, case when new.status = 'live' then new.expires_at end);
+          select * into booked from reservation where id = new.reservation_id;
+
+          if tg_op = 'UPDATE'
+            and (booked.canceled_at is null and booked.ends_at >= new.expires_at) is not true
+          then broken := 'renewed_lease_ends_with_reservation';
+          elsif tg_op = 'INSERT' or is_raised then
+            if (booked.rate >= (
+              select coalesce(sum(rate) filter (where reservation_id = new.reservation_id), 0)
+              from lease
+              where target_id = new.target_id
+                and ((status = 'live' and expires_at >= live_from)
+                  or (status = 'revoked' and expires_at > statement_timestamp())))) is not true
+            then broken := case when is_raised then 'raised' else 'new' end || '_lease_fits_reservation';
+            end if;
+          end if;
+
+          if broken is not null then
+            raise 'the transaction would break the rule %', broken
+              using errcode = '23R01', constraint = broken;
+          end if;
+          return null;
+        end $$;
+        create constraint trigger check_new_lease after insert on lease
+          deferrable initially deferred for each row execute function check_lease();
+        create constraint trigger check_renewed_lease after update on lease
+          deferrable initially deferred for each row when (new.status = 'live')
+          execute function check_lease()
+        """,
+    ),
+    db.step(
+      "check_reservation_in_turn",
+      """
+        select set_config('search_path', quote_ident(current_schema()) || ', pg_temp', true);
+
+        create function check_reservation() returns trigger language plpgsql
+          set search_path from current set enable_seqscan = off set jit = off as $$
+        declare broken text;
+        begin
+          perform take_turn(new.target_id, null);
+
+          if (new.rate < old.rate or new.starts_at > old.starts_at)
+            and (case when new.starts_at > old.starts_at then 0 else new.rate end) < (
+              select coalesce(sum(rate) filter (where reservation_id = new.id), 0) from lease
+              where target_id = new.target_id
+                and (status = 'live' or (status = 'revoked'
+                  and expires_at > greatest(new.held_until, statement_timestamp()))))
+          then broken := 'change_leaves_room_for_leases';
+          elsif (new.ends_at, new.canceled_at) is distinct from (old.ends_at, old.canceled_at)
+            and 0 < (
+              select count(*) filter (where reservation_id = new.id) from lease
+              where target_id = new.target_id and (
+                (status = 'live' and (expires_at > new.ends_at or new.canceled_at is not null))
+                or (status = 'revoked' and expires_at > new.ends_at and new.ends_at <> old.ends_at)))
+          then broken := 'reservation_outlasts_its_leases';
+          end if;
+
+          if broken is not null then
+            raise 'the transaction would break the rule %', broken
+              using errcode = '23R01', constraint = broken;
+          end if;
+          return null;
+        end $$;
+        create constraint trigger check_reservation after update on reservation
+          deferrable initially deferred for each row execute function check_reservation()
+        """,
+    ),
+    db.step(
+      "drop_check_raised_lease",
+      "drop trigger raised_lease_fits_reservation on lease; drop function check_raised_lease",
+    ),
+    db_rules.drop("new_lease_fits_reservation"),
+    db_rules.drop("renewed_lease_ends_with_reservation"),
+    db_rules.drop("change_leaves_room_for_leases"),
+    db_rules.drop("reservation_outlasts_its_leases"),
   ]
 }

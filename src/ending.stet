@@ -7,10 +7,13 @@ import ./leasing { Lease }
 // Stores that the target's lapsed leases have expired, so that they can't come back if the clock is
 // set back. Call it only once a request can't be refused. Thousands may lapse together, and every
 // refusal would write them all and roll that back.
-pub fn mark_expired(edit tx: Tx, target: LockedTarget) {
+//
+// A generator's writes are frequent, so they go by where the database says that live leases begin.
+// The rest look at all of them, so that a stop relies on nothing but the leases.
+pub fn mark_expired(edit tx: Tx, target: LockedTarget, is_frequent: Bool) {
+  leases = if is_frequent { access.recent_leases_on(target) } else { access.leases_on(target) }
   tx.execute("""
-    update {access.leases_on(target)} set status = 'expired'
-    where status = 'live' and expires_at <= {target.now}
+    update {leases} set status = 'expired' where status = 'live' and expires_at <= {target.now}
     """)
 }
 
@@ -27,7 +30,7 @@ pub fn held_on_reservation(edit tx: Tx, target: LockedTarget, id: Int) -> List<L
 // Revokes those of `leases` that are live, and returns how many those are.
 pub fn revoke(edit tx: Tx, target: LockedTarget, leases: [Lease]) -> Int {
   ids = draining.live_ids(leases, target.now)
-  mark_expired(edit tx, target)
+  mark_expired(edit tx, target, is_frequent: false)
   mark_revoked(edit tx, target, ids)
   ids.size
 }

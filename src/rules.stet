@@ -20,7 +20,9 @@ spec fn holds_lock(target: LockedTarget) -> Bool {
 
 // No lease that has lapsed is still stored as live. Whatever puts their rate to another use needs
 // this, or they'd have it too if the clock were set back.
-spec fn has_ended_lapsed(target: LockedTarget) -> Bool { ending.mark_expired(_, target) returned _ }
+spec fn has_ended_lapsed(target: LockedTarget) -> Bool {
+  ending.mark_expired(_, target, _) returned _
+}
 
 // ## Ceilings
 

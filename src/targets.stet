@@ -54,7 +54,7 @@ fn set_ceiling(operator: Operator, edit tx: Tx, id: Int, new: NewCeiling) -> Tar
   }
 
   // The new ceiling may leave no room for a lapsed lease's rate.
-  ending.mark_expired(edit tx, target)
+  ending.mark_expired(edit tx, target, is_frequent: false)
   save_ceiling(edit tx, operator, target, new.ceiling)
 }
 

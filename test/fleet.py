@@ -66,10 +66,11 @@ class Fleet:
 
         together(size, generate, workers=size)
 
-    def report(self):
+    def report(self, latest=0):
         """Prints and returns the statuses that the renewals got, and the longest that one took."""
-        statuses = Counter(status for status, _ in self.answers)
-        times = sorted(took for _, took in self.answers)
+        answers = self.answers[-latest:]
+        statuses = Counter(status for status, _ in answers)
+        times = sorted(took for _, took in answers)
         print(f"{dict(statuses)}, median {times[len(times) // 2]:.3f} s, slowest {times[-1]:.3f} s", flush=True)
         return set(statuses), times[-1]
 

@@ -9,10 +9,12 @@ from service import add_engineer, backup_running, must, run_sql, servers, statis
 ROUNDS = 20
 
 
+def for_each_table(statement):
+    run_sql(f"select format('{statement}', relname) from pg_stat_user_tables \\gexec")
+
+
 def pages_read():
-    return statistics("""
-        select relname, heap_blks_hit + heap_blks_read from pg_statio_user_tables
-        """)
+    return statistics("select relname, heap_blks_hit + heap_blks_read from pg_statio_user_tables")
 
 
 def pages_per_round():
@@ -42,7 +44,7 @@ with servers(1):
     fleet = Fleet(token, add_target("staging"), 200)
 
 # A vacuum's reads would be counted too.
-run_sql("select format('alter table %I set (autovacuum_enabled = off)', relname) from pg_stat_user_tables \\gexec")
+for_each_table("alter table %I set (autovacuum_enabled = off)")
 
 with backup_running():
     renew_each(1)
@@ -52,8 +54,9 @@ with backup_running():
     with servers(1):
         assert fleet.renew(0, raises=False)
 
-    # Postgres may plan by what it last knew of the tables, or by what they've become.
+    # A write still reads the last 30 s of versions. Postgres may plan by what it last knew of the
+    # tables, or by what they've become.
     for _ in range(2):
         grown = {table: pages for table, pages in pages_per_round().items() if pages > 2 * at_first[table] + 200}
         assert not grown, grown
-        run_sql("analyze")
+        for_each_table("analyze %I")

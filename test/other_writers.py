@@ -81,3 +81,8 @@ for level, clash in itertools.product(LEVELS, CLASHES):
             while lock_waiters() == 0 and not late.done():
                 time.sleep(0.02)
         assert late.result() == refusal, (level, pair)
+
+# Nor can a writer choose the tables that the rules read.
+[too_much] = on_new_target(new_lease(51, "1h"))
+own_table = "create temporary table reservation as select * from reservation; update reservation set rate = 999"
+assert outcome("read committed", f"{own_table}; {too_much}") == "23R01"

@@ -171,6 +171,35 @@ test "the database gives a revoked lease's rate to nobody until it would have ru
   })
 }
 
+test "a lapsed lease is counted until it's marked, however many renewals have come since" {
+  with_server(() => {
+    team = staffed_team("search")
+    _ = reserve_now(team, add_target("staging", 1000), 100)
+    _ = take_lease(team.generator, 1, 10)
+    if each(true, false) {
+      _ = take_lease(team.generator, 1, 60)
+    } else {
+      execute(insert_lease(60, until: hour(8)))
+    }
+
+    for _ in 0..4 {
+      move_clock(20s)
+      expect helpers.renew(team.generator, 1).status() == 200
+    }
+
+    expect_refused("new_lease_fits_reservation", insert_lease(31))
+    expect_refused("raised_lease_fits_reservation", ramp_first_lease(41))
+    reply = if each(true, false) {
+      take_lease(team.generator, 1, 90)
+    } else {
+      helpers.ramp(team.generator, 1, 100)
+    }
+
+    expect reply.status() < 300
+    expect test_db.rows("select id from lease where status = 'expired'").size == 1
+  })
+}
+
 fn ramp_first_lease(rate: Int) -> Sql {
   "update lease set rate = {rate}, original_rate = coalesce(original_rate, rate) where id = 1"
 }

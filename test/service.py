@@ -33,6 +33,12 @@ def must(token, method, path, body=None, copy=0, keys=()):
     return reply
 
 
+def health(copy=0):
+    with contextlib.closing(http.client.HTTPConnection("127.0.0.1", PORT + copy, timeout=60)) as link:
+        link.request("GET", "/healthz")
+        return link.getresponse().status
+
+
 def run_sql(statements):
     command = ["psql", "-qAt", "-v", "ON_ERROR_STOP=1", os.environ["DATABASE_URL"]]
     return subprocess.run(command, input=statements, stdout=subprocess.PIPE, text=True, check=True).stdout
@@ -48,6 +54,10 @@ def holding(lock, commits=False):
         yield
         if commits:
             print("commit;", file=other.stdin, flush=True)
+
+
+def target_locked(target):
+    return holding(f"select 1 from target where id = {target} for update")
 
 
 def backup_running():

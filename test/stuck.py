@@ -5,14 +5,10 @@ import signal
 import time
 from concurrent.futures import ThreadPoolExecutor, wait
 
-from service import ADMIN, add_engineer, call, holding, lock_waiters, must, servers
+from service import ADMIN, add_engineer, call, lock_waiters, must, servers, target_locked
 
 FAR = "2999-01-01T00:00:00Z"
 CONNECTIONS = 14  # A copy has this many for its transactions.
-
-
-def target_locked(target):
-    return holding(f"select 1 from target where id = {target} for update")
 
 
 def queue_for_lock(pool, token, reservation):

@@ -12,5 +12,8 @@ limits src/main.stet
   // A route takes one of that file's callers, which check the token again in its transaction.
   only src/access may use http.SignedIn.admit, http.Staff.admit
 
+  // A write only waits for a target's lock from the front of its queue.
+  only src/queues may use src/access.wait_for_target
+
   // Only a stop, a cancellation or a change revokes leases.
   only src/stops, src/reservations may use src/ending.revoke

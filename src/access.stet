@@ -203,6 +203,9 @@ pub check LockedTarget {
 
 data Ceiling is Row { id: Int, ceiling: Rate }
 
+pub data Busy { target_id: Int }
+
+// Fails with Busy if someone else has the lock. src/queues.stet does the waiting.
 pub fn lock_target(edit tx: Tx, id: Int) -> LockedTarget {
   // All that it says of the target was read once the lock was held.
   claim before stops_in_force(_, _) { lock_row(_, id) returned _ }
@@ -218,15 +221,23 @@ pub fn lock_target(edit tx: Tx, id: Int) -> LockedTarget {
 
   target = lock_row(edit tx, id)
 
-  // These need statements of their own, since the one that waited for the lock sees the other
-  // tables, and the time, as they were before the wait.
+  // These need statements of their own, since the one that took the lock sees the other
+  // tables, and the time, as they were before that.
   is_stopped = not stops_in_force(edit tx, id).is_empty()
   LockedTarget { id, ceiling: target.ceiling, is_stopped, now: now(edit tx) }
 }
 
 fn lock_row(edit tx: Tx, id: Int) -> Ceiling {
-  error.found(tx.find_for_update<Ceiling>(Targets.rows(), id))
+  tx.one<Ceiling>(
+    "select * from {Targets.rows()} where id = {id} for no key update skip locked"
+  ) else {
+    _ = error.found(tx.find<Ceiling>(Targets.rows(), id))
+    fail Busy { target_id: id }
+  }
 }
+
+// Takes the lock, however long that takes, so that `lock_target` will find it free.
+pub fn wait_for_target(edit tx: Tx, id: Int) { _ = tx.find_for_update<Ceiling>(Targets.rows(), id) }
 
 // Returns the database's time, so that all copies of the server go by one clock.
 pub fn now(edit tx: Tx) -> Moment { row.required(tx.one<Moment>("select clock_timestamp()")) }

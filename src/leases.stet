@@ -10,14 +10,15 @@ import ./access { Bearer, LockedTarget, Member, Viewer }
 import ./ending
 import ./fields { Paging, Rate, Sequence }
 import ./leasing { Lease, Refusal, Status, Terms, Usage }
+import ./queues
 import ./reservations
 
 pub fn add_routes(edit router: http.Router<Bearer>) {
   // A repeated reply could tell a generator that a lease is live after it has ended. So the
   // library keeps none, and `take_lease` reads its own key.
-  router.change("POST /leases", take_lease, key: :ignored)
-  router.change("POST /leases/:id/renew", renew_lease, key: :ignored)
-  router.change("POST /leases/:id/release", release_lease, key: :ignored)
+  queues.change(edit router, "POST /leases", take_lease, key: :ignored)
+  queues.change(edit router, "POST /leases/:id/renew", renew_lease, key: :ignored)
+  queues.change(edit router, "POST /leases/:id/release", release_lease, key: :ignored)
 
   router.query("GET /leases", list_leases)
   router.query("GET /leases/:id", show_lease)

@@ -8,11 +8,13 @@ import system
 import server/config
 import server/db { Db }
 import server/http
+import server/slots { Slots }
 import ./access { Bearer, Role }
 import ./accounts
 import ./database
 import ./ending
 import ./leases
+import ./queues { Timeouts }
 import ./reservations
 import ./rules
 import ./status
@@ -126,20 +128,21 @@ pub fn main() {
   var opened = db.open_from_settings(db.all_read_committed())
   opened.migrate<database.Migrations>()
 
-  // Writes that wait for a stuck target hold connections that the other targets need. And if their
-  // own copy freezes, each still gets the lock in turn, and keeps it for seconds.
+  // A target is taken to be stuck once a write has waited this long for it.
   opened.lock_timeout = 5s
 
-  cores.each(config.core_count(port), _ => {
-    with Db = opened {
-      http.serve(
-        host,
-        port,
-        http_config,
-        request => access.sign_in(request, admin_token),
-        http.json_errors,
-        add_routes,
-      )
-    }
-  })
+  with Slots = slots.SlotTable.new(), Timeouts = queues.TimeoutCounts.new() {
+    cores.each(config.core_count(port), _ => {
+      with Db = opened {
+        http.serve(
+          host,
+          port,
+          http_config,
+          request => access.sign_in(request, admin_token),
+          http.json_errors,
+          add_routes,
+        )
+      }
+    })
+  }
 }

@@ -13,13 +13,14 @@ import ./draining
 import ./ending
 import ./fields { Paging, Rate, Time }
 import ./leasing { Terms }
+import ./queues
 
 pub fn add_routes(edit router: http.Router<Bearer>) {
-  router.change("POST /reservations", book)
+  queues.change(edit router, "POST /reservations", book)
   router.query("GET /reservations", list_reservations)
   router.query("GET /reservations/:id", show_reservation)
-  router.change("POST /reservations/:id/change", change)
-  router.change("POST /reservations/:id/cancel", cancel)
+  queues.change(edit router, "POST /reservations/:id/change", change)
+  queues.change(edit router, "POST /reservations/:id/cancel", cancel)
 }
 
 // For each team on each target. A booking reads all that it overlaps while the target is locked,

@@ -11,13 +11,14 @@ import ./access { Bearer, LockedTarget, Operator, Viewer }
 import ./draining
 import ./ending
 import ./fields { Paging }
+import ./queues
 
 pub fn add_routes(edit router: http.Router<Bearer>) {
   // An order has to stop the target, even if its key was used for a stop that has been lifted.
-  router.change("POST /targets/:id/stops", order_stop, key: :ignored)
+  queues.change(edit router, "POST /targets/:id/stops", order_stop, key: :ignored)
 
   router.query("GET /targets/:id/stops", list_stops)
-  router.change("POST /stops/:id/lift", lift_stop)
+  queues.change(edit router, "POST /stops/:id/lift", lift_stop)
 }
 
 pub data Stop {

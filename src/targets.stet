@@ -12,12 +12,13 @@ import ./access { Bearer, LockedTarget, Operator, Targets, Viewer }
 import ./capacity
 import ./ending
 import ./fields { Name, Paging, Rate, Time, end_of_time }
+import ./queues
 
 pub fn add_routes(edit router: http.Router<Bearer>) {
   router.change("POST /targets", add_target)
   router.read("GET /targets", list_targets)
   router.read("GET /targets/:id", show_target)
-  router.change("PUT /targets/:id/ceiling", set_ceiling)
+  queues.change(edit router, "PUT /targets/:id/ceiling", set_ceiling)
   router.query("GET /targets/:id/capacity", show_capacity)
 }
 

@@ -9,13 +9,14 @@ from service import ADMIN, add_engineer, call, lock_waiters, must, servers, targ
 
 FAR = "2999-01-01T00:00:00Z"
 CONNECTIONS = 14  # A copy has this many for its transactions.
+AT_THE_FRONT = 2  # So many of a target's queue wait for it in the database.
 
 
 def queue_for_lock(pool, token, reservation):
-    """Fills the first copy's connections with requests for a lease, and returns their replies to come."""
+    """Sends the first copy a request for a lease for each connection, and returns their replies to come."""
     lease = {"reservation_id": reservation, "rate": 1}
     replies = [pool.submit(call, token, "POST", "/leases", lease) for _ in range(CONNECTIONS)]
-    while lock_waiters() < CONNECTIONS and not any(reply.done() for reply in replies):
+    while lock_waiters() < AT_THE_FRONT and not any(reply.done() for reply in replies):
         time.sleep(0.05)
     return replies
 

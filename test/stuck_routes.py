@@ -53,6 +53,7 @@ with servers(1), ThreadPoolExecutor(10 * EACH) as pool:
         assert call(engineer, "POST", "/leases/1/renew", {"rate": 0})[0] == 400
         assert call(stranger, "POST", "/leases/1/renew")[0] == 404
         assert call(engineer, "POST", f"/targets/{stuck}/stops")[0] == 403
+        assert call(ADMIN, "POST", "/leases", {"padding": "x" * 70_000})[0] == 403
 
         assert {reply.result()[0] for reply in refused} == {503}
         print(f"the last 503 came after {time.monotonic() - sent:.1f} s")

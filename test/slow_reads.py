@@ -1,11 +1,17 @@
 #!/usr/bin/env python3
-"""Holds up the reads of a lease once they have begun, while it's renewed and its first expiry passes."""
+"""Holds up reads once they have begun, while a lease or a reservation is extended and its first end passes."""
 import time
 from concurrent.futures import ThreadPoolExecutor
 
 from service import ADMIN, add_engineer, holding, lock_waiters, must, run_sql, servers
 
 FAR = "2999-01-01T00:00:00Z"
+
+
+def token_locked(account):
+    """Holds the lock on an account's token, which its requests wait for."""
+    return holding(f"select 1 from pg_advisory_xact_lock(hashtextextended(current_schema() || ' token', {account}))")
+
 
 with servers(1), ThreadPoolExecutor(3) as pool:
     engineer = add_engineer("search")
@@ -14,8 +20,7 @@ with servers(1), ThreadPoolExecutor(3) as pool:
     must(ADMIN, "POST", "/targets", {"name": "staging", "ceiling": 1000})
     must(engineer, "POST", "/reservations", {"target_id": 1, "rate": 900, "ends_at": FAR})
 
-    # This is the lock on Olga's token, which her requests wait for.
-    with holding(f"select 1 from pg_advisory_xact_lock(hashtextextended(current_schema() || ' token', {account}))"):
+    with token_locked(account):
         first_expiry = run_sql("""
             insert into lease (reservation_id, target_id, team_id, holder_id, rate, expires_at)
             values (1, 1, 1, 2, 900, now() + interval '5s') returning expires_at
@@ -32,3 +37,20 @@ with servers(1), ThreadPoolExecutor(3) as pool:
     status, lease, live = (reply.result() for reply in replies)
     assert (status["leased_rate"], status["unleased_rate"]) == (900, 99), status
     assert lease["status"] == "live" and len(live["items"]) == 1, (lease, live)
+
+with servers(1), ThreadPoolExecutor(1) as pool:
+    target = must(ADMIN, "POST", "/targets", {"name": "other", "ceiling": 1000})["id"]
+    with token_locked(account):
+        first_end = run_sql(f"""
+            insert into reservation (target_id, team_id, rate, starts_at, ends_at)
+            values ({target}, 1, 900, now(), now() + interval '4s') returning ends_at
+            """).strip()
+        reply = pool.submit(must, olga, "GET", f"/targets/{target}/capacity?ends_at={FAR}")
+        while lock_waiters() == 0 and not reply.done():
+            time.sleep(0.05)
+        must(engineer, "POST", "/reservations/2/change", {"ends_at": FAR})
+        run_sql(f"select pg_sleep_until('{first_end}')")
+        assert not reply.done()
+
+    # The reservation was running all along.
+    assert (reply.result()["peak_rate"], reply.result()["reservable_rate"]) == (900, 99), reply.result()

@@ -77,6 +77,10 @@ claim before reservations.save_change(
   rules.may_change(planner, target, current, changed)
 }
 
+// The time only goes with rows that can't have changed since, which takes a lock. A query's rows
+// are from its snapshot, so it has to go by `snapshot_time`.
+claim before access.now(_) inside access.lock_target { access.lock_row returned _ }
+
 // Nothing else writes, so a route can't go round those rules.
 claim never uses Db.write except [
   reservations.insert_reservation,

@@ -72,6 +72,18 @@ data Capacity is Json { ceiling: Rate, peak_rate: Int, peak_at: Moment, reservab
 
 // Says how much a booking for this span could have.
 fn show_capacity(_: Viewer, edit tx: Tx, id: Int, span: Span) -> Capacity {
+  // The span is from the instant that the reservations are from, unless a later start was asked
+  // for.
+  claim if succeeds {
+    last access.snapshot_time returned at
+      and last access.loads(_, id, max(span.starts_at else at, at), span.ends_at) returned loads
+      and every instant: Moment {
+        if max(span.starts_at else at, at) <= instant < span.ends_at {
+          capacity.total_at(loads, instant) <= result.peak_rate
+        }
+      }
+  }
+
   target = error.found(tx.find<Target>(access.targets(), id))
   starts_at = fields.start_of_span(span.starts_at, span.ends_at, access.now(edit tx))
   loads = access.loads(edit tx, id, starts_at, span.ends_at)

@@ -23,6 +23,7 @@ None.
 17. A lease's rate changes only when its holder asks, and only to the rate that was asked for.
 18. A renewal is never saved after one with a higher number on the same lease.
 19. At the sizes in README.md, a generator that keeps its side never loses its lease to a backup, or to another target being stuck.
+20. A capacity answer is true of one instant during its request.
 
 ## Other rules
 - A ceiling of 1,000 leaves 999 to reserve. Leases may use all of their reservation.
@@ -45,7 +46,7 @@ None.
 - Canceling, releasing or lifting a second time succeeds, and changes nothing.
 - The routes that renew or release a lease, order a stop or change a token ignore idempotency keys.
 - A lease's key is remembered for as long as the lease is stored, which is for good. Keys are compared byte for byte. One that's `""` or isn't UTF-8 gets 400 `odd_key`, as an empty one does, though an operator gets 403 first.
-- A status doesn't wait for its target, so it leaves out a write that hasn't been saved yet. If a lease runs out while its renewal is being saved, it shows as expired until then, and its generator has to have stopped.
+- A status or a capacity doesn't wait for its target, so it leaves out a write that hasn't been saved yet. If a lease runs out while its renewal is being saved, it shows as expired until then, and its generator has to have stopped.
 - Revoking or replacing a token waits for the writes that it has under way. Those that are still queued for their target get 401.
 - Revoking or replacing a token doesn't revoke its account's leases. They stay live until they run out, and a new token can renew them. `ADMIN_TOKEN` can only be changed in the settings.
 - All times are by the database's clock, which is trusted, so a jump doesn't pause leasing. If it's set back, leases last that much longer, and one that had lapsed is live again unless the target has since had a new or raised lease, a new ceiling, a changed reservation, a cancellation or a stop. A revoked one holds its rate that much longer too, as does a hold, and a change treats a reservation with a live or draining lease as having begun. A new or raised lease is still refused if they would exceed the reservation or reach the ceiling. A write that's under way just as the clock is set back may get a 500, and can be sent again.

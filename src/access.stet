@@ -243,7 +243,7 @@ pub fn wait_for_target(edit tx: Tx, id: Int) { _ = tx.find_for_update<Ceiling>(T
 pub fn now(edit tx: Tx) -> Moment { row.required(tx.one<Moment>("select clock_timestamp()")) }
 
 // Returns when a `query` began, which is the moment that its rows are from. By a later time, a
-// lease that has since been renewed would seem to have run out.
+// lease or a reservation that has since been extended would seem to have run out.
 pub fn snapshot_time(edit tx: Tx) -> Moment { row.required(tx.one<Moment>("select now()")) }
 
 // ## Reservations

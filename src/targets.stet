@@ -85,7 +85,7 @@ fn show_capacity(_: Viewer, edit tx: Tx, id: Int, span: Span) -> Capacity {
   }
 
   target = error.found(tx.find<Target>(access.targets(), id))
-  starts_at = fields.start_of_span(span.starts_at, span.ends_at, access.now(edit tx))
+  starts_at = fields.start_of_span(span.starts_at, span.ends_at, access.snapshot_time(edit tx))
   loads = access.loads(edit tx, id, starts_at, span.ends_at)
   peak = capacity.peak(loads, starts_at, span.ends_at)
   Capacity {

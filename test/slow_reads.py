@@ -40,12 +40,13 @@ with servers(1), ThreadPoolExecutor(3) as pool:
 
 with servers(1), ThreadPoolExecutor(1) as pool:
     target = must(ADMIN, "POST", "/targets", {"name": "other", "ceiling": 1000})["id"]
-    with token_locked(account):
+    stranger = add_engineer("ads")
+    with token_locked(account + 1):
         first_end = run_sql(f"""
             insert into reservation (target_id, team_id, rate, starts_at, ends_at)
             values ({target}, 1, 900, now(), now() + interval '4s') returning ends_at
             """).strip()
-        reply = pool.submit(must, olga, "GET", f"/targets/{target}/capacity?ends_at={FAR}")
+        reply = pool.submit(must, stranger, "GET", f"/targets/{target}/capacity?ends_at={FAR}")
         while lock_waiters() == 0 and not reply.done():
             time.sleep(0.05)
         must(engineer, "POST", "/reservations/2/change", {"ends_at": FAR})

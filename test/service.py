@@ -113,12 +113,14 @@ def wait_until_serving(copy):
 
 
 @contextlib.contextmanager
-def servers(count):
+def servers(count, first_url=None):
     """Runs that many copies of the server on one database, and gives their processes."""
     running = []
     try:
         for copy in range(count):
             settings = {**os.environ, "PORT": str(PORT + copy), "ADMIN_TOKEN": ADMIN}
+            if copy == 0 and first_url:
+                settings["DATABASE_URL"] = first_url
             with open(f"server-{copy}.log", "w") as log:
                 running.append(subprocess.Popen([os.environ["PROGRAM"]], env=settings, stderr=log))
         for copy in range(count):

@@ -55,4 +55,5 @@ None.
 - A team may have 1,000 reservations on a target that haven't ended or been canceled.
 - A busy server takes turns. A team's generators have one turn between them, its engineers have another, and each operator has their own.
 - Once a write has waited 5 to 10 s for its target's lock, it gets a 503, and so do the writes that are queued behind it on that copy, however new. They can be sent again. A queue that's moving keeps its writes for up to 30 s. The routes that are only for operators wait for up to 30 s.
+- A copy is healthy if the database answers it within 3 s.
 - Nothing is deleted, and an account's role and team never change.

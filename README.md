@@ -57,7 +57,7 @@ An account is an `operator`, or else an `engineer` or a `generator` in one team.
 | `POST /targets/:id/stops` | operator | Orders an emergency stop. It takes no body |
 | `GET /targets/:id/stops` | any account | Newest first |
 | `POST /stops/:id/lift` | operator | Allowed from the stop's `liftable_at`, when all of the target's revoked leases would have run out |
-| `GET /healthz` | no token needed | |
+| `GET /healthz` | no token needed | 200 while this copy can reach the database, and otherwise 503. It follows a change within 15 s, and a stuck or busy target doesn't affect it |
 
 A lease is *draining* if it was revoked and hasn't reached its `expires_at`, so its generator may still be sending. A status's `unleased_rate` is the ceiling, less 1, less `leased_rate`, less `draining_rate`.
 

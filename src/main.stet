@@ -5,6 +5,7 @@ import cores
 import keys
 import settings
 import system
+import tasks
 import server/config
 import server/db { Db }
 import server/http
@@ -109,7 +110,13 @@ fn add_routes(edit router: http.Router<Bearer>) {
   leases.add_routes(edit router)
   stops.add_routes(edit router)
   status.add_routes(edit router)
-  router.health("/healthz", () => true)
+  router.health("/healthz", reaches_database)
+}
+
+// This takes no lock and begins no transaction, so a stuck or busy target can't hold it up.
+fn reaches_database() -> Bool {
+  _ = tasks.limit_waits(3s, () => db.one<Int>("select 1")) catch _ { return false }
+  true
 }
 
 // HOSTS lists the names that the server answers to, and DATABASE_URL names the database.

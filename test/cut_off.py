@@ -49,11 +49,11 @@ def expect_health(status):
     """The first copy has 15 s to come to that status, and the second stays healthy."""
     began = time.monotonic()
     while True:
+        time.sleep(0.5)  # The server reuses an answer for 0.25 s.
         found, took = health(copy=0), time.monotonic() - began
         assert took < 15 and health(copy=1) == 200, found
         if found == status:
             return print(f"{status} after {took:.1f} s")
-        time.sleep(0.2)
 
 
 link = Link(os.environ["DATABASE_URL"])

@@ -221,8 +221,8 @@ pub fn lock_target(edit tx: Tx, id: Int) -> LockedTarget {
 
   target = lock_row(edit tx, id)
 
-  // These need statements of their own, since the one that took the lock sees the other
-  // tables, and the time, as they were before that.
+  // These need statements of their own, since the one that took the lock sees the other tables, and
+  // the time, as they were before that.
   is_stopped = not stops_in_force(edit tx, id).is_empty()
   LockedTarget { id, ceiling: target.ceiling, is_stopped, now: now(edit tx) }
 }
@@ -236,7 +236,7 @@ fn lock_row(edit tx: Tx, id: Int) -> Ceiling {
   }
 }
 
-// Takes the lock, however long that takes, so that `lock_target` will find it free.
+// Waits for the lock and takes it, so that `lock_target` will find it free.
 pub fn wait_for_target(edit tx: Tx, id: Int) { _ = tx.find_for_update<Ceiling>(Targets.rows(), id) }
 
 // Returns the database's time, so that all copies of the server go by one clock.
@@ -340,7 +340,7 @@ pub fn leases_on(target: LockedTarget) -> sql.Writable<Leases, sql.Everyone> {
 type Turns {}
 Turns is tables.Shared { name = "target_turn" }
 
-// The same, but with a time that no live one expires before, which the database keeps. A search for
+// Those that expire from `live_from` on, which includes all that are stored as live. A search for
 // lapsed leases would otherwise pass every version of them that a backup is keeping.
 pub fn recent_leases_on(target: LockedTarget) -> sql.Writable<Leases, sql.Everyone> {
   leases_on(target).where("""

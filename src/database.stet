@@ -584,7 +584,9 @@ pub Migrations is db.Schema {
         """,
     ),
     // The next two steps ask just what the rules of the same names did, and take their place. A
-    // lease that ends needs no turn, since that can't break any of them.
+    // lease that ends needs no turn, since that can't break any of them. A raise first waits for
+    // whoever is changing the reservation or adding to its leases, who will need the turn to
+    // commit.
     db.step(
       "check_lease_in_turn",
       """

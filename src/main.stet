@@ -43,7 +43,7 @@ claim before leases.save_renewal(_, target, lease, renewed) inside leases.renew_
   rules.may_renew(target, lease, renewed.expires_at) and rules.may_ramp(target, lease, renewed)
 }
 
-// However late a renewal arrives, it isn't saved over one that was sent after it.
+// However late a renewal arrives, it isn't saved over one with a higher number.
 claim before leases.save_renewal(_, target, _, renewed) inside leases.renew_lease {
   last leases.read_lease(_, target, _) returned stored and stored.sequence <= renewed.sequence
 }

@@ -62,8 +62,7 @@ fn in_queue<E>(
 ) -> http.Response {
   stuck = error.unavailable("The target is locked.")
 
-  // Operators have a queue of their own, so that a stop doesn't wait for a fleet, or give up with
-  // it.
+  // Operators have their own queue, so that a stop doesn't wait for a fleet, or give up with it.
   if is_for_operators {
     return slots.run_when_free("operators {target_id}", () => 1, time_limit, write) else fail stuck
   }

@@ -72,8 +72,7 @@ data Capacity is Json { ceiling: Rate, peak_rate: Int, peak_at: Moment, reservab
 
 // Says how much a booking for this span could have.
 fn show_capacity(_: Viewer, edit tx: Tx, id: Int, span: Span) -> Capacity {
-  // The span is from the instant that the reservations are from, unless a later start was asked
-  // for.
+  // The span begins at the instant that the reservations are from, or at a later `starts_at`.
   claim if succeeds {
     last access.snapshot_time returned at
       and last access.loads(_, id, max(span.starts_at else at, at), span.ends_at) returned loads

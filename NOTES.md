@@ -53,7 +53,7 @@ None.
 - Any team can tell how much of a target is reserved, and how many leases a stop revoked and when the last runs out. Ids count up across teams, so they show how many reservations and leases there have been.
 - Rates and ceilings are whole numbers from 1 to 1,000,000,000. Names have 1 to 100 printable characters, and are unique for teams and for targets. Times are in the years 1970 to 9999.
 - A team may have 1,000 reservations on a target that haven't ended or been canceled.
-- A busy server takes turns. A team's generators have one turn between them, its engineers have another, and each operator has their own.
+- A busy server takes turns, as does each target's queue. A team's generators have one turn between them, its engineers have another, and each operator has their own.
 - Once a write has waited 5 to 10 s for its target's lock, it gets a 503, and so do the writes that are queued behind it on that copy, however new. They can be sent again. A queue that's moving keeps its writes for up to 30 s. The routes that are only for operators wait for up to 30 s.
 - A copy is healthy if the database answers it within 3 s.
 - Nothing is deleted, and an account's role and team never change.

@@ -81,7 +81,7 @@ A key is remembered for at least 24 hours, across restarts. It belongs to one ac
 A renewal with a body such as `{"rate": 250}` gives the lease that rate from then on, under the same id. With no body, `{}`, a null `rate` or the rate that it already has, it's a plain renewal. Any other body gets 400, unless it only adds a `sequence`, and a lease that has ended gets its usual 409.
 - **Slow down before you ask for less.** What you give up is free at once, even if you never get the answer.
 - **Speed up only once you have the answer,** and go by its `rate`. A higher rate has to fit beside the reservation's other live and draining leases, as a new lease does, or it gets 409 `reservation_full`. If the clock has been set back, it may get `over_ceiling`.
-- **A refused ramp doesn't renew.** After either of those, the lease still has its old rate and expiry, so renew it without a rate to keep it.
+- **A refused ramp doesn't renew.** After either of those, the lease still has its old rate and expiry, so renew it without a rate to keep it, and with a number if you use them.
 - **Send a lease's renewals one at a time, and number them.** One that you've given up on may still be saved. So stay at or below its rate until one with a higher number has got 200.
 
 ### Numbering renewals
@@ -131,6 +131,8 @@ Nothing else writes, apart from marking lapsed leases, and the routes that add a
 - A booking, change, ceiling, lease, renewal, release, cancellation, stop or lift succeeds only after it has been sent to be saved, unless there was nothing to change. Those replies show a lease as live only if it is, and its `ms_left` is the time that it has left, rounded down.
 - If a lease is found for a request's key, nothing is written. The request succeeds only if that lease is live and was taken with the reservation and rate that were asked for, and its `ms_left` is what the lease has left (11).
 - A renewal that one of the service's rules refuses saves no rate, expiry or number. One that succeeds is answered with those that were sent to be saved (part of 16).
+- A capacity is worked out from the time of its query's snapshot, and not from a later one. Its `peak_rate` is no lower than the total of the reservations that were found, at any instant of its span (part of 20).
+- The check on a renewal calls it stale just if a plain one would be allowed and its number is lower than the lease's. That comes before any refusal for lack of room.
 - A change revokes a lease only if `revoke` was true, and the live leases would exceed the new rate even without all those of higher id (14).
 - A change is refused for the first six reasons in its table just when that says, and in that order. If it succeeds, it has the rate, start, end and hold that are described there (src/changing.stet).
 - The checks on a booking, a ceiling, a lease, a retry, a renewal, a raise, a cancellation and a lift refuse nothing that the rules allow (src/capacity.stet, src/leasing.stet, src/draining.stet). A span's peak and reservable rate are worked out exactly from the reservations that were found.
@@ -138,7 +140,7 @@ Nothing else writes, apart from marking lapsed leases, and the routes that add a
 **Where the proofs stop.**
 - **They don't see the traffic.** They count each lease at its stored rate, by the database's clock. So a target can still be overloaded if the clock jumps, if a generator doesn't keep its side, or if a renewal for less arrives after a later one for more that has no higher number.
 - **They don't see inside a read or a write,** only which are made, in what order and with what. So it's only tested that a read finds the right rows, counts their holds and adds up their leases' rates, that a write stores what it's given and nothing else, and that the lock keeps others out.
-- **They don't cover all of a route.** It's only tested that a route knows who is calling and in what role, that it accepts every request that its checks do, such as a renewal for the same rate or less, and that a refusal gets the right status and `code`.
+- **They don't cover all of a route.** It's only tested that a route knows who is calling and in what role, that it accepts every request that its checks do, such as a renewal for the same rate or less, that a write which finds its target locked is rolled back and run again (src/queues.stet), and that a refusal gets the right status and `code`.
 
 **Checked by the database at each commit,** whichever program writes (src/database.stet):
 - A new or larger reservation, or a lower ceiling, leaves the total under the ceiling, counting holds (1).
@@ -151,6 +153,21 @@ Nothing else writes, apart from marking lapsed leases, and the routes that add a
 - A lease isn't shortened, or marked as expired or deleted before it runs out, though a released one may be deleted. A reservation's end isn't moved to before a revoked lease's (6).
 - An account has at most one lease for each idempotency key, even across targets (10).
 
-**Only tested:** who may see and do what (7), that a token which has ended does nothing (8), that a change is all or nothing (12), that a renewal is too when something fails partway (16), when a reply shows a hold, the quota, reading a key from its header or a rate and a number from a renewal's body, and what the `GET` routes answer, including a target's capacity and status (9). The tests in src/scenes/ include races, crashes, a comparison with a plain model, every route as another team, and pairs of runs that differ only in whose a reservation is or how much is leased. src/access.tests and src/leases.tests try the reads of reservations and leases on every kind of tie. The scripts in test/ race two real copies, restart them, freeze one, hold up a read while its lease is renewed, load a target with 50,000 overlapping reservations and 20,000 live leases, and count the rows that each write reads over a long history.
+Another role that writes needs `select`, `insert` and `update` on `target_turn` and `st_rule_turns`, by which those checks take turns.
 
-Writes to one target take turns. On a four-core machine that also ran Postgres and the clients, that was 150 to 350 a second, which is enough for over a thousand generators. While 6,000 of a team's generators asked for leases flat out, a stop of their target took 0.3 s, and requests for other targets under 0.1 s. A stop took about 4 s with 20,000 live leases, and 9 s when a busy copy of the server had just frozen. A change took 0.3 s beside 50,000 reservations, and 2 s to revoke 20,000 leases. Raising a lease took about 0.01 s beside 20,000 others.
+**Only tested:** who may see and do what (7), that a token which has ended does nothing (8), that a change is all or nothing (12), that a renewal is too when something fails partway (16), that no lease is lost to a backup or to another target being stuck (19), `/healthz`, when a reply shows a hold, the quota, reading a key from its header or a rate and a number from a renewal's body, and what the `GET` routes answer, including a target's status (9) and the rest of its capacity (20). The tests in src/scenes/ include races, crashes, a comparison with a plain model, every route as another team, and pairs of runs that differ only in whose a reservation is or how much is leased. src/access.tests and src/leases.tests try the reads of reservations and leases on every kind of tie. The scripts in test/ race two real copies, restart them, freeze one, cut one off from the database, flood a stuck target, hold up a read while its lease or reservation is extended, race other programs' writes at each isolation level, load a target with 50,000 overlapping reservations and 20,000 live leases, and count the rows that each write reads over a long history, and the pages during a backup.
+
+The scripts in slow/ try a backup of 30 minutes and a target that's stuck for 90 s. `stet test` doesn't run them, so run one on an empty database:
+
+    stet build && PROGRAM=tmp/main PORT=8090 DATA=$(mktemp -d) kit/bin/with-database slow/backup.py
+
+## Speed
+These are from a four-core machine that also ran Postgres and the clients.
+
+**A busy target.** Writes to one target take turns, at 150 to 350 a second, which is enough for over a thousand generators. When 1,500 ramped at the same instant, the last was answered in 7 s. While 6,000 of a team's generators asked for leases flat out, a stop of their target took 0.3 s. Other teams' requests for other targets took under 0.1 s, once the generators had connected. That team's own share a turn with its flood, and took up to 9 s.
+
+**A stuck target.** While another session holds a target's row, writes to it get 503 in about 10 s or less, and operators' own routes wait for up to 30 s. Its generators lose their leases if that goes on. With 300 of them retrying for 90 s, every team's renewals on another target took about 0.1 s at most, and with 2,000 they took up to 1 s. A stuck target uses up to 3 of the 14 connections that a copy has for transactions, so four can be stuck at once. For more, raise `SQL_POOL` from 16.
+
+**A backup.** The longest that was tried is 30 minutes, with 1,000 generators on one target renewing every 10 s, and every third renewal a raise. All 180,000 got 200, the slowest in 0.09 s. At the end, taking and releasing a lease took 0.01 s each, and a stop 0.3 s. Postgres keeps every version of a row while a backup runs, so writes still get slower as it goes on. That's most so for a stop, a cancellation, a change or a new ceiling. Taking and releasing many leases a second through a long backup wasn't tried.
+
+**A large target.** A stop took about 2 s with 20,000 live leases, and 6 to 9 s when a busy copy of the server had just frozen. A change took 0.3 s beside 50,000 reservations, and 1 s to revoke 20,000 leases. Raising a lease took about 0.02 s beside 20,000 others.

@@ -27,11 +27,25 @@ def age_leases(minutes):
         """)
 
 
+def age_turns(target, turns):
+    """Leaves the versions of a target's turn that so many renewals would."""
+    run_sql(f"""
+        do $$
+        declare place tid := (select ctid from target_turn where target_id = {target});
+        begin
+          set local enable_seqscan = off;
+          for n in 1..{turns} loop
+            update target_turn set turn = turn + 1 where ctid = place returning ctid into place;
+          end loop;
+        end $$
+        """)
+
+
 class Fleet:
     """One team's generators on a target. Each has a lease of 10, on a reservation with plenty of room."""
 
     def __init__(self, token, target, size):
-        self.token = token
+        self.token, self.target = token, target
         booking = {"target_id": target, "rate": 100_000_000, "ends_at": FAR}
         self.wanted = {"reservation_id": must(token, "POST", "/reservations", booking)["id"], "rate": 10}
         self.leases = together(size, lambda _: self.take_lease(), workers=4)

@@ -11,8 +11,8 @@ def add_target(name):
     return must(ADMIN, "POST", "/targets", {"name": name, "ceiling": 1_000_000_000})["id"]
 
 
-def age_leases(minutes):
-    """Gives each live lease a version for every 10 s that has passed, and then 30 s from now."""
+def age_leases(minutes, left="30s"):
+    """Gives each live lease a version for every 10 s that has passed, and then that long from now."""
     renewals = "".join(
         f"update lease set expires_at = now() - interval '{ago}s' where status = 'live';"
         for ago in range(minutes * 60, 0, -10)
@@ -21,7 +21,7 @@ def age_leases(minutes):
         begin;
         alter table lease disable trigger user;
         {renewals}
-        update lease set expires_at = clock_timestamp() + interval '30s' where status = 'live';
+        update lease set expires_at = clock_timestamp() + interval '{left}' where status = 'live';
         alter table lease enable trigger user;
         commit;
         """)

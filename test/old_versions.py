@@ -1,34 +1,9 @@
 #!/usr/bin/env python3
 """Counts the pages that Postgres reads for a generator's writes. During a backup it keeps every version
 of every row, so what a write reads, in any table, mustn't grow with the renewals that came before it."""
-import secrets
-
 from fleet import Fleet, add_target, age_leases
-from service import add_engineer, backup_running, must, run_sql, servers, statistics, together
-
-ROUNDS = 20
-
-
-def for_each_table(statement):
-    run_sql(f"select format('{statement}', relname) from pg_stat_user_tables \\gexec")
-
-
-def pages_read():
-    return statistics("select relname, heap_blks_hit + heap_blks_read from pg_statio_user_tables")
-
-
-def pages_per_round():
-    """Sends each of a generator's writes, and returns how much of each table that reads."""
-    before = pages_read()
-    with servers(1):
-        for _ in range(ROUNDS):
-            lease = must(token, "POST", "/leases", fleet.wanted, keys=[secrets.token_hex()])["id"]
-            for rate in None, 20, 5:
-                must(token, "POST", f"/leases/{lease}/renew", {"rate": rate})
-            must(token, "POST", f"/leases/{lease}/release")
-    read = {table: (count - before[table]) // ROUNDS for table, count in pages_read().items()}
-    print(read, flush=True)
-    return read
+from pages import for_each_table, grown, pages_per_round, send_each_write
+from service import add_engineer, backup_running, servers, together
 
 
 def renew_each(times):
@@ -48,7 +23,7 @@ for_each_table("alter table %I set (autovacuum_enabled = off)")
 
 with backup_running():
     renew_each(1)
-    at_first = pages_per_round()
+    at_first = pages_per_round(lambda: send_each_write(fleet))
     renew_each(15)
     age_leases(60)
     with servers(1):
@@ -57,6 +32,5 @@ with backup_running():
     # A write still reads the last 30 s of versions. Postgres may plan by what it last knew of the
     # tables, or by what they've become.
     for _ in range(2):
-        grown = {table: pages for table, pages in pages_per_round().items() if pages > 2 * at_first[table] + 200}
-        assert not grown, grown
+        assert not grown(at_first, pages_per_round(lambda: send_each_write(fleet)))
         for_each_table("analyze %I")

@@ -22,7 +22,7 @@ None.
 16. A renewal is all or nothing. One that's refused, for any reason, leaves the lease's rate, expiry and number as they were.
 17. A lease's rate changes only when its holder asks, and only to the rate that was asked for.
 18. A renewal is never saved after one with a higher number on the same lease.
-19. At the sizes in README.md, a generator that keeps its side never loses its lease to a backup, or to another target being stuck.
+19. At the sizes in README.md, a generator that keeps its side never loses its lease to a backup, however many of 400 targets exist, or to another target being stuck.
 20. A capacity answer is true of one instant during its request.
 
 ## Other rules

@@ -134,8 +134,19 @@ pub Member is verbs.Caller<Bearer> {
   fn admit(take by: SignedIn<Bearer>, _: (), edit tx: Tx) -> Member {
     who = identify(edit tx, by.id)
     team_id = who.team_id else fail error.forbidden("Only a team's members may do that.")
+    keep_to_indexes(edit tx)
     Member { id: who.id, team_id }
   }
+}
+
+// Generators write all the time, so a backup leaves a great many versions of a few rows. Postgres
+// plans by the few, and would scan or sort them all. It would also take a statement that has to do
+// either for a long one, and compile it.
+fn keep_to_indexes(edit tx: Tx) {
+  _ = tx.one<Text>("""
+    select set_config('enable_seqscan', 'off', true) || set_config('enable_sort', 'off', true)
+      || set_config('jit', 'off', true)
+    """)
 }
 
 pub fn Member.viewer(self) -> Viewer { Viewer { team_id: @team_id } }
@@ -330,6 +341,12 @@ Leases is tables.Shared {
 pub fn visible_leases(viewer: Viewer) -> sql.Rows<Leases> {
   team_id = viewer.team_id else return Leases.rows().read_only()
   Leases.rows().where("team_id = {team_id}").read_only()
+}
+
+// Those that the caller took. This leaves out their team, or Postgres might search by that, and
+// pass every version of the team's leases.
+pub fn own_leases(holder: Member) -> sql.Rows<Leases> {
+  Leases.rows().where("holder_id = {holder.id}").read_only()
 }
 
 // Every team's, since a target's rules are about them all.

@@ -676,5 +676,31 @@ pub Migrations is db.Schema {
     db_rules.drop("renewed_lease_ends_with_reservation"),
     db_rules.drop("change_leaves_room_for_leases"),
     db_rules.drop("reservation_outlasts_its_leases"),
+    // Postgres doesn't count old versions when it plans, so it may sort all of them to find the
+    // first, or read them all for a `min`. This does what it did, but has to follow an index.
+    db.step(
+      "take_turn_in_index_order",
+      """
+        create or replace function take_turn(on_target bigint, expiry timestamptz) returns timestamptz
+          language plpgsql set enable_seqscan = off set enable_sort = off set jit = off as $$
+        declare latest target_turn;
+        begin
+          loop
+            select * into strict latest from target_turn
+              where target_id = on_target order by turn desc limit 1;
+            perform from target_turn where target_id = on_target and turn = latest.turn for update;
+            exit when found;
+          end loop;
+          latest.live_from := least(expiry, statement_timestamp(), (
+            select expires_at from lease
+            where target_id = on_target and status = 'live'
+              and expires_at >= latest.live_from and expires_at < statement_timestamp()
+            order by expires_at limit 1));
+          update target_turn set turn = turn + 1, live_from = latest.live_from
+            where target_id = on_target and turn = latest.turn;
+          return latest.live_from;
+        end $$
+        """,
+    ),
   ]
 }

@@ -143,10 +143,7 @@ fn key_of(request: http.Request) -> KeyHash? {
 // Returns the lease that this account was given for a key, on any target. It's read under the lock,
 // so that it sees what a twin of this request, or a stop, has just saved.
 fn lease_with_key(edit tx: Tx, _: LockedTarget, holder: Member, key: KeyHash) -> Lease? {
-  tx.one<Lease>("""
-    select * from {access.visible_leases(holder.viewer())}
-    where holder_id = {holder.id} and key_hash = {key}
-    """)
+  tx.one<Lease>("select * from {access.own_leases(holder)} where key_hash = {key}")
 }
 
 // Fails if the key has just been used on another target, whose lock this doesn't hold.

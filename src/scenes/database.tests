@@ -357,6 +357,25 @@ test "a lease that was saved before renewals had numbers starts at 0, and takes 
   })
 }
 
+test "a lease that had lapsed before turns followed an index is still found, among 20 targets" {
+  rows: Sql = """
+    insert into team (name) values ('search');
+    insert into account (name, role, team_id, token_hash) values ('g', 'generator', 1, sha256('g'));
+    insert into target (name, ceiling) select n, 1000 from generate_series(1, 20) n;
+    insert into reservation (target_id, team_id, rate, starts_at, ends_at)
+      values (7, 1, 100, now(), now() + interval '3h');
+    insert into lease (reservation_id, target_id, team_id, holder_id, rate, expires_at)
+      select 1, 7, 1, 2, 30, now() + minutes * interval '1m' from unnest(array[120, 20, 10]) minutes
+    """
+  test_db.run(main.main, database.Migrations.steps[..71], inserts: [rows], () => {
+    generator = helpers.with_token("g", "g")
+    for _ in 0..2 { expect helpers.renew(generator, 1).status() == 200 }
+    expect_refused("raised_lease_fits_reservation", ramp_first_lease(41))
+    expect helpers.ramp(generator, 1, 100).status() == 200
+    expect test_db.rows("select id from lease where status = 'expired'").size == 2
+  })
+}
+
 test "the database allows an account one lease for each key" {
   with_server(() => {
     _ = reserve_now(staffed_team("search"), add_target("staging", 1000), 100)

@@ -155,11 +155,13 @@ Nothing else writes, apart from marking lapsed leases, and the routes that add a
 
 Another role that writes needs `select`, `insert` and `update` on `target_turn` and `st_rule_turns`, by which those checks take turns.
 
-**Only tested:** who may see and do what (7), that a token which has ended does nothing (8), that a change is all or nothing (12), that a renewal is too when something fails partway (16), that no lease is lost to a backup or to another target being stuck (19), `/healthz`, when a reply shows a hold, the quota, reading a key from its header or a rate and a number from a renewal's body, and what the `GET` routes answer, including a target's status (9) and the rest of its capacity (20). The tests in src/scenes/ include races, crashes, a comparison with a plain model, every route as another team, and pairs of runs that differ only in whose a reservation is or how much is leased. src/access.tests and src/leases.tests try the reads of reservations and leases on every kind of tie. The scripts in test/ race two real copies, restart them, freeze one, cut one off from the database, flood a stuck target, hold up a read while its lease or reservation is extended, race other programs' writes at each isolation level, load a target with 50,000 overlapping reservations and 20,000 live leases, and count the rows that each write reads over a long history, and the pages during a backup.
+**Only tested:** who may see and do what (7), that a token which has ended does nothing (8), that a change is all or nothing (12), that a renewal is too when something fails partway (16), that no lease is lost to a backup or to another target being stuck (19), `/healthz`, when a reply shows a hold, the quota, reading a key from its header or a rate and a number from a renewal's body, and what the `GET` routes answer, including a target's status (9) and the rest of its capacity (20). The tests in src/scenes/ include races, crashes, a comparison with a plain model, every route as another team, and pairs of runs that differ only in whose a reservation is or how much is leased. src/access.tests and src/leases.tests try the reads of reservations and leases on every kind of tie. The scripts in test/ race two real copies, restart them, freeze one, cut one off from the database, flood a stuck target, hold up a read while its lease or reservation is extended, race other programs' writes at each isolation level, load a target with 50,000 overlapping reservations and 20,000 live leases, and count the rows that each write reads over a long history, and the pages during a backup. That's tried with 1 to 400 targets, and with statistics and settings that mislead Postgres's planner.
 
 The scripts in slow/ try a backup of 30 minutes and a target that's stuck for 90 s. `stet test` doesn't run them, so run one on an empty database:
 
-    stet build && PROGRAM=tmp/main PORT=8090 DATA=$(mktemp -d) kit/bin/with-database slow/backup.py
+    stet build && PROGRAM=tmp/main PORT=8090 DATA=$(mktemp -d) kit/bin/with-database slow/backup.py two_targets
+
+The backup's cases are listed below, and `quick` after one runs its stand-in. For `upgraded`, set `OLD_PROGRAM` to an earlier build.
 
 ## Speed
 These are from a four-core machine that also ran Postgres and the clients.
@@ -168,6 +170,18 @@ These are from a four-core machine that also ran Postgres and the clients.
 
 **A stuck target.** While another session holds a target's row, writes to it get 503 in about 10 s or less, and operators' own routes wait for up to 30 s. Its generators lose their leases if that goes on. With 300 of them retrying for 90 s, every team's renewals on another target took about 0.1 s at most, and with 2,000 they took up to 1 s. A stuck target uses up to 3 of the 14 connections that a copy has for transactions, so four can be stuck at once. For more, raise `SQL_POOL` from 16.
 
-**A backup.** The longest that was tried is 30 minutes, with 1,000 generators on one target renewing every 10 s, and every third renewal a raise. All 180,000 got 200, the slowest in 0.09 s. At the end, taking and releasing a lease took 0.01 s each, and a stop 0.3 s. Postgres keeps every version of a row while a backup runs, so writes still get slower as it goes on. That's most so for a stop, a cancellation, a change or a new ceiling. Taking and releasing many leases a second through a long backup wasn't tried.
+**A backup.** The longest that was tried is 30 minutes, with 1,000 generators renewing every 10 s, and every third renewal a raise. Every renewal got 200 in each of these. A *stand-in* makes the row versions that the 30 minutes would leave, and then runs the generators for 20 s.
+
+| Case in slow/backup.py | Targets | Busy ones | Run | Slowest renewal |
+|-|-|-|-|-|
+| `two_targets` | 2 | 1 | 30 minutes | 0.13 s |
+| `in_use`, with 2,000 reservations, 5,000 ended leases and an earlier backup's stand-in | 400 | 1 | 30 minutes | 0.12 s |
+| `added_targets` | 1, and 10 from minute 10 | 1 | 30 minutes | 0.12 s |
+| `one_target` | 1 | 1 | Stand-in | 0.05 s |
+| `two_busy` | 20 | 2 | Stand-in | 0.07 s |
+| `upgraded`, on a database that the build before had left | 20 | 1 | Stand-in | 0.07 s |
+| `many_busy` | 400 | 200 | Stand-in | 0.12 s |
+
+In `in_use`, five more leases were taken and released each second, and those requests took up to 0.1 s. A stop at the end took up to 0.4 s. Postgres keeps every version of a row while a backup runs, so writes still get slower as it goes on. That's most so for a stop, a cancellation, a change or a new ceiling. Taking or releasing a lease also slows with the number that have been taken on its target during the backup. The most that was tried is 20 a second, in a stand-in, where they took under 0.1 s.
 
 **A large target.** A stop took about 2 s with 20,000 live leases, and 6 to 9 s when a busy copy of the server had just frozen. A change took 0.3 s beside 50,000 reservations, and 1 s to revoke 20,000 leases. Raising a lease took about 0.02 s beside 20,000 others.

@@ -118,11 +118,11 @@ The numbers are those of the rules in NOTES.md. A lease has *lapsed* if it has r
 - A new lease needs a target that isn't stopped, and a reservation that has begun and isn't canceled. It fits in the reservation's rate, beside the live and draining leases. It lasts exactly 30 seconds, or until the reservation ends (2, 3, 4, 6).
 - A new lease is saved with its request's idempotency key, and only if no lease was found for that account and key (10).
 - Only a live lease is renewed or released. A renewal needs a running reservation and no stop. It gives 30 seconds from now, or until the reservation ends, and never shortens the lease (3, 4, 5).
-- Only a lease's holder renews it. The lease gets the rate that was asked for, or else keeps its own, and its original rate is remembered for retries (17). Its number is saved with it, and is no lower than the lease's (18). A higher rate fits in the reservation's, beside the other live and draining leases (2, 6).
+- Only a lease's holder renews it. The lease gets the rate that was asked for, or else keeps its own, and its original rate is remembered for retries (15). Its number is saved with it, and is no lower than the lease's (16). A higher rate fits in the reservation's, beside the other live and draining leases (2, 6).
 - A stop revokes every live lease that was found on its target, and a cancellation every one that was found on its reservation (4).
 - A stop's `liftable_at` is exactly when the last live or draining lease on its target runs out, and it isn't lifted before then. A canceled reservation that has begun ends exactly when the last of its own leases runs out, or at once if it has none (6).
-- A change that raises the rate or adds time fits under the ceiling, beside the other reservations, for the rest of its span (1). An operator's change does neither, as long as no lease outlasts its reservation, which the database checks (15).
-- A change gives up nothing that a live or draining lease holds, at any instant from now on. After a lower rate, the leases that are still live fit in it (2, 6, 13).
+- A change that raises the rate or adds time fits under the ceiling, beside the other reservations, for the rest of its span (1). An operator's change does neither, as long as no lease outlasts its reservation, which the database checks (14).
+- A change gives up nothing that a live or draining lease holds, at any instant from now on. After a lower rate, the leases that are still live fit in it (2, 6).
 - A new or raised lease, a new ceiling, a change, a stop or a cancellation first marks the target's lapsed leases as expired, so that setting the clock back can't revive those (5).
 
 Nothing else writes, apart from marking lapsed leases, and the routes that add a target, a team or an account, or change a token.
@@ -130,10 +130,10 @@ Nothing else writes, apart from marking lapsed leases, and the routes that add a
 **Proved, of the answers:**
 - A booking, change, ceiling, lease, renewal, release, cancellation, stop or lift succeeds only after it has been sent to be saved, unless there was nothing to change. Those replies show a lease as live only if it is, and its `ms_left` is the time that it has left, rounded down.
 - If a lease is found for a request's key, nothing is written. The request succeeds only if that lease is live and was taken with the reservation and rate that were asked for, and its `ms_left` is what the lease has left (11).
-- A renewal that one of the service's rules refuses saves no rate, expiry or number. One that succeeds is answered with those that were sent to be saved (part of 16).
-- A capacity is worked out from the time of its query's snapshot, and not from a later one. Its `peak_rate` is no lower than the total of the reservations that were found, at any instant of its span (part of 20).
+- A renewal that one of the service's rules refuses saves no rate, expiry or number. One that succeeds is answered with those that were sent to be saved (part of 12).
+- A capacity is worked out from the time of its query's snapshot, and not from a later one. Its `peak_rate` is no lower than the total of the reservations that were found, at any instant of its span (part of 18).
 - The check on a renewal calls it stale just if a plain one would be allowed and its number is lower than the lease's. That comes before any refusal for lack of room.
-- A change revokes a lease only if `revoke` was true, and the live leases would exceed the new rate even without all those of higher id (14).
+- A change revokes a lease only if `revoke` was true, and the live leases would exceed the new rate even without all those of higher id (13).
 - A change is refused for the first six reasons in its table just when that says, and in that order. If it succeeds, it has the rate, start, end and hold that are described there (src/changing.stet).
 - The checks on a booking, a ceiling, a lease, a retry, a renewal, a raise, a cancellation and a lift refuse nothing that the rules allow (src/capacity.stet, src/leasing.stet, src/draining.stet). A span's peak and reservable rate are worked out exactly from the reservations that were found.
 
@@ -144,18 +144,18 @@ Nothing else writes, apart from marking lapsed leases, and the routes that add a
 
 **Checked by the database at each commit,** whichever program writes (src/database.stet):
 - A new or larger reservation, or a lower ceiling, leaves the total under the ceiling, counting holds (1).
-- A lower rate covers the live leases, and the draining ones that outlast its hold. A new hold is of the old rate, and while it's in force, it isn't changed and the rate isn't lowered (2, 13).
+- A lower rate covers the live leases, and the draining ones that outlast its hold. A new hold is of the old rate, and while it's in force, it isn't changed and the rate isn't lowered (2, 6).
 - A reservation keeps its target and team, and its start once it has begun. One that has ended or been canceled doesn't grow.
 - A new or raised lease fits within its reservation's rate, beside the live ones and the revoked ones that haven't run out (2, 6).
 - A lease isn't given before its reservation begins, and a live one ends by its end (3).
 - A stopped target or a canceled reservation has no live lease (4).
-- A lease that's stored as ended is never updated, and one that had lapsed before the transaction began isn't extended or ramped (5). A lease keeps its reservation, its holder and its original rate, and its number never falls (18).
+- A lease that's stored as ended is never updated, and one that had lapsed before the transaction began isn't extended or ramped (5). A lease keeps its reservation, its holder and its original rate, and its number never falls (16).
 - A lease isn't shortened, or marked as expired or deleted before it runs out, though a released one may be deleted. A reservation's end isn't moved to before a revoked lease's (6).
 - An account has at most one lease for each idempotency key, even across targets (10).
 
 Another role that writes needs `select`, `insert` and `update` on `target_turn` and `st_rule_turns`, by which those checks take turns.
 
-**Only tested:** who may see and do what (7), that a token which has ended does nothing (8), that a change is all or nothing (12), that a renewal is too when something fails partway (16), that no lease is lost to a backup or to another target being stuck (19), `/healthz`, when a reply shows a hold, the quota, reading a key from its header or a rate and a number from a renewal's body, and what the `GET` routes answer, including a target's status (9) and the rest of its capacity (20). The tests in src/scenes/ include races, crashes, a comparison with a plain model, every route as another team, and pairs of runs that differ only in whose a reservation is or how much is leased. src/access.tests and src/leases.tests try the reads of reservations and leases on every kind of tie. The scripts in test/ race two real copies, restart them, freeze one, cut one off from the database, flood a stuck target, hold up a read while its lease or reservation is extended, race other programs' writes at each isolation level, load a target with 50,000 overlapping reservations and 20,000 live leases, and count the rows that each write reads over a long history, and the pages during a backup. That's tried with 1 to 400 targets, and with statistics and settings that mislead Postgres's planner.
+**Only tested:** who may see and do what (7), that a token which has ended does nothing (8), that a change is all or nothing (12), that a renewal is too when something fails partway (12), that no lease is lost to a backup or to another target being stuck (17), `/healthz`, when a reply shows a hold, the quota, reading a key from its header or a rate and a number from a renewal's body, and what the `GET` routes answer, including a target's status (9) and the rest of its capacity (18). The tests in src/scenes/ include races, crashes, a comparison with a plain model, every route as another team, and pairs of runs that differ only in whose a reservation is or how much is leased. src/access.tests and src/leases.tests try the reads of reservations and leases on every kind of tie. The scripts in test/ race two real copies, restart them, freeze one, cut one off from the database, flood a stuck target, hold up a read while its lease or reservation is extended, race other programs' writes at each isolation level, load a target with 50,000 overlapping reservations and 20,000 live leases, and count the rows that each write reads over a long history, and the pages during a backup. That's tried with 1 to 400 targets, and with statistics and settings that mislead Postgres's planner.
 
 The scripts in slow/ try a backup of 30 minutes and a target that's stuck for 90 s. `stet test` doesn't run them, so run one on an empty database:
 

@@ -63,3 +63,12 @@ test "everyone but an operator is in a team" {
     expect admin().post("/accounts", `{"name":"a","role":"engineer","team_id":2}`).status() == 404
   })
 }
+
+test "an account's name has up to 100 characters, and needn't be unique" {
+  with_server(() => {
+    body = `{"name":"NAME","role":"operator"}`
+    for (length, status) in [(100, 201), (100, 201), (101, 400)] {
+      expect admin().post("/accounts", body.replace("NAME", "é".repeat(length))).status() == status
+    }
+  })
+}

@@ -121,3 +121,21 @@ test "every reply shows a hold while it's in force, and nulls otherwise" {
     }
   })
 }
+
+test "a booking with an unknown field is refused, and so is a huge one, after the caller's role" {
+  with_server(() => {
+    (team, _) = (staffed_team("search"), add_target("staging", 1000))
+    booking = `{"target_id":1,"rate":1,"ends_at":"2098-01-01T00:00:00Z"}`
+    misspelled = team.engineer.post(
+      "/reservations",
+      booking.replace("}", `,"start_at":"2097-01-01T00:00:00Z"}`),
+    )
+    expect misspelled.status() == 400
+    expect misspelled.text_at("code") == "unknown_name"
+      and misspelled.text_at("field") == "start_at"
+
+    huge = booking.pad_end(70_000)
+    expect team.engineer.post("/reservations", huge).status() == 413
+    expect team.generator.post("/reservations", huge).status() == 403
+  })
+}

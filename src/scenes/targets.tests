@@ -65,3 +65,31 @@ test "a span's capacity is what a booking could have" {
     expect team.engineer.get("{path}&ends_at={hour(12)}").status() == 400
   })
 }
+
+test "a span's peak is at the first instant that reaches it, and times are shown in UTC" {
+  with_server(() => {
+    (team, _) = (staffed_team("search"), add_target("staging", 1000))
+    booking =
+      `{"target_id":1,"rate":600,"starts_at":"2098-01-01TFROM","ends_at":"2098-01-01TUNTIL"}`
+    booked = [("12:00:00+02:00", "13:00:00+02:00"), ("14:00:00Z", "15:00:00Z")].map(
+      ((from, until)) => {
+        team.engineer.post("/reservations", booking.replace("FROM", from).replace("UNTIL", until))
+      }
+    )
+
+    expect booked[0].text_at("starts_at") == "2098-01-01T10:00:00.000Z"
+    expect booked[0].text_at("ends_at") == "2098-01-01T11:00:00.000Z"
+
+    for (from, until, peak_rate, peak_at, reservable_rate) in [
+      ("09:00", "16:00", 600, "10:00", 399),
+      ("10:30", "16:00", 600, "10:30", 399),
+      ("11:00", "14:00", 0, "11:00", 999),
+    ] {
+      span = "starts_at=2098-01-01T{from}:00Z&ends_at=2098-01-01T{until}:00Z"
+      capacity = team.generator.get("/targets/1/capacity?{span}")
+      expect capacity.int_at("peak_rate") == peak_rate
+      expect capacity.text_at("peak_at") == "2098-01-01T{peak_at}:00.000Z"
+      expect capacity.int_at("reservable_rate") == reservable_rate
+    }
+  })
+}

@@ -142,7 +142,7 @@ Nothing else writes, apart from marking lapsed leases, and the routes that add a
 - **They don't see inside a read or a write,** only which are made, in what order and with what. So it's only tested that a read finds the right rows, counts their holds and adds up their leases' rates, that a write stores what it's given and nothing else, and that the lock keeps others out.
 - **They don't cover all of a route.** It's only tested that a route knows who is calling and in what role, that it accepts every request that its checks do, such as a renewal for the same rate or less, that a write which finds its target locked is rolled back and run again (src/queues.stet), and that a refusal gets the right status and `code`.
 
-**Checked by the database at each commit,** whichever program writes (src/database.stet):
+**Checked by the database at each commit,** whichever program writes (src/database/current.stet):
 - A new or larger reservation, or a lower ceiling, leaves the total under the ceiling, counting holds (1).
 - A lower rate covers the live leases, and the draining ones that outlast its hold. A new hold is of the old rate, and while it's in force, it isn't changed and the rate isn't lowered (2, 6).
 - A reservation keeps its target and team, and its start once it has begun. One that has ended or been canceled doesn't grow.

@@ -2,9 +2,11 @@
 import error
 import keys
 import sql
+import server/db
 import server/scenarios { move_clock }
 import server/test_db
 import ../database
+import ../database/current
 import ../main
 import ./helpers {
   add_target, book, conflict, execute, hour, reserve_now, staffed_team, take_lease, with_key,
@@ -14,9 +16,25 @@ import ./helpers {
 with scenarios
 with Keys, keys.KeyChecks = helpers.server_keys()
 
+// The migrations that earlier releases had.
+const first_release = steps_before(current.index_revoked_lease_by_target)
+const before_ramps = steps_before(current.add_lease_original_rate)
+const before_numbers = steps_before(current.add_lease_sequence)
+const before_turns_followed_an_index = steps_before(current.take_turn_in_index_order)
+
+fn steps_before(next: db.Step) -> List<db.Step> {
+  steps = database.Migrations.steps
+  count = steps.find_where(step => step.statement() == next.statement())
+    else panic("it isn't a migration")
+  copy steps[..count]
+}
+
+const between_names = ascii_set_where(c => c is not 'a'..='z' | '_')
+
+// The error has to give the rule's whole name, since one name may begin another.
 fn expect_refused(rule: Str, statement: Sql) {
   execute(statement) catch e {
-    expect "{e.detail()}".contains(rule)
+    expect "{e.detail()}".split_in(between_names).has(rule)
     return
   }
 
@@ -33,13 +51,16 @@ fn insert_reservation(rate: Int, from: Moment, until: Moment) -> Sql {
 test "the database keeps reservations under the ceiling" {
   with_server(() => {
     _ = book(staffed_team("search"), add_target("staging", 1000), 600, hour(10), hour(12))
-    expect_refused("new_load_is_under_ceiling", insert_reservation(400, hour(11), hour(13)))
+    expect_refused(
+      "new_load_is_under_ceiling_with_holds",
+      insert_reservation(400, hour(11), hour(13)),
+    )
     execute(insert_reservation(600, hour(12), hour(13)))
     execute(insert_reservation(399, hour(10), hour(13)))
 
     expect_refused("changed_load_is_under_ceiling", "update reservation set rate = rate + 1")
     expect_refused("changed_load_is_under_ceiling", "update reservation set ends_at = {hour(14)}")
-    expect_refused("ceiling_is_over_loads", "update target set ceiling = 999")
+    expect_refused("ceiling_is_over_loads_with_holds", "update target set ceiling = 999")
   })
 }
 
@@ -53,8 +74,11 @@ test "the database counts a hold against the ceiling, until it runs out" {
     )
     execute("update reservation set rate = 100, held_rate = 600, held_until = {hour(10)}")
 
-    expect_refused("ceiling_is_over_loads", "update target set ceiling = 600")
-    expect_refused("new_load_is_under_ceiling", insert_reservation(400, hour(10) - 1us, hour(11)))
+    expect_refused("ceiling_is_over_loads_with_holds", "update target set ceiling = 600")
+    expect_refused(
+      "new_load_is_under_ceiling_with_holds",
+      insert_reservation(400, hour(10) - 1us, hour(11)),
+    )
     execute(insert_reservation(399, hour(9), hour(10)))
     execute(insert_reservation(400, hour(10), hour(11)))
     move_clock(1h)
@@ -85,7 +109,7 @@ test "the database keeps leases within their reservation, and an ended one ended
     expect_refused("reservation_outlasts_its_leases", "update reservation set canceled_at = now()")
 
     execute("update lease set status = 'revoked'")
-    expect_refused("ended_lease_is_final", "update lease set status = 'live'")
+    expect_refused("ended_lease_is_final_with_ramps", "update lease set status = 'live'")
   })
 }
 
@@ -213,9 +237,12 @@ test "the database keeps a ramped lease within its reservation, and keeps its or
     expect execute(ramp_first_lease(51)) fails error.Error { status: 500, .. }
     execute(ramp_first_lease(50))
 
-    expect_refused("ended_lease_is_final", "update lease set original_rate = null where id = 1")
-    expect_refused("ended_lease_is_final", "update lease set rate = 19 where id = 2")
-    expect_refused("ended_lease_is_final", "update lease set holder_id = 2 where id = 1")
+    expect_refused(
+      "ended_lease_is_final_with_ramps",
+      "update lease set original_rate = null where id = 1",
+    )
+    expect_refused("ended_lease_is_final_with_ramps", "update lease set rate = 19 where id = 2")
+    expect_refused("ended_lease_is_final_with_ramps", "update lease set holder_id = 2 where id = 1")
 
     // During a hold, a lease may go down to a rate that it couldn't go up to.
     execute(lower_and_hold(70, 100, hour(10)))
@@ -237,7 +264,7 @@ test "the database lets only a live lease be ramped" {
 
     move_clock(-1h)
     execute("update lease set status = 'revoked'")
-    expect_refused("ended_lease_is_final", ramp_first_lease(9))
+    expect_refused("ended_lease_is_final_with_ramps", ramp_first_lease(9))
   })
 }
 
@@ -301,7 +328,7 @@ test "a reservation that the first release saved can be changed" {
     insert into lease (reservation_id, target_id, team_id, holder_id, rate, expires_at)
       values (1, 1, 1, 1, 600, now() + interval '2h')
     """
-  test_db.run(main.main, database.Migrations.steps[..17], inserts: [rows], () => {
+  test_db.run(main.main, first_release, inserts: [rows], () => {
     expect helpers.admin().get("/reservations/1").json_at("held_rate") == "null"
     expect helpers.change(helpers.admin(), 1, rate: 500, revoke: true).int_at("held_rate") == 600
   })
@@ -318,7 +345,7 @@ test "a lease that was saved before there were ramps can be ramped, and keeps it
       select 1, 1, 1, 2, sha256(status::bytea), 100, status, now() + interval '2h'
       from unnest(array['live', 'released']) status
     """
-  test_db.run(main.main, database.Migrations.steps[..55], inserts: [rows], () => {
+  test_db.run(main.main, before_ramps, inserts: [rows], () => {
     generator = helpers.with_token("g", "g")
     (live, released) = (with_key(generator, "live"), with_key(generator, "released"))
     expect helpers.ramp(generator, 1, 250).status() == 200
@@ -338,7 +365,7 @@ test "a lease that was saved before renewals had numbers starts at 0, and takes 
     insert into lease (reservation_id, target_id, team_id, holder_id, rate, expires_at)
       values (1, 1, 1, 2, 300, now() + interval '2h')
     """
-  test_db.run(main.main, database.Migrations.steps[..60], inserts: [rows], () => {
+  test_db.run(main.main, before_numbers, inserts: [rows], () => {
     (generator, path) = (helpers.with_token("g", "g"), "/leases/1/renew")
     expect generator.get("/leases/1").int_at("sequence") == 0
     for body in [`{"rate":200}`, `{"sequence":null}`, `{"sequence":0}`] {
@@ -367,7 +394,7 @@ test "a lease that had lapsed before turns followed an index is still found, amo
     insert into lease (reservation_id, target_id, team_id, holder_id, rate, expires_at)
       select 1, 7, 1, 2, 30, now() + minutes * interval '1m' from unnest(array[120, 20, 10]) minutes
     """
-  test_db.run(main.main, database.Migrations.steps[..71], inserts: [rows], () => {
+  test_db.run(main.main, before_turns_followed_an_index, inserts: [rows], () => {
     generator = helpers.with_token("g", "g")
     for _ in 0..2 { expect helpers.renew(generator, 1).status() == 200 }
     expect_refused("raised_lease_fits_reservation", ramp_first_lease(41))
@@ -400,7 +427,6 @@ const early_cancellation: Sql = """
   """
 
 test "the server starts on rows that the first release saved" {
-  first_release = database.Migrations.steps[..17]
   test_db.run(main.main, first_release, inserts: [early_cancellation], () => {
     expect helpers.lease_status(1) == "revoked"
     execute("update reservation set canceled_at = now()")
@@ -413,9 +439,36 @@ test "the admin is left with no stored token, and other accounts keep theirs" {
     insert into account (name, role) values ('olga', 'operator');
     update account set token_hash = sha256(name::bytea)
     """
-  test_db.run(main.main, database.Migrations.steps[..17], inserts: [tokens], () => {
+  test_db.run(main.main, first_release, inserts: [tokens], () => {
     expect helpers.with_token("old", "admin").get("/teams").status() == 401
     expect helpers.with_token("olga", "olga").get("/teams").status() == 200
     expect_refused("admin_has_no_stored_token", "update account set token_hash = 'x' where id = 1")
+  })
+}
+
+test "a database that has had every migration gets no more, and its rows give their usual answers" {
+  rows: Sql = """
+    insert into team (name) values ('search');
+    insert into account (name, role, team_id, token_hash) values ('g', 'generator', 1, sha256('g'));
+    insert into target (name, ceiling) values ('staging', 1000), ('other', 1000);
+    insert into reservation (target_id, team_id, rate, starts_at, ends_at, held_rate, held_until)
+      values (1, 1, 300, now(), now() + interval '3h', 600, now() + interval '2h');
+    insert into lease
+        (reservation_id, target_id, team_id, holder_id, key_hash, rate, original_rate, sequence, expires_at)
+      values (1, 1, 1, 2, sha256('k'), 200, 300, 5, now() + interval '2h');
+    insert into emergency_stop (target_id, ordered_by, ordered_at, revoked_leases, liftable_at)
+      values (2, 1, now(), 0, now());
+    create table steps_at_start as select * from st_step
+    """
+  test_db.run(main.main, database.Migrations.steps, inserts: [rows], () => {
+    expect test_db.rows("table st_step except table steps_at_start").is_empty()
+
+    generator = helpers.with_token("g", "g")
+    again = take_lease(with_key(generator, "k"), 1, 300)
+    expect (again.int_at("id"), again.int_at("rate"), again.int_at("sequence")) == (1, 200, 5)
+    expect conflict(helpers.renew_with(generator, 1, sequence: 4)) == "stale_renewal"
+    expect generator.get("/reservations/1").int_at("held_rate") == 600
+    expect helpers.status_of(1).int_at("reserved_rate") == 600
+    expect helpers.status_of(2).json_at("stops") == "[1]"
   })
 }

@@ -15,5 +15,8 @@ limits src/main.stet
   // A write only waits for a target's lock from the front of its queue.
   only src/queues may use src/access.wait_for_target
 
+  // Only an operator's transaction goes without a lock timeout.
+  only src/access may use src/queues.lift_lock_timeout
+
   // Only a stop, a cancellation or a change revokes leases.
   only src/stops, src/reservations may use src/ending.revoke

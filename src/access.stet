@@ -14,6 +14,7 @@ import server/tables
 import server/verbs
 import ./capacity { Load }
 import ./fields { Rate }
+import ./queues
 
 // ## Callers
 
@@ -87,8 +88,7 @@ pub check Operator { pub readonly id: Int }
 pub Operator is verbs.Caller<Bearer> {
   checks = []
   fn admit(take by: Staff<Bearer>, _: (), edit tx: Tx) -> Operator {
-    // Other callers give up on a lock after a few seconds, but a stop has to outlast them.
-    _ = tx.one<Text>("select set_config('lock_timeout', '0', true)")
+    queues.lift_lock_timeout(edit tx)
     Operator { id: identify(edit tx, by.id).id }
   }
 }

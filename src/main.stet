@@ -15,7 +15,7 @@ import ./accounts
 import ./database
 import ./ending
 import ./leases
-import ./queues { Timeouts }
+import ./queues { Tickets }
 import ./reservations
 import ./rules
 import ./status
@@ -138,11 +138,9 @@ pub fn main() {
   // emergency stop could keep losing its conflicts with the renewals that it's meant to end.
   var opened = db.open_from_settings(db.all_read_committed())
   opened.migrate<database.Migrations>()
+  opened.lock_timeout = queues.lock_timeout
 
-  // A target is taken to be stuck once a write has waited this long for it.
-  opened.lock_timeout = 5s
-
-  with Slots = slots.SlotTable.new(), Timeouts = queues.TimeoutCounts.new() {
+  with Slots = slots.SlotTable.new(), Tickets = queues.TicketOffice.new() {
     cores.each(config.core_count(port), _ => {
       with Db = opened {
         http.serve(

@@ -9,11 +9,15 @@ limits src/main.stet
   only src/access may use server/tables
   nobody may use db.unchecked
 
+  // These rows aren't narrowed to a caller's, so each is for one job.
+  only src/locks may use src/access.targets_to_lock
+  only src/reserved may use src/access.all_reservations_on
+
   // A route takes one of that file's callers, which check the token again in its transaction.
   only src/access may use http.SignedIn.admit, http.Staff.admit
 
   // A write only waits for a target's lock from the front of its queue.
-  only src/queues may use src/access.wait_for_target
+  only src/queues may use src/locks.wait_for_target
 
   // Only an operator's transaction goes without a lock timeout.
   only src/access may use src/queues.lift_lock_timeout

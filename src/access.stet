@@ -8,12 +8,10 @@ import sql { Row }
 import server/auth
 import server/db { Tx }
 import server/http { SignedIn, Staff }
-import server/row
 import server/row_ids
 import server/tables
 import server/verbs
-import ./capacity { Load }
-import ./fields { Rate }
+import ./locks { LockedTarget }
 import ./queues
 
 // ## Callers
@@ -203,59 +201,9 @@ pub fn targets() -> sql.Rows<Targets> { Targets.rows().read_only() }
 
 pub fn targets_to_change(_: Operator) -> sql.Writable<Targets, sql.Everyone> { Targets.rows() }
 
-// A target that no other transaction can write to until this one ends. It takes one of these to
-// change what's on a target, so whatever is read after the lock is still true at the commit.
-pub check LockedTarget {
-  pub readonly id: Int,
-  pub readonly ceiling: Rate,
-  pub readonly is_stopped: Bool,
-  pub readonly now: Moment,
-}
-
-data Ceiling is Row { id: Int, ceiling: Rate }
-
-pub data Busy { target_id: Int }
-
-// Fails with Busy if someone else has the lock. src/queues.stet does the waiting.
-pub fn lock_target(edit tx: Tx, id: Int) -> LockedTarget {
-  // All that it says of the target was read once the lock was held.
-  claim before stops_in_force(_, _) { lock_row(_, id) returned _ }
-  claim before now(_) { lock_row(_, id) returned _ }
-  claim if succeeds {
-    result.id == id
-      and last lock_row(_, id) returned target
-      and result.ceiling == target.ceiling
-      and last stops_in_force(_, id) returned in_force
-      and result.is_stopped == (in_force.size > 0)
-      and now returned result.now
-  }
-
-  target = lock_row(edit tx, id)
-
-  // These need statements of their own, since the one that took the lock sees the other tables, and
-  // the time, as they were before that.
-  is_stopped = not stops_in_force(edit tx, id).is_empty()
-  LockedTarget { id, ceiling: target.ceiling, is_stopped, now: now(edit tx) }
-}
-
-fn lock_row(edit tx: Tx, id: Int) -> Ceiling {
-  tx.one<Ceiling>(
-    "select * from {Targets.rows()} where id = {id} for no key update skip locked"
-  ) else {
-    _ = error.found(tx.find<Ceiling>(Targets.rows(), id))
-    fail Busy { target_id: id }
-  }
-}
-
-// Waits for the lock and takes it, so that `lock_target` will find it free.
-pub fn wait_for_target(edit tx: Tx, id: Int) { _ = tx.find_for_update<Ceiling>(Targets.rows(), id) }
-
-// Returns the database's time, so that all copies of the server go by one clock.
-pub fn now(edit tx: Tx) -> Moment { row.required(tx.one<Moment>("select clock_timestamp()")) }
-
-// Returns when a `query` began, which is the moment that its rows are from. By a later time, a
-// lease or a reservation that has since been extended would seem to have run out.
-pub fn snapshot_time(edit tx: Tx) -> Moment { row.required(tx.one<Moment>("select now()")) }
+// Any caller's write may lock its target, though only an operator's may change it. package.stet
+// keeps this to src/locks.stet.
+pub fn targets_to_lock() -> sql.Writable<Targets, sql.Everyone> { Targets.rows() }
 
 // ## Reservations
 
@@ -285,47 +233,9 @@ pub fn changeable_reservations(
   on_target.where("team_id = {team_id}")
 }
 
-// Returns every team's reservations that overlap a span, without saying whose they are.
-pub fn loads(edit tx: Tx, target_id: Int, from: Moment, until: Moment) -> List<Load> {
-  loads_among(edit tx, reservations_on(target_id), from, until)
-}
-
-// The same, for a decision. No booking can add to these until this transaction ends.
-pub fn loads_on(edit tx: Tx, target: LockedTarget, from: Moment, until: Moment) -> List<Load> {
-  claim if succeeds { loads(_, target.id, from, until) returned result }
-
-  loads(edit tx, target.id, from, until)
-}
-
-// The same, without the reservation that's being changed, or its hold.
-pub fn loads_beside(
-  edit tx: Tx,
-  target: LockedTarget,
-  id: Int,
-  from: Moment,
-  until: Moment,
-) -> List<Load> {
-  loads_among(edit tx, reservations_on(target.id).where("id <> {id}"), from, until)
-}
-
-fn reservations_on(target_id: Int) -> sql.Rows<Reservations> {
+// Every team's. package.stet keeps this to src/reserved.stet, which doesn't say whose they are.
+pub fn all_reservations_on(target_id: Int) -> sql.Rows<Reservations> {
   Reservations.rows().where("target_id = {target_id}").read_only()
-}
-
-// What a hold keeps beyond its reservation's rate is a load of its own.
-fn loads_among(
-  edit tx: Tx,
-  rows: sql.Rows<Reservations>,
-  from: Moment,
-  until: Moment,
-) -> List<Load> {
-  tx.all<Load>("""
-    select rate, starts_at, ends_at from {rows}
-    where ends_at > {from} and starts_at < {until} and starts_at < ends_at
-    union all
-    select held_rate - rate, starts_at, held_until from {rows}
-    where held_until > {from} and starts_at < {until} and held_rate > rate
-    """)
 }
 
 // ## Leases
@@ -390,12 +300,6 @@ Stops is tables.Shared { name = "emergency_stop" }
 
 // Everyone who is signed in may see every stop.
 pub fn stops() -> sql.Rows<Stops> { Stops.rows().read_only() }
-
-pub fn stops_in_force(edit tx: Tx, target_id: Int) -> List<Int> {
-  tx.all<Int>("""
-    select id from {stops()} where target_id = {target_id} and lifted_at is null order by id
-    """)
-}
 
 pub fn stops_on(_: Operator, target: LockedTarget) -> sql.Writable<Stops, sql.Everyone> {
   Stops.rows().restrict_to("target_id = {target.id}")

@@ -1,8 +1,9 @@
 // Ends many leases at once.
 import server/db { Tx }
-import ./access { LockedTarget }
+import ./access
 import ./draining
 import ./leasing { Lease }
+import ./locks { LockedTarget }
 
 // Stores that the target's lapsed leases have expired, so that they can't come back if the clock is
 // set back. Call it only once a request can't be refused. Thousands may lapse together, and every

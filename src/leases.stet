@@ -6,10 +6,12 @@ import server/db { Page, Tx }
 import server/http { Created }
 import server/row
 import server/verbs { Verbs }
-import ./access { Bearer, LockedTarget, Member, Viewer }
+import ./access { Bearer, Member, Viewer }
+import ./clock
 import ./ending
 import ./fields { Paging, Rate, Sequence }
 import ./leasing { Lease, Refusal, Status, Terms, Usage }
+import ./locks { LockedTarget }
 import ./queues
 import ./reservations
 
@@ -267,7 +269,7 @@ fn lock_own_lease(edit tx: Tx, member: Member, id: Int) -> (LockedTarget, Terms,
   seen = find_lease(edit tx, member, id)
   if seen.holder_id != member.id { fail error.forbidden("Only the lease's holder may do that.") }
 
-  target = access.lock_target(edit tx, seen.target_id)
+  target = locks.lock_target(edit tx, seen.target_id)
   lease = read_lease(edit tx, target, id)
   reservation =
     reservations.read_reservation(edit tx, member.viewer(), target, lease.reservation_id)
@@ -289,7 +291,7 @@ data Filter is http.Query {
 }
 
 fn list_leases(viewer: Viewer, edit tx: Tx, filter: Filter, paging: Paging) -> Page<LeaseView> {
-  now = access.snapshot_time(edit tx)
+  now = clock.snapshot_time(edit tx)
   var rows = access.visible_leases(viewer)
   if filter.target_id is some(id) { rows = rows.where("target_id = {id}") }
   if filter.reservation_id is some(id) { rows = rows.where("reservation_id = {id}") }
@@ -302,6 +304,6 @@ fn list_leases(viewer: Viewer, edit tx: Tx, filter: Filter, paging: Paging) -> P
 fn show_lease(viewer: Viewer, edit tx: Tx, id: Int) -> LeaseView {
   view_of(
     error.found(tx.find<Lease>(access.visible_leases(viewer), id)),
-    access.snapshot_time(edit tx),
+    clock.snapshot_time(edit tx),
   )
 }

@@ -63,7 +63,7 @@ test "just the live and draining leases are read, and just the live ones are rev
 
     with db.Pool = db.new_pool(), db.Db = test_db.of_scene() {
       db.transaction(tx => {
-        target = access.lock_target(edit tx, staging)
+        target = locks.lock_target(edit tx, staging)
         add_every_lease(edit tx, target.now)
         expect_reads_held(edit tx, target)
         expect_revokes_live(edit tx, target)

@@ -12,9 +12,11 @@ import server/http
 import server/slots { Slots }
 import ./access { Bearer, Role }
 import ./accounts
+import ./clock
 import ./database
 import ./ending
 import ./leases
+import ./locks
 import ./queues { Tickets }
 import ./reservations
 import ./rules
@@ -79,8 +81,8 @@ claim before reservations.save_change(
 }
 
 // The time only goes with rows that can't have changed since, which takes a lock. A query's rows
-// are from its snapshot, so it has to go by `snapshot_time`.
-claim before access.now(_) inside access.lock_target { access.lock_row returned _ }
+// are from its snapshot, so it has to go by `clock.snapshot_time`.
+claim before clock.now(_) inside locks.lock_target { locks.lock_row returned _ }
 
 // Nothing else writes, so a route can't go round those rules.
 claim never uses Db.write except [
@@ -134,7 +136,7 @@ pub fn main() {
   // Check the settings first, since a migration can't be undone.
   http_config.validate(host)
 
-  // A target's writes take turns, by `access.lock_target`. If they were serializable instead, an
+  // A target's writes take turns, by `locks.lock_target`. If they were serializable instead, an
   // emergency stop could keep losing its conflicts with the renewals that it's meant to end.
   var opened = db.open_from_settings(db.all_read_committed())
   opened.migrate<database.Migrations>()

@@ -15,7 +15,8 @@ import server/repeats
 import server/row_ids
 import server/slots
 import server/verbs { Caller, Outcome }
-import ./access { Bearer, Busy }
+import ./access { Bearer }
+import ./locks { Busy }
 
 type Router = http.Router<Bearer>
 
@@ -101,7 +102,7 @@ fn attempt<W: Caller<Bearer>, A: record of Input, O: row_ids.Searchable + Outcom
   wait_for: Int?,
 ) -> http.Response {
   verbs.change_once<Router, W, A, O>(call, sent, key, (caller, tx) => {
-    if wait_for is some(target_id) { access.wait_for_target(edit tx, target_id) }
+    if wait_for is some(target_id) { locks.wait_for_target(edit tx, target_id) }
     handler(caller, edit tx, ..call.inputs<A>())
   })
 }

@@ -6,14 +6,17 @@ import server/db { Page, Tx }
 import server/http { Created }
 import server/row
 import server/verbs { Verbs }
-import ./access { Bearer, Engineer, LockedTarget, Planner, Viewer }
+import ./access { Bearer, Engineer, Planner, Viewer }
 import ./capacity { Load }
 import ./changing { Refusal, Wanted }
+import ./clock
 import ./draining
 import ./ending
 import ./fields { Paging, Rate, Time }
 import ./leasing { Terms }
+import ./locks { LockedTarget }
 import ./queues
+import ./reserved
 
 pub fn add_routes(edit router: http.Router<Bearer>) {
   queues.change(edit router, "POST /reservations", book)
@@ -68,7 +71,7 @@ pub fn Reservation.terms(self, target: LockedTarget) -> Terms {
 pub fn lock(edit tx: Tx, viewer: Viewer, id: Int) -> (LockedTarget, Reservation) {
   rows = access.visible_reservations(viewer)
   target_id = error.found(tx.find<Reservation>(rows, id)).target_id
-  target = access.lock_target(edit tx, target_id)
+  target = locks.lock_target(edit tx, target_id)
   (target, read_reservation(edit tx, viewer, target, id))
 }
 
@@ -90,11 +93,11 @@ fn book(engineer: Engineer, edit tx: Tx, new: NewReservation) -> Created<Reserva
       and load.ends_at == new.ends_at
   }
 
-  target = access.lock_target(edit tx, new.target_id)
+  target = locks.lock_target(edit tx, new.target_id)
   starts_at = fields.start_of_span(new.starts_at, new.ends_at, target.now)
   check_quota(edit tx, engineer, target)
 
-  others = access.loads_on(edit tx, target, starts_at, new.ends_at)
+  others = reserved.all_loads_under_lock(edit tx, target, starts_at, new.ends_at)
   wanted = Load { rate: new.rate, starts_at, ends_at: new.ends_at }
   if not capacity.fits(target.ceiling, others, wanted) { fail over_ceiling() }
 
@@ -162,7 +165,8 @@ fn change(planner: Planner, edit tx: Tx, id: Int, wanted: Wanted) -> Reservation
   // A hold only keeps what the reservation already has, so it needs no room.
   if changing.grows(current, changed) {
     starts_at = max(changed.starts_at, target.now)
-    others = access.loads_beside(edit tx, target, current.id, starts_at, changed.ends_at)
+    others =
+      reserved.other_loads_under_lock(edit tx, target, current.id, starts_at, changed.ends_at)
     load = Load { rate: changed.rate, starts_at, ends_at: changed.ends_at }
     if not capacity.fits(target.ceiling, others, load) { fail over_ceiling() }
   }
@@ -237,7 +241,7 @@ fn list_reservations(
   filter: Filter,
   paging: Paging,
 ) -> Page<Reservation> {
-  now = access.snapshot_time(edit tx)
+  now = clock.snapshot_time(edit tx)
   var rows = access.visible_reservations(viewer)
   if filter.target_id is some(id) { rows = rows.where("target_id = {id}") }
   if filter.ends_after is some(moment) { rows = rows.where("ends_at > {moment}") }
@@ -248,5 +252,5 @@ fn list_reservations(
 
 fn show_reservation(viewer: Viewer, edit tx: Tx, id: Int) -> Reservation {
   reservation = error.found(tx.find<Reservation>(access.visible_reservations(viewer), id))
-  reservation.shown_at(access.snapshot_time(edit tx))
+  reservation.shown_at(clock.snapshot_time(edit tx))
 }

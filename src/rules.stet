@@ -3,7 +3,7 @@
 //
 // Each read that they name is one statement, and a proof can't see which rows that finds. One that
 // takes a LockedTarget can only come after the lock.
-import ./access { LockedTarget, Member, Planner }
+import ./access { Member, Planner }
 import ./capacity { Load }
 import ./changing
 import ./draining { is_quiet }
@@ -11,11 +11,13 @@ import ./ending
 import ./fields { end_of_time }
 import ./leases { KeyHash }
 import ./leasing { Lease }
+import ./locks { LockedTarget }
 import ./reservations { Reservation }
+import ./reserved
 import ./stops { Stop }
 
 spec fn holds_lock(target: LockedTarget) -> Bool {
-  last access.lock_target returned locked and locked == target
+  last locks.lock_target returned locked and locked == target
 }
 
 // No lease that has lapsed is still stored as live. Whatever puts their rate to another use needs
@@ -35,9 +37,10 @@ spec fn has_room(
   extra: Int,
   ceiling: Int,
 ) -> Bool {
-  last access.loads_on(_, target, from, until) returned loads and every instant: Moment {
-    if from <= instant < until { capacity.total_at(loads, instant) + extra < ceiling }
-  }
+  last reserved.all_loads_under_lock(_, target, from, until) returned loads
+    and every instant: Moment {
+      if from <= instant < until { capacity.total_at(loads, instant) + extra < ceiling }
+    }
 }
 
 // One reading of the reservations serves for only one booking.
@@ -203,7 +206,7 @@ spec fn takes_no_more(current: Reservation, changed: Reservation) -> Bool {
 // The other reservations were read for all that's left of this one, and leave room for its rate.
 spec fn fits_beside_others(target: LockedTarget, changed: Reservation) -> Bool {
   from = max(changed.starts_at, target.now)
-  last access.loads_beside(_, target, changed.id, from, changed.ends_at) returned others
+  last reserved.other_loads_under_lock(_, target, changed.id, from, changed.ends_at) returned others
     and every instant: Moment {
       if from <= instant < changed.ends_at {
         capacity.total_at(others, instant) + changed.rate < target.ceiling

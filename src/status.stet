@@ -7,8 +7,11 @@ import server/http
 import server/verbs { Verbs }
 import ./access { Bearer, Operator }
 import ./capacity
+import ./clock
 import ./fields { Rate }
 import ./leasing { Status }
+import ./reserved
+import ./stops
 
 pub fn add_routes(edit router: http.Router<Bearer>) {
   router.query("GET /targets/:id/status", show_status)
@@ -31,9 +34,9 @@ data TargetStatus is Json {
 
 fn show_status(operator: Operator, edit tx: Tx, id: Int) -> TargetStatus {
   ceiling = error.found(tx.one<Rate>("select ceiling from {access.targets()} where id = {id}"))
-  now = access.snapshot_time(edit tx)
+  now = clock.snapshot_time(edit tx)
   next_instant = now + 1us
-  loads = access.loads(edit tx, id, now, next_instant)
+  loads = reserved.all_loads(edit tx, id, now, next_instant)
 
   // A query sees the database at one moment, so a lease that's being revoked is in just one list.
   teams = holders(edit tx, operator, id, now, :live)
@@ -44,7 +47,7 @@ fn show_status(operator: Operator, edit tx: Tx, id: Int) -> TargetStatus {
   TargetStatus {
     at: now,
     ceiling,
-    stops: access.stops_in_force(edit tx, id),
+    stops: stops.in_force(edit tx, id),
     reserved_rate: capacity.peak(loads, now, next_instant).rate,
     reservable_rate: capacity.headroom(ceiling, loads, now, next_instant),
     leased_rate,

@@ -7,10 +7,11 @@ import server/db { Page, Tx }
 import server/http { Created }
 import server/row
 import server/verbs { Verbs }
-import ./access { Bearer, LockedTarget, Operator, Viewer }
+import ./access { Bearer, Operator, Viewer }
 import ./draining
 import ./ending
 import ./fields { Paging }
+import ./locks { LockedTarget }
 import ./queues
 
 pub fn add_routes(edit router: http.Router<Bearer>) {
@@ -44,7 +45,7 @@ fn order_stop(operator: Operator, edit tx: Tx, id: Int) -> Created<Stop> {
       and result.value == saved
   }
 
-  target = access.lock_target(edit tx, id)
+  target = locks.lock_target(edit tx, id)
   held = ending.held_on_target(edit tx, target)
   revoked = ending.revoke(edit tx, target, held)
   liftable_at = draining.quiet_at(held, target.now)
@@ -66,6 +67,13 @@ fn insert_stop(
     """))
 }
 
+// Returns the ids of a target's stops that haven't been lifted.
+pub fn in_force(edit tx: Tx, target_id: Int) -> List<Int> {
+  tx.all<Int>("""
+    select id from {access.stops()} where target_id = {target_id} and lifted_at is null order by id
+    """)
+}
+
 fn list_stops(_: Viewer, edit tx: Tx, id: Int, paging: Paging) -> Page<Stop> {
   _ = error.found(tx.one<Int>("select id from {access.targets()} where id = {id}"))
   tx.page<Stop>(access.stops().where("target_id = {id}"), "id desc", paging.page())
@@ -84,7 +92,7 @@ fn lift_stop(operator: Operator, edit tx: Tx, id: Int) -> Stop {
   }
 
   target_id = error.found(tx.find<Stop>(access.stops(), id)).target_id
-  target = access.lock_target(edit tx, target_id)
+  target = locks.lock_target(edit tx, target_id)
   stop = read_stop(edit tx, operator, target, id)
   if stop.lifted_at is not none { return stop }
 

@@ -8,11 +8,14 @@ import server/http { Created }
 import server/row
 import server/row_ids { Id }
 import server/verbs { Verbs }
-import ./access { Bearer, LockedTarget, Operator, Targets, Viewer }
+import ./access { Bearer, Operator, Targets, Viewer }
 import ./capacity
+import ./clock
 import ./ending
 import ./fields { Name, Paging, Rate, Time, end_of_time }
+import ./locks { LockedTarget }
 import ./queues
+import ./reserved
 
 pub fn add_routes(edit router: http.Router<Bearer>) {
   router.change("POST /targets", add_target)
@@ -48,8 +51,8 @@ fn set_ceiling(operator: Operator, edit tx: Tx, id: Int, new: NewCeiling) -> Tar
       and result == saved
   }
 
-  target = access.lock_target(edit tx, id)
-  loads = access.loads_on(edit tx, target, target.now, end_of_time)
+  target = locks.lock_target(edit tx, id)
+  loads = reserved.all_loads_under_lock(edit tx, target, target.now, end_of_time)
   if not capacity.allows_ceiling(new.ceiling, loads, target.now) {
     fail error.conflict("The target's reservations would reach that ceiling.", code: "over_ceiling")
   }
@@ -74,8 +77,13 @@ data Capacity is Json { ceiling: Rate, peak_rate: Int, peak_at: Moment, reservab
 fn show_capacity(_: Viewer, edit tx: Tx, id: Int, span: Span) -> Capacity {
   // The span begins at the instant that the reservations are from, or at a later `starts_at`.
   claim if succeeds {
-    last access.snapshot_time returned at
-      and last access.loads(_, id, max(span.starts_at else at, at), span.ends_at) returned loads
+    last clock.snapshot_time returned at
+      and last reserved.all_loads(
+        _,
+        id,
+        max(span.starts_at else at, at),
+        span.ends_at,
+      ) returned loads
       and every instant: Moment {
         if max(span.starts_at else at, at) <= instant < span.ends_at {
           capacity.total_at(loads, instant) <= result.peak_rate
@@ -84,8 +92,8 @@ fn show_capacity(_: Viewer, edit tx: Tx, id: Int, span: Span) -> Capacity {
   }
 
   target = error.found(tx.find<Target>(access.targets(), id))
-  starts_at = fields.start_of_span(span.starts_at, span.ends_at, access.snapshot_time(edit tx))
-  loads = access.loads(edit tx, id, starts_at, span.ends_at)
+  starts_at = fields.start_of_span(span.starts_at, span.ends_at, clock.snapshot_time(edit tx))
+  loads = reserved.all_loads(edit tx, id, starts_at, span.ends_at)
   peak = capacity.peak(loads, starts_at, span.ends_at)
   Capacity {
     ceiling: target.ceiling,

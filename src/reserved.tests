@@ -30,7 +30,9 @@ test "a span's loads are all those on its target that share an instant with it" 
     with db.Pool = db.new_pool(), db.Db = test_db.of_scene() {
       for from in instants {
         for until in instants.filter(instant => instant > from) {
-          found = db.transaction(tx => loads_on(edit tx, lock_target(edit tx, 1), from, until))
+          found = db.transaction(
+            tx => all_loads_under_lock(edit tx, locks.lock_target(edit tx, 1), from, until)
+          )
           expect found.sorted_by(load => load.rate)
             == all.filter(load => max(load.starts_at, from) < min(load.ends_at, until))
         }
@@ -51,7 +53,7 @@ test "a reservation counts as the greater of its rate and its held rate, until i
     totals = [(hour(10) - 1us, 0), (hour(10), 340), (hour(11) - 1us, 340), (hour(11), 321)]
     with db.Pool = db.new_pool(), db.Db = test_db.of_scene() {
       for (instant, total) in totals {
-        found = db.transaction(tx => loads(edit tx, 1, instant, instant + 1us))
+        found = db.transaction(tx => all_loads(edit tx, 1, instant, instant + 1us))
         expect found.sum(load => load.rate) == total
       }
     }

@@ -12,6 +12,7 @@ limits src/main.stet
   // These rows aren't narrowed to a caller's, so each is for one job.
   only src/locks may use src/access.targets_to_lock
   only src/reserved may use src/access.all_reservations_on
+  only src/backups may use src/access.turns
 
   // A route takes one of that file's callers, which check the token again in its transaction.
   only src/access may use http.SignedIn.admit, http.Staff.admit

@@ -132,19 +132,8 @@ pub Member is verbs.Caller<Bearer> {
   fn admit(take by: SignedIn<Bearer>, _: (), edit tx: Tx) -> Member {
     who = identify(edit tx, by.id)
     team_id = who.team_id else fail error.forbidden("Only a team's members may do that.")
-    keep_to_indexes(edit tx)
     Member { id: who.id, team_id }
   }
-}
-
-// Generators write all the time, so a backup leaves a great many versions of a few rows. Postgres
-// plans by the few, and would scan or sort them all. It would also take a statement that has to do
-// either for a long one, and compile it.
-fn keep_to_indexes(edit tx: Tx) {
-  _ = tx.one<Text>("""
-    select set_config('enable_seqscan', 'off', true) || set_config('enable_sort', 'off', true)
-      || set_config('jit', 'off', true)
-    """)
 }
 
 pub fn Member.viewer(self) -> Viewer { Viewer { team_id: @team_id } }
@@ -264,19 +253,6 @@ pub fn leases_on(target: LockedTarget) -> sql.Writable<Leases, sql.Everyone> {
   Leases.rows().restrict_to("target_id = {target.id}")
 }
 
-type Turns {}
-Turns is tables.Shared { name = "target_turn" }
-
-// Those that expire from `live_from` on, which includes all that are stored as live. A search for
-// lapsed leases would otherwise pass every version of them that a backup is keeping.
-pub fn recent_leases_on(target: LockedTarget) -> sql.Writable<Leases, sql.Everyone> {
-  leases_on(target).where("""
-    expires_at >= (
-      select target_turn.live_from from {Turns.rows()}
-      where target_turn.target_id = {target.id} order by target_turn.turn desc limit 1)
-    """)
-}
-
 // Those that hold their rate, because they're live, or were revoked and haven't yet run out. Each
 // status has an index of its own.
 fn held(target_id: Int, at: Moment) -> sql.Rows<Leases> {
@@ -292,6 +268,12 @@ pub fn held_leases(target: LockedTarget) -> sql.Rows<Leases> { held(target.id, t
 pub fn held_leases_at(_: Operator, target_id: Int, at: Moment) -> sql.Rows<Leases> {
   held(target_id, at)
 }
+
+// The database's triggers write these. package.stet keeps them to src/backups.stet.
+pub type Turns {}
+Turns is tables.Shared { name = "target_turn" }
+
+pub fn turns() -> sql.Rows<Turns> { Turns.rows().read_only() }
 
 // ## Emergency stops
 

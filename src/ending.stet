@@ -1,6 +1,7 @@
 // Ends many leases at once.
 import server/db { Tx }
 import ./access
+import ./backups
 import ./draining
 import ./leasing { Lease }
 import ./locks { LockedTarget }
@@ -12,7 +13,7 @@ import ./locks { LockedTarget }
 // A generator's writes are frequent, so they go by where the database says that live leases begin.
 // The rest look at all of them, so that a stop relies on nothing but the leases.
 pub fn mark_expired(edit tx: Tx, target: LockedTarget, is_frequent: Bool) {
-  leases = if is_frequent { access.recent_leases_on(target) } else { access.leases_on(target) }
+  leases = if is_frequent { backups.recent_leases_on(target) } else { access.leases_on(target) }
   tx.execute("""
     update {leases} set status = 'expired' where status = 'live' and expires_at <= {target.now}
     """)

@@ -17,10 +17,23 @@ import ./reservations
 
 pub fn add_routes(edit router: http.Router<Bearer>) {
   // A repeated reply could tell a generator that a lease is live after it has ended. So the
-  // library keeps none, and `take_lease` reads its own key.
-  queues.change(edit router, "POST /leases", take_lease, key: :ignored)
-  queues.change(edit router, "POST /leases/:id/renew", renew_lease, key: :ignored)
-  queues.change(edit router, "POST /leases/:id/release", release_lease, key: :ignored)
+  // library keeps none, and `take_lease` reads its own key. These are the writes that generators
+  // send all the time, so they have to stay fast during a backup.
+  queues.change(edit router, "POST /leases", take_lease, key: :ignored, plans: :indexes_only)
+  queues.change(
+    edit router,
+    "POST /leases/:id/renew",
+    renew_lease,
+    key: :ignored,
+    plans: :indexes_only,
+  )
+  queues.change(
+    edit router,
+    "POST /leases/:id/release",
+    release_lease,
+    key: :ignored,
+    plans: :indexes_only,
+  )
 
   router.query("GET /leases", list_leases)
   router.query("GET /leases/:id", show_lease)

@@ -16,6 +16,7 @@ import server/row_ids
 import server/slots
 import server/verbs { Caller, Outcome }
 import ./access { Bearer }
+import ./backups { QueryPlans }
 import ./locks { Busy }
 
 type Router = http.Router<Bearer>
@@ -57,6 +58,7 @@ pub fn change<W: Caller<Bearer>, A: record of Input, O: row_ids.Searchable + Out
   route: Route<W, A>,
   handler: pure fn(W, edit Tx, ..A) -> O fails error.Error | json.Error | Busy allowing marks.InTx,
   key: repeats.Use = :optional,
+  plans: QueryPlans = :any_plan,
 ) {
   from handler
 
@@ -65,7 +67,7 @@ pub fn change<W: Caller<Bearer>, A: record of Input, O: row_ids.Searchable + Out
     http.Options { time_limit },
     group => group.writes(
       route.planned,
-      call => answer<W, A, O>(call, handler, key),
+      call => answer<W, A, O>(call, handler, plans, key),
       before_body: call => check_caller<W>(call),
     ),
   )
@@ -81,12 +83,13 @@ fn check_caller<W: Caller<Bearer>>(call: http.Call<W.By>) {
 fn answer<W: Caller<Bearer>, A: record of Input, O: row_ids.Searchable + Outcome of db.Recorded>(
   call: http.Call<W.By>,
   handler: pure fn(W, edit Tx, ..A) -> O fails error.Error | json.Error | Busy allowing marks.InTx,
+  plans: QueryPlans,
   key: repeats.Use,
 ) -> http.Response {
   sent = repeats.key_sent(call, key)
-  attempt<W, A, O>(call, handler, key, sent, wait_for: none) catch Busy(busy) {
+  attempt<W, A, O>(call, handler, plans, key, sent, wait_for: none) catch Busy(busy) {
     in_queue<W>(busy.target_id, () => {
-      attempt<W, A, O>(call, handler, key, sent, wait_for: busy.target_id) catch Busy(_) {
+      attempt<W, A, O>(call, handler, plans, key, sent, wait_for: busy.target_id) catch Busy(_) {
         panic("a handler locks only one target")
       }
     })
@@ -97,11 +100,14 @@ fn answer<W: Caller<Bearer>, A: record of Input, O: row_ids.Searchable + Outcome
 fn attempt<W: Caller<Bearer>, A: record of Input, O: row_ids.Searchable + Outcome of db.Recorded>(
   call: http.Call<W.By>,
   handler: pure fn(W, edit Tx, ..A) -> O fails error.Error | json.Error | Busy allowing marks.InTx,
+  plans: QueryPlans,
   key: repeats.Use,
   sent: repeats.Key?,
   wait_for: Int?,
 ) -> http.Response {
   verbs.change_once<Router, W, A, O>(call, sent, key, (caller, tx) => {
+    // This comes first, so that it adds nothing to the time for which the lock is held.
+    backups.limit_plans(edit tx, plans)
     if wait_for is some(target_id) { locks.wait_for_target(edit tx, target_id) }
     handler(caller, edit tx, ..call.inputs<A>())
   })

@@ -253,20 +253,22 @@ pub fn leases_on(target: LockedTarget) -> sql.Writable<Leases, sql.Everyone> {
   Leases.rows().restrict_to("target_id = {target.id}")
 }
 
-// Those that hold their rate, because they're live, or were revoked and haven't yet run out. Each
-// status has an index of its own.
-fn held(target_id: Int, at: Moment) -> sql.Rows<Leases> {
+// A lease is *outstanding* while it's live, or was revoked and hasn't yet run out. Either way its
+// rate is taken. Each status has an index of its own.
+fn outstanding(target_id: Int, at: Moment) -> sql.Rows<Leases> {
   Leases.rows()
     .where("target_id = {target_id}")
     .where("(status = 'live' or status = 'revoked') and expires_at > {at}")
     .read_only()
 }
 
-pub fn held_leases(target: LockedTarget) -> sql.Rows<Leases> { held(target.id, target.now) }
+pub fn outstanding_leases(target: LockedTarget) -> sql.Rows<Leases> {
+  outstanding(target.id, target.now)
+}
 
 // The same, for a report, which doesn't wait for the lock.
-pub fn held_leases_at(_: Operator, target_id: Int, at: Moment) -> sql.Rows<Leases> {
-  held(target_id, at)
+pub fn outstanding_leases_at(_: Operator, target_id: Int, at: Moment) -> sql.Rows<Leases> {
+  outstanding(target_id, at)
 }
 
 // The database's triggers write these. package.stet keeps them to src/backups.stet.

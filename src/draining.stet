@@ -1,4 +1,4 @@
-// Which leases a stop or a cancellation revokes, and how long their rate is then held. A generator
+// Which leases a stop or a cancellation revokes, and how long their rate stays taken. A generator
 // only hears that its lease was revoked when it tries to renew, so it may go on sending until the
 // lease would have run out. Until then the lease is *draining*. Nothing here reads the clock or the
 // database.

@@ -19,14 +19,14 @@ pub fn mark_expired(edit tx: Tx, target: LockedTarget, is_frequent: Bool) {
     """)
 }
 
-// Returns the target's leases that are live or draining.
-pub fn held_on_target(edit tx: Tx, target: LockedTarget) -> List<Lease> {
-  tx.all<Lease>("select * from {access.held_leases(target)}")
+// Returns the target's *outstanding* leases, which are those that are live or draining.
+pub fn outstanding_on_target(edit tx: Tx, target: LockedTarget) -> List<Lease> {
+  tx.all<Lease>("select * from {access.outstanding_leases(target)}")
 }
 
 // The `+ 0` keeps Postgres off the index of every lease that the reservation has ever had.
-pub fn held_on_reservation(edit tx: Tx, target: LockedTarget, id: Int) -> List<Lease> {
-  tx.all<Lease>("select * from {access.held_leases(target)} where reservation_id + 0 = {id}")
+pub fn outstanding_on_reservation(edit tx: Tx, target: LockedTarget, id: Int) -> List<Lease> {
+  tx.all<Lease>("select * from {access.outstanding_leases(target)} where reservation_id + 0 = {id}")
 }
 
 // Revokes those of `leases` that are live, and returns how many those are.

@@ -184,7 +184,7 @@ fn usage_of(edit tx: Tx, target: LockedTarget, reservation_id: Int) -> Usage {
   row.required(tx.one<Usage>("""
     select coalesce(sum(rate) filter (where reservation_id = {reservation_id}), 0) as on_reservation,
       coalesce(sum(rate), 0) as on_target, {target.ceiling}::bigint as ceiling
-    from {access.held_leases(target)}
+    from {access.outstanding_leases(target)}
     """))
 }
 

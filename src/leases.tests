@@ -23,22 +23,23 @@ fn stored(edit tx: Tx) -> List<Lease> {
   tx.all<Lease>(db.unchecked("select * from lease order by id"))
 }
 
-fn expect_reads_held(edit tx: Tx, target: LockedTarget) {
-  held = stored(edit tx).filter(lease => {
+fn expect_reads_outstanding(edit tx: Tx, target: LockedTarget) {
+  outstanding = stored(edit tx).filter(lease => {
     lease.target_id == target.id
       and lease.status is :live | :revoked
       and lease.expires_at > target.now
   })
 
-  expect held.size == 4
-  expect ending.held_on_target(edit tx, target).sorted_by(lease => lease.id) == held
+  expect outstanding.size == 4
+  expect ending.outstanding_on_target(edit tx, target).sorted_by(lease => lease.id) == outstanding
 
   for id in 1..=3 {
-    own = held.filter(lease => lease.reservation_id == id)
-    expect ending.held_on_reservation(edit tx, target, id).sorted_by(lease => lease.id) == own
+    own = outstanding.filter(lease => lease.reservation_id == id)
+    expect ending.outstanding_on_reservation(edit tx, target, id).sorted_by(lease => lease.id)
+      == own
     expect usage_of(edit tx, target, id) == Usage {
       on_reservation: own.sum(lease => lease.rate),
-      on_target: held.sum(lease => lease.rate),
+      on_target: outstanding.sum(lease => lease.rate),
       ceiling: 9000,
     }
   }
@@ -50,7 +51,7 @@ fn expect_revokes_live(edit tx: Tx, target: LockedTarget) {
     Lease { ..lease, status: if lease.expires_at > target.now { :revoked } else { :expired } }
   })
 
-  expect ending.revoke(edit tx, target, ending.held_on_target(edit tx, target)) == 2
+  expect ending.revoke(edit tx, target, ending.outstanding_on_target(edit tx, target)) == 2
   expect stored(edit tx) == expected
 }
 
@@ -65,9 +66,9 @@ test "just the live and draining leases are read, and just the live ones are rev
       db.transaction(tx => {
         target = locks.lock_target(edit tx, staging)
         add_every_lease(edit tx, target.now)
-        expect_reads_held(edit tx, target)
+        expect_reads_outstanding(edit tx, target)
         expect_revokes_live(edit tx, target)
-        expect_reads_held(edit tx, target)
+        expect_reads_outstanding(edit tx, target)
       })
     }
   })

@@ -24,7 +24,7 @@ pub data Lease is Row {
   expires_at: Moment,
   sequence: Sequence,  // that of its last saved renewal
 
-  // The rate that it was taken with, which a retry repeats. It's none until the lease is ramped.
+  // This is none until the lease is ramped, so ask `rate_when_taken`.
   original_rate: Rate?,
 }
 
@@ -35,12 +35,11 @@ pub fn Lease.status_at(self, now: Moment) -> Status {
   if @status is :live and now >= @expires_at { :expired } else { @status }
 }
 
+// A retry repeats this rate, whatever the lease has been ramped to.
+fn Lease.rate_when_taken(self) -> Rate { @original_rate else @rate }
+
 pub fn Lease.ramped_to(self, rate: Rate) -> Lease {
-  if rate == @rate {
-    self
-  } else {
-    Lease { ..self, rate, original_rate: @original_rate else @rate }
-  }
+  if rate == @rate { self } else { Lease { ..self, rate, original_rate: @rate_when_taken() } }
 }
 
 // What a reservation allows, and whether its target is stopped.
@@ -140,8 +139,10 @@ pub fn check_retry(given: Lease, reservation_id: Int, rate: Rate, now: Moment) {
   claim if is_same and given.status is :revoked { fails Refusal.lease_revoked }
   claim if is_same and given.status_at(now) is :expired { fails Refusal.lease_expired }
 
-  original_rate = given.original_rate else given.rate
-  if given.reservation_id != reservation_id or original_rate != rate { fail Refusal.key_reused }
+  if given.reservation_id != reservation_id or given.rate_when_taken() != rate {
+    fail Refusal.key_reused
+  }
+
   check_live(given, now)
 }
 

@@ -138,7 +138,7 @@ fn change(planner: Planner, edit tx: Tx, id: Int, wanted: Wanted) -> Reservation
   // leases revoked, unless there was nothing to change.
   claim if succeeds {
     last read_reservation(_, _, target, id) returned found
-      and last ending.held_on_reservation(_, target, found.id) returned leases
+      and last ending.outstanding_on_reservation(_, target, found.id) returned leases
       and last changing.plan(found, leases, wanted, planner.may_grow, target.now) returned planned
       and result == planned.changed.shown_at(target.now)
       and if planned.changed == found {
@@ -154,8 +154,8 @@ fn change(planner: Planner, edit tx: Tx, id: Int, wanted: Wanted) -> Reservation
   }
 
   (target, current) = lock(edit tx, planner.viewer, id)
-  held = ending.held_on_reservation(edit tx, target, current.id)
-  plan = changing.plan(current, held, wanted, planner.may_grow, target.now) catch refusal {
+  outstanding = ending.outstanding_on_reservation(edit tx, target, current.id)
+  plan = changing.plan(current, outstanding, wanted, planner.may_grow, target.now) catch refusal {
     fail error_for(refusal)
   }
 
@@ -213,11 +213,12 @@ fn cancel(planner: Planner, edit tx: Tx, id: Int) -> Reservation {
   (target, reservation) = lock(edit tx, planner.viewer, id)
   if reservation.canceled_at is not none { return reservation.shown_at(target.now) }
 
-  held = ending.held_on_reservation(edit tx, target, reservation.id)
-  ends_at = draining.canceled_end(reservation.starts_at, reservation.ends_at, held, target.now)
-    else fail error.conflict("The reservation has ended.", code: "reservation_ended")
+  outstanding = ending.outstanding_on_reservation(edit tx, target, reservation.id)
+  ends_at = draining.canceled_end(
+    reservation.starts_at, reservation.ends_at, outstanding, target.now,
+  ) else fail error.conflict("The reservation has ended.", code: "reservation_ended")
 
-  _ = ending.revoke(edit tx, target, held)
+  _ = ending.revoke(edit tx, target, outstanding)
   save_cancellation(edit tx, planner, target, reservation, ends_at).shown_at(target.now)
 }
 

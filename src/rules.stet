@@ -146,14 +146,14 @@ pub spec fn may_revoke(target: LockedTarget) -> Bool {
 
 // Each of these leases that was live has been revoked, and no other has. The lapsed ones have been
 // marked as expired, so none is left that's stored as live.
-spec fn are_revoked(target: LockedTarget, held: [Lease]) -> Bool {
+spec fn are_revoked(target: LockedTarget, outstanding: [Lease]) -> Bool {
   has_ended_lapsed(target)
     and last ending.mark_revoked(_, target, ids) returned _
-    and (every lease in held {
+    and (every lease in outstanding {
       if is_live(lease, target.now) { ids.has(lease.id) }
     })
     and every id in ids {
-      any lease in held { lease.id == id and is_live(lease, target.now) }
+      any lease in outstanding { lease.id == id and is_live(lease, target.now) }
     }
 }
 
@@ -161,10 +161,10 @@ spec fn are_revoked(target: LockedTarget, held: [Lease]) -> Bool {
 // generators has to have stopped.
 pub spec fn may_stop(target: LockedTarget, liftable_at: Moment) -> Bool {
   holds_lock(target)
-    and last ending.held_on_target(_, target) returned held
-    and are_revoked(target, held)
+    and last ending.outstanding_on_target(_, target) returned outstanding
+    and are_revoked(target, outstanding)
     and every instant: Moment {
-      if instant >= target.now { (instant >= liftable_at) == is_quiet(held, instant) }
+      if instant >= target.now { (instant >= liftable_at) == is_quiet(outstanding, instant) }
     }
 }
 
@@ -174,8 +174,8 @@ pub spec fn may_lift(target: LockedTarget, stop: Stop) -> Bool {
     and found == stop
     and stop.lifted_at is none
     and stop.liftable_at <= target.now
-    and last ending.held_on_target(_, target) returned held
-    and is_quiet(held, target.now)
+    and last ending.outstanding_on_target(_, target) returned outstanding
+    and is_quiet(outstanding, target.now)
 }
 
 // A cancellation revokes its reservation's leases. The reservation then keeps its rate for just as
@@ -186,11 +186,11 @@ pub spec fn may_cancel(target: LockedTarget, reservation: Reservation, ends_at: 
     and found == reservation
     and reservation.canceled_at is none
     and target.now < reservation.ends_at
-    and last ending.held_on_reservation(_, target, reservation.id) returned held
-    and are_revoked(target, held)
+    and last ending.outstanding_on_reservation(_, target, reservation.id) returned outstanding
+    and are_revoked(target, outstanding)
     and every instant: Moment {
       if instant >= target.now and instant >= reservation.starts_at {
-        (instant >= ends_at) == is_quiet(held, instant)
+        (instant >= ends_at) == is_quiet(outstanding, instant)
       }
     }
 }
@@ -229,13 +229,14 @@ pub spec fn may_change(
     and current.canceled_at is none
     and target.now < current.ends_at
     and (takes_no_more(current, changed) or fits_beside_others(target, changed))
-    and last ending.held_on_reservation(_, target, current.id) returned held
-    and (planner.may_grow or if is_quiet(held, current.ends_at) { takes_no_more(current, changed) })
-    and is_quiet(held, changed.ends_at)
-    and changing.frees_none_in_use(current, changed, held, target.now)
+    and last ending.outstanding_on_reservation(_, target, current.id) returned outstanding
+    and (planner.may_grow
+      or if is_quiet(outstanding, current.ends_at) { takes_no_more(current, changed) })
+    and is_quiet(outstanding, changed.ends_at)
+    and changing.frees_none_in_use(current, changed, outstanding, target.now)
     and last ending.revoke(_, target, revoked) returned _
     and are_revoked(target, revoked)
     and if changed.rate < current.rate {
-      changing.live_rate_without(held, revoked, target.now) <= changed.rate
+      changing.live_rate_without(outstanding, revoked, target.now) <= changed.rate
     }
 }

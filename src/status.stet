@@ -17,7 +17,7 @@ pub fn add_routes(edit router: http.Router<Bearer>) {
   router.query("GET /targets/:id/status", show_status)
 }
 
-data Holder is Json, Row { team_id: Int, name: Text, leases: Int, rate: Size }
+data TeamTotal is Json, Row { team_id: Int, name: Text, leases: Int, rate: Size }
 
 data TargetStatus is Json {
   at: Moment,
@@ -28,8 +28,8 @@ data TargetStatus is Json {
   leased_rate: Int,
   draining_rate: Int,
   unleased_rate: Int,
-  teams: List<Holder>,
-  draining_teams: List<Holder>,
+  teams: List<TeamTotal>,
+  draining_teams: List<TeamTotal>,
 }
 
 fn show_status(operator: Operator, edit tx: Tx, id: Int) -> TargetStatus {
@@ -39,8 +39,8 @@ fn show_status(operator: Operator, edit tx: Tx, id: Int) -> TargetStatus {
   loads = reserved.all_loads(edit tx, id, now, next_instant)
 
   // A query sees the database at one moment, so a lease that's being revoked is in just one list.
-  teams = holders(edit tx, operator, id, now, :live)
-  draining_teams = holders(edit tx, operator, id, now, :revoked)
+  teams = team_totals(edit tx, operator, id, now, :live)
+  draining_teams = team_totals(edit tx, operator, id, now, :revoked)
   leased_rate = teams.sum(team => team.rate)
   draining_rate = draining_teams.sum(team => team.rate)
 
@@ -58,17 +58,17 @@ fn show_status(operator: Operator, edit tx: Tx, id: Int) -> TargetStatus {
   }
 }
 
-// Totals each team's leases that have this status, and still hold their rate.
-fn holders(
+// Totals each team's leases that have this status, and haven't run out.
+fn team_totals(
   edit tx: Tx,
   operator: Operator,
   target_id: Int,
   now: Moment,
   status: Status,
-) -> List<Holder> {
-  tx.all<Holder>("""
+) -> List<TeamTotal> {
+  tx.all<TeamTotal>("""
     select team.id as team_id, team.name, count(*) as leases, sum(lease.rate) as rate
-    from {access.held_leases_at(operator, target_id, now)}
+    from {access.outstanding_leases_at(operator, target_id, now)}
       join {access.teams(operator)} on team.id = lease.team_id
     where lease.status = {status}
     group by team.id, team.name order by team.id

@@ -46,9 +46,9 @@ fn order_stop(operator: Operator, edit tx: Tx, id: Int) -> Created<Stop> {
   }
 
   target = locks.lock_target(edit tx, id)
-  held = ending.held_on_target(edit tx, target)
-  revoked = ending.revoke(edit tx, target, held)
-  liftable_at = draining.quiet_at(held, target.now)
+  outstanding = ending.outstanding_on_target(edit tx, target)
+  revoked = ending.revoke(edit tx, target, outstanding)
+  liftable_at = draining.quiet_at(outstanding, target.now)
   Created(insert_stop(edit tx, operator, target, revoked, liftable_at))
 }
 
@@ -96,8 +96,8 @@ fn lift_stop(operator: Operator, edit tx: Tx, id: Int) -> Stop {
   stop = read_stop(edit tx, operator, target, id)
   if stop.lifted_at is not none { return stop }
 
-  held = ending.held_on_target(edit tx, target)
-  draining.check_lift(stop.liftable_at, held, target.now) catch e {
+  outstanding = ending.outstanding_on_target(edit tx, target)
+  draining.check_lift(stop.liftable_at, outstanding, target.now) catch e {
     fail error.conflict(
       "Generators may still be sending on revoked leases until {e.until}.",
       code: "still_draining",

@@ -6,14 +6,20 @@ import ./draining
 import ./leasing { Lease }
 import ./locks { LockedTarget }
 
+// Where to look for lapsed leases. `recent_leases` goes by where the database says that live ones
+// begin, which keeps a generator's writes fast during a backup. `all_leases` relies on nothing but
+// the leases, as a stop should.
+pub type Search = all_leases | recent_leases
+
 // Stores that the target's lapsed leases have expired, so that they can't come back if the clock is
 // set back. Call it only once a request can't be refused. Thousands may lapse together, and every
 // refusal would write them all and roll that back.
-//
-// A generator's writes are frequent, so they go by where the database says that live leases begin.
-// The rest look at all of them, so that a stop relies on nothing but the leases.
-pub fn mark_expired(edit tx: Tx, target: LockedTarget, is_frequent: Bool) {
-  leases = if is_frequent { backups.recent_leases_on(target) } else { access.leases_on(target) }
+pub fn mark_expired(edit tx: Tx, target: LockedTarget, among: Search) {
+  leases = match among {
+    :all_leases => access.leases_on(target)
+    :recent_leases => backups.recent_leases_on(target)
+  }
+
   tx.execute("""
     update {leases} set status = 'expired' where status = 'live' and expires_at <= {target.now}
     """)
@@ -32,7 +38,6 @@ pub fn outstanding_on_reservation(edit tx: Tx, target: LockedTarget, id: Int) ->
 // Revokes those of `leases` that are live, and returns how many those are.
 pub fn revoke(edit tx: Tx, target: LockedTarget, leases: [Lease]) -> Int {
   ids = draining.live_ids(leases, target.now)
-  mark_expired(edit tx, target, is_frequent: false)
   mark_revoked(edit tx, target, ids)
   ids.size
 }

@@ -135,7 +135,7 @@ fn take_lease(
   }
 
   // The new lease may be taking a lapsed one's rate.
-  ending.mark_expired(edit tx, target, is_frequent: true)
+  ending.mark_expired(edit tx, target, among: :recent_leases)
   lease = insert_lease(edit tx, target, member, key, new.reservation_id, new.rate, expires_at)
   Created(view_of(lease, target.now))
 }
@@ -236,7 +236,7 @@ fn renew_lease(
     leasing.check_room(terms, usage, rate - lease.rate) catch refusal { fail conflict(refusal) }
 
     // It may be taking a lapsed lease's rate.
-    ending.mark_expired(edit tx, target, is_frequent: true)
+    ending.mark_expired(edit tx, target, among: :recent_leases)
   }
 
   renewed = Lease { ..lease.ramped_to(rate), expires_at, sequence }

@@ -51,6 +51,7 @@ fn expect_revokes_live(edit tx: Tx, target: LockedTarget) {
     Lease { ..lease, status: if lease.expires_at > target.now { :revoked } else { :expired } }
   })
 
+  ending.mark_expired(edit tx, target, among: :all_leases)
   expect ending.revoke(edit tx, target, ending.outstanding_on_target(edit tx, target)) == 2
   expect stored(edit tx) == expected
 }

@@ -142,10 +142,14 @@ fn change(planner: Planner, edit tx: Tx, id: Int, wanted: Wanted) -> Reservation
       and last changing.plan(found, leases, wanted, planner.may_grow, target.now) returned planned
       and result == planned.changed.shown_at(target.now)
       and if planned.changed == found {
-        not ending.revoke called and not save_change called
+        not ending.mark_expired called and not ending.revoke called and not save_change called
       } else {
-        ending.revoke(_, target, planned.revoked) returned _
-          and save_change(_, _, target, found, planned.changed) returned _
+        save_change(_, _, target, found, planned.changed) returned _
+          and if planned.revoked.is_empty() {
+            not ending.revoke called
+          } else {
+            ending.revoke(_, target, planned.revoked) returned _
+          }
       }
   }
 
@@ -171,8 +175,9 @@ fn change(planner: Planner, edit tx: Tx, id: Int, wanted: Wanted) -> Reservation
     if not capacity.fits(target.ceiling, others, load) { fail over_ceiling() }
   }
 
-  // This also ends the lapsed leases, whose rate the change may be giving up.
-  _ = ending.revoke(edit tx, target, plan.revoked)
+  // The change may be giving up a lapsed lease's rate.
+  ending.mark_expired(edit tx, target, among: :all_leases)
+  if not plan.revoked.is_empty() { _ = ending.revoke(edit tx, target, plan.revoked) }
   save_change(edit tx, planner, target, current, changed)
   changed.shown_at(target.now)
 }
@@ -206,7 +211,9 @@ fn cancel(planner: Planner, edit tx: Tx, id: Int) -> Reservation {
         last save_cancellation(_, _, target, found, _) returned saved
           and result == saved.shown_at(target.now)
       } else {
-        result == found.shown_at(target.now) and not ending.mark_revoked called
+        result == found.shown_at(target.now)
+          and not ending.mark_expired called
+          and not ending.mark_revoked called
       }
   }
 
@@ -218,6 +225,7 @@ fn cancel(planner: Planner, edit tx: Tx, id: Int) -> Reservation {
     reservation.starts_at, reservation.ends_at, outstanding, target.now,
   ) else fail error.conflict("The reservation has ended.", code: "reservation_ended")
 
+  ending.mark_expired(edit tx, target, among: :all_leases)
   _ = ending.revoke(edit tx, target, outstanding)
   save_cancellation(edit tx, planner, target, reservation, ends_at).shown_at(target.now)
 }

@@ -214,6 +214,10 @@ spec fn fits_beside_others(target: LockedTarget, changed: Reservation) -> Bool {
     }
 }
 
+spec fn fits_lower_rate(current: Reservation, changed: Reservation, live_rate: Int) -> Bool {
+  if changed.rate < current.rate { live_rate <= changed.rate }
+}
+
 // A change only takes more if there's room. An operator's takes no more at all, given that no lease
 // outlasts its reservation. None frees what's in use, or leaves live leases over a lower rate.
 pub spec fn may_change(
@@ -234,9 +238,16 @@ pub spec fn may_change(
       or if is_quiet(outstanding, current.ends_at) { takes_no_more(current, changed) })
     and is_quiet(outstanding, changed.ends_at)
     and changing.frees_none_in_use(current, changed, outstanding, target.now)
-    and last ending.revoke(_, target, revoked) returned _
-    and are_revoked(target, revoked)
-    and if changed.rate < current.rate {
-      changing.live_rate_without(outstanding, revoked, target.now) <= changed.rate
+    and has_ended_lapsed(target)
+    and if ending.mark_revoked called {
+      last ending.revoke(_, target, revoked) returned _
+        and are_revoked(target, revoked)
+        and fits_lower_rate(
+          current,
+          changed,
+          changing.live_rate_without(outstanding, revoked, target.now),
+        )
+    } else {
+      fits_lower_rate(current, changed, changing.live_rate_without(outstanding, [], target.now))
     }
 }

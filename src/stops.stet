@@ -47,6 +47,7 @@ fn order_stop(operator: Operator, edit tx: Tx, id: Int) -> Created<Stop> {
 
   target = locks.lock_target(edit tx, id)
   outstanding = ending.outstanding_on_target(edit tx, target)
+  ending.mark_expired(edit tx, target, among: :all_leases)
   revoked = ending.revoke(edit tx, target, outstanding)
   liftable_at = draining.quiet_at(outstanding, target.now)
   Created(insert_stop(edit tx, operator, target, revoked, liftable_at))

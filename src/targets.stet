@@ -58,7 +58,7 @@ fn set_ceiling(operator: Operator, edit tx: Tx, id: Int, new: NewCeiling) -> Tar
   }
 
   // The new ceiling may leave no room for a lapsed lease's rate.
-  ending.mark_expired(edit tx, target, is_frequent: false)
+  ending.mark_expired(edit tx, target, among: :all_leases)
   save_ceiling(edit tx, operator, target, new.ceiling)
 }
 

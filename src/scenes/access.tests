@@ -41,7 +41,7 @@ fn set_up_team(name: Str) -> Customer {
     _ = release(client, take_lease(client, reservation, 1).int_at("id"))
     lease = take_lease(client, reservation, 1).int_at("id")
     _ = renew(client, lease)
-    _ = helpers.ramp(client, lease, 2)
+    _ = helpers.renew(client, lease, rate: 2)
   }
 
   // The test can't make up a page's cursor, or an account that has no team.

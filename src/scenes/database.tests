@@ -216,7 +216,7 @@ test "a lapsed lease is counted until it's marked, however many renewals have co
     reply = if each(true, false) {
       take_lease(team.generator, 1, 90)
     } else {
-      helpers.ramp(team.generator, 1, 100)
+      helpers.renew(team.generator, 1, rate: 100)
     }
 
     expect reply.status() < 300
@@ -348,7 +348,7 @@ test "a lease that was saved before there were ramps can be ramped, and keeps it
   test_db.run(main.main, before_ramps, inserts: [rows], () => {
     generator = helpers.with_token("g", "g")
     (live, released) = (with_key(generator, "live"), with_key(generator, "released"))
-    expect helpers.ramp(generator, 1, 250).status() == 200
+    expect helpers.renew(generator, 1, rate: 250).status() == 200
     expect take_lease(live, 1, 100).int_at("rate") == 250
     expect conflict(take_lease(live, 1, 250)) == "key_reused"
     expect conflict(take_lease(released, 1, 100)) == "lease_released"
@@ -398,7 +398,7 @@ test "a lease that had lapsed before turns followed an index is still found, amo
     generator = helpers.with_token("g", "g")
     for _ in 0..2 { expect helpers.renew(generator, 1).status() == 200 }
     expect_refused("raised_lease_fits_reservation", ramp_first_lease(41))
-    expect helpers.ramp(generator, 1, 100).status() == 200
+    expect helpers.renew(generator, 1, rate: 100).status() == 200
     expect test_db.rows("select id from lease where status = 'expired'").size == 2
   })
 }
@@ -466,7 +466,7 @@ test "a database that has had every migration gets no more, and its rows give th
     generator = helpers.with_token("g", "g")
     again = take_lease(with_key(generator, "k"), 1, 300)
     expect (again.int_at("id"), again.int_at("rate"), again.int_at("sequence")) == (1, 200, 5)
-    expect conflict(helpers.renew_with(generator, 1, sequence: 4)) == "stale_renewal"
+    expect conflict(helpers.renew(generator, 1, sequence: 4)) == "stale_renewal"
     expect generator.get("/reservations/1").int_at("held_rate") == 600
     expect helpers.status_of(1).int_at("reserved_rate") == 600
     expect helpers.status_of(2).json_at("stops") == "[1]"

@@ -115,24 +115,15 @@ pub fn take_lease(client: TestClient, reservation_id: Int, rate: Int) -> Reply {
 
 pub fn lease_status(id: Int) -> Text { admin().get("/leases/{id}").text_at("status") }
 
-pub fn renew(client: TestClient, lease_id: Int) -> Reply {
-  client.post("/leases/{lease_id}/renew", "")
-}
-
-pub fn ramp(client: TestClient, lease_id: Int, rate: Int) -> Reply {
-  client.post("/leases/{lease_id}/renew", json.object().put("rate", rate).finish())
-}
-
-pub fn renew_with(
-  client: TestClient,
-  lease_id: Int,
-  rate: Int? = none,
-  sequence: Int? = none,
-) -> Reply {
+// With no rate and no number, it's sent with no body.
+pub fn renew(client: TestClient, lease_id: Int, rate: Int? = none, sequence: Int? = none) -> Reply {
   var body = json.object()
   if rate is some(number) { body = body.put("rate", number) }
   if sequence is some(number) { body = body.put("sequence", number) }
-  client.post("/leases/{lease_id}/renew", body.finish())
+  client.post(
+    "/leases/{lease_id}/renew",
+    if rate is none and sequence is none { "" } else { body.finish() },
+  )
 }
 
 pub fn release(client: TestClient, lease_id: Int) -> Reply {

@@ -1,10 +1,10 @@
 // Runs generated actions on the server and on a plain model of one target, which adds up its
 // reservations second by second.
 import keys
-import server/scenarios { kill, move_clock, start }
+import server/scenarios { kill, start }
 import ./helpers {
-  Team, add_target, admin, book, cancel, change, hour, lift, order_stop, release, renew, renew_with,
-  set_ceiling, staffed_team, take_lease, with_key, with_server,
+  Team, add_target, admin, at, book, cancel, change, lift, order_stop, release, renew, set_ceiling,
+  set_clock, staffed_team, take_lease, with_key, with_server,
 }
 
 with scenarios
@@ -171,7 +171,7 @@ fn Model.change(edit self, index: Int, wanted: Change, from: Int?, until: Int?) 
 }
 
 // Returns the status that a renewal with this rate gets.
-fn Model.ramp(edit self, index: Int, rate: Int, sequence: Int) -> Int {
+fn Model.renew(edit self, index: Int, rate: Int, sequence: Int) -> Int {
   was = copy @leases[index]
   if was.until <= @now or was.is_revoked or sequence < was.sequence { return 409 }
 
@@ -196,7 +196,7 @@ fn act(edit model: Model, team: Team, action: Action) -> (Int, Int)? {
       from = (model.now / tick + ticks_ahead) * tick
       until = from + ticks * tick
       fits = model.attempt(next => next.bookings.push(Booking { rate, from, until }))
-      reply = book(team, 1, rate, hour(10) + 1s * from, hour(10) + 1s * until)
+      reply = book(team, 1, rate, at(1s * from), at(1s * until))
       (reply.status(), if fits { 201 } else { 409 })
     }
     :change(back, wanted) => {
@@ -207,8 +207,8 @@ fn act(edit model: Model, team: Team, action: Action) -> (Int, Int)? {
         if wanted.is_by_operator { admin() } else { team.engineer },
         index + 1,
         wanted.rate,
-        from.map(second => hour(10) + 1s * second),
-        until.map(second => hour(10) + 1s * second),
+        from.map(second => at(1s * second)),
+        until.map(second => at(1s * second)),
         wanted.revoke,
       )
       (reply.status(), model.change(index, wanted, from, until))
@@ -230,29 +230,10 @@ fn act(edit model: Model, team: Team, action: Action) -> (Int, Int)? {
       lease = copy model.leases[try pick(back, model.leases.size)]
       ask(edit model, team, lease.booking, lease.first_rate, lease.key)
     }
-    :renew(back, sequence) => {
-      index = try pick(back, model.leases.size)
-      edit lease = model.leases[index]
-      is_live = lease.until > model.now and not lease.is_revoked
-      is_saved = is_live and (sequence else 0) >= lease.sequence
-      if is_saved {
-        lease.until = min(model.now + 30, model.bookings[lease.booking].until)
-        lease.sequence = sequence else 0
-      }
-
-      reply = if sequence is none {
-        renew(team.generator, index + 1)
-      } else {
-        renew_with(team.generator, index + 1, none, sequence)
-      }
-
-      (reply.status(), if is_saved { 200 } else { 409 })
-    }
-    :ramp(back, rate, sequence) => {
-      index = try pick(back, model.leases.size)
-      reply = renew_with(team.generator, index + 1, rate, sequence)
-      (reply.status(), model.ramp(index, rate, sequence else 0))
-    }
+    :renew(back, sequence) =>
+      renew_both(edit model, team, try pick(back, model.leases.size), none, sequence)
+    :ramp(back, rate, sequence) =>
+      renew_both(edit model, team, try pick(back, model.leases.size), rate, sequence)
     :release(back) => {
       index = try pick(back, model.leases.size)
       if not model.leases[index].is_revoked { model.leases[index].until = 0 }
@@ -275,7 +256,7 @@ fn act(edit model: Model, team: Team, action: Action) -> (Int, Int)? {
     }
     :tick => {
       model.now += tick
-      set_clock(model.now)
+      set_clock(1s * model.now)
       none
     }
     :crash => {
@@ -284,6 +265,11 @@ fn act(edit model: Model, team: Team, action: Action) -> (Int, Int)? {
       none
     }
   }
+}
+
+fn renew_both(edit model: Model, team: Team, index: Int, rate: Int?, sequence: Int?) -> (Int, Int) {
+  reply = renew(team.generator, index + 1, rate, sequence)
+  (reply.status(), model.renew(index, rate else model.leases[index].rate, sequence else 0))
 }
 
 // Asks both for a lease. A key that has been given one gets that one, or nothing.
@@ -315,10 +301,6 @@ fn ask(edit model: Model, team: Team, booking: Int, rate: Int, key: Few?) -> (In
   (reply.status(), if is_given { 201 } else { 409 })
 }
 
-fn set_clock(second: Int) {
-  move_clock(hour(10) + 1s * second - Moment.from_ms(scenarios.checkpoint().at))
-}
-
 test "the server agrees with a plain model" (
   opens_with_hold: Bool,
   opens_with_stop: Bool,
@@ -329,7 +311,7 @@ test "the server agrees with a plain model" (
     var model = Model {}
     team = staffed_team("search")
     _ = add_target("staging", model.ceiling)
-    set_clock(model.now)
+    set_clock(1s * model.now)
 
     // Most actions need a reservation and a lease to act on.
     var opening: List<Action> = [:book(0, 4, 4), :take_lease(0, 2, 0)]

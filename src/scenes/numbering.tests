@@ -3,8 +3,8 @@ import keys
 import tasks
 import server/scenarios { Reply, TestClient, kill, start, wait }
 import ./helpers {
-  add_account, add_target, admin, at, book, conflict, offset_at, order_stop, renew, renew_with,
-  reserve_now, set_clock, staffed_team, stop_clock, take_lease, time_at, with_server,
+  add_account, add_target, admin, at, book, conflict, offset_at, order_stop, renew, reserve_now,
+  set_clock, staffed_team, stop_clock, take_lease, time_at, with_server,
 }
 
 with scenarios
@@ -40,12 +40,12 @@ test "a renewal for less that's held up doesn't free what later ones were given"
     taken = take_lease(g, 1, 900)
     wait(1s)
     (late, _) = tasks.all(
-      () => renew_with(g.with_slow_body(20s), 1, rate: 100, sequence: 1),
+      () => renew(g.with_slow_body(20s), 1, rate: 100, sequence: 1),
       () => {
         wait(9s)
-        expect renew_with(g, 1, rate: 900, sequence: 2).status() == 200
+        expect renew(g, 1, rate: 900, sequence: 2).status() == 200
         wait(10s)
-        expect renew_with(g, 1, rate: 900, sequence: 3).status() == 200
+        expect renew(g, 1, rate: 900, sequence: 3).status() == 200
       },
     )
 
@@ -63,10 +63,8 @@ test "in whatever order renewals arrive, the lease is left as the highest number
     (g, _) = set_up()
     _ = take_lease(g, 1, 300)
     rates = [100, 900, 500]
-    replies = simulate(
-      only: [],
-      () => tasks.map([0, 1, 2], number => renew_with(g, 1, rates[number], number)),
-    )
+    replies =
+      simulate(only: [], () => tasks.map([0, 1, 2], number => renew(g, 1, rates[number], number)))
 
     expect first_lease().int_at("sequence") == 2 and first_lease().int_at("rate") == 500
     for reply in replies {
@@ -81,20 +79,20 @@ test "a renewal can be sent again, and a lower number or none changes nothing, e
     keyed = helpers.with_key(g, "k")
     _ = take_lease(keyed, 1, 300)
     set_clock(10s)
-    expect shown(renew_with(g, 1, rate: 200, sequence: 7)) == (200, 7, 40s)
+    expect shown(renew(g, 1, rate: 200, sequence: 7)) == (200, 7, 40s)
     set_clock(15s)
-    expect shown(renew_with(g, 1, rate: 200, sequence: 7)) == (200, 7, 45s)
+    expect shown(renew(g, 1, rate: 200, sequence: 7)) == (200, 7, 45s)
 
     kill()
     start([])
     set_clock(20s)
-    for reply in [renew_with(g, 1, sequence: 6), renew_with(g, 1, rate: 100), renew(g, 1)] {
+    for reply in [renew(g, 1, sequence: 6), renew(g, 1, rate: 100), renew(g, 1)] {
       expect conflict(reply) == "stale_renewal"
     }
 
     expect shown(first_lease()) == (200, 7, 45s)
     set_clock(25s)
-    expect shown(renew_with(g, 1, sequence: 8)) == (200, 8, 55s)
+    expect shown(renew(g, 1, sequence: 8)) == (200, 8, 55s)
     expect take_lease(keyed, 1, 300).int_at("sequence") == 8
     expect shown(helpers.release(g, 1)) == (200, 8, 55s)
   })
@@ -105,14 +103,14 @@ test "a renewal is stale after a plain one's refusals and before lack of room, w
     (g, h) = set_up_still()
     _ = (take_lease(g, 1, 300), take_lease(h, 1, 600))
     set_clock(5s)
-    expect conflict(renew_with(g, 1, rate: 400, sequence: 9)) == "reservation_full"
+    expect conflict(renew(g, 1, rate: 400, sequence: 9)) == "reservation_full"
     expect shown(first_lease()) == (300, 0, 30s)
-    expect shown(renew_with(g, 1, sequence: 2)) == (300, 2, 35s)
-    expect conflict(renew_with(g, 1, rate: 400, sequence: 1)) == "stale_renewal"
-    expect renew_with(h, 1, sequence: 1).status() == 403
+    expect shown(renew(g, 1, sequence: 2)) == (300, 2, 35s)
+    expect conflict(renew(g, 1, rate: 400, sequence: 1)) == "stale_renewal"
+    expect renew(h, 1, sequence: 1).status() == 403
 
     // Each lease has its own numbers.
-    expect renew_with(h, 2, sequence: 1).status() == 200
+    expect renew(h, 2, sequence: 1).status() == 200
 
     code = each("lease_revoked", "lease_expired", "lease_released")
     match code {
@@ -121,6 +119,6 @@ test "a renewal is stale after a plain one's refusals and before lack of room, w
       else => _ = helpers.release(g, 1)
     }
 
-    expect conflict(renew_with(g, 1, rate: 400, sequence: 1)) == code
+    expect conflict(renew(g, 1, rate: 400, sequence: 1)) == code
   })
 }

@@ -4,8 +4,8 @@ import tasks
 import server/scenarios { Reply, TestClient }
 import ./helpers {
   Team, add_account, add_target, admin, at, book, cancel, change, conflict, hour, offset_at,
-  order_stop, ramp, release, renew, set_clock, staffed_team, status_of, stop_clock, take_lease,
-  with_key, with_server,
+  order_stop, release, renew, set_clock, staffed_team, status_of, stop_clock, take_lease, with_key,
+  with_server,
 }
 
 with scenarios
@@ -45,9 +45,9 @@ test "a lease ramps up under the same id" {
     (a, g, _) = set_up()
     _ = take_lease(g, 1, 100)
     set_clock(10s)
-    expect rate_and_expiry(ramp(g, 1, 250)) == (250, 40s)
+    expect rate_and_expiry(renew(g, 1, rate: 250)) == (250, 40s)
     set_clock(20s)
-    expect rate_and_expiry(ramp(g, 1, 600)) == (600, 50s)
+    expect rate_and_expiry(renew(g, 1, rate: 600)) == (600, 50s)
 
     expect rates() == [600, 0, 399]
     expect status_of(1).json_at("teams") == `[{"team_id":1,"name":"a","leases":1,"rate":600}]`
@@ -60,7 +60,7 @@ test "what a lease gives up is free at once" {
     (_, g, h) = set_up()
     _ = take_lease(g, 1, 600)
     set_clock(10s)
-    expect rate_and_expiry(ramp(g, 1, 200)) == (200, 40s)
+    expect rate_and_expiry(renew(g, 1, rate: 200)) == (200, 40s)
     expect rates() == [200, 0, 799]
     expect take_lease(h, 1, 400).status() == 201
   })
@@ -74,7 +74,7 @@ test "a reservation can follow its lease down, with no hold" {
     expect conflict(change(a.engineer, 1, rate: 500)) == "reservation_in_use"
 
     set_clock(10s)
-    _ = ramp(g, 1, 500)
+    _ = renew(g, 1, rate: 500)
     lowered = change(a.engineer, 1, rate: 500)
     expect lowered.status() == 200 and lowered.json_at("held_rate") == "null"
     set_clock(20s)
@@ -123,12 +123,12 @@ test "only its holder ramps a lease, and only until it expires" {
     _ = take_lease(g, 1, 300)
     set_clock(10s)
     for (client, status) in [(h, 403), (a.engineer, 403), (admin(), 403), (stranger, 404)] {
-      expect ramp(client, 1, 200).status() == status
+      expect renew(client, 1, rate: 200).status() == status
     }
 
     set_clock(30s)
-    expect conflict(ramp(g, 1, 200)) == "lease_expired"
-    expect [admin(), g, h, stranger].map(client => ramp(client, 1, 0).status())
+    expect conflict(renew(g, 1, rate: 200)) == "lease_expired"
+    expect [admin(), g, h, stranger].map(client => renew(client, 1, rate: 0).status())
       == [403, 400, 400, 400]
     expect rate_and_expiry(first_lease()) == (300, 30s)
   })
@@ -139,7 +139,7 @@ test "a stop drains a lease at its new rate" {
     (_, g, _) = set_up()
     _ = take_lease(g, 1, 100)
     set_clock(10s)
-    _ = ramp(g, 1, 400)
+    _ = renew(g, 1, rate: 400)
     set_clock(15s)
     stop = order_stop(1)
     expect stop.int_at("revoked_leases") == 1 and offset_at(stop, "liftable_at") == 40s
@@ -153,7 +153,7 @@ test "a lease's key goes with its original rate, and a renewal ignores keys" {
     keyed = with_key(g, "k")
     _ = take_lease(keyed, 1, 100)
     set_clock(10s)
-    _ = ramp(g, 1, 250)
+    _ = renew(g, 1, rate: 250)
 
     set_clock(15s)
     again = take_lease(keyed, 1, 100)
@@ -162,7 +162,7 @@ test "a lease's key goes with its original rate, and a renewal ignores keys" {
     expect conflict(take_lease(keyed, 1, 250)) == "key_reused"
 
     for rate in [50, 100, 300] {
-      expect ramp(keyed, 1, rate).int_at("rate") == rate
+      expect renew(keyed, 1, rate).int_at("rate") == rate
       expect take_lease(keyed, 1, 100).int_at("rate") == rate
       expect conflict(take_lease(keyed, 1, 250)) == "key_reused"
     }
@@ -174,7 +174,7 @@ test "a lease is ramped even if its expiry can't move" {
     (_, g, _) = set_up(until: 20s)
     _ = take_lease(g, 1, 100)
     set_clock(10s)
-    expect rate_and_expiry(ramp(g, 1, 300)) == (300, 20s)
+    expect rate_and_expiry(renew(g, 1, rate: 300)) == (300, 20s)
     expect rate_and_expiry(first_lease()) == (300, 20s)
   })
 }
@@ -187,10 +187,10 @@ test "a raise has to fit its reservation, and one that doesn't renews nothing" {
     _ = (take_lease(g, 1, 100), take_lease(h, 1, 200))
     _ = take_lease(h, book(a, 1, 399, at(0s), at(1h)).int_at("id"), 399)
     set_clock(10s)
-    for rate in [401, 1_000_000_000] { expect conflict(ramp(g, 1, rate)) == "reservation_full" }
+    for rate in [401, 1_000_000_000] { expect conflict(renew(g, 1, rate)) == "reservation_full" }
     expect rate_and_expiry(first_lease()) == (100, 30s)
 
-    for _ in 0..2 { expect rate_and_expiry(ramp(g, 1, 400)) == (400, 40s) }
+    for _ in 0..2 { expect rate_and_expiry(renew(g, 1, rate: 400)) == (400, 40s) }
     expect rates() == [999, 0, 0]
     expect conflict(take_lease(h, 1, 1)) == "reservation_full"
   })
@@ -203,15 +203,15 @@ test "during a hold a lease can stay or go down, and goes up only as the revoked
     held = change(a.engineer, 1, rate: 450, revoke: true)
 
     set_clock(10s)
-    for rate in [300, 200] { expect rate_and_expiry(ramp(g, 1, rate)) == (rate, 40s) }
-    expect conflict(ramp(g, 1, 201)) == "reservation_full"
-    for rate in [100, 150] { expect ramp(g, 1, rate).status() == 200 }
+    for rate in [300, 200] { expect rate_and_expiry(renew(g, 1, rate)) == (rate, 40s) }
+    expect conflict(renew(g, 1, rate: 201)) == "reservation_full"
+    for rate in [100, 150] { expect renew(g, 1, rate).status() == 200 }
     expect admin().get("/reservations/1").body == held.body
 
     set_clock(29s)
-    expect conflict(ramp(g, 1, 151)) == "reservation_full"
+    expect conflict(renew(g, 1, rate: 151)) == "reservation_full"
     set_clock(30s)
-    expect rate_and_expiry(ramp(g, 1, 450)) == (450, 60s)
+    expect rate_and_expiry(renew(g, 1, rate: 450)) == (450, 60s)
   })
 }
 
@@ -229,7 +229,7 @@ test "however a lease ended, a ramp is told what a plain renewal is, and changes
 
     refused = renew(g, 1)
     expect refused.status() == 409
-    for rate in [1, 300, 301, 601] { expect ramp(g, 1, rate).body == refused.body }
+    for rate in [1, 300, 301, 601] { expect renew(g, 1, rate).body == refused.body }
     expect rate_and_expiry(first_lease()) == (300, 30s)
   })
 }
@@ -243,11 +243,11 @@ test "setting the clock back revives no lease whose rate a raise has taken" {
     set_clock(20s)
     _ = renew(g, 1)
     set_clock(30s)
-    expect rate_and_expiry(ramp(g, 1, 600)) == (600, 60s)
+    expect rate_and_expiry(renew(g, 1, rate: 600)) == (600, 60s)
 
     set_clock(10s)
     expect conflict(renew(h, 2)) == "lease_expired"
-    for rate in [500, 600] { expect rate_and_expiry(ramp(g, 1, rate)) == (rate, 60s) }
+    for rate in [500, 600] { expect rate_and_expiry(renew(g, 1, rate)) == (rate, 60s) }
   })
 }
 
@@ -260,8 +260,8 @@ test "setting the clock back lets no raise reach the ceiling" {
 
     set_clock(10s)
     id = take_lease(g, 1, 50).int_at("id")
-    expect conflict(ramp(g, id, 100)) == "over_ceiling"
-    expect ramp(g, id, 99).status() == 200
+    expect conflict(renew(g, id, rate: 100)) == "over_ceiling"
+    expect renew(g, id, rate: 99).status() == 200
   })
 }
 
@@ -275,7 +275,7 @@ test "whatever fails, a lease gets its new rate and its new expiry, or neither" 
 
     // Without this, a small jump back would leave the renewal with no time to add.
     scenarios.move_clock(10s)
-    reply = simulate(() => ramp(g, 1, 250))
+    reply = simulate(() => renew(g, 1, rate: 250))
 
     saved = first_lease()
     is_renewed = saved.text_at("expires_at") != taken.text_at("expires_at")
@@ -291,8 +291,8 @@ test "spare rate goes to just one of two raises and a new lease" {
     (first, second, taken) = simulate(
       only: [],
       () => tasks.all(
-        () => ramp(g, 1, 400),
-        () => ramp(h, 2, 400),
+        () => renew(g, 1, rate: 400),
+        () => renew(h, 2, rate: 400),
         () => take_lease(a.engineer, 1, 200),
       ),
     )
@@ -309,7 +309,7 @@ test "a raise and a lower reservation aren't both taken, and a plain renewal und
     statuses = simulate(
       only: [],
       () => tasks.all(
-        () => ramp(g, 1, 600).status(),
+        () => renew(g, 1, rate: 600).status(),
         () => change(a.engineer, 1, rate: 500).status(),
         () => renew(g, 1).status(),
       ),
@@ -325,7 +325,7 @@ test "a stop drains whatever a lease was told as it arrived" {
     taken = take_lease(g, 1, 300)
     rate = each(100, 500)
     (ramped, stop) =
-      simulate(only: [], () => tasks.all(() => ramp(g, 1, rate), () => order_stop(1)))
+      simulate(only: [], () => tasks.all(() => renew(g, 1, rate), () => order_stop(1)))
 
     if ramped.status() != 200 { expect conflict(ramped) == "lease_revoked" }
     told = if ramped.status() == 200 { ramped } else { taken }

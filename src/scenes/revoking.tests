@@ -121,13 +121,13 @@ test "a lease keeps its rate, its number and its key when its holder's token is 
     reservation = helpers.reserve_now(team, add_target("staging", 1000), 600)
     taken = helpers.take_lease(helpers.with_key(team.generator, "k"), reservation, 300)
     id = taken.int_at("id")
-    expect helpers.renew_with(team.generator, id, rate: 200, sequence: 5).status() == 200
+    expect helpers.renew(team.generator, id, rate: 200, sequence: 5).status() == 200
 
     token = end_token(taken.int_at("holder_id"), :replaced).text_at("token")
     replaced = helpers.with_token("replaced", token)
-    expect helpers.renew_with(team.generator, id, sequence: 6).status() == 401
-    expect helpers.conflict(helpers.renew_with(replaced, id, sequence: 4)) == "stale_renewal"
-    renewed = helpers.renew_with(replaced, id, sequence: 6)
+    expect helpers.renew(team.generator, id, sequence: 6).status() == 401
+    expect helpers.conflict(helpers.renew(replaced, id, sequence: 4)) == "stale_renewal"
+    renewed = helpers.renew(replaced, id, sequence: 6)
     expect renewed.status() == 200 and renewed.int_at("rate") == 200
 
     again = helpers.take_lease(helpers.with_key(replaced, "k"), reservation, 300)

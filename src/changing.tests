@@ -1,6 +1,5 @@
 import ./leasing { Status }
-
-fn at(seconds: Int) -> Moment { Moment.epoch() + 1s * seconds }
+import ./samples { at, lease }
 
 fn booked(from: Int = 0) -> Reservation {
   Reservation {
@@ -13,21 +12,6 @@ fn booked(from: Int = 0) -> Reservation {
     canceled_at: none,
     held_rate: none,
     held_until: none,
-  }
-}
-
-fn lease(id: Int, rate: Rate, status: Status, until: Int) -> Lease {
-  Lease {
-    id,
-    reservation_id: 1,
-    target_id: 1,
-    team_id: 1,
-    holder_id: 1,
-    rate,
-    status,
-    expires_at: at(until),
-    sequence: 0,
-    original_rate: none,
   }
 }
 
@@ -44,7 +28,7 @@ test "the start moves either way until the instant that the reservation begins" 
 }
 
 test "a reservation with a lease has begun, even if the clock has been set back" {
-  leases = [lease(1, 1, each(Status.live, Status.revoked), 80)]
+  leases = [lease(each(Status.live, Status.revoked), at(80))]
   expect plan(
     booked(50),
     leases,
@@ -55,7 +39,11 @@ test "a reservation with a lease has begun, even if the clock has been set back"
 }
 
 test "the end is no earlier than the last live or draining lease's" {
-  leases = [lease(1, 1, :live, 20), lease(2, 1, :revoked, 30), lease(3, 1, :released, 40)]
+  leases = [
+    lease(:live, at(20), id: 1),
+    lease(:revoked, at(30), id: 2),
+    lease(:released, at(40), id: 3),
+  ]
   for (asked, given) in [(11, 30), (30, 30), (31, 31), (200, 200)] {
     expect plan(booked(), leases, Wanted { ends_at: at(asked) }, true, at(10))
       == Plan { changed: Reservation { ..booked(), ends_at: at(given) }, revoked: [] }
@@ -64,11 +52,11 @@ test "the end is no earlier than the last live or draining lease's" {
 
 test "leases are revoked from the highest id down, and the hold lasts as long as any drains" {
   leases = [
-    lease(4, 50, :live, 25),
-    lease(1, 300, :live, 40),
-    lease(5, 50, :revoked, 20),
-    lease(3, 500, :live, 10),
-    lease(2, 200, :live, 30),
+    lease(:live, at(25), id: 4, rate: 50),
+    lease(:live, at(40), id: 1, rate: 300),
+    lease(:revoked, at(20), id: 5, rate: 50),
+    lease(:live, at(10), id: 3, rate: 500),
+    lease(:live, at(30), id: 2, rate: 200),
   ]
   cases: List<(Rate, List<Int>, Moment?)> = [
     (599, [], at(20)),
@@ -87,7 +75,7 @@ test "leases are revoked from the highest id down, and the hold lasts as long as
 }
 
 test "the first refusal that applies is the answer" {
-  leases = [lease(1, 600, :live, 40)]
+  leases = [lease(:live, at(40), rate: 600)]
   held = Reservation { ..booked(), held_rate: 700, held_until: at(20) }
   canceled = Reservation { ..held, canceled_at: at(5) }
   wrong = Wanted { rate: 1, starts_at: at(200), ends_at: at(10) }

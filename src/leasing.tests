@@ -1,4 +1,4 @@
-fn at(seconds: Int) -> Moment { Moment.epoch() + 1s * seconds }
+import ./samples { at, lease }
 
 fn terms() -> Terms {
   Terms { rate: 100, starts_at: at(10), ends_at: at(100), is_canceled: false, is_stopped: false }
@@ -6,21 +6,6 @@ fn terms() -> Terms {
 
 fn leased(rate: Size) -> Usage {
   Usage { on_reservation: rate, on_target: rate, ceiling: 1000 }
-}
-
-fn lease(status: Status, expires_at: Moment) -> Lease {
-  Lease {
-    id: 1,
-    reservation_id: 1,
-    target_id: 1,
-    team_id: 1,
-    holder_id: 1,
-    rate: 1,
-    status,
-    expires_at,
-    sequence: 0,
-    original_rate: none,
-  }
 }
 
 test "a lease lasts 30 seconds, within its reservation" {

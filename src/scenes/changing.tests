@@ -3,28 +3,13 @@ import keys
 import tasks
 import server/scenarios { Reply, move_clock }
 import ./helpers {
-  Team, add_account, add_target, admin, at, book, cancel, change, conflict, hour, lease_status,
-  offset_at, order_stop, release, renew, set_ceiling, set_clock, staffed_team, status_of,
-  stop_clock, take_lease, time_at, with_server,
+  Cast, Team, admin, at, book, cancel, change, conflict, hour, lease_status, offset_at, order_stop,
+  release, renew, set_ceiling, set_clock, set_up_with_running_clock, set_up_with_stopped_clock,
+  status_of, take_lease, time_at, with_server,
 }
 
 with scenarios
 with Keys, keys.KeyChecks = helpers.server_keys()
-
-fn set_up(from: Duration = 0s, until: Duration = 1h) -> (Team, Team) {
-  (a, b, _) = (staffed_team("a"), staffed_team("b"), add_target("staging", 1000))
-  stop_clock()
-  set_clock(0s)
-  expect book(a, 1, 600, at(from), at(until)).int_at("id") == 1
-  (a, b)
-}
-
-// The same, with a clock that runs, and a reservation from now until noon.
-fn set_up_running() -> (Team, Team) {
-  (a, b) = (staffed_team("a"), staffed_team("b"))
-  expect helpers.reserve_now(a, add_target("staging", 1000), 600) == 1
-  (a, b)
-}
 
 fn holds_until(reply: Reply, offset: Duration) -> Bool {
   reply.int_at("held_rate") == 600 and offset_at(reply, "held_until") == offset
@@ -36,7 +21,7 @@ fn has_no_hold(reply: Reply) -> Bool {
 
 test "after an extension, a live lease renews past the old end" {
   with_server(() => {
-    (a, b) = set_up(until: 20s)
+    Cast { a, b, .. } = set_up_with_stopped_clock(until: 20s)
     _ = book(b, 1, 400, at(20m), at(30m))
     _ = take_lease(a.generator, 1, 600)
 
@@ -53,7 +38,7 @@ test "after an extension, a live lease renews past the old end" {
 
 test "a reservation that moves isn't counted against itself, and frees what it leaves" {
   with_server(() => {
-    (a, b) = set_up(24h, 25h)
+    Cast { a, b, .. } = set_up_with_stopped_clock(from: 24h, until: 25h)
     _ = book(b, 1, 399, at(24h), at(26h))
     moved = change(a.engineer, 1, from: at(24h + 30m), until: at(25h + 30m))
     expect moved.int_at("rate") == 600 and moved.text_at("ends_at") == "{at(25h + 30m)}"
@@ -69,7 +54,7 @@ test "a reservation that moves isn't counted against itself, and frees what it l
 
 test "past instants can't refuse a higher rate, which can be leased at once" {
   with_server(() => {
-    (a, b) = set_up()
+    Cast { a, b, h, .. } = set_up_with_stopped_clock()
     _ = book(b, 1, 399, at(0s), at(10s))
     _ = take_lease(a.generator, 1, 600)
 
@@ -77,7 +62,7 @@ test "past instants can't refuse a higher rate, which can be leased at once" {
     expect conflict(change(a.engineer, 1, rate: 900)) == "over_ceiling"
     set_clock(10s)
     expect offset_at(change(a.engineer, 1, rate: 900), "starts_at") == 0s
-    expect take_lease(add_account("h", "generator", a.id), 1, 300).status() == 201
+    expect take_lease(h, 1, 300).status() == 201
     expect lease_status(1) == "live"
 
     // Nor can they refuse what comes after.
@@ -88,7 +73,7 @@ test "past instants can't refuse a higher rate, which can be leased at once" {
 
 test "a lower rate leaves leases that fit alone, and a refused change revokes none" {
   with_server(() => {
-    (a, b) = set_up()
+    Cast { a, b, .. } = set_up_with_stopped_clock()
     _ = take_lease(a.generator, 1, 400)
     expect conflict(change(a.engineer, 1, rate: 399)) == "reservation_in_use"
     lowered = change(a.engineer, 1, rate: 400, revoke: true)
@@ -104,13 +89,12 @@ test "a lower rate leaves leases that fit alone, and a refused change revokes no
 
 test "a lower rate revokes the newest leases, and the old rate is held while they drain" {
   with_server(() => {
-    (a, b) = set_up()
-    second = add_account("h", "generator", a.id)
+    Cast { a, b, h, .. } = set_up_with_stopped_clock()
     _ = take_lease(a.generator, 1, 300)
     set_clock(2s)
-    _ = take_lease(second, 1, 200)
+    _ = take_lease(h, 1, 200)
     set_clock(4s)
-    last_expiry = time_at(take_lease(second, 1, 100), "expires_at")
+    last_expiry = time_at(take_lease(h, 1, 100), "expires_at")
 
     set_clock(10s)
     expect holds_until(change(a.engineer, 1, rate: 450, revoke: true), 34s)
@@ -127,11 +111,11 @@ test "a lower rate revokes the newest leases, and the old rate is held while the
 
     set_clock(20s)
     expect renew(a.generator, 1).status() == 200
-    expect conflict(renew(second, 2)) == "lease_revoked"
+    expect conflict(renew(h, 2)) == "lease_revoked"
     set_clock(31s)
-    expect conflict(take_lease(second, 1, 50)) == "reservation_full"
+    expect conflict(take_lease(h, 1, 50)) == "reservation_full"
     set_clock(32s)
-    expect take_lease(second, 1, 50).status() == 201
+    expect take_lease(h, 1, 50).status() == 201
     set_clock(34s)
     expect has_no_hold(admin().get("/reservations/1"))
     expect status_of(1).int_at("reserved_rate") == 999
@@ -140,7 +124,7 @@ test "a lower rate revokes the newest leases, and the old rate is held while the
 }
 
 fn lower_during_stop() -> (Team, Team) {
-  (a, b) = set_up()
+  Cast { a, b, .. } = set_up_with_stopped_clock()
   _ = take_lease(a.generator, 1, 600)
   set_clock(5s)
   _ = order_stop(1)
@@ -172,7 +156,7 @@ test "a reservation can go back to the rate that it holds" {
 
 test "an earlier end waits for a live lease" {
   with_server(() => {
-    (a, b) = set_up()
+    Cast { a, b, .. } = set_up_with_stopped_clock()
     expiry = time_at(take_lease(a.generator, 1, 100), "expires_at")
     set_clock(5s)
     expect offset_at(change(a.engineer, 1, until: at(10s)), "ends_at") == 30s
@@ -188,7 +172,7 @@ test "an earlier end waits for a live lease" {
 
 test "an earlier end waits for a revoked lease, and not for a released one" {
   with_server(() => {
-    (a, _) = set_up()
+    Cast { a, .. } = set_up_with_stopped_clock()
     _ = take_lease(a.generator, 1, 100)
     set_clock(3s)
     (is_stopped, end) = each((true, 30s), (false, 10s))
@@ -200,7 +184,7 @@ test "an earlier end waits for a revoked lease, and not for a released one" {
 
 test "a team's engineers change its reservation, and an operator only takes capacity back" {
   with_server(() => {
-    (a, b) = set_up()
+    Cast { a, b, .. } = set_up_with_stopped_clock()
     expect change(a.generator, 1, rate: 500).status() == 403
     expect change(b.engineer, 1, rate: 500).status() == 404
     expect change(admin(), 1, rate: 500).int_at("rate") == 500
@@ -219,7 +203,7 @@ test "a team's engineers change its reservation, and an operator only takes capa
 
 test "a change has to ask for something, and may ask for what's already so" {
   with_server(() => {
-    (a, _) = set_up()
+    Cast { a, .. } = set_up_with_stopped_clock()
     (path, booked) = ("/reservations/1/change", admin().get("/reservations/1").body)
     for body in [
       `{}`,
@@ -243,7 +227,7 @@ test "a change has to ask for something, and may ask for what's already so" {
 
 test "a retry gets the first answer and changes nothing, even if a reply is lost" {
   with_server(() => {
-    (a, _) = set_up_running()
+    Cast { a, .. } = set_up_with_running_clock()
     keyed = helpers.with_key(a.engineer, "k")
     _ = simulate(only: [:lost_reply], () => change(keyed, 1, rate: 500))
     first = change(keyed, 1, rate: 500)
@@ -258,7 +242,7 @@ test "a retry gets the first answer and changes nothing, even if a reply is lost
 
 test "setting the clock back revives no lease whose rate a change has given up" {
   with_server(() => {
-    (a, _) = set_up()
+    Cast { a, .. } = set_up_with_stopped_clock()
     _ = take_lease(a.generator, 1, 600)
     set_clock(40s)
     expect has_no_hold(change(a.engineer, 1, rate: 100))
@@ -271,7 +255,7 @@ test "setting the clock back revives no lease whose rate a change has given up" 
 
 test "a booking can't take what a reservation has both before and after its change" {
   with_server(() => {
-    (a, b) = set_up_running()
+    Cast { a, b, .. } = set_up_with_running_clock()
     (changed, booked) = simulate(
       only: [],
       () => tasks.all(
@@ -285,7 +269,7 @@ test "a booking can't take what a reservation has both before and after its chan
 
 test "spare capacity goes to just one of two changes and a booking" {
   with_server(() => {
-    (a, b) = set_up_running()
+    Cast { a, b, .. } = set_up_with_running_clock()
     other = helpers.reserve_now(b, 1, 100)
     (first, second, booked) = simulate(
       only: [],
@@ -303,7 +287,7 @@ test "spare capacity goes to just one of two changes and a booking" {
 
 test "a lower rate and a lease that wouldn't fit it aren't both taken, and another change isn't lost" {
   with_server(() => {
-    (a, _) = set_up_running()
+    Cast { a, .. } = set_up_with_running_clock()
     statuses = simulate(
       only: [],
       () => tasks.all(
@@ -321,7 +305,7 @@ test "a lower rate and a lease that wouldn't fit it aren't both taken, and anoth
 
 test "a hold and an earlier end cover a lease that's renewed or stopped as they arrive" {
   with_server(() => {
-    (a, _) = set_up_running()
+    Cast { a, .. } = set_up_with_running_clock()
     soon = time_at(take_lease(a.generator, 1, 600), "expires_at") - 10s
     (changed, _, _) = simulate(
       only: [],

@@ -108,10 +108,40 @@ pub fn reserve_now(team: Team, target_id: Int, rate: Int) -> Int {
   book(team, target_id, rate, hour(9), hour(12)).int_at("id")
 }
 
+// Who is in a scene that has been set up. G and H are team A's generators.
+pub data Cast { a: Team, b: Team, g: TestClient, h: TestClient }
+
+fn add_cast_and_target() -> Cast {
+  (a, b, _) = (staffed_team("a"), staffed_team("b"), add_target("staging", 1000))
+  Cast { a, b, g: a.generator, h: add_account("h", "generator", a.id) }
+}
+
+// Target 1 has a ceiling of 1,000, and reservation 1 is team A's. The clock stands at 0 s.
+pub fn set_up_with_stopped_clock(
+  rate: Int = 600,
+  from: Duration = 0s,
+  until: Duration = 1h,
+) -> Cast {
+  cast = add_cast_and_target()
+  stop_clock()
+  set_clock(0s)
+  expect book(cast.a, 1, rate, at(from), at(until)).int_at("id") == 1
+  cast
+}
+
+// The same, but the clock runs, and the reservation is from now until noon.
+pub fn set_up_with_running_clock(rate: Int = 600) -> Cast {
+  cast = add_cast_and_target()
+  expect reserve_now(cast.a, 1, rate) == 1
+  cast
+}
+
 pub fn take_lease(client: TestClient, reservation_id: Int, rate: Int) -> Reply {
   body = json.object().put("reservation_id", reservation_id).put("rate", rate)
   client.post("/leases", body.finish())
 }
+
+pub fn first_lease() -> Reply { admin().get("/leases/1") }
 
 pub fn lease_status(id: Int) -> Text { admin().get("/leases/{id}").text_at("status") }
 
@@ -131,6 +161,11 @@ pub fn release(client: TestClient, lease_id: Int) -> Reply {
 }
 
 pub fn status_of(target_id: Int) -> Reply { admin().get("/targets/{target_id}/status") }
+
+// Returns a status's rates that are leased, draining and unleased.
+pub fn rates(status: Reply) -> (Int, Int, Int) {
+  (status.int_at("leased_rate"), status.int_at("draining_rate"), status.int_at("unleased_rate"))
+}
 
 pub fn order_stop(target_id: Int) -> Reply { admin().post("/targets/{target_id}/stops", "") }
 
@@ -154,4 +189,24 @@ pub fn change(
   if until is some(moment) { body = body.put("ends_at", moment) }
   if revoke { body = body.put("revoke", true) }
   client.post("/reservations/{reservation_id}/change", body.finish())
+}
+
+// Each way that a lease can end, and the code that its holder then gets.
+pub table LeaseEnding | code: Str {
+  lapse               | "lease_expired"
+  release             | "lease_released"
+  stop                | "lease_revoked"
+  cancellation        | "lease_revoked"
+  change              | "lease_revoked"
+}
+
+// The team's generator has lease 1, of more than 200, on reservation 1 and target 1.
+pub fn end_first_lease(team: Team, ending: LeaseEnding) {
+  match ending {
+    :lapse => move_clock(30s)
+    :release => _ = release(team.generator, 1)
+    :stop => _ = order_stop(1)
+    :cancellation => _ = cancel(team.engineer, 1)
+    :change => _ = change(team.engineer, 1, rate: 200, revoke: true)
+  }
 }

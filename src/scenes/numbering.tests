@@ -1,30 +1,14 @@
 // In each of these, target 1 has a ceiling of 1,000, and reservation 1 is team A's, for 999.
 import keys
 import tasks
-import server/scenarios { Reply, TestClient, kill, start, wait }
+import server/scenarios { Reply, kill, start, wait }
 import ./helpers {
-  add_account, add_target, admin, at, book, conflict, offset_at, order_stop, renew, reserve_now,
-  set_clock, staffed_team, stop_clock, take_lease, time_at, with_server,
+  Cast, LeaseEnding, conflict, end_first_lease, first_lease, offset_at, renew, set_clock,
+  set_up_with_running_clock, set_up_with_stopped_clock, take_lease, time_at, with_server,
 }
 
 with scenarios
 with Keys, keys.KeyChecks = helpers.server_keys()
-
-// Returns team A's two generators.
-fn set_up() -> (TestClient, TestClient) {
-  a = staffed_team("a")
-  expect reserve_now(a, add_target("staging", 1000), 999) == 1
-  (a.generator, add_account("h", "generator", a.id))
-}
-
-// The same, with a clock that only `set_clock` moves, and a reservation from 0 s for an hour.
-fn set_up_still() -> (TestClient, TestClient) {
-  (a, _) = (staffed_team("a"), add_target("staging", 1000))
-  stop_clock()
-  set_clock(0s)
-  expect book(a, 1, 999, at(0s), at(1h)).int_at("id") == 1
-  (a.generator, add_account("h", "generator", a.id))
-}
 
 // Returns a lease's rate, number and expiry.
 fn shown(reply: Reply) -> (Int, Int, Duration) {
@@ -32,11 +16,9 @@ fn shown(reply: Reply) -> (Int, Int, Duration) {
   (reply.int_at("rate"), reply.int_at("sequence"), offset_at(reply, "expires_at"))
 }
 
-fn first_lease() -> Reply { admin().get("/leases/1") }
-
 test "a renewal for less that's held up doesn't free what later ones were given" {
   with_server(() => {
-    (g, h) = set_up()
+    Cast { g, h, .. } = set_up_with_running_clock(rate: 999)
     taken = take_lease(g, 1, 900)
     wait(1s)
     (late, _) = tasks.all(
@@ -60,7 +42,7 @@ test "a renewal for less that's held up doesn't free what later ones were given"
 
 test "in whatever order renewals arrive, the lease is left as the highest number asked" {
   with_server(() => {
-    (g, _) = set_up()
+    Cast { g, .. } = set_up_with_running_clock(rate: 999)
     _ = take_lease(g, 1, 300)
     rates = [100, 900, 500]
     replies =
@@ -75,7 +57,7 @@ test "in whatever order renewals arrive, the lease is left as the highest number
 
 test "a renewal can be sent again, and a lower number or none changes nothing, even after a restart" {
   with_server(() => {
-    (g, _) = set_up_still()
+    Cast { g, .. } = set_up_with_stopped_clock(rate: 999)
     keyed = helpers.with_key(g, "k")
     _ = take_lease(keyed, 1, 300)
     set_clock(10s)
@@ -100,7 +82,7 @@ test "a renewal can be sent again, and a lower number or none changes nothing, e
 
 test "a renewal is stale after a plain one's refusals and before lack of room, which saves no number" {
   with_server(() => {
-    (g, h) = set_up_still()
+    Cast { a, g, h, .. } = set_up_with_stopped_clock(rate: 999)
     _ = (take_lease(g, 1, 300), take_lease(h, 1, 600))
     set_clock(5s)
     expect conflict(renew(g, 1, rate: 400, sequence: 9)) == "reservation_full"
@@ -112,13 +94,8 @@ test "a renewal is stale after a plain one's refusals and before lack of room, w
     // Each lease has its own numbers.
     expect renew(h, 2, sequence: 1).status() == 200
 
-    code = each("lease_revoked", "lease_expired", "lease_released")
-    match code {
-      "lease_revoked" => _ = order_stop(1)
-      "lease_expired" => set_clock(35s)
-      else => _ = helpers.release(g, 1)
-    }
-
-    expect conflict(renew(g, 1, rate: 400, sequence: 1)) == code
+    ending = each(LeaseEnding.all)
+    end_first_lease(a, ending)
+    expect conflict(renew(g, 1, rate: 400, sequence: 1)) == ending.code
   })
 }

@@ -1,55 +1,31 @@
 // In each of these, target 1 has a ceiling of 1,000, and reservation 1 is team A's, for 600.
 import keys
 import tasks
-import server/scenarios { Reply, TestClient }
+import server/scenarios { Reply }
 import ./helpers {
-  Team, add_account, add_target, admin, at, book, cancel, change, conflict, hour, offset_at,
-  order_stop, release, renew, set_clock, staffed_team, status_of, stop_clock, take_lease, with_key,
-  with_server,
+  Cast, LeaseEnding, admin, at, book, change, conflict, end_first_lease, first_lease, offset_at,
+  order_stop, rates, renew, set_clock, set_up_with_running_clock, set_up_with_stopped_clock,
+  status_of, take_lease, with_key, with_server,
 }
 
 with scenarios
 with Keys, keys.KeyChecks = helpers.server_keys()
-
-// Returns team A, and its two generators.
-fn set_up(until: Duration = 1h) -> (Team, TestClient, TestClient) {
-  (a, _) = (staffed_team("a"), add_target("staging", 1000))
-  stop_clock()
-  set_clock(0s)
-  expect book(a, 1, 600, at(0s), at(until)).int_at("id") == 1
-  (a, a.generator, add_account("h", "generator", a.id))
-}
-
-// The same, with a clock that runs, and a reservation from now until noon.
-fn set_up_running() -> (Team, TestClient, TestClient) {
-  a = staffed_team("a")
-  expect helpers.reserve_now(a, add_target("staging", 1000), 600) == 1
-  (a, a.generator, add_account("h", "generator", a.id))
-}
 
 fn rate_and_expiry(reply: Reply) -> (Int, Duration) {
   expect reply.status() == 200 and reply.int_at("id") == 1
   (reply.int_at("rate"), offset_at(reply, "expires_at"))
 }
 
-fn first_lease() -> Reply { admin().get("/leases/1") }
-
-// Returns the rates that are leased, draining and unleased.
-fn rates() -> [Int; 3] {
-  status = status_of(1)
-  [status.int_at("leased_rate"), status.int_at("draining_rate"), status.int_at("unleased_rate")]
-}
-
 test "a lease ramps up under the same id" {
   with_server(() => {
-    (a, g, _) = set_up()
+    Cast { a, g, .. } = set_up_with_stopped_clock()
     _ = take_lease(g, 1, 100)
     set_clock(10s)
     expect rate_and_expiry(renew(g, 1, rate: 250)) == (250, 40s)
     set_clock(20s)
     expect rate_and_expiry(renew(g, 1, rate: 600)) == (600, 50s)
 
-    expect rates() == [600, 0, 399]
+    expect rates(status_of(1)) == (600, 0, 399)
     expect status_of(1).json_at("teams") == `[{"team_id":1,"name":"a","leases":1,"rate":600}]`
     expect a.engineer.get("/leases").int_at("items.0.rate") == 600
   })
@@ -57,18 +33,18 @@ test "a lease ramps up under the same id" {
 
 test "what a lease gives up is free at once" {
   with_server(() => {
-    (_, g, h) = set_up()
+    Cast { g, h, .. } = set_up_with_stopped_clock()
     _ = take_lease(g, 1, 600)
     set_clock(10s)
     expect rate_and_expiry(renew(g, 1, rate: 200)) == (200, 40s)
-    expect rates() == [200, 0, 799]
+    expect rates(status_of(1)) == (200, 0, 799)
     expect take_lease(h, 1, 400).status() == 201
   })
 }
 
 test "a reservation can follow its lease down, with no hold" {
   with_server(() => {
-    (a, g, _) = set_up()
+    Cast { a, g, .. } = set_up_with_stopped_clock()
     _ = take_lease(g, 1, 600)
     set_clock(5s)
     expect conflict(change(a.engineer, 1, rate: 500)) == "reservation_in_use"
@@ -84,7 +60,7 @@ test "a reservation can follow its lease down, with no hold" {
 
 test "a renewal needn't ask for a rate, and any other body is refused" {
   with_server(() => {
-    (_, g, _) = set_up()
+    Cast { g, .. } = set_up_with_stopped_clock()
     _ = take_lease(g, 1, 300)
     path = "/leases/1/renew"
     set_clock(10s)
@@ -118,8 +94,8 @@ test "a renewal needn't ask for a rate, and any other body is refused" {
 
 test "only its holder ramps a lease, and only until it expires" {
   with_server(() => {
-    (a, g, h) = set_up()
-    stranger = staffed_team("b").generator
+    Cast { a, b, g, h } = set_up_with_stopped_clock()
+    stranger = b.generator
     _ = take_lease(g, 1, 300)
     set_clock(10s)
     for (client, status) in [(h, 403), (a.engineer, 403), (admin(), 403), (stranger, 404)] {
@@ -136,20 +112,20 @@ test "only its holder ramps a lease, and only until it expires" {
 
 test "a stop drains a lease at its new rate" {
   with_server(() => {
-    (_, g, _) = set_up()
+    Cast { g, .. } = set_up_with_stopped_clock()
     _ = take_lease(g, 1, 100)
     set_clock(10s)
     _ = renew(g, 1, rate: 400)
     set_clock(15s)
     stop = order_stop(1)
     expect stop.int_at("revoked_leases") == 1 and offset_at(stop, "liftable_at") == 40s
-    expect rates() == [0, 400, 599]
+    expect rates(status_of(1)) == (0, 400, 599)
   })
 }
 
 test "a lease's key goes with its original rate, and a renewal ignores keys" {
   with_server(() => {
-    (_, g, _) = set_up()
+    Cast { g, .. } = set_up_with_stopped_clock()
     keyed = with_key(g, "k")
     _ = take_lease(keyed, 1, 100)
     set_clock(10s)
@@ -171,7 +147,7 @@ test "a lease's key goes with its original rate, and a renewal ignores keys" {
 
 test "a lease is ramped even if its expiry can't move" {
   with_server(() => {
-    (_, g, _) = set_up(until: 20s)
+    Cast { g, .. } = set_up_with_stopped_clock(until: 20s)
     _ = take_lease(g, 1, 100)
     set_clock(10s)
     expect rate_and_expiry(renew(g, 1, rate: 300)) == (300, 20s)
@@ -183,7 +159,7 @@ test "a lease is ramped even if its expiry can't move" {
 
 test "a raise has to fit its reservation, and one that doesn't renews nothing" {
   with_server(() => {
-    (a, g, h) = set_up()
+    Cast { a, g, h, .. } = set_up_with_stopped_clock()
     _ = (take_lease(g, 1, 100), take_lease(h, 1, 200))
     _ = take_lease(h, book(a, 1, 399, at(0s), at(1h)).int_at("id"), 399)
     set_clock(10s)
@@ -191,14 +167,14 @@ test "a raise has to fit its reservation, and one that doesn't renews nothing" {
     expect rate_and_expiry(first_lease()) == (100, 30s)
 
     for _ in 0..2 { expect rate_and_expiry(renew(g, 1, rate: 400)) == (400, 40s) }
-    expect rates() == [999, 0, 0]
+    expect rates(status_of(1)) == (999, 0, 0)
     expect conflict(take_lease(h, 1, 1)) == "reservation_full"
   })
 }
 
 test "during a hold a lease can stay or go down, and goes up only as the revoked ones run out" {
   with_server(() => {
-    (a, g, h) = set_up()
+    Cast { a, g, h, .. } = set_up_with_stopped_clock()
     _ = (take_lease(g, 1, 300), take_lease(h, 1, 300))
     held = change(a.engineer, 1, rate: 450, revoke: true)
 
@@ -217,15 +193,9 @@ test "during a hold a lease can stay or go down, and goes up only as the revoked
 
 test "however a lease ended, a ramp is told what a plain renewal is, and changes nothing" {
   with_server(() => {
-    (a, g, _) = set_up()
+    Cast { a, g, .. } = set_up_with_stopped_clock()
     _ = take_lease(g, 1, 300)
-    match each(Ending.all) {
-      :lapse => set_clock(30s)
-      :release => _ = release(g, 1)
-      :stop => _ = order_stop(1)
-      :cancellation => _ = cancel(a.engineer, 1)
-      :change => _ = change(a.engineer, 1, rate: 200, revoke: true)
-    }
+    end_first_lease(a, each(LeaseEnding.all))
 
     refused = renew(g, 1)
     expect refused.status() == 409
@@ -234,11 +204,9 @@ test "however a lease ended, a ramp is told what a plain renewal is, and changes
   })
 }
 
-type Ending = lapse | release | stop | cancellation | change
-
 test "setting the clock back revives no lease whose rate a raise has taken" {
   with_server(() => {
-    (_, g, h) = set_up()
+    Cast { g, h, .. } = set_up_with_stopped_clock()
     _ = (take_lease(g, 1, 100), take_lease(h, 1, 500))
     set_clock(20s)
     _ = renew(g, 1)
@@ -253,7 +221,7 @@ test "setting the clock back revives no lease whose rate a raise has taken" {
 
 test "setting the clock back lets no raise reach the ceiling" {
   with_server(() => {
-    (a, g, h) = set_up()
+    Cast { a, g, h, .. } = set_up_with_stopped_clock()
     later = book(a, 1, 900, at(1h), at(2h)).int_at("id")
     set_clock(1h)
     _ = take_lease(h, later, 900)
@@ -270,7 +238,7 @@ test "setting the clock back lets no raise reach the ceiling" {
 test "whatever fails, a lease gets its new rate and its new expiry, or neither" {
   set_time_limit(5m)
   with_server(() => {
-    (_, g, _) = set_up_running()
+    Cast { g, .. } = set_up_with_running_clock()
     taken = take_lease(g, 1, 100)
 
     // Without this, a small jump back would leave the renewal with no time to add.
@@ -286,7 +254,7 @@ test "whatever fails, a lease gets its new rate and its new expiry, or neither" 
 
 test "spare rate goes to just one of two raises and a new lease" {
   with_server(() => {
-    (a, g, h) = set_up_running()
+    Cast { a, g, h, .. } = set_up_with_running_clock()
     _ = (take_lease(g, 1, 200), take_lease(h, 1, 200))
     (first, second, taken) = simulate(
       only: [],
@@ -298,13 +266,13 @@ test "spare rate goes to just one of two raises and a new lease" {
     )
     refused = [first, second, taken].filter(reply => reply.status() >= 300)
     expect refused.map(reply => conflict(reply)) == ["reservation_full", "reservation_full"]
-    expect rates() == [600, 0, 399]
+    expect rates(status_of(1)) == (600, 0, 399)
   })
 }
 
 test "a raise and a lower reservation aren't both taken, and a plain renewal undoes no ramp" {
   with_server(() => {
-    (a, g, _) = set_up_running()
+    Cast { a, g, .. } = set_up_with_running_clock()
     _ = take_lease(g, 1, 100)
     statuses = simulate(
       only: [],
@@ -321,7 +289,7 @@ test "a raise and a lower reservation aren't both taken, and a plain renewal und
 
 test "a stop drains whatever a lease was told as it arrived" {
   with_server(() => {
-    (_, g, _) = set_up_running()
+    Cast { g, .. } = set_up_with_running_clock()
     taken = take_lease(g, 1, 300)
     rate = each(100, 500)
     (ramped, stop) =
@@ -329,7 +297,7 @@ test "a stop drains whatever a lease was told as it arrived" {
 
     if ramped.status() != 200 { expect conflict(ramped) == "lease_revoked" }
     told = if ramped.status() == 200 { ramped } else { taken }
-    expect rates() == [0, told.int_at("rate"), 999 - told.int_at("rate")]
+    expect rates(status_of(1)) == (0, told.int_at("rate"), 999 - told.int_at("rate"))
     expect stop.text_at("liftable_at") == told.text_at("expires_at")
   })
 }

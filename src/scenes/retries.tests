@@ -4,8 +4,8 @@ import tasks
 import server/scenarios { kill, move_clock, start, wait }
 import server/test_db
 import ./helpers {
-  add_target, admin, book, cancel, conflict, hour, lift, order_stop, release, renew, reserve_now,
-  staffed_team, stop_clock, take_lease, with_key, with_server,
+  LeaseEnding, add_target, admin, book, conflict, end_first_lease, hour, lift, order_stop, release,
+  renew, reserve_now, staffed_team, stop_clock, take_lease, with_key, with_server,
 }
 
 with scenarios
@@ -152,13 +152,6 @@ test "a key that's sent twice at once takes one lease, and only a retry is shown
   })
 }
 
-table Ending   | code: Str {
-  lapse        | "lease_expired"
-  release      | "lease_released"
-  stop         | "lease_revoked"
-  cancellation | "lease_revoked"
-}
-
 test "however a lease ended, a retry is told what a renewal is, and changes nothing" {
   with_server(() => {
     (team, target) = (staffed_team("search"), add_target("staging", 1000))
@@ -166,13 +159,8 @@ test "however a lease ended, a retry is told what a renewal is, and changes noth
     elsewhere = book(team, add_target("other", 1000), 900, hour(9), hour(99)).int_at("id")
     generator = with_key(team.generator, "k")
     id = take_lease(generator, reservation, 900).int_at("id")
-    ending = each(Ending.all)
-    match ending {
-      :lapse => move_clock(30s)
-      :release => _ = release(team.generator, id)
-      :stop => _ = order_stop(target)
-      :cancellation => _ = cancel(team.engineer, reservation)
-    }
+    ending = each(LeaseEnding.all)
+    end_first_lease(team, ending)
 
     // The second time, the target is stopped, the reservation is over and the server is new.
     for _ in 0..2 {

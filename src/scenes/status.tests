@@ -2,8 +2,8 @@ import keys
 import tasks
 import server/scenarios { Reply, move_clock, wait }
 import ./helpers {
-  add_target, admin, book, cancel, hour, order_stop, release, reserve_now, staffed_team, status_of,
-  stop_clock, take_lease, with_server,
+  add_target, admin, book, cancel, hour, order_stop, rates, release, reserve_now, staffed_team,
+  status_of, stop_clock, take_lease, with_server,
 }
 
 with scenarios
@@ -40,11 +40,6 @@ test "an operator sees which teams hold live leases, and how much capacity remai
     expect search.engineer.get(path).status() == 403
     expect admin().get("/targets/9/status").status() == 404
   })
-}
-
-// Returns the rates that are leased, draining and unleased.
-fn rates(status: Reply) -> (Int, Int, Int) {
-  (status.int_at("leased_rate"), status.int_at("draining_rate"), status.int_at("unleased_rate"))
 }
 
 test "a stop's revoked lease is draining until the instant that it would have run out" {

@@ -5,9 +5,9 @@ import sys
 from unittest import mock
 
 sys.path.insert(0, os.path.join(os.path.dirname(__file__), "../test"))
-from backups import add_targets, expect_to_last_a_backup, skip_ahead, start_fleets
-from fleet import age_leases
-from service import backup_running, run_sql, servers
+from helpers.backups import age_leases, backup_running, expect_to_last_a_backup, skip_ahead, start_fleets
+from helpers.database import run_sql
+from helpers.service import add_targets, servers
 
 
 def one_target():

@@ -1,10 +1,11 @@
 #!/usr/bin/env python3
 """Postgres plans a statement by the rows that are current, and doesn't count the versions that a backup is
 keeping. So what a generator's writes read mustn't grow with those, whatever it believes of the tables."""
-from backups import add_targets
-from fleet import Fleet, age_leases, age_turns
-from pages import for_each_table, grown, pages_per_round, send_each_write
-from service import add_engineer, backup_running, must, run_sql, servers
+from helpers.backups import age_leases, age_turns, backup_running
+from helpers.database import for_each_table, run_sql
+from helpers.fleet import Fleet
+from helpers.pages import grown, pages_per_round, send_each_write
+from helpers.service import add_engineer, add_targets, must, servers
 
 failed = []
 

@@ -4,9 +4,9 @@ import os
 import subprocess
 import time
 
-from backups import add_targets
-from fleet import FAR, age_leases, age_turns
-from service import add_engineer, backup_running, call, must, run_sql, servers
+from helpers.backups import age_leases, age_turns, backup_running
+from helpers.database import run_sql
+from helpers.service import FAR, add_engineer, add_targets, call, must, servers
 
 
 def renew_g(rate=None):

@@ -3,8 +3,8 @@
 import time
 from concurrent.futures import ThreadPoolExecutor
 
-from fleet import FAR
-from service import ADMIN, add_engineer, call, must, servers, target_locked
+from helpers.database import target_locked
+from helpers.service import ADMIN, FAR, add_engineer, call, must, servers
 
 
 def book():

@@ -7,7 +7,7 @@ import threading
 import time
 from urllib.parse import urlparse
 
-from service import health, servers
+from helpers.service import health, servers
 
 
 class Link:

@@ -4,10 +4,10 @@ stops wait for each write, so one mustn't read what's finished."""
 import contextlib
 import secrets
 
-from service import ADMIN, add_engineer, must, run_sql, servers, statistics
+from helpers.database import run_sql, statistics
+from helpers.service import ADMIN, FAR, add_engineer, must, servers
 
 HISTORY = 50_000
-FAR = "2999-01-01T00:00:00Z"
 
 
 def rows_read():

@@ -3,12 +3,12 @@
 import secrets
 import time
 
-from service import ADMIN, add_engineer, call, must, run_sql, servers
+from helpers.database import run_sql
+from helpers.service import ADMIN, FAR, add_engineer, call, must, servers
 
 TEAMS = 50  # Each has its full quota of reservations, and they all overlap.
 LIVE_LEASES = 20_000
 ENDED_LEASES = 200_000
-FAR = "2999-01-01T00:00:00Z"
 
 
 def timed(token, method, path, body=None, status=200, keys=()):

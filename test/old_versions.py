@@ -1,9 +1,11 @@
 #!/usr/bin/env python3
 """Counts the pages that Postgres reads for a generator's writes. During a backup it keeps every version
 of every row, so what a write reads, in any table, mustn't grow with the renewals that came before it."""
-from fleet import Fleet, add_target, age_leases
-from pages import for_each_table, grown, pages_per_round, send_each_write
-from service import add_engineer, backup_running, servers, together
+from helpers.backups import age_leases, backup_running
+from helpers.database import for_each_table
+from helpers.fleet import Fleet
+from helpers.pages import grown, pages_per_round, send_each_write
+from helpers.service import add_engineer, add_target, servers, together
 
 
 def renew_each(times):

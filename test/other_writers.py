@@ -7,7 +7,8 @@ import subprocess
 import time
 from concurrent.futures import ThreadPoolExecutor
 
-from service import holding, lock_waiters, run_sql, servers
+from helpers.database import holding, lock_waiters, run_sql
+from helpers.service import servers
 
 LEVELS = "read committed", "repeatable read", "serializable"
 

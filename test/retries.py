@@ -1,8 +1,8 @@
 #!/usr/bin/env python3
 """Asks two copies of the built server for a lease with one idempotency key, and restarts them."""
-from service import ADMIN, add_engineer, call, must, servers, together
+from helpers.service import ADMIN, FAR, add_engineer, call, must, servers, together
 
-BOOKING = {"target_id": 1, "rate": 900, "ends_at": "2999-01-01T00:00:00Z"}
+BOOKING = {"target_id": 1, "rate": 900, "ends_at": FAR}
 LEASE = {"reservation_id": 1, "rate": 10}
 
 with servers(2):

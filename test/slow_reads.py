@@ -3,9 +3,8 @@
 import time
 from concurrent.futures import ThreadPoolExecutor
 
-from service import ADMIN, add_engineer, holding, lock_waiters, must, run_sql, servers
-
-FAR = "2999-01-01T00:00:00Z"
+from helpers.database import holding, lock_waiters, run_sql
+from helpers.service import ADMIN, FAR, add_engineer, must, servers
 
 
 def token_locked(account):

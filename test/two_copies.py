@@ -4,9 +4,8 @@ import threading
 import time
 from concurrent.futures import ThreadPoolExecutor
 
-from service import ADMIN, add_engineer, call, holding, lock_waiters, must, servers, together
-
-FAR = "2999-01-01T00:00:00Z"
+from helpers.database import holding, lock_waiters
+from helpers.service import ADMIN, FAR, add_engineer, call, must, servers, together
 
 with servers(2):
     engineers = [add_engineer("search"), add_engineer("ads")]

@@ -1,31 +1,47 @@
-"""Runs generators through a backup of 30 minutes, or through a stand-in for one. That makes the row
-versions which the 30 minutes would leave, and then runs the generators for 20 s."""
+"""Imitates a backup, and runs generators through one of 30 minutes, or through a stand-in for that.
+A stand-in makes the row versions which the 30 minutes would leave, and then runs the generators for 20 s."""
 import secrets
 import time
 from concurrent.futures import ThreadPoolExecutor
 
-from fleet import Fleet, add_target, age_leases, age_turns
-from service import ADMIN, add_engineer, backup_running, call, run_sql, together, within
+from helpers.database import holding, run_sql
+from helpers.fleet import Fleet
+from helpers.service import ADMIN, add_engineer, call, together, within
 
 
-def add_targets(count):
-    return [add_target(secrets.token_hex()) for _ in range(count)]
+def backup_running():
+    """Keeps one snapshot open, as a backup does, so Postgres can't discard a row's old versions."""
+    return holding("set transaction isolation level repeatable read, read only; select sign(count(*)) from team")
 
 
-def start_fleets(targets):
-    """Shares 1,000 generators among the targets."""
-    token = add_engineer(secrets.token_hex())
-    return [Fleet(token, target, 1000 // len(targets)) for target in targets]
+def age_leases(minutes, left="30s"):
+    """Gives each live lease a version for every 10 s that has passed, and then that long from now."""
+    renewals = "".join(
+        f"update lease set expires_at = now() - interval '{ago}s' where status = 'live';"
+        for ago in range(minutes * 60, 0, -10)
+    )
+    run_sql(f"""
+        begin;
+        alter table lease disable trigger user;
+        {renewals}
+        update lease set expires_at = clock_timestamp() + interval '{left}' where status = 'live';
+        alter table lease enable trigger user;
+        commit;
+        """)
 
 
-def skip_ahead(fleets, minutes, visits_a_second=0):
-    """Leaves what that many minutes would, as Postgres's own vacuuming and analyzing would see it."""
-    for fleet in fleets:
-        age_turns(fleet.target, minutes * 6 * len(fleet.leases))
-    if visits_a_second:
-        age_visits(fleets[0], minutes * 60 * visits_a_second)
-    age_leases(minutes)
-    run_sql("vacuum analyze lease, target_turn, st_rule_turns")
+def age_turns(target, turns):
+    """Leaves the versions of a target's turn that so many renewals would."""
+    run_sql(f"""
+        do $$
+        declare place tid := (select ctid from target_turn where target_id = {target});
+        begin
+          set local enable_seqscan = off;
+          for n in 1..{turns} loop
+            update target_turn set turn = turn + 1 where ctid = place returning ctid into place;
+          end loop;
+        end $$
+        """)
 
 
 def age_visits(fleet, count):
@@ -51,6 +67,22 @@ def age_visits(fleet, count):
           end loop;
         end $$
         """)
+
+
+def start_fleets(targets):
+    """Shares 1,000 generators among the targets."""
+    token = add_engineer(secrets.token_hex())
+    return [Fleet(token, target, 1000 // len(targets)) for target in targets]
+
+
+def skip_ahead(fleets, minutes, visits_a_second=0):
+    """Leaves what that many minutes would, as Postgres's own vacuuming and analyzing would see it."""
+    for fleet in fleets:
+        age_turns(fleet.target, minutes * 6 * len(fleet.leases))
+    if visits_a_second:
+        age_visits(fleets[0], minutes * 60 * visits_a_second)
+    age_leases(minutes)
+    run_sql("vacuum analyze lease, target_turn, st_rule_turns")
 
 
 def visit(fleet, seconds, per_second):

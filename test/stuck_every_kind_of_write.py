@@ -4,8 +4,9 @@ connections or usual places for requests. The same callers still get their usual
 import time
 from concurrent.futures import ThreadPoolExecutor
 
-from fleet import FAR, Fleet, add_target
-from service import ADMIN, add_engineer, call, health, must, servers, target_locked, within
+from helpers.database import target_locked
+from helpers.fleet import Fleet
+from helpers.service import ADMIN, FAR, add_engineer, add_target, call, health, must, servers, within
 
 EACH = 80
 

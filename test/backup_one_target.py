@@ -1,7 +1,7 @@
 #!/usr/bin/env python3
 """Stands in for a backup of 30 minutes, with 1,000 generators on the only target."""
-from backups import add_targets, expect_to_last_a_backup, start_fleets
-from service import servers
+from helpers.backups import expect_to_last_a_backup, start_fleets
+from helpers.service import add_targets, servers
 
 with servers(1):
     expect_to_last_a_backup(start_fleets(add_targets(1)))

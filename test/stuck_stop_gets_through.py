@@ -1,13 +1,13 @@
 #!/usr/bin/env python3
-"""Leaves a target's lock with someone who doesn't give it up. The database's own timeouts decide
-what happens then, and they don't follow a scene's clock."""
+"""Leaves a target's lock with someone who doesn't give it up. A stop has to get through in the end, while
+other writes give up. The database's own timeouts decide that, and they don't follow a scene's clock."""
 import signal
 import time
 from concurrent.futures import ThreadPoolExecutor, wait
 
-from service import ADMIN, add_engineer, call, lock_waiters, must, servers, target_locked
+from helpers.database import lock_waiters, target_locked
+from helpers.service import ADMIN, FAR, add_engineer, call, must, servers
 
-FAR = "2999-01-01T00:00:00Z"
 CONNECTIONS = 14  # A copy has this many for its transactions.
 AT_THE_FRONT = 2  # So many of a target's queue wait for it in the database.
 

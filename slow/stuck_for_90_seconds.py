@@ -5,14 +5,13 @@ import sys
 import threading
 
 sys.path.insert(0, os.path.join(os.path.dirname(__file__), "../test"))
-from fleet import Fleet, add_target
-from service import add_engineer, servers, together
-from stuck_fleet import hold_one_target
+from helpers.fleet import Fleet, renew_beside_stuck_target
+from helpers.service import add_engineer, add_target, servers, together
 
 GENERATORS = 1500
 
 with servers(1):
-    hold_one_target(90)
+    renew_beside_stuck_target(90)
 
     fleet, instant = Fleet(add_engineer("c"), add_target("busy"), GENERATORS), threading.Barrier(GENERATORS)
     fleet.run(10)

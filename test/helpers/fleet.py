@@ -1,44 +1,10 @@
 """Generators that keep their side: each renews every 10 s, and tries again a second after a 5xx."""
 import time
 from collections import Counter
+from concurrent.futures import ThreadPoolExecutor
 
-from service import ADMIN, call, must, run_sql, together
-
-FAR = "2999-01-01T00:00:00Z"
-
-
-def add_target(name):
-    return must(ADMIN, "POST", "/targets", {"name": name, "ceiling": 1_000_000_000})["id"]
-
-
-def age_leases(minutes, left="30s"):
-    """Gives each live lease a version for every 10 s that has passed, and then that long from now."""
-    renewals = "".join(
-        f"update lease set expires_at = now() - interval '{ago}s' where status = 'live';"
-        for ago in range(minutes * 60, 0, -10)
-    )
-    run_sql(f"""
-        begin;
-        alter table lease disable trigger user;
-        {renewals}
-        update lease set expires_at = clock_timestamp() + interval '{left}' where status = 'live';
-        alter table lease enable trigger user;
-        commit;
-        """)
-
-
-def age_turns(target, turns):
-    """Leaves the versions of a target's turn that so many renewals would."""
-    run_sql(f"""
-        do $$
-        declare place tid := (select ctid from target_turn where target_id = {target});
-        begin
-          set local enable_seqscan = off;
-          for n in 1..{turns} loop
-            update target_turn set turn = turn + 1 where ctid = place returning ctid into place;
-          end loop;
-        end $$
-        """)
+from helpers.database import target_locked
+from helpers.service import FAR, add_engineer, add_target, call, health, must, together
 
 
 class Fleet:
@@ -91,3 +57,20 @@ class Fleet:
     def expect_all_renewed(self, within):
         statuses, slowest = self.report()
         assert statuses == {200} and slowest < within
+
+
+def renew_beside_stuck_target(seconds):
+    """Holds one target's row for that long. Every renewal on another target has to succeed."""
+    a, b, x, y = add_engineer("a"), add_engineer("b"), add_target("x"), add_target("y")
+    stuck, others = Fleet(a, x, 300), [Fleet(a, y, 50), Fleet(b, y, 50)]
+    with ThreadPoolExecutor(3) as pool, target_locked(x):
+        ends = time.monotonic() + seconds
+        running = [pool.submit(fleet.run, seconds) for fleet in [stuck, *others]]
+        while time.monotonic() < ends:
+            assert health() == 200
+            time.sleep(0.5)
+    for fleet in running:
+        fleet.result()
+    assert 503 in stuck.report()[0]
+    for fleet in others:
+        fleet.expect_all_renewed(within=10)

@@ -3,13 +3,10 @@ import os
 import secrets
 import urllib.parse
 
-from service import must, run_sql, servers, statistics
+from helpers.database import statistics
+from helpers.service import must, servers
 
 ROUNDS = 20
-
-
-def for_each_table(statement):
-    run_sql(f"select format('{statement}', relname) from pg_stat_user_tables \\gexec")
 
 
 def pages_read():

@@ -1,4 +1,4 @@
-"""What the scripts share: starting the built server, and calling it and its database."""
+"""Starts the built server, and calls it."""
 import contextlib
 import http.client
 import json
@@ -10,6 +10,7 @@ from concurrent.futures import ThreadPoolExecutor
 
 ADMIN = secrets.token_hex(16)
 PORT = int(os.environ["PORT"])
+FAR = "2999-01-01T00:00:00Z"
 
 
 def call(token, method, path, body=None, copy=0, keys=()):
@@ -39,32 +40,6 @@ def health(copy=0):
         return link.getresponse().status
 
 
-def run_sql(statements):
-    command = ["psql", "-qAt", "-v", "ON_ERROR_STOP=1", os.environ["DATABASE_URL"]]
-    return subprocess.run(command, input=statements, stdout=subprocess.PIPE, text=True, check=True).stdout
-
-
-@contextlib.contextmanager
-def holding(lock, commits=False):
-    """Runs a query that takes a lock and returns 1, and keeps its transaction open."""
-    command = ["psql", "-qAt", os.environ["DATABASE_URL"]]
-    with subprocess.Popen(command, stdin=subprocess.PIPE, stdout=subprocess.PIPE, text=True) as other:
-        print(f"begin; {lock};", file=other.stdin, flush=True)
-        assert other.stdout.readline().strip() == "1"
-        yield
-        if commits:
-            print("commit;", file=other.stdin, flush=True)
-
-
-def target_locked(target):
-    return holding(f"select 1 from target where id = {target} for update")
-
-
-def backup_running():
-    """Keeps one snapshot open, as a backup does, so Postgres can't discard a row's old versions."""
-    return holding("set transaction isolation level repeatable read, read only; select sign(count(*)) from team")
-
-
 def within(seconds, *request):
     """Like `must`, for a request that has only so long."""
     began = time.monotonic()
@@ -73,22 +48,6 @@ def within(seconds, *request):
     print(f"{took:6.2f} s  {request[1]} {request[2]}", flush=True)
     assert took < seconds
     return reply
-
-
-def statistics(query):
-    """Returns each table's count so far. A connection only has to report its own as it closes, so this
-    waits for all but a backup's."""
-    others = """select count(*) from pg_stat_activity where datname = current_database()
-        and backend_type = 'client backend' and pid <> pg_backend_pid() and state <> 'idle in transaction'"""
-    while int(run_sql(others)) > 0:
-        time.sleep(0.1)
-    time.sleep(1)  # Postgres 14 collects them in another process.
-    return {table: int(count) for table, count in (line.split("|") for line in run_sql(query).split())}
-
-
-def lock_waiters():
-    waiting = "select count(*) from pg_stat_activity where datname = current_database() and wait_event_type = 'Lock'"
-    return int(run_sql(waiting))
 
 
 def together(count, action, workers=32):
@@ -101,6 +60,14 @@ def add_engineer(team_name):
     team = must(ADMIN, "POST", "/teams", {"name": team_name})
     account = must(ADMIN, "POST", "/accounts", {"name": "eng", "role": "engineer", "team_id": team["id"]})
     return must(ADMIN, "POST", f"/accounts/{account['id']}/token")["token"]
+
+
+def add_target(name):
+    return must(ADMIN, "POST", "/targets", {"name": name, "ceiling": 1_000_000_000})["id"]
+
+
+def add_targets(count):
+    return [add_target(secrets.token_hex()) for _ in range(count)]
 
 
 def wait_until_serving(copy):

@@ -4,7 +4,7 @@ import time
 from concurrent.futures import ThreadPoolExecutor
 
 from helpers.database import target_locked
-from helpers.service import ADMIN, FAR, add_engineer, call, must, servers
+from helpers.service import FAR, add_engineer, add_target, call, must, servers
 
 
 def book():
@@ -13,7 +13,7 @@ def book():
 
 with servers(1), ThreadPoolExecutor(1) as pool:
     engineer = add_engineer("search")
-    must(ADMIN, "POST", "/targets", {"name": "staging", "ceiling": 1000})
+    add_target("staging", ceiling=1000)
     with target_locked(1):
         queued = pool.submit(book)
         time.sleep(2)

@@ -4,8 +4,8 @@ stops wait for each write, so one mustn't read what's finished."""
 import contextlib
 import secrets
 
-from helpers.database import run_sql, statistics
-from helpers.service import ADMIN, FAR, add_engineer, must, servers
+from helpers.database import run_sql, run_without_triggers, statistics
+from helpers.service import ADMIN, FAR, add_engineer, add_target, must, servers
 
 HISTORY = 50_000
 
@@ -50,15 +50,12 @@ def send_every_write():
 
 with servers(1):
     engineer = add_engineer("search")
-    must(ADMIN, "POST", "/targets", {"name": "staging", "ceiling": 1000})
+    add_target("staging", ceiling=1000)
     must(engineer, "POST", "/reservations", {"target_id": 1, "rate": 100, "ends_at": FAR})
 
 # Each way that a row can be finished. A team's quota counts none of them. The leases are on the
 # reservation that's still in use, and on the others.
-run_sql(f"""
-    alter table reservation disable trigger user;
-    alter table lease disable trigger user;
-    alter table emergency_stop disable trigger user;
+run_without_triggers(["reservation", "lease", "emergency_stop"], f"""
     insert into reservation (target_id, team_id, rate, starts_at, ends_at, canceled_at)
       select 1, 1, 1, now() + n * interval '1h', now() + n * interval '1h', now() from generate_series(1, {HISTORY}) n;
     insert into reservation (target_id, team_id, rate, starts_at, ends_at)
@@ -68,12 +65,9 @@ run_sql(f"""
       from generate_series(1, {HISTORY}) n, unnest(array[1, 1 + {HISTORY} + n]) id,
         unnest(array['expired', 'released', 'revoked']) status;
     insert into emergency_stop (target_id, ordered_by, ordered_at, revoked_leases, liftable_at, lifted_by, lifted_at)
-      select 1, 1, now(), 0, now(), 1, now() from generate_series(1, {HISTORY});
-    alter table reservation enable trigger user;
-    alter table lease enable trigger user;
-    alter table emergency_stop enable trigger user;
-    analyze reservation, lease, emergency_stop;
+      select 1, 1, now(), 0, now(), 1, now() from generate_series(1, {HISTORY})
     """)
+run_sql("analyze reservation, lease, emergency_stop")
 
 with reading_no_history():
     must(engineer, "POST", "/reservations", {"target_id": 1, "rate": 100, "ends_at": FAR})

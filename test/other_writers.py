@@ -4,10 +4,9 @@ The second has to be refused, whatever its isolation level, and whether or not t
 import itertools
 import os
 import subprocess
-import time
 from concurrent.futures import ThreadPoolExecutor
 
-from helpers.database import holding, lock_waiters, run_sql
+from helpers.database import holding, run_sql, wait_until_blocked
 from helpers.service import servers
 
 LEVELS = "read committed", "repeatable read", "serializable"
@@ -79,8 +78,7 @@ for level, clash in itertools.product(LEVELS, CLASHES):
         first, second = on_new_target(*pair)
         with ThreadPoolExecutor(1) as pool, holding(f"{first}; set constraints all immediate; select 1", commits=True):
             late = pool.submit(outcome, level, second)
-            while lock_waiters() == 0 and not late.done():
-                time.sleep(0.02)
+            wait_until_blocked(1, [late])
         assert late.result() == refusal, (level, pair)
 
 # Nor can a writer choose the tables that the rules read.

@@ -1,13 +1,13 @@
 #!/usr/bin/env python3
 """Asks two copies of the built server for a lease with one idempotency key, and restarts them."""
-from helpers.service import ADMIN, FAR, add_engineer, call, must, servers, together
+from helpers.service import ADMIN, FAR, add_engineer, add_target, call, must, servers, together
 
 BOOKING = {"target_id": 1, "rate": 900, "ends_at": FAR}
 LEASE = {"reservation_id": 1, "rate": 10}
 
 with servers(2):
     engineer = add_engineer("search")
-    must(ADMIN, "POST", "/targets", {"name": "staging", "ceiling": 1000})
+    add_target("staging", ceiling=1000)
     must(engineer, "POST", "/reservations", BOOKING)
 
     replies = together(20, lambda i: call(engineer, "POST", "/leases", LEASE, i % 2, keys=["k"]))

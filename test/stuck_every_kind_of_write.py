@@ -6,7 +6,7 @@ from concurrent.futures import ThreadPoolExecutor
 
 from helpers.database import target_locked
 from helpers.fleet import Fleet
-from helpers.service import ADMIN, FAR, add_engineer, add_target, call, health, must, servers, within
+from helpers.service import ADMIN, FAR, add_engineer, add_target, call, health, must, servers, timed
 
 EACH = 80
 
@@ -46,11 +46,11 @@ with servers(1), ThreadPoolExecutor(10 * EACH) as pool:
         sent = time.monotonic()
         time.sleep(1)
         for write in elsewhere:
-            within(10, *write)
+            timed(*write, within=10)
         assert health() == 200
 
         # Nor does anything wait that has no need of the lock.
-        within(10, ADMIN, "GET", f"/targets/{stuck}/status")
+        timed(ADMIN, "GET", f"/targets/{stuck}/status", within=10)
         assert call(engineer, "POST", "/leases/1/renew", {"rate": 0})[0] == 400
         assert call(stranger, "POST", "/leases/1/renew")[0] == 404
         assert call(engineer, "POST", f"/targets/{stuck}/stops")[0] == 403

@@ -5,8 +5,8 @@ import signal
 import time
 from concurrent.futures import ThreadPoolExecutor, wait
 
-from helpers.database import lock_waiters, target_locked
-from helpers.service import ADMIN, FAR, add_engineer, call, must, servers
+from helpers.database import target_locked, wait_until_blocked
+from helpers.service import ADMIN, FAR, add_engineer, add_target, call, must, servers
 
 CONNECTIONS = 14  # A copy has this many for its transactions.
 AT_THE_FRONT = 2  # So many of a target's queue wait for it in the database.
@@ -16,8 +16,7 @@ def queue_for_lock(pool, token, reservation):
     """Sends the first copy a request for a lease for each connection, and returns their replies to come."""
     lease = {"reservation_id": reservation, "rate": 1}
     replies = [pool.submit(call, token, "POST", "/leases", lease) for _ in range(CONNECTIONS)]
-    while lock_waiters() < AT_THE_FRONT and not any(reply.done() for reply in replies):
-        time.sleep(0.05)
+    wait_until_blocked(AT_THE_FRONT, replies)
     return replies
 
 
@@ -25,7 +24,7 @@ with servers(2) as copies, ThreadPoolExecutor(32) as pool:
     search = add_engineer("search")
 
     def add_reserved_target(name, token):
-        target = must(ADMIN, "POST", "/targets", {"name": name, "ceiling": 1000})["id"]
+        target = add_target(name, ceiling=1000)
         return target, must(token, "POST", "/reservations", {"target_id": target, "rate": 100, "ends_at": FAR})["id"]
 
     # A busy copy freezes, or its machine drops off the network.

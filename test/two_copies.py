@@ -4,12 +4,12 @@ import threading
 import time
 from concurrent.futures import ThreadPoolExecutor
 
-from helpers.database import holding, lock_waiters
-from helpers.service import ADMIN, FAR, add_engineer, call, must, servers, together
+from helpers.database import holding, wait_until_blocked
+from helpers.service import ADMIN, FAR, add_engineer, add_target, call, must, servers, together
 
 with servers(2):
     engineers = [add_engineer("search"), add_engineer("ads")]
-    target = must(ADMIN, "POST", "/targets", {"name": "staging", "ceiling": 1_000_000})["id"]
+    target = add_target("staging", ceiling=1_000_000)
 
     # Ten would reach the ceiling, so nine fit.
     booking = {"target_id": target, "rate": 100_000, "ends_at": FAR}
@@ -66,7 +66,7 @@ with servers(2):
     assert must(ADMIN, "GET", f"/targets/{target}/status", copy=1)["teams"] == []
 
     # However many leases get in before a lower rate, those that are left fit it, and the rest are held.
-    target = must(ADMIN, "POST", "/targets", {"name": "other", "ceiling": 1000})["id"]
+    target = add_target("other", ceiling=1000)
     reservation = must(token, "POST", "/reservations", {"target_id": target, "rate": 600, "ends_at": FAR})["id"]
 
     def lease_or_lower(index):
@@ -97,7 +97,6 @@ with servers(2):
         returning 1"""
     with ThreadPoolExecutor(1) as pool, holding(rest, commits=True):
         raised = pool.submit(ramp, 0, 11)
-        while lock_waiters() == 0 and not raised.done():
-            time.sleep(0.05)
+        wait_until_blocked(1, [raised])
     assert raised.result() == 500
     assert must(token, "GET", f"/leases/{ids[0]}")["rate"] == 10

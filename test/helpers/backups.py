@@ -4,9 +4,9 @@ import secrets
 import time
 from concurrent.futures import ThreadPoolExecutor
 
-from helpers.database import holding, run_sql
+from helpers.database import holding, run_sql, run_without_triggers
 from helpers.fleet import Fleet
-from helpers.service import ADMIN, add_engineer, call, together, within
+from helpers.service import ADMIN, add_engineer, call, timed, together
 
 
 def backup_running():
@@ -20,13 +20,9 @@ def age_leases(minutes, left="30s"):
         f"update lease set expires_at = now() - interval '{ago}s' where status = 'live';"
         for ago in range(minutes * 60, 0, -10)
     )
-    run_sql(f"""
-        begin;
-        alter table lease disable trigger user;
+    run_without_triggers(["lease"], f"""
         {renewals}
-        update lease set expires_at = clock_timestamp() + interval '{left}' where status = 'live';
-        alter table lease enable trigger user;
-        commit;
+        update lease set expires_at = clock_timestamp() + interval '{left}' where status = 'live'
         """)
 
 
@@ -47,15 +43,13 @@ def age_turns(target, turns):
 def age_visits(fleet, count):
     """Leaves what taking and releasing that many leases would, including up to two turns each on the
     rows of db_rules that the fleet's own leases used."""
-    run_sql(f"""
-        begin;
-        alter table lease disable trigger user;
+    run_without_triggers(["lease"], f"""
         insert into lease (reservation_id, target_id, team_id, holder_id, key_hash, rate, expires_at)
           select reservation_id, target_id, team_id, holder_id, sha256(uuid_send(gen_random_uuid())), 1, now()
           from lease, generate_series(1, {count}) where id = {fleet.leases[0]["id"]};
-        update lease set status = 'released' where status = 'live' and rate = 1;
-        alter table lease enable trigger user;
-        commit;
+        update lease set status = 'released' where status = 'live' and rate = 1
+        """)
+    run_sql(f"""
         do $$
         declare place tid;
         begin
@@ -128,7 +122,7 @@ def expect_to_last_a_backup(fleets, is_full_length=False, visits_a_second=0, in_
             assert visits.result() < 5
 
         for fleet in fleets:
-            lease = within(5, fleet.token, "POST", "/leases", fleet.wanted)
-            within(5, fleet.token, "POST", f"/leases/{lease['id']}/release")
-            stop = within(5, ADMIN, "POST", f"/targets/{fleet.target}/stops")
+            lease = timed(fleet.token, "POST", "/leases", fleet.wanted, within=5)
+            timed(fleet.token, "POST", f"/leases/{lease['id']}/release", within=5)
+            stop = timed(ADMIN, "POST", f"/targets/{fleet.target}/stops", within=5)
             assert stop["revoked_leases"] == len(fleet.leases)

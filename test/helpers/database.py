@@ -10,6 +10,13 @@ def run_sql(statements):
     return subprocess.run(command, input=statements, stdout=subprocess.PIPE, text=True, check=True).stdout
 
 
+def run_without_triggers(tables, statements):
+    """Runs the statements in one transaction, with the database's rules on those tables turned off."""
+    off = "".join(f"alter table {table} disable trigger user;" for table in tables)
+    on = "".join(f"alter table {table} enable trigger user;" for table in tables)
+    run_sql(f"begin; {off} {statements}; {on} commit;")
+
+
 def for_each_table(statement):
     run_sql(f"select format('{statement}', relname) from pg_stat_user_tables \\gexec")
 
@@ -41,6 +48,8 @@ def statistics(query):
     return {table: int(count) for table, count in (line.split("|") for line in run_sql(query).split())}
 
 
-def lock_waiters():
+def wait_until_blocked(count, requests):
+    """Returns once that many sessions are waiting for a lock, or one of these futures has ended."""
     waiting = "select count(*) from pg_stat_activity where datname = current_database() and wait_event_type = 'Lock'"
-    return int(run_sql(waiting))
+    while int(run_sql(waiting)) < count and not any(request.done() for request in requests):
+        time.sleep(0.02)

@@ -2,6 +2,7 @@
 import contextlib
 import http.client
 import json
+import math
 import os
 import secrets
 import subprocess
@@ -28,9 +29,20 @@ def call(token, method, path, body=None, copy=0, keys=()):
         return reply.status, json.loads(reply.read() or "null")
 
 
-def must(token, method, path, body=None, copy=0, keys=()):
-    status, reply = call(token, method, path, body, copy, keys)
-    assert status in (200, 201), (method, path, status, reply)
+def must(token, method, path, body=None, copy=0, keys=(), status=None):
+    """Returns the body of a reply that has to have that status, or else 200 or 201."""
+    answer, reply = call(token, method, path, body, copy, keys)
+    assert answer in ([status] if status else [200, 201]), (method, path, answer, reply)
+    return reply
+
+
+def timed(token, method, path, body=None, within=math.inf, **options):
+    """Like `must`, and prints how long it took, which has to be under `within` seconds."""
+    began = time.monotonic()
+    reply = must(token, method, path, body, **options)
+    took = time.monotonic() - began
+    print(f"{took:6.2f} s  {method} {path}", flush=True)
+    assert took < within
     return reply
 
 
@@ -40,30 +52,29 @@ def health(copy=0):
         return link.getresponse().status
 
 
-def within(seconds, *request):
-    """Like `must`, for a request that has only so long."""
-    began = time.monotonic()
-    reply = must(*request)
-    took = time.monotonic() - began
-    print(f"{took:6.2f} s  {request[1]} {request[2]}", flush=True)
-    assert took < seconds
-    return reply
-
-
 def together(count, action, workers=32):
     with ThreadPoolExecutor(workers) as pool:
         return list(pool.map(action, range(count)))
 
 
+def add_team(name):
+    return must(ADMIN, "POST", "/teams", {"name": name})["id"]
+
+
+def add_account(role, team=None):
+    """Returns the new account's id and its token."""
+    account = must(ADMIN, "POST", "/accounts", {"name": role, "role": role, "team_id": team})["id"]
+    return account, must(ADMIN, "POST", f"/accounts/{account}/token")["token"]
+
+
 def add_engineer(team_name):
     """Adds a team, and returns the token of an engineer in it."""
-    team = must(ADMIN, "POST", "/teams", {"name": team_name})
-    account = must(ADMIN, "POST", "/accounts", {"name": "eng", "role": "engineer", "team_id": team["id"]})
-    return must(ADMIN, "POST", f"/accounts/{account['id']}/token")["token"]
+    _, token = add_account("engineer", add_team(team_name))
+    return token
 
 
-def add_target(name):
-    return must(ADMIN, "POST", "/targets", {"name": name, "ceiling": 1_000_000_000})["id"]
+def add_target(name, ceiling=1_000_000_000):
+    return must(ADMIN, "POST", "/targets", {"name": name, "ceiling": ceiling})["id"]
 
 
 def add_targets(count):

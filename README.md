@@ -1,37 +1,88 @@
 # Load Window Coordinator
 
-An HTTP service on Postgres that keeps teams from overwhelming a shared test environment together. Operators give each *target* a ceiling in requests per second. Engineers reserve a rate on it for a span of time, and their traffic generators take out 30-second *leases* on that rate. An emergency stop revokes every lease on a target.
+Load tests flood a system with requests, and teams that share a test environment can overwhelm it together. This HTTP service keeps them from doing that. It keeps its data in Postgres.
 
-## Running it
-`stet build` writes the server to tmp/main. It needs Postgres 14 or later, and creates its own tables. Several copies can share a database.
+- An operator adds each shared environment as a *target*, and gives it a *ceiling* in requests per second.
+- An engineer makes a *reservation* of a rate on a target for a span of time. A target's reservations always total less than its ceiling.
+- The team's traffic generators take out *leases* on that rate. A lease lasts 30 seconds, and can be renewed.
+- In an emergency, an operator orders a *stop*, which revokes every lease on the target. A revoked lease is *draining* until it would have run out, since its generator may not have heard yet. Until then, nobody else is given its rate.
 
-    export ADMIN_TOKEN=$(openssl rand -hex 16)
-    kit/bin/with-database tmp/main &
+## Trying it
+You need Stet, Postgres 14 or later, openssl, and curl 7.82 or later. Paste this into a shell in the project's folder, with `DATABASE_URL` unset. It builds the server, starts it on a new development database, and takes one load test from its booking to an emergency stop.
 
-That serves http://127.0.0.1:8080 on a development database. For your own, set `DATABASE_URL` and run the server directly. `HOST` and `PORT` say where it listens, and `HOSTS` lists the names that it answers to. It speaks plain HTTP, so put TLS in front of it. `ADMIN_TOKEN` signs in as the first operator.
+```sh
+stet build
+export ADMIN_TOKEN=$(openssl rand -hex 16)
+DATA=$(mktemp -d) kit/bin/with-database tmp/main 2> server.log &
+SERVER=$!
+curl -s -o /dev/null --retry 60 --retry-delay 1 --retry-connrefused 127.0.0.1:8080/healthz
 
-    api() { curl -s -w '\n' -H "Authorization: Bearer $1" "127.0.0.1:8080$2" "${@:3}"; }
+api() { curl -s -w '\n' -H "Authorization: Bearer $1" "127.0.0.1:8080$2" "${@:3}"; }
 
-    api $ADMIN_TOKEN /targets --json '{"name": "staging", "ceiling": 1000}'
-    api $ADMIN_TOKEN /teams --json '{"name": "search"}'
-    api $ADMIN_TOKEN /accounts --json '{"name": "ann", "role": "engineer", "team_id": 1}'
-    ANN=$(api $ADMIN_TOKEN /accounts/2/token -X POST | cut -d '"' -f 4)
+api $ADMIN_TOKEN /targets --json '{"name": "staging", "ceiling": 1000}'
+api $ADMIN_TOKEN /teams --json '{"name": "search"}'
+api $ADMIN_TOKEN /accounts --json '{"name": "ann", "role": "engineer", "team_id": 1}'
+ANN=$(api $ADMIN_TOKEN /accounts/2/token -X POST | cut -d '"' -f 4)
 
-    api $ANN /reservations --json '{"target_id": 1, "rate": 600, "ends_at": "2099-01-01T00:00:00Z"}'
-    api $ANN /leases --json '{"reservation_id": 1, "rate": 250}' -H "idempotency-key: $(openssl rand -hex 16)"
-    api $ANN /leases/1/renew --json '{"sequence": 1}'
-    api $ANN /leases/1/renew --json '{"sequence": 2, "rate": 600}'    # speed up once this is answered
-    api $ANN /leases/1/renew --json '{"sequence": 3, "rate": 500}'    # slow down before you send this
-    api $ANN /reservations/1/change --json '{"rate": 500}'
-    api $ADMIN_TOKEN /targets/1/status
+api $ANN /reservations --json '{"target_id": 1, "rate": 600, "ends_at": "2099-01-01T00:00:00Z"}'
+api $ANN /leases --json '{"reservation_id": 1, "rate": 250}' -H "idempotency-key: $(openssl rand -hex 16)"
+api $ANN /leases/1/renew --json '{"sequence": 1, "rate": 500}'
+api $ANN /reservations/1/change --json '{"rate": 500}'
+api $ADMIN_TOKEN /targets/1/status
 
-    api $ADMIN_TOKEN /targets/1/stops -X POST
-    api $ANN /leases/1/renew --json '{"sequence": 4}'    # 409 lease_revoked
-    sleep 30; api $ADMIN_TOKEN /stops/1/lift -X POST
+api $ADMIN_TOKEN /targets/1/stops -X POST
+api $ANN /leases/1/renew --json '{"sequence": 2}'
+sleep 30
+api $ADMIN_TOKEN /stops/1/lift -X POST
+
+kill $SERVER
+```
+
+Apart from their times, the main answers look like these. The booking gives the reservation:
+
+    {"id":1,"target_id":1,"team_id":1,"rate":600,"starts_at":"2027-01-07T15:32:59.418349Z",
+     "ends_at":"2099-01-01T00:00:00.000Z","canceled_at":null,"held_rate":null,"held_until":null}
+
+The lease says how fast its generator may send, and for how many more milliseconds. A renewal's answer has the same form.
+
+    {"id":1,"reservation_id":1,"target_id":1,"team_id":1,"holder_id":2,"rate":250,"status":"live",
+     "expires_at":"2027-01-07T15:33:29.461432Z","ms_left":30000,"sequence":0}
+
+The status says who is loading the target, and what's left. A ceiling of 1,000 leaves 999 to reserve.
+
+    {"at":"2027-01-07T15:32:59.543771Z","ceiling":1000,"stops":[],"reserved_rate":500,
+     "reservable_rate":499,"leased_rate":500,"draining_rate":0,"unleased_rate":499,
+     "teams":[{"team_id":1,"name":"search","leases":1,"rate":500}],"draining_teams":[]}
+
+The stop says when it can be lifted, and the generator hears of it at its next renewal, which gets 409:
+
+    {"id":1,"target_id":1,"ordered_by":1,"ordered_at":"2027-01-07T15:32:59.563496Z","revoked_leases":1,
+     "liftable_at":"2027-01-07T15:33:29.500537Z","lifted_by":null,"lifted_at":null}
+    {"error":"The lease was revoked. Stop sending.","code":"lease_revoked"}
+
+## Running it on your own database
+Set `DATABASE_URL` and `ADMIN_TOKEN`, and run tmp/main directly. It creates its own tables, and several copies can share a database. `ADMIN_TOKEN` signs in as the first operator. `HOST` and `PORT` say where the server listens, and `HOSTS` lists the names that it answers to. It speaks plain HTTP, so put TLS in front of it.
 
 **Keep the database's clock from jumping.** Every time comes from it, and the service doesn't notice a jump. Have it corrected gradually (slewed, not stepped), and keep any standby's clock in step with it.
 - If it jumps forward, leases lapse and stops can be lifted that much early. For up to 30 seconds, two generators may then send on one rate, which can take a target over its ceiling, and the status misses the first one's traffic.
 - If it's set back, leases, holds and stops last that much longer, and a lease that had expired may be live again.
+
+**Upgrade every copy of the server before generators number their renewals.** A copy from before there were numbers answers them with 400, and takes a renewal that has none.
+
+## What a generator has to do
+The service never sees the traffic, so a target is only safe if each generator keeps its side.
+
+1. **Ask for a lease with a new `idempotency-key`,** such as a random UUID. If there's no reply, or a 5xx, send the same request with the same key, to any copy of the server. If you're told that the lease has ended, don't send, and use a new key to ask for another.
+2. **Send at no more than the `rate` in the answer.** Go by its `ms_left` too, which may be short after a retry.
+3. **Renew about every 10 seconds,** and try again after a 5xx. Send a lease's renewals one at a time, and give each new one a higher `sequence`. Only use a number again for the same body.
+4. **To go faster, ask first.** Speed up only once you have the answer, and go by its `rate`. If there's no room, you get `reservation_full` or `over_ceiling`, and the lease hasn't been renewed. To keep it, renew it with a new number and no rate.
+5. **To go slower, slow down before you ask.** What you give up is free at once, even if you never get the answer.
+6. **If you give up on a renewal, it may still be saved.** So stay at or below its rate until one with a higher number has got 200.
+7. **On `stale_renewal`, the lease is still live, but that request hasn't renewed it.** If you've since sent a higher number, ignore it and go by that one's answer. Otherwise you've lost count, as after a restart. Read the lease, send at no more than its `rate`, and renew at once with a number above its `sequence` and any that you may have sent.
+8. **Stop sending as soon as a renewal gets a 4xx,** unless it's one of those in steps 4 and 7. In any case, stop `ms_left` after you *sent* the last request that succeeded.
+9. **When you've finished, stop sending, and then release the lease.**
+
+**A generator that never numbers isn't protected.** Its renewals all count as 0, and apply in the order that they arrive. A late one for less then frees a rate that it may be using, which can take the target over its ceiling. So it has to stay at or below that rate for as long as the request could arrive, which has no limit.
 
 ## Routes
 An account is an `operator`, or else an `engineer` or a `generator` in one team. Operators see all reservations and leases. Others see their team's, and get 404 for the rest.
@@ -59,37 +110,27 @@ An account is an `operator`, or else an `engineer` or a `generator` in one team.
 | `POST /stops/:id/lift` | operator | Allowed from the stop's `liftable_at`, when all of the target's revoked leases would have run out |
 | `GET /healthz` | no token needed | 200 while this copy can reach the database, and otherwise 503. It follows a change within 15 s, and a stuck or busy target doesn't affect it |
 
-A lease is *draining* if it was revoked and hasn't reached its `expires_at`, so its generator may still be sending. A status's `unleased_rate` is the ceiling, less 1, less `leased_rate`, less `draining_rate`.
+A status's `unleased_rate` is the ceiling, less 1, less `leased_rate`, less `draining_rate`.
 
 Times are RFC 3339. A list has up to 100 `items`, and a `next` to pass as `?after`. Send an `idempotency-key` header to retry a booking, a change or a request for a lease safely.
 
 An error is `{"error": "…"}`. When one of the service's rules refuses a request, that's a 409 with a `code`: `name_taken`, `token_is_setting`, `over_ceiling`, `over_quota`, `target_stopped`, `still_draining`, `reservation_not_started`, `reservation_started`, `reservation_ended`, `reservation_canceled`, `reservation_full`, `reservation_in_use`, `lease_expired`, `lease_released`, `lease_revoked`, `stale_renewal` or `key_reused`.
 
-**A generator has to keep its side,** since the service never sees the traffic. Send at no more than the lease's rate, and renew about every 10 seconds, trying again after a 5xx. Stop as soon as a renewal gets a 4xx, unless it's `stale_renewal` or only says that there's no room for a higher rate, and in any case `ms_left` after you *sent* the last request that succeeded. Stop before you release, and slow down before you ask for less. Speed up only once you have the answer.
-
-**To ask for a lease safely,** send a new `idempotency-key` for each new lease, such as a random UUID. If there's no reply, or a 5xx, send the same request with the same key, to any copy of the server. Once your account has been given a lease for a key, that key takes, renews and changes nothing:
+### Asking for a lease again
+Once an account has been given a lease for an `idempotency-key`, that key takes, renews and changes nothing:
 
 | If | The answer is |
 |-|-|
 | `reservation_id` or `rate` differs from the first request's, whatever the lease has been ramped to | 409 `key_reused`, after the usual 400, 401, 403 and 404 |
-| The lease is live | 201, with the lease as it stands now. Go by its `rate` and its `ms_left`, which may be short, and renew in time |
-| The lease has ended | 409 `lease_expired`, `lease_released` or `lease_revoked`. Don't send, and use a new key to ask for another |
+| The lease is live | 201, with the lease as it stands now |
+| The lease has ended | 409 `lease_expired`, `lease_released` or `lease_revoked` |
 
 A key is remembered for at least 24 hours, across restarts. It belongs to one account, so generators that share an account need different keys. It's separate from keys that are sent to other routes, and a refused request doesn't use it up. An empty key, or the header sent twice, gets 400. With no key, each request asks for another lease.
 
-### Ramping a lease
-A renewal with a body such as `{"rate": 250}` gives the lease that rate from then on, under the same id. With no body, `{}`, a null `rate` or the rate that it already has, it's a plain renewal. Any other body gets 400, unless it only adds a `sequence`, and a lease that has ended gets its usual 409.
-- **Slow down before you ask for less.** What you give up is free at once, even if you never get the answer.
-- **Speed up only once you have the answer,** and go by its `rate`. A higher rate has to fit beside the reservation's other live and draining leases, as a new lease does, or it gets 409 `reservation_full`. If the clock has been set back, it may get `over_ceiling`.
-- **A refused ramp doesn't renew.** After either of those, the lease still has its old rate and expiry, so renew it without a rate to keep it, and with a number if you use them.
-- **Send a lease's renewals one at a time, and number them.** One that you've given up on may still be saved. So stay at or below its rate until one with a higher number has got 200.
-
-### Numbering renewals
-A renewal's body may have a `sequence`, with or without a `rate`. It's a whole number from 0 to 9,007,199,254,740,991. Left out or null, it counts as 0, and anything else gets 400. A lease shows the `sequence` of its last saved renewal, which starts at 0. A renewal with a lower one gets 409 `stale_renewal` and changes nothing. That comes after a plain renewal's other refusals, and before those for lack of room.
-- **Give each new renewal a higher number.** An equal one is accepted, so that a request can be sent again. Only use a number again for the same body.
-- **On `stale_renewal`,** the lease is still live, but this request hasn't renewed it. If you've since sent a higher number, ignore it and go by that one's answer. Otherwise you've lost count, as after a restart. Read the lease, send at no more than its `rate`, and renew at once with a number above its `sequence` and any that you may have sent.
-- **A generator that never numbers isn't protected.** Its renewals all count as 0, and apply in the order that they arrive. A late one for less then frees a rate that it may be using, which can take the target over its ceiling. So it has to stay at or below that rate for as long as the request could arrive, which has no limit.
-- **Upgrade every copy of the server first.** One from before there were numbers answers them with 400, and takes a renewal that has none.
+### Renewing a lease
+A renewal's body may have a `rate`, a `sequence`, both or neither, and may be left out. Any other body gets 400. A lease that has ended gets the same 409, whatever its renewal asks for. A refused renewal leaves the lease's rate, expiry and number as they were.
+- **A `rate`** *ramps* the lease, which has that rate from then on, under the same id. If it's left out or null, the lease keeps its rate. A higher one has to fit in the reservation's rate, beside its other live and draining leases, as a new lease does, or it gets 409 `reservation_full`. If the clock has been set back, it may get `over_ceiling`.
+- **A `sequence`** is a whole number from 0 to 9,007,199,254,740,991, and counts as 0 if it's left out or null. A lease shows the `sequence` of its last saved renewal, which starts at 0. An equal one is accepted, so that a request can be sent again, and a lower one gets 409 `stale_renewal`. That comes after a plain renewal's other refusals, and before those for lack of room.
 
 ### Changing a reservation
 A change applies from now on, all or nothing, and answers with the reservation under the same id. What's left out or null stays as it is. It's allowed during a stop, and at the team's quota.
@@ -110,52 +151,68 @@ After the usual 400, 401, 403 and 404, a change gets the first of these that app
 | The live leases exceed the new rate, and `revoke` isn't true | 409 `reservation_in_use` |
 | The target has no room | 409 `over_ceiling` |
 
-## What's checked
-The numbers are those of the rules in NOTES.md. A lease has *lapsed* if it has run out but is still stored as live.
+## What's proved and what's only tested
+`stet prove` checks the proofs, which cover every input, and `stet test --scripts` runs the tests. Below, a lease has *lapsed* if it has run out but is still stored as live, and a renewal that asks for a higher rate is a *raise*.
 
-**Proved, of what's saved** (the claims in src/main.stet, which src/rules.stet spells out). Each of these is saved only while its target is locked, and is judged on rows that were read after the lock:
-- A booking or a new ceiling leaves the reservations under the ceiling at every instant that it affects (1).
-- A new lease needs a target that isn't stopped, and a reservation that has begun and isn't canceled. It fits in the reservation's rate, beside the live and draining leases. It lasts exactly 30 seconds, or until the reservation ends (2, 3, 4, 6).
-- A new lease is saved with its request's idempotency key, and only if no lease was found for that account and key (10).
-- Only a live lease is renewed or released. A renewal needs a running reservation and no stop. It gives 30 seconds from now, or until the reservation ends, and never shortens the lease (3, 4, 5).
-- Only a lease's holder renews it. The lease gets the rate that was asked for, or else keeps its own, and its original rate is remembered for retries (15). Its number is saved with it, and is no lower than the lease's (16). A higher rate fits in the reservation's, beside the other live and draining leases (2, 6).
-- A stop revokes every live lease that was found on its target, and a cancellation every one that was found on its reservation (4).
-- A stop's `liftable_at` is exactly when the last live or draining lease on its target runs out, and it isn't lifted before then. A canceled reservation that has begun ends exactly when the last of its own leases runs out, or at once if it has none (6).
-- A change that raises the rate or adds time fits under the ceiling, beside the other reservations, for the rest of its span (1). An operator's change does neither, as long as no lease outlasts its reservation, which the database checks (14).
-- A change gives up nothing that a live or draining lease holds, at any instant from now on. After a lower rate, the leases that are still live fit in it (2, 6).
-- A new or raised lease, a new ceiling, a change, a stop or a cancellation first marks the target's lapsed leases as expired, so that setting the clock back can't revive those (5).
+### Proved, of what's saved
+Each of these writes is made only while its target is locked, and is judged on rows that were read after the lock. The claims are in src/main.stet, and src/rules.stet spells them out.
+
+- **Reservations stay under the ceiling.** A booking or a new ceiling leaves their total under it, at every instant that it affects. So does a change that raises the rate or adds time, for the rest of its span.
+- **A new lease is one that its reservation allows.** The target isn't stopped, and the reservation has begun and isn't canceled. The lease fits in the reservation's rate, beside the live and draining leases. It lasts exactly 30 seconds, or until the reservation ends.
+- **A new lease is saved with its request's idempotency key,** and only if no lease was found for that account and key.
+- **Only a live lease is renewed or released.** A renewal also needs a running reservation and no stop. It gives 30 seconds from now, or until the reservation ends, and never shortens the lease.
+- **A renewal saves what its holder asked for.** Nobody else can renew the lease. It gets the rate that was asked for, or else keeps its own, and the rate that it was taken with is remembered for retries. A raise fits in the reservation's rate, beside the other live and draining leases.
+- **A renewal isn't saved over one with a higher number.** Its own number is saved with it.
+- **A stop revokes every live lease that was found on its target.** A cancellation does the same on its reservation.
+- **A stop or a cancellation waits for its leases to drain.** A stop's `liftable_at` is exactly when the last live or draining lease on its target runs out, and it isn't lifted before then. A canceled reservation that has begun ends exactly when the last of its own leases runs out, or at once if it has none.
+- **A change frees nothing that's in use.** It gives up no rate that a live or draining lease has, at any instant from now on. After a lower rate, the leases that are still live fit in it.
+- **An operator's change only takes capacity back.** This relies on no lease outlasting its reservation, which the database checks.
+- **The target's lapsed leases are marked as expired** before a new lease, a raise, a new ceiling, a change, a stop or a cancellation is saved. That's so that setting the clock back can't revive them.
 
 Nothing else writes, apart from marking lapsed leases, and the routes that add a target, a team or an account, or change a token.
 
-**Proved, of the answers:**
-- A booking, change, ceiling, lease, renewal, release, cancellation, stop or lift succeeds only after it has been sent to be saved, unless there was nothing to change. Those replies show a lease as live only if it is, and its `ms_left` is the time that it has left, rounded down.
-- If a lease is found for a request's key, nothing is written. The request succeeds only if that lease is live and was taken with the reservation and rate that were asked for, and its `ms_left` is what the lease has left (11).
-- A renewal that one of the service's rules refuses saves no rate, expiry or number. One that succeeds is answered with those that were sent to be saved (part of 12).
-- A capacity is worked out from the time of its query's snapshot, and not from a later one. Its `peak_rate` is no lower than the total of the reservations that were found, at any instant of its span (part of 18).
-- The check on a renewal calls it stale just if a plain one would be allowed and its number is lower than the lease's. That comes before any refusal for lack of room.
-- A change revokes a lease only if `revoke` was true, and the live leases would exceed the new rate even without all those of higher id (13).
-- A change is refused for the first six reasons in its table just when that says, and in that order. If it succeeds, it has the rate, start, end and hold that are described there (src/changing.stet).
-- The checks on a booking, a ceiling, a lease, a retry, a renewal, a raise, a cancellation and a lift refuse nothing that the rules allow (src/capacity.stet, src/leasing.stet, src/draining.stet). A span's peak and reservable rate are worked out exactly from the reservations that were found.
+### Proved, of the answers
+- **Success means that the write was sent to be saved,** unless there was nothing to change. That's so of a booking, a change, a ceiling, a lease, a renewal, a release, a cancellation, a stop and a lift. Those replies show a lease as live only if it is, and its `ms_left` is the time that it has left, rounded down.
+- **A repeated request for a lease writes nothing,** if a lease is found for its key. It succeeds only if that lease is live, and was taken with the reservation and rate that were asked for. Its `ms_left` is what the lease has left.
+- **A renewal's answer is what was sent to be saved.** If one of the service's rules refuses it, it saves no rate, expiry or number.
+- **The check on a renewal calls it stale** just if a plain one would be allowed and its number is lower than the lease's. That comes before any refusal for lack of room.
+- **A change is refused for the first six reasons in its table above** just when that says, and in that order. If it succeeds, it has the rate, start, end and hold that are described there.
+- **A change revokes no more than it has to.** It revokes a lease only if `revoke` was true, and the live leases would exceed the new rate even without all those of higher id.
+- **A capacity doesn't understate the peak.** Its `peak_rate` is no lower than the total of the reservations that were found, at any instant of its span. It's worked out from the time at which those were read, and not from a later one.
+- **The checks refuse nothing that the rules allow.** That's so of the checks on a booking, a ceiling, a lease, a retry, a renewal, a raise, a cancellation and a lift. A span's peak and reservable rate are worked out exactly from the reservations that were found.
 
-**Where the proofs stop.**
+### Where the proofs stop
 - **They don't see the traffic.** They count each lease at its stored rate, by the database's clock. So a target can still be overloaded if the clock jumps, if a generator doesn't keep its side, or if a renewal for less arrives after a later one for more that has no higher number.
 - **They don't see inside a read or a write,** only which are made, in what order and with what. So it's only tested that a read finds the right rows, counts their holds and adds up their leases' rates, that a write stores what it's given and nothing else, and that the lock keeps others out.
-- **They don't cover all of a route.** It's only tested that a route knows who is calling and in what role, that it accepts every request that its checks do, such as a renewal for the same rate or less, that a write which finds its target locked is rolled back and run again (src/queues.stet), and that a refusal gets the right status and `code`.
+- **They don't cover all of a route.** It's only tested that a route knows who is calling and in what role, and that a refusal gets the right status and `code`. It's also only tested that a route accepts every request that its checks do, such as a renewal for the same rate or less, and that a write which finds its target locked is rolled back and run again.
 
-**Checked by the database at each commit,** whichever program writes (src/database/current.stet):
-- A new or larger reservation, or a lower ceiling, leaves the total under the ceiling, counting holds (1).
-- A lower rate covers the live leases, and the draining ones that outlast its hold. A new hold is of the old rate, and while it's in force, it isn't changed and the rate isn't lowered (2, 6).
+### Checked by the database
+Postgres checks these at each commit, whichever program writes. They're in src/database/current.stet.
+
+- A new or larger reservation, or a lower ceiling, leaves the total under the ceiling, counting holds.
+- A lower rate covers the live leases, and the draining ones that outlast its hold. A new hold is of the old rate, and while it's in force, it isn't changed and the rate isn't lowered.
 - A reservation keeps its target and team, and its start once it has begun. One that has ended or been canceled doesn't grow.
-- A new or raised lease fits within its reservation's rate, beside the live ones and the revoked ones that haven't run out (2, 6).
-- A lease isn't given before its reservation begins, and a live one ends by its end (3).
-- A stopped target or a canceled reservation has no live lease (4).
-- A lease that's stored as ended is never updated, and one that had lapsed before the transaction began isn't extended or ramped (5). A lease keeps its reservation, its holder and its original rate, and its number never falls (16).
-- A lease isn't shortened, or marked as expired or deleted before it runs out, though a released one may be deleted. A reservation's end isn't moved to before a revoked lease's (6).
-- An account has at most one lease for each idempotency key, even across targets (10).
+- A new or raised lease fits within its reservation's rate, beside the live ones and the revoked ones that haven't run out.
+- A lease isn't given before its reservation begins, and a live one ends by its end.
+- A stopped target or a canceled reservation has no live lease.
+- A lease that's stored as ended is never updated, and one that had lapsed before the transaction began isn't extended or ramped. A lease keeps its reservation, its holder and its original rate, and its number never falls.
+- A lease isn't shortened, or marked as expired or deleted before it runs out, though a released one may be deleted. A reservation's end isn't moved to before a revoked lease's.
+- An account has at most one lease for each idempotency key, even across targets.
 
 Another role that writes needs `select`, `insert` and `update` on `target_turn` and `st_rule_turns`, by which those checks take turns.
 
-**Only tested:** who may see and do what (7), that a token which has ended does nothing (8), that a change is all or nothing (12), that a renewal is too when something fails partway (12), that no lease is lost to a backup or to another target being stuck (17), `/healthz`, when a reply shows a hold, the quota, reading a key from its header or a rate and a number from a renewal's body, and what the `GET` routes answer, including a target's status (9) and the rest of its capacity (18). The tests in src/scenes/ include races, crashes, a comparison with a plain model, every route as another team, and pairs of runs that differ only in whose a reservation is or how much is leased. src/access.tests and src/leases.tests try the reads of reservations and leases on every kind of tie. The scripts in test/ race two real copies, restart them, freeze one, cut one off from the database, flood a stuck target, hold up a read while its lease or reservation is extended, race other programs' writes at each isolation level, load a target with 50,000 overlapping reservations and 20,000 live leases, and count the rows that each write reads over a long history, and the pages during a backup. That's tried with 1 to 400 targets, and with statistics and settings that mislead Postgres's planner.
+### Only tested
+- A team can't see or use another's reservations or leases, and each route is only for the roles that are listed for it.
+- Once revoking or replacing a token has been answered, nothing more is saved with that token.
+- A change is all or nothing, and so is a renewal when something fails partway.
+- At the sizes under Speed, below, a generator that keeps its side doesn't lose its lease to a backup, or to another target being stuck.
+- The `GET` routes answer correctly. That includes a status counting each live or draining lease once, and a capacity being true of one instant.
+- `/healthz` follows the database, a reply shows a hold only while it's in force, and a team keeps to its quota of reservations.
+- A key is read correctly from its header, and a rate and a number from a renewal's body.
+
+The tests in src/scenes/ run the server beside Postgres on a simulated clock. They include races, crashes, a comparison with a plain model, every route as another team, and pairs of runs that differ only in whose a reservation is or how much is leased. src/reserved.tests and src/leases.tests try the reads of reservations and leases on every kind of tie.
+
+The scripts in test/ run the built server. They race two copies, restart them, freeze one and cut one off from the database. They flood a stuck target, hold up a read while its lease or reservation is extended, and race other programs' writes at each isolation level. They load a target with 50,000 overlapping reservations and 20,000 live leases. They count the rows that each write reads over a long history, and the pages that it reads during a backup, with 1 to 400 targets and with statistics and settings that mislead Postgres's planner.
 
 The scripts in slow/ try a backup of 30 minutes and a target that's stuck for 90 s. `stet test` doesn't run them, so run one on an empty database:
 

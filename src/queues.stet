@@ -80,6 +80,7 @@ fn check_caller<W: Caller<Bearer>>(call: http.Call<W.By>) {
   })
 }
 
+// Tries the write at once, and if its target is busy, again from the front of the queue.
 fn answer<W: Caller<Bearer>, A: record of Input, O: row_ids.Searchable + Outcome of db.Recorded>(
   call: http.Call<W.By>,
   handler: pure fn(W, edit Tx, ..A) -> O fails error.Error | json.Error | Busy allowing marks.InTx,

@@ -3,9 +3,9 @@ import keys
 import tasks
 import server/scenarios { Reply, move_clock }
 import ./helpers {
-  Cast, Team, admin, at, book, cancel, change, conflict, hour, lease_status, offset_at, order_stop,
-  release, renew, set_ceiling, set_clock, set_up_with_running_clock, set_up_with_stopped_clock,
-  status_of, take_lease, time_at, with_server,
+  Team, admin, at, book, cancel, change, conflict, hour, lease_status, offset_at, order_stop,
+  release, renew, second_generator, set_ceiling, set_clock, set_up_with_running_clock,
+  set_up_with_stopped_clock, staffed_team, status_of, take_lease, time_at, with_server,
 }
 
 with scenarios
@@ -21,7 +21,7 @@ fn has_no_hold(reply: Reply) -> Bool {
 
 test "after an extension, a live lease renews past the old end" {
   with_server(() => {
-    Cast { a, b, .. } = set_up_with_stopped_clock(until: 20s)
+    (a, b) = (set_up_with_stopped_clock(until: 20s), staffed_team("b"))
     _ = book(b, 1, 400, at(20m), at(30m))
     _ = take_lease(a.generator, 1, 600)
 
@@ -38,7 +38,7 @@ test "after an extension, a live lease renews past the old end" {
 
 test "a reservation that moves isn't counted against itself, and frees what it leaves" {
   with_server(() => {
-    Cast { a, b, .. } = set_up_with_stopped_clock(from: 24h, until: 25h)
+    (a, b) = (set_up_with_stopped_clock(from: 24h, until: 25h), staffed_team("b"))
     _ = book(b, 1, 399, at(24h), at(26h))
     moved = change(a.engineer, 1, from: at(24h + 30m), until: at(25h + 30m))
     expect moved.int_at("rate") == 600 and moved.text_at("ends_at") == "{at(25h + 30m)}"
@@ -54,7 +54,8 @@ test "a reservation that moves isn't counted against itself, and frees what it l
 
 test "past instants can't refuse a higher rate, which can be leased at once" {
   with_server(() => {
-    Cast { a, b, h, .. } = set_up_with_stopped_clock()
+    a = set_up_with_stopped_clock()
+    (b, h) = (staffed_team("b"), second_generator(a))
     _ = book(b, 1, 399, at(0s), at(10s))
     _ = take_lease(a.generator, 1, 600)
 
@@ -73,7 +74,7 @@ test "past instants can't refuse a higher rate, which can be leased at once" {
 
 test "a lower rate leaves leases that fit alone, and a refused change revokes none" {
   with_server(() => {
-    Cast { a, b, .. } = set_up_with_stopped_clock()
+    (a, b) = (set_up_with_stopped_clock(), staffed_team("b"))
     _ = take_lease(a.generator, 1, 400)
     expect conflict(change(a.engineer, 1, rate: 399)) == "reservation_in_use"
     lowered = change(a.engineer, 1, rate: 400, revoke: true)
@@ -89,7 +90,8 @@ test "a lower rate leaves leases that fit alone, and a refused change revokes no
 
 test "a lower rate revokes the newest leases, and the old rate is held while they drain" {
   with_server(() => {
-    Cast { a, b, h, .. } = set_up_with_stopped_clock()
+    a = set_up_with_stopped_clock()
+    (b, h) = (staffed_team("b"), second_generator(a))
     _ = take_lease(a.generator, 1, 300)
     set_clock(2s)
     _ = take_lease(h, 1, 200)
@@ -124,7 +126,7 @@ test "a lower rate revokes the newest leases, and the old rate is held while the
 }
 
 fn lower_during_stop() -> (Team, Team) {
-  Cast { a, b, .. } = set_up_with_stopped_clock()
+  (a, b) = (set_up_with_stopped_clock(), staffed_team("b"))
   _ = take_lease(a.generator, 1, 600)
   set_clock(5s)
   _ = order_stop(1)
@@ -156,7 +158,7 @@ test "a reservation can go back to the rate that it holds" {
 
 test "an earlier end waits for a live lease" {
   with_server(() => {
-    Cast { a, b, .. } = set_up_with_stopped_clock()
+    (a, b) = (set_up_with_stopped_clock(), staffed_team("b"))
     expiry = time_at(take_lease(a.generator, 1, 100), "expires_at")
     set_clock(5s)
     expect offset_at(change(a.engineer, 1, until: at(10s)), "ends_at") == 30s
@@ -172,7 +174,7 @@ test "an earlier end waits for a live lease" {
 
 test "an earlier end waits for a revoked lease, and not for a released one" {
   with_server(() => {
-    Cast { a, .. } = set_up_with_stopped_clock()
+    a = set_up_with_stopped_clock()
     _ = take_lease(a.generator, 1, 100)
     set_clock(3s)
     (is_stopped, end) = each((true, 30s), (false, 10s))
@@ -184,7 +186,7 @@ test "an earlier end waits for a revoked lease, and not for a released one" {
 
 test "a team's engineers change its reservation, and an operator only takes capacity back" {
   with_server(() => {
-    Cast { a, b, .. } = set_up_with_stopped_clock()
+    (a, b) = (set_up_with_stopped_clock(), staffed_team("b"))
     expect change(a.generator, 1, rate: 500).status() == 403
     expect change(b.engineer, 1, rate: 500).status() == 404
     expect change(admin(), 1, rate: 500).int_at("rate") == 500
@@ -203,7 +205,7 @@ test "a team's engineers change its reservation, and an operator only takes capa
 
 test "a change has to ask for something, and may ask for what's already so" {
   with_server(() => {
-    Cast { a, .. } = set_up_with_stopped_clock()
+    a = set_up_with_stopped_clock()
     (path, booked) = ("/reservations/1/change", admin().get("/reservations/1").body)
     for body in [
       `{}`,
@@ -227,7 +229,7 @@ test "a change has to ask for something, and may ask for what's already so" {
 
 test "a retry gets the first answer and changes nothing, even if a reply is lost" {
   with_server(() => {
-    Cast { a, .. } = set_up_with_running_clock()
+    a = set_up_with_running_clock()
     keyed = helpers.with_key(a.engineer, "k")
     _ = simulate(only: [:lost_reply], () => change(keyed, 1, rate: 500))
     first = change(keyed, 1, rate: 500)
@@ -242,7 +244,7 @@ test "a retry gets the first answer and changes nothing, even if a reply is lost
 
 test "setting the clock back revives no lease whose rate a change has given up" {
   with_server(() => {
-    Cast { a, .. } = set_up_with_stopped_clock()
+    a = set_up_with_stopped_clock()
     _ = take_lease(a.generator, 1, 600)
     set_clock(40s)
     expect has_no_hold(change(a.engineer, 1, rate: 100))
@@ -255,7 +257,7 @@ test "setting the clock back revives no lease whose rate a change has given up" 
 
 test "a booking can't take what a reservation has both before and after its change" {
   with_server(() => {
-    Cast { a, b, .. } = set_up_with_running_clock()
+    (a, b) = (set_up_with_running_clock(), staffed_team("b"))
     (changed, booked) = simulate(
       only: [],
       () => tasks.all(
@@ -269,7 +271,7 @@ test "a booking can't take what a reservation has both before and after its chan
 
 test "spare capacity goes to just one of two changes and a booking" {
   with_server(() => {
-    Cast { a, b, .. } = set_up_with_running_clock()
+    (a, b) = (set_up_with_running_clock(), staffed_team("b"))
     other = helpers.reserve_now(b, 1, 100)
     (first, second, booked) = simulate(
       only: [],
@@ -287,7 +289,7 @@ test "spare capacity goes to just one of two changes and a booking" {
 
 test "a lower rate and a lease that wouldn't fit it aren't both taken, and another change isn't lost" {
   with_server(() => {
-    Cast { a, .. } = set_up_with_running_clock()
+    a = set_up_with_running_clock()
     statuses = simulate(
       only: [],
       () => tasks.all(
@@ -305,7 +307,7 @@ test "a lower rate and a lease that wouldn't fit it aren't both taken, and anoth
 
 test "a hold and an earlier end cover a lease that's renewed or stopped as they arrive" {
   with_server(() => {
-    Cast { a, .. } = set_up_with_running_clock()
+    a = set_up_with_running_clock()
     soon = time_at(take_lease(a.generator, 1, 600), "expires_at") - 10s
     (changed, _, _) = simulate(
       only: [],

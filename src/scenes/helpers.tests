@@ -57,6 +57,8 @@ pub fn staffed_team(name: Str) -> Team {
   }
 }
 
+pub fn second_generator(team: Team) -> TestClient { add_account("h", "generator", team.id) }
+
 pub fn add_target(name: Str, ceiling: Int) -> Int {
   body = json.object().put("name", name).put("ceiling", ceiling).finish()
   admin().post("/targets", body).int_at("id")
@@ -108,32 +110,26 @@ pub fn reserve_now(team: Team, target_id: Int, rate: Int) -> Int {
   book(team, target_id, rate, hour(9), hour(12)).int_at("id")
 }
 
-// Who is in a scene that has been set up. G and H are team A's generators.
-pub data Cast { a: Team, b: Team, g: TestClient, h: TestClient }
-
-fn add_cast_and_target() -> Cast {
-  (a, b, _) = (staffed_team("a"), staffed_team("b"), add_target("staging", 1000))
-  Cast { a, b, g: a.generator, h: add_account("h", "generator", a.id) }
-}
-
-// Target 1 has a ceiling of 1,000, and reservation 1 is team A's. The clock stands at 0 s.
+// Returns team A, which has reservation 1 on target 1, whose ceiling is 1,000. The clock stands at
+// 0 s. Add anyone else in the scene that needs them, since a longer scene gets fewer simulated
+// faults.
 pub fn set_up_with_stopped_clock(
   rate: Int = 600,
   from: Duration = 0s,
   until: Duration = 1h,
-) -> Cast {
-  cast = add_cast_and_target()
+) -> Team {
+  (a, _) = (staffed_team("a"), add_target("staging", 1000))
   stop_clock()
   set_clock(0s)
-  expect book(cast.a, 1, rate, at(from), at(until)).int_at("id") == 1
-  cast
+  expect book(a, 1, rate, at(from), at(until)).int_at("id") == 1
+  a
 }
 
 // The same, but the clock runs, and the reservation is from now until noon.
-pub fn set_up_with_running_clock(rate: Int = 600) -> Cast {
-  cast = add_cast_and_target()
-  expect reserve_now(cast.a, 1, rate) == 1
-  cast
+pub fn set_up_with_running_clock(rate: Int = 600) -> Team {
+  a = staffed_team("a")
+  expect reserve_now(a, add_target("staging", 1000), rate) == 1
+  a
 }
 
 pub fn take_lease(client: TestClient, reservation_id: Int, rate: Int) -> Reply {

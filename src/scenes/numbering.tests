@@ -3,8 +3,8 @@ import keys
 import tasks
 import server/scenarios { Reply, kill, start, wait }
 import ./helpers {
-  Cast, LeaseEnding, conflict, end_first_lease, first_lease, offset_at, renew, set_clock,
-  set_up_with_running_clock, set_up_with_stopped_clock, take_lease, time_at, with_server,
+  LeaseEnding, conflict, end_first_lease, first_lease, offset_at, renew, second_generator,
+  set_clock, set_up_with_running_clock, set_up_with_stopped_clock, take_lease, time_at, with_server,
 }
 
 with scenarios
@@ -18,7 +18,8 @@ fn shown(reply: Reply) -> (Int, Int, Duration) {
 
 test "a renewal for less that's held up doesn't free what later ones were given" {
   with_server(() => {
-    Cast { g, h, .. } = set_up_with_running_clock(rate: 999)
+    a = set_up_with_running_clock(rate: 999)
+    (g, h) = (a.generator, second_generator(a))
     taken = take_lease(g, 1, 900)
     wait(1s)
     (late, _) = tasks.all(
@@ -42,7 +43,7 @@ test "a renewal for less that's held up doesn't free what later ones were given"
 
 test "in whatever order renewals arrive, the lease is left as the highest number asked" {
   with_server(() => {
-    Cast { g, .. } = set_up_with_running_clock(rate: 999)
+    g = set_up_with_running_clock(rate: 999).generator
     _ = take_lease(g, 1, 300)
     rates = [100, 900, 500]
     replies =
@@ -57,7 +58,7 @@ test "in whatever order renewals arrive, the lease is left as the highest number
 
 test "a renewal can be sent again, and a lower number or none changes nothing, even after a restart" {
   with_server(() => {
-    Cast { g, .. } = set_up_with_stopped_clock(rate: 999)
+    g = set_up_with_stopped_clock(rate: 999).generator
     keyed = helpers.with_key(g, "k")
     _ = take_lease(keyed, 1, 300)
     set_clock(10s)
@@ -82,7 +83,8 @@ test "a renewal can be sent again, and a lower number or none changes nothing, e
 
 test "a renewal is stale after a plain one's refusals and before lack of room, which saves no number" {
   with_server(() => {
-    Cast { a, g, h, .. } = set_up_with_stopped_clock(rate: 999)
+    a = set_up_with_stopped_clock(rate: 999)
+    (g, h) = (a.generator, second_generator(a))
     _ = (take_lease(g, 1, 300), take_lease(h, 1, 600))
     set_clock(5s)
     expect conflict(renew(g, 1, rate: 400, sequence: 9)) == "reservation_full"

@@ -3,9 +3,9 @@ import keys
 import tasks
 import server/scenarios { Reply }
 import ./helpers {
-  Cast, LeaseEnding, admin, at, book, change, conflict, end_first_lease, first_lease, offset_at,
-  order_stop, rates, renew, set_clock, set_up_with_running_clock, set_up_with_stopped_clock,
-  status_of, take_lease, with_key, with_server,
+  LeaseEnding, admin, at, book, change, conflict, end_first_lease, first_lease, offset_at,
+  order_stop, rates, renew, second_generator, set_clock, set_up_with_running_clock,
+  set_up_with_stopped_clock, staffed_team, status_of, take_lease, with_key, with_server,
 }
 
 with scenarios
@@ -18,7 +18,8 @@ fn rate_and_expiry(reply: Reply) -> (Int, Duration) {
 
 test "a lease ramps up under the same id" {
   with_server(() => {
-    Cast { a, g, .. } = set_up_with_stopped_clock()
+    a = set_up_with_stopped_clock()
+    g = a.generator
     _ = take_lease(g, 1, 100)
     set_clock(10s)
     expect rate_and_expiry(renew(g, 1, rate: 250)) == (250, 40s)
@@ -33,7 +34,8 @@ test "a lease ramps up under the same id" {
 
 test "what a lease gives up is free at once" {
   with_server(() => {
-    Cast { g, h, .. } = set_up_with_stopped_clock()
+    a = set_up_with_stopped_clock()
+    (g, h) = (a.generator, second_generator(a))
     _ = take_lease(g, 1, 600)
     set_clock(10s)
     expect rate_and_expiry(renew(g, 1, rate: 200)) == (200, 40s)
@@ -44,7 +46,8 @@ test "what a lease gives up is free at once" {
 
 test "a reservation can follow its lease down, with no hold" {
   with_server(() => {
-    Cast { a, g, .. } = set_up_with_stopped_clock()
+    a = set_up_with_stopped_clock()
+    g = a.generator
     _ = take_lease(g, 1, 600)
     set_clock(5s)
     expect conflict(change(a.engineer, 1, rate: 500)) == "reservation_in_use"
@@ -60,7 +63,7 @@ test "a reservation can follow its lease down, with no hold" {
 
 test "a renewal needn't ask for a rate, and any other body is refused" {
   with_server(() => {
-    Cast { g, .. } = set_up_with_stopped_clock()
+    g = set_up_with_stopped_clock().generator
     _ = take_lease(g, 1, 300)
     path = "/leases/1/renew"
     set_clock(10s)
@@ -94,8 +97,9 @@ test "a renewal needn't ask for a rate, and any other body is refused" {
 
 test "only its holder ramps a lease, and only until it expires" {
   with_server(() => {
-    Cast { a, b, g, h } = set_up_with_stopped_clock()
-    stranger = b.generator
+    a = set_up_with_stopped_clock()
+    (g, h) = (a.generator, second_generator(a))
+    stranger = staffed_team("b").generator
     _ = take_lease(g, 1, 300)
     set_clock(10s)
     for (client, status) in [(h, 403), (a.engineer, 403), (admin(), 403), (stranger, 404)] {
@@ -112,7 +116,7 @@ test "only its holder ramps a lease, and only until it expires" {
 
 test "a stop drains a lease at its new rate" {
   with_server(() => {
-    Cast { g, .. } = set_up_with_stopped_clock()
+    g = set_up_with_stopped_clock().generator
     _ = take_lease(g, 1, 100)
     set_clock(10s)
     _ = renew(g, 1, rate: 400)
@@ -125,7 +129,7 @@ test "a stop drains a lease at its new rate" {
 
 test "a lease's key goes with its original rate, and a renewal ignores keys" {
   with_server(() => {
-    Cast { g, .. } = set_up_with_stopped_clock()
+    g = set_up_with_stopped_clock().generator
     keyed = with_key(g, "k")
     _ = take_lease(keyed, 1, 100)
     set_clock(10s)
@@ -147,7 +151,7 @@ test "a lease's key goes with its original rate, and a renewal ignores keys" {
 
 test "a lease is ramped even if its expiry can't move" {
   with_server(() => {
-    Cast { g, .. } = set_up_with_stopped_clock(until: 20s)
+    g = set_up_with_stopped_clock(until: 20s).generator
     _ = take_lease(g, 1, 100)
     set_clock(10s)
     expect rate_and_expiry(renew(g, 1, rate: 300)) == (300, 20s)
@@ -159,7 +163,8 @@ test "a lease is ramped even if its expiry can't move" {
 
 test "a raise has to fit its reservation, and one that doesn't renews nothing" {
   with_server(() => {
-    Cast { a, g, h, .. } = set_up_with_stopped_clock()
+    a = set_up_with_stopped_clock()
+    (g, h) = (a.generator, second_generator(a))
     _ = (take_lease(g, 1, 100), take_lease(h, 1, 200))
     _ = take_lease(h, book(a, 1, 399, at(0s), at(1h)).int_at("id"), 399)
     set_clock(10s)
@@ -174,7 +179,8 @@ test "a raise has to fit its reservation, and one that doesn't renews nothing" {
 
 test "during a hold a lease can stay or go down, and goes up only as the revoked ones run out" {
   with_server(() => {
-    Cast { a, g, h, .. } = set_up_with_stopped_clock()
+    a = set_up_with_stopped_clock()
+    (g, h) = (a.generator, second_generator(a))
     _ = (take_lease(g, 1, 300), take_lease(h, 1, 300))
     held = change(a.engineer, 1, rate: 450, revoke: true)
 
@@ -193,7 +199,8 @@ test "during a hold a lease can stay or go down, and goes up only as the revoked
 
 test "however a lease ended, a ramp is told what a plain renewal is, and changes nothing" {
   with_server(() => {
-    Cast { a, g, .. } = set_up_with_stopped_clock()
+    a = set_up_with_stopped_clock()
+    g = a.generator
     _ = take_lease(g, 1, 300)
     end_first_lease(a, each(LeaseEnding.all))
 
@@ -206,7 +213,8 @@ test "however a lease ended, a ramp is told what a plain renewal is, and changes
 
 test "setting the clock back revives no lease whose rate a raise has taken" {
   with_server(() => {
-    Cast { g, h, .. } = set_up_with_stopped_clock()
+    a = set_up_with_stopped_clock()
+    (g, h) = (a.generator, second_generator(a))
     _ = (take_lease(g, 1, 100), take_lease(h, 1, 500))
     set_clock(20s)
     _ = renew(g, 1)
@@ -221,7 +229,8 @@ test "setting the clock back revives no lease whose rate a raise has taken" {
 
 test "setting the clock back lets no raise reach the ceiling" {
   with_server(() => {
-    Cast { a, g, h, .. } = set_up_with_stopped_clock()
+    a = set_up_with_stopped_clock()
+    (g, h) = (a.generator, second_generator(a))
     later = book(a, 1, 900, at(1h), at(2h)).int_at("id")
     set_clock(1h)
     _ = take_lease(h, later, 900)
@@ -238,7 +247,7 @@ test "setting the clock back lets no raise reach the ceiling" {
 test "whatever fails, a lease gets its new rate and its new expiry, or neither" {
   set_time_limit(5m)
   with_server(() => {
-    Cast { g, .. } = set_up_with_running_clock()
+    g = set_up_with_running_clock().generator
     taken = take_lease(g, 1, 100)
 
     // Without this, a small jump back would leave the renewal with no time to add.
@@ -254,7 +263,8 @@ test "whatever fails, a lease gets its new rate and its new expiry, or neither" 
 
 test "spare rate goes to just one of two raises and a new lease" {
   with_server(() => {
-    Cast { a, g, h, .. } = set_up_with_running_clock()
+    a = set_up_with_running_clock()
+    (g, h) = (a.generator, second_generator(a))
     _ = (take_lease(g, 1, 200), take_lease(h, 1, 200))
     (first, second, taken) = simulate(
       only: [],
@@ -272,7 +282,8 @@ test "spare rate goes to just one of two raises and a new lease" {
 
 test "a raise and a lower reservation aren't both taken, and a plain renewal undoes no ramp" {
   with_server(() => {
-    Cast { a, g, .. } = set_up_with_running_clock()
+    a = set_up_with_running_clock()
+    g = a.generator
     _ = take_lease(g, 1, 100)
     statuses = simulate(
       only: [],
@@ -289,7 +300,7 @@ test "a raise and a lower reservation aren't both taken, and a plain renewal und
 
 test "a stop drains whatever a lease was told as it arrived" {
   with_server(() => {
-    Cast { g, .. } = set_up_with_running_clock()
+    g = set_up_with_running_clock().generator
     taken = take_lease(g, 1, 300)
     rate = each(100, 500)
     (ramped, stop) =
